@@ -1,0 +1,15 @@
+// The first screen, which has a card for each region.
+import ../../src/regions
+import ./layout { Shell }
+
+view DeskScreen() at "/" in Shell {
+  live all_regions = await Server.regions.list()
+
+  <header><h1>"The desk"</h1></header>
+  if @all_regions.is_empty() {
+    <div class="empty"><h2>"There are no regions yet"</h2></div>
+  }
+  for named in @all_regions {
+    <article class="card"><h2>{named.region.name}</h2></article>
+  }
+}
