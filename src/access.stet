@@ -18,8 +18,10 @@ pub fn State.all_regions(self, _user: User) -> List<(Text, Region)> {
 }
 
 pub fn State.region(self, _user: User, id: Str) -> SavedRegion {
-  @regions.get(id) else fail calls.not_found("There's no such region.")
+  @regions.get(id) else fail no_such_region()
 }
+
+fn no_such_region() -> calls.CallError { calls.not_found("There's no such region.") }
 
 pub fn State.put_region(edit self, tx: saved_state.Tx, id: Str, take changed: Region) {
   if not is_lead(tx.role) {
@@ -32,4 +34,11 @@ pub fn State.put_region(edit self, tx: saved_state.Tx, id: Str, take changed: Re
   }
 
   @regions.put(id, SavedRegion { region: changed, changed_by: tx.user_id, changed_at: tx.now })
+}
+
+// ## Entries
+
+// Returns a region's entries with their ids, whatever their status.
+pub fn State.entries_in(self, _user: User, region_id: Str) -> List<(Text, Entry)> {
+  @entries.all_with_key(it => it.region, region_id).to_list()
 }

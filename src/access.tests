@@ -2,6 +2,7 @@ import server/access_test { Customer }
 import server/scenarios { anonymous }
 import server/two_worlds
 import ./account { joined, signed_in }
+import ./entries { holiday, send_entry }
 import ./main { play }
 import ./people { invited }
 import ./regions { add_region }
@@ -36,7 +37,7 @@ const only_for_admins = """
 
 const only_for_leads = """
   /_calls/* except /_calls/account/* /_calls/reset/* /_calls/session /_calls/sign_out
-  /_calls/regions/list
+  /_calls/regions/list /_calls/entries/*
   """
 
 const only_for_the_desk = """
@@ -50,7 +51,7 @@ fn set_up_users(name: Str) -> Customer {
   (analyst, admin) = (joined(name), signed_in("admin"))
   ((lead, _), (leaver, leaver_id)) = (invited("lead-{name}", :lead), invited("left-{name}", :lead))
   admin.send(Server.people.set_disabled(leaver_id, true))
-  _ = add_region(lead, name)
+  _ = send_entry(analyst, add_region(lead, name), holiday("{name} day", "2027-05-06"))
   Customer {
     people: [copy analyst],
     staff: [admin, copy lead],

@@ -8,7 +8,7 @@ pub State is saved_state.Stored {
   staff_role = Role.lead.rank()  // The lowest rank for an export that takes `Staff`.
 
   fn rules(before: State, after: State, edit tx: saved_state.Tx) {
-    State { names, regions } = after
+    State { names, regions, entries } = after
     by_lead = is_lead(tx.role)
 
     only_own_name = names.all_changes(before.names, (member_id, _, _) => member_id == tx.user_id)
@@ -17,5 +17,33 @@ pub State is saved_state.Stored {
     regions_stay = regions.all_changes(before.regions, (_, _, new) => by_lead and new is not none)
     kept_regions = tx.keeps_rule("only a lead changes a region, and none is removed", regions_stay)
     proved require kept_regions
+
+    signed = entries.all_changes(before.entries, (_, was, now) => is_signed(was, now, tx.user_id))
+    kept_signed = tx.keeps_rule("an entry's history only grows, in the caller's own name", signed)
+    proved require kept_signed
   }
+
+  fn invariants(before: State, after: State, edit checks: saved_state.Checks) {
+    State { regions, entries, .. } = after
+
+    in_region = entries.all_new_values(before.entries, it => it.region_id, id => regions.has(id))
+    kept_in_region = checks.keeps_rule("an entry's region exists", in_region)
+    proved require kept_in_region
+  }
+}
+
+// Whether the entry is still there, its history has grown by this user's events alone, and nobody
+// else's name has been put on it or taken off.
+fn is_signed(was: Entry?, now: Entry?, user_id: Str) -> Bool {
+  after = now else return false
+  before = was
+    else return after.entered_by.all(id => id == user_id)
+      and after.history.size > 0
+      and after.history.all(it => it.user_id == user_id)
+  kept = before.history.size
+  after.history.size > kept
+    and after.history[..kept] == before.history[..]
+    and after.history[kept..].all(it => it.user_id == user_id)
+    and after.entered_by.all(id => id == user_id or before.entered_by.has(id))
+    and before.entered_by.all(id => id == user_id or after.entered_by.has(id))
 }

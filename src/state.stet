@@ -1,14 +1,16 @@
 // What the server saves. Rows are held in memory, and each change is synced to a log on disk before
 // the reply is sent. access.stet says who may see and do what, and rules.stet has the rules that
 // every change has to follow.
-part access, rules
+part access, entry_changes, rules
 
 import calls
+import time
 import unicode
 import server/backend { User }
 import server/members
 import server/saved_state
 import server/store
+import ../share/entry { Facts, Note, Status, name_key }
 import ../share/region { Region }
 import ./roles { Role }
 
@@ -27,11 +29,43 @@ pub RegionIndexes is store.Indexes<Text, SavedRegion> {
   }
 }
 
+pub type Step = entered | entered_again
+
+// One line of an entry's history.
+pub data Event { user_id: Text, at: Moment, step: Step, note: Note }
+
+pub data Entry {
+  region_id: Text,
+  facts: Facts,
+  status: Status = :waiting,
+  entered_by: List<Text>,  // User ids, in the order that they entered it.
+  history: List<Event>,
+}
+
+// Entries with the same identity are about the same thing.
+pub type Identity = (Text, Text, time.Date, time.Date, Text)
+
+fn identity(region_id: Str, facts: Facts) -> Identity {
+  (Text(region_id), Text(facts.kind.name), facts.first, facts.last, name_key(facts.name))
+}
+
+pub data EntryIndexes { region: store.Index<Text>, identity: store.Index<Identity> }
+
+pub EntryIndexes is store.Indexes<Text, Entry> {
+  fn add_keys(edit self, _id: Text, saved: Entry) {
+    @region.add(saved.region_id)
+
+    // The store refuses any change that would leave two open entries for the same thing.
+    if saved.status.is_open { @identity.add_unique(identity(saved.region_id, saved.facts)) }
+  }
+}
+
 // Only the names are public. Other modules get the rest of the rows from access.stet.
 pub type State {
   // By user id. Show these to others, and not email addresses.
   pub names: store.Table<Text, UserName> = store.Table(),
   regions: store.Table<Text, SavedRegion, store.InMemory, RegionIndexes> = store.Table(),  // by id
+  entries: store.Table<Text, Entry, store.InMemory, EntryIndexes> = store.Table(),         // by id
 }
 
 pub State is store.Tables

@@ -1,5 +1,6 @@
 // These tests break each rule in rules.stet on purpose. The mutations never do, so nothing else
 // would notice if a rule were weakened or removed.
+import ./entries { holiday }
 import ./regions { region_named }
 
 fn saved_region(name: Str) -> SavedRegion {
@@ -9,7 +10,27 @@ fn saved_region(name: Str) -> SavedRegion {
 fn sample_state() -> State {
   var sample = State {}
   sample.regions.insert("north", saved_region("North"))
+  sample.entries.insert("waiting", entry_by("ann", "Ascension Day"))
   sample
+}
+
+fn entry_by(user_id: Str, name: Str) -> Entry {
+  facts = holiday(name, "2027-05-06").facts()
+  Entry { region_id: "north", facts, entered_by: [user_id], history: [event_by(user_id)] }
+}
+
+fn event_by(user_id: Str) -> Event {
+  Event { user_id, at: Moment.epoch(), step: :entered, note: "" }
+}
+
+// Whether they may make this edit to an entry, if they add it to the history as they should.
+fn may_edit(user_id: Str, id: Str, make_edit: fn(edit Entry)) -> Bool {
+  is_allowed(user_id, current => {
+    _ = current.entries.update(id, saved => {
+      saved.history.push(event_by(user_id))
+      make_edit(edit saved)
+    })
+  })
 }
 
 // Lea is a desk lead, and everyone else is an analyst.
@@ -32,4 +53,25 @@ test "only a lead changes a region, and none is removed" {
   expect is_allowed("lea", current => current.regions.put(id, saved_region("South")))
   expect not is_allowed("ann", current => current.regions.put(id, saved_region("South")))
   expect not is_allowed("lea", current => current.regions.remove("north"))
+}
+
+test "an entry's history only grows, in the caller's own name" {
+  expect is_allowed("bo", current => current.entries.put("new", entry_by("bo", "May Day")))
+  expect not is_allowed("bo", current => current.entries.put("new", entry_by("ann", "May Day")))
+  expect not is_allowed(each("ann", "lea"), current => current.entries.remove("waiting"))
+
+  expect may_edit("bo", "waiting", it => it.entered_by.push("bo"))
+  expect not may_edit("bo", "waiting", it => it.entered_by.push("cy"))
+  expect not may_edit("lea", "waiting", it => it.entered_by.clear())
+  expect not may_edit("bo", "waiting", it => it.history.push(event_by("ann")))
+  expect not may_edit("ann", "waiting", it => { it.history[0].note = "Reworded" })
+  expect not may_edit("bo", "waiting", it => {
+    it.entered_by.push("bo")
+    it.history.truncate(1)
+  })
+}
+
+test "an entry's region exists" {
+  lost = Entry { ..entry_by("bo", "May Day"), region_id: "nowhere" }
+  expect not is_allowed("bo", current => current.entries.put("new", lost))
 }

@@ -1,0 +1,97 @@
+import tasks
+import server/scenarios { TestClient, anonymous, kill, start }
+import ./account { joined, signed_in }
+import ./main { play }
+import ./regions { add_region, date }
+
+pub fn holiday(name: Str, day: Str) -> Details {
+  Details { kind: :holiday, name, first: date(day) }
+}
+
+pub fn school_break(name: Str, first: Str, last: Str) -> Details {
+  Details { kind: :school_break, name, first: date(first), last: date(last) }
+}
+
+pub fn disruption(name: Str, first: Str, last: Str) -> Details {
+  Details { kind: :disruption, name, first: date(first), last: date(last) }
+}
+
+pub fn send_entry(analyst: TestClient, region_id: Str, details: Details) -> Entered {
+  analyst.send(Server.entries.enter(region_id, details, ""))
+}
+
+test "two analysts who enter the same holiday get one entry, however they type it" with scenarios {
+  play(() => {
+    (ann, bo, north) = (joined("ann"), joined("bo"), add_region(signed_in("admin"), "North"))
+    first = send_entry(ann, north, holiday("New Year's Day", "2028-01-01"))
+    second = send_entry(bo, north, holiday(" new years  day", "2028-01-01"))
+    third = send_entry(ann, north, holiday("NEW YEAR’S DAY", "2028-01-01"))
+    expect [first.outcome, second.outcome, third.outcome] == [:added, :merged, :already_yours]
+    expect second.id == first.id and third.id == first.id
+
+    [only] = ann.send(Server.entries.list(north)) else panic("there isn't just one")
+    expect only.entry.facts.name == "New Year's Day" and only.entered_by == ["ann", "bo"]
+  })
+}
+
+test "another name, date, kind or region makes another entry" with scenarios {
+  play(() => {
+    lead = signed_in("admin")
+    (north, south) = (add_region(lead, "North"), add_region(lead, "South"))
+    expect send_entry(lead, south, holiday("May Day", "2027-05-01")).outcome == :added
+    for details in [
+      holiday("May Day", "2027-05-01"),
+      holiday("May Day", "2028-05-01"),
+      holiday("Constitution Day", "2027-05-01"),
+      disruption("May Day", "2027-05-01", "2027-05-01"),
+      disruption("May Day", "2027-05-01", "2027-05-02"),
+    ] {
+      expect send_entry(lead, north, details).outcome == :added
+    }
+
+    expect lead.send(Server.entries.list(north)).size == 5
+  })
+}
+
+test "four analysts who enter a holiday at the same moment get one entry" with scenarios {
+  play(() => {
+    north = add_region(signed_in("admin"), "North")
+    analysts = ["ann", "bo", "cy", "di"].map(name => joined(name))
+    simulate(only: [], () => {
+      outcomes = tasks.map_index(4, i => {
+        send_entry(analysts[i], north, holiday("May Day", "2027-05-01")).outcome
+      })
+
+      expect outcomes.count(it => it == :added) == 1
+      [only] = analysts[0].send(Server.entries.list(north)) else panic("there isn't just one")
+      expect only.entered_by.sorted() == ["ann", "bo", "cy", "di"]
+    })
+  })
+}
+
+test "an entry outlasts a restart, and a twin that's entered afterward joins it" with scenarios {
+  play(() => {
+    (ann, bo, north) = (joined("ann"), joined("bo"), add_region(signed_in("admin"), "North"))
+    id = send_entry(ann, north, holiday("May Day", "2027-05-01")).id
+    kill()
+    start([])
+    expect send_entry(bo, north, holiday("May Day", "2027-05-01"))
+      == Entered { id, outcome: :merged }
+  })
+}
+
+test "an entry that makes no sense is refused, and so is a stranger's" with scenarios {
+  play(() => {
+    (ann, north) = (joined("ann"), add_region(signed_in("admin"), "North"))
+    may_day = holiday("May Day", "2027-05-01")
+    expect send_entry(ann, north, school_break("Summer", "2027-09-01", "2027-08-01")) fails e
+      and e.message == "The last day can't be before the first."
+    expect send_entry(ann, north, Details { ..may_day, last: date("2027-05-02") }) fails e
+      and e.message == "A holiday is one day. Enter each of its days."
+    expect send_entry(ann, north, holiday("???", "2027-05-01")) fails e
+      and e.message == "Give it a name with a word in it."
+    expect send_entry(ann, "nowhere", may_day) fails e and e.message == "There's no such region."
+    expect send_entry(anonymous(), north, may_day) fails e and e.kind is :signed_out
+    expect ann.send(Server.entries.list(north)).is_empty()
+  })
+}
