@@ -42,3 +42,47 @@ pub fn State.put_region(edit self, tx: saved_state.Tx, id: Str, take changed: Re
 pub fn State.entries_in(self, _user: User, region_id: Str) -> List<(Text, Entry)> {
   @entries.all_with_key(it => it.region, region_id).to_list()
 }
+
+pub fn State.entry(self, _user: User, id: Str) -> Entry {
+  @entries.get(id) else fail no_such_entry()
+}
+
+fn no_such_entry() -> calls.CallError { calls.not_found("There's no such entry.") }
+
+// The page offers these, so that it has no button that the server would refuse.
+pub fn allowed_actions(user: User, saved: Entry) -> List<Action> {
+  Action.all.filter(action => refusal(user.id, user.role, saved, action) is none)
+}
+
+// Returns the entry if the change's author may do `action` to it. Otherwise it says why not.
+fn State.entry_to(self, tx: saved_state.Tx, id: Str, action: Action) -> Entry {
+  saved = @entries.get(id) else fail no_such_entry()
+  if refusal(tx.user_id, tx.role, saved, action) is some(reason) { fail calls.forbidden(reason) }
+  saved
+}
+
+fn refusal(user_id: Str, rank: Int, saved: Entry, action: Action) -> Text? {
+  // The rules would all hold if everything were refused, so this claims exactly who may confirm.
+  claim if action is :confirm {
+    (result is none) == (is_lead(rank) and saved.status == :waiting)
+  }
+
+  if saved.status == :waiting and action == :retract { return "That entry hasn't been confirmed." }
+  if saved.status != (if action == :retract { Status.confirmed } else { Status.waiting }) {
+    return "That entry has already been {saved.status.name}."
+  }
+
+  is_theirs = saved.entered_by.has(user_id)
+  is_only_theirs = is_theirs and saved.entered_by.all(id => id == user_id)
+  Text(try role_refusal(action, is_lead(rank), is_theirs, is_only_theirs))
+}
+
+// The first row that matches wins.
+table role_refusal(action: Action, by_lead: Bool, is_theirs: Bool, is_only_theirs: Bool) -> Str? {
+  :withdraw | _     | true  | _     => none
+  :withdraw | _     | false | _     => "You can only withdraw what you entered."
+  _         | true  | _     | _     => none
+  :correct  | false | _     | true  => none
+  :correct  | false | _     | false => "Someone else entered this, so ask a desk lead to correct it."
+  _         | false | _     | _     => "Only a desk lead can decide that."
+}

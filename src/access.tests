@@ -2,10 +2,11 @@ import server/access_test { Customer }
 import server/scenarios { anonymous }
 import server/two_worlds
 import ./account { joined, signed_in }
-import ./entries { holiday, send_entry }
+import ./entries { holiday, seen_now, send_entry }
 import ./main { play }
 import ./people { invited }
 import ./regions { add_region }
+import ./review { add_confirmed }
 
 // The whole desk shares the almanac, so this tests the roles, and people who have left. It finds
 // each export by itself.
@@ -51,7 +52,12 @@ fn set_up_users(name: Str) -> Customer {
   (analyst, admin) = (joined(name), signed_in("admin"))
   ((lead, _), (leaver, leaver_id)) = (invited("lead-{name}", :lead), invited("left-{name}", :lead))
   admin.send(Server.people.set_disabled(leaver_id, true))
-  _ = send_entry(analyst, add_region(lead, name), holiday("{name} day", "2027-05-06"))
+  region_id = add_region(lead, name)
+  _ = send_entry(analyst, region_id, holiday("{name} day", "2027-05-06"))
+  mistaken = send_entry(analyst, region_id, holiday("{name} night", "2027-05-04")).id
+  lead.send(Server.review.reject(seen_now(lead, region_id, mistaken), "No such day"))
+  regretted = add_confirmed(lead, region_id, holiday("{name} eve", "2027-05-05"))
+  lead.send(Server.review.retract(seen_now(lead, region_id, regretted), "No such day"))
   Customer {
     people: [copy analyst],
     staff: [admin, copy lead],

@@ -1,8 +1,8 @@
 // The holidays, school breaks and disruptions that analysts enter.
-import calls
+import calls { Edit, Seen }
 import server/backend { Tx, User }
 import ../share/details { Details }
-import ../share/entry { Facts, Note, Status }
+import ../share/entry { Action, Facts, Note, Reason, Status }
 import ./account
 import ./state { State }
 
@@ -11,22 +11,22 @@ pub type Outcome = state.Outcome
 // An entry as someone saw it. A decision passes this back, and is refused if it's out of date.
 pub data SeenEntry { key id: Text, facts: Facts, status: Status }
 
-pub data ListedEntry { entry: SeenEntry, entered_by: List<Text> }
+pub data ListedEntry { entry: SeenEntry, entered_by: List<Text>, actions: List<Action> }
 
 pub data Entered { id: Text, outcome: Outcome }
 
-pub fn seen(id: Str, saved: state.Entry) -> SeenEntry {
+pub fn as_seen(id: Str, saved: state.Entry) -> SeenEntry {
   SeenEntry { id, facts: saved.facts, status: saved.status }
 }
 
-pub fn listed(db: State, id: Str, saved: state.Entry) -> ListedEntry {
+pub fn listed(db: State, user: User, id: Str, saved: state.Entry) -> ListedEntry {
   entered_by = saved.entered_by.map(user_id => account.name_of(db, user_id))
-  ListedEntry { entry: seen(id, saved), entered_by }
+  ListedEntry { entry: as_seen(id, saved), entered_by, actions: state.allowed_actions(user, saved) }
 }
 
 // Gives all of a region's entries, in the order that they were entered.
 export query list(user: User, db: State, region_id: Text) -> List<ListedEntry> {
-  db.entries_in(user, region_id).map(((id, saved)) => listed(db, id, saved))
+  db.entries_in(user, region_id).map(((id, saved)) => listed(db, user, id, saved))
 }
 
 export mutation enter(
@@ -38,6 +38,36 @@ export mutation enter(
 ) -> Entered {
   (id, outcome) = db.enter(edit tx, region_id, facts_of(details), note)
   Entered { id, outcome }
+}
+
+export mutation correct(
+  user: User,
+  edit db: State,
+  edit tx: Tx,
+  id: Text,
+  change: Edit<Details>,
+) -> Details {
+  facts = facts_of(change.over(Details(db.entry(user, id).facts)))
+  db.correct(tx, id, facts)
+  Details(facts)
+}
+
+export mutation withdraw(user: User, edit db: State, edit tx: Tx, seen: Seen<SeenEntry>) {
+  check_current(db, user, seen)
+  db.withdraw(tx, seen.value.id)
+}
+
+// Refuses a decision that was made on a screen that's out of date.
+pub fn check_current(db: State, user: User, seen: Seen<SeenEntry>) {
+  id = seen.value.id
+  saved = db.entry(user, id)
+  message = if saved.status == :waiting or saved.status == seen.value.status {
+    "That entry has been corrected since you saw it. Look at it again."
+  } else {
+    "That entry has already been {saved.status.name}."
+  }
+
+  seen.check_unchanged(as_seen(id, saved), message)
 }
 
 pub fn facts_of(details: Details) -> Facts {

@@ -20,6 +20,11 @@ pub fn send_entry(analyst: TestClient, region_id: Str, details: Details) -> Ente
   analyst.send(Server.entries.enter(region_id, details, ""))
 }
 
+pub fn seen_now(client: TestClient, region_id: Str, id: Str) -> Seen<SeenEntry> {
+  all = client.send(Server.entries.list(region_id))
+  Seen.of((all.first_where(it => it.entry.id == id) else panic("it isn't listed")).entry)
+}
+
 test "two analysts who enter the same holiday get one entry, however they type it" with scenarios {
   play(() => {
     (ann, bo, north) = (joined("ann"), joined("bo"), add_region(signed_in("admin"), "North"))
@@ -93,5 +98,43 @@ test "an entry that makes no sense is refused, and so is a stranger's" with scen
     expect send_entry(ann, "nowhere", may_day) fails e and e.message == "There's no such region."
     expect send_entry(anonymous(), north, may_day) fails e and e.kind is :signed_out
     expect ann.send(Server.entries.list(north)).is_empty()
+  })
+}
+
+test "an entry waits until everyone who entered it has withdrawn" with scenarios {
+  play(() => {
+    (ann, bo, north) = (joined("ann"), joined("bo"), add_region(signed_in("admin"), "North"))
+    may_day = holiday("May Day", "2027-05-01")
+    id = send_entry(ann, north, may_day).id
+    withdrawing = Server.entries.withdraw(seen_now(ann, north, id))
+    expect bo.send(withdrawing) fails e and e.message == "You can only withdraw what you entered."
+
+    _ = send_entry(bo, north, may_day)
+    ann.send(withdrawing)
+    expect seen_now(ann, north, id).value.status == :waiting
+    bo.send(withdrawing)
+    expect seen_now(ann, north, id).value.status == :withdrawn
+    expect send_entry(ann, north, may_day).outcome == :added
+  })
+}
+
+test "an analyst corrects only what's theirs alone, and never into a duplicate" with scenarios {
+  play(() => {
+    (ann, bo, lead) = (joined("ann"), joined("bo"), signed_in("admin"))
+    north = add_region(lead, "North")
+    (may_day, typo) = (holiday("May Day", "2027-05-01"), holiday("May Dy", "2027-05-01"))
+    (_, id) = (send_entry(bo, north, may_day), send_entry(ann, north, typo).id)
+    expect ann.send(Server.entries.correct(id, Edit.of(typo, may_day))) fails e
+      and e.message.contains("would be a duplicate")
+
+    labour_day = holiday("Labour Day", "2027-05-01")
+    expect bo.send(Server.entries.correct(id, Edit.of(typo, labour_day))) fails e
+      and e.message == "Someone else entered this, so ask a desk lead to correct it."
+    _ = ann.send(Server.entries.correct(id, Edit.of(typo, labour_day)))
+
+    expect send_entry(bo, north, labour_day).id == id
+    correcting = Server.entries.correct(id, Edit.of(labour_day, typo))
+    expect ann.send(correcting) fails e and e.kind is :forbidden
+    expect lead.send(correcting) == typo
   })
 }

@@ -45,6 +45,41 @@ fn State.merge_into(
   outcome
 }
 
+pub fn State.correct(edit self, tx: saved_state.Tx, id: Str, facts: Facts) {
+  var saved = @entry_to(tx, id, :correct)
+  if saved.facts == facts { return }
+  if @entries.find(it => it.identity, identity(saved.region_id, facts)) is some((twin_id, _))
+      and twin_id != id {
+    fail calls.invalid("That has been entered already, so this entry would be a duplicate.")
+  }
+
+  before = replace(edit saved.facts, facts)
+  @record(id, saved, event(tx, :corrected(before), ""))
+}
+
+// Takes the caller's name off an entry, which goes on waiting if anyone else has entered it too.
+pub fn State.withdraw(edit self, tx: saved_state.Tx, id: Str) {
+  var saved = @entry_to(tx, id, :withdraw)
+  saved.entered_by.retain(user_id => user_id != tx.user_id)
+  if saved.entered_by.is_empty() { saved.status = :withdrawn }
+  @record(id, saved, event(tx, :withdrew, ""))
+}
+
+pub fn State.confirm(edit self, tx: saved_state.Tx, id: Str) {
+  saved = @entry_to(tx, id, :confirm)
+  @record(id, Entry { ..saved, status: :confirmed }, event(tx, :confirmed, ""))
+}
+
+pub fn State.reject(edit self, tx: saved_state.Tx, id: Str, reason: Note) {
+  saved = @entry_to(tx, id, :reject)
+  @record(id, Entry { ..saved, status: :rejected }, event(tx, :rejected, reason))
+}
+
+pub fn State.retract(edit self, tx: saved_state.Tx, id: Str, reason: Note) {
+  saved = @entry_to(tx, id, :retract)
+  @record(id, Entry { ..saved, status: :retracted }, event(tx, :retracted, reason))
+}
+
 fn State.record(edit self, id: Str, take changed: Entry, take happened: Event) {
   changed.history.push(happened)
   @entries.put(id, changed)

@@ -21,6 +21,29 @@ pub State is saved_state.Stored {
     signed = entries.all_changes(before.entries, (_, was, now) => is_signed(was, now, tx.user_id))
     kept_signed = tx.keeps_rule("an entry's history only grows, in the caller's own name", signed)
     proved require kept_signed
+
+    in_order = entries.all_changes(before.entries, (_, was, now) => {
+      may_move(was?.status, now?.status, by_lead)
+    })
+
+    kept_in_order =
+      tx.keeps_rule("only a lead decides an entry, and a closed one stays so", in_order)
+    proved require kept_in_order
+
+    fixed = entries.all_changes(before.entries, (_, was, now) => {
+      keeps_facts(was, now, tx.user_id, by_lead)
+    })
+
+    kept_fixed = tx.keeps_rule("only a waiting entry is corrected, by its author or a lead", fixed)
+    proved require kept_fixed
+
+    withdrawn_by_all = entries.all_new_values(
+      before.entries,
+      it => it.status == :withdrawn and not it.entered_by.is_empty(),
+      is_still_wanted => not is_still_wanted,
+    )
+    kept_withdrawn = tx.keeps_rule("nobody withdraws an entry for someone else", withdrawn_by_all)
+    proved require kept_withdrawn
   }
 
   fn invariants(before: State, after: State, edit checks: saved_state.Checks) {
@@ -46,4 +69,22 @@ fn is_signed(was: Entry?, now: Entry?, user_id: Str) -> Bool {
     and after.history[kept..].all(it => it.user_id == user_id)
     and after.entered_by.all(id => id == user_id or before.entered_by.has(id))
     and before.entered_by.all(id => id == user_id or after.entered_by.has(id))
+}
+
+// An entry's status is none before it's added.
+table may_move(was: Status?, now: Status?, by_lead: Bool) -> Bool {
+  none             | some(:waiting)                      | _    => true
+  some(:waiting)   | some(:waiting) or some(:withdrawn)  | _    => true
+  some(:waiting)   | some(:confirmed) or some(:rejected) | true => true
+  some(:confirmed) | some(:confirmed)                    | _    => true
+  some(:confirmed) | some(:retracted)                    | true => true
+  _                | _                                   | _    => false
+}
+
+fn keeps_facts(was: Entry?, now: Entry?, user_id: Str, by_lead: Bool) -> Bool {
+  (some(before), some(after)) = (was, now) else return true
+  may_correct = before.status == :waiting
+    and after.status == :waiting
+    and (by_lead or before.entered_by.all(id => id == user_id))
+  after.region_id == before.region_id and (after.facts == before.facts or may_correct)
 }

@@ -10,7 +10,7 @@ import server/backend { User }
 import server/members
 import server/saved_state
 import server/store
-import ../share/entry { Facts, Note, Status, name_key }
+import ../share/entry { Action, Facts, Note, Status, name_key }
 import ../share/region { Region }
 import ./roles { Role }
 
@@ -29,7 +29,14 @@ pub RegionIndexes is store.Indexes<Text, SavedRegion> {
   }
 }
 
-pub type Step = entered | entered_again
+pub type Step =
+  | entered
+  | entered_again
+  | corrected(was: Facts)
+  | withdrew
+  | confirmed
+  | rejected
+  | retracted
 
 // One line of an entry's history.
 pub data Event { user_id: Text, at: Moment, step: Step, note: Note }

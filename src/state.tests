@@ -10,7 +10,14 @@ fn saved_region(name: Str) -> SavedRegion {
 fn sample_state() -> State {
   var sample = State {}
   sample.regions.insert("north", saved_region("North"))
+  sample.regions.insert("west", saved_region("West"))
   sample.entries.insert("waiting", entry_by("ann", "Ascension Day"))
+  shared = Entry { ..entry_by("ann", "Father's Day"), entered_by: ["ann", "bo"] }
+  sample.entries.insert("shared", shared)
+  for status in [Status.confirmed, :rejected, :withdrawn, :retracted] {
+    sample.entries.insert(status.name, Entry { ..entry_by("ann", status.title), status })
+  }
+
   sample
 }
 
@@ -74,4 +81,45 @@ test "an entry's history only grows, in the caller's own name" {
 test "an entry's region exists" {
   lost = Entry { ..entry_by("bo", "May Day"), region_id: "nowhere" }
   expect not is_allowed("bo", current => current.entries.put("new", lost))
+}
+
+test "only a lead decides an entry, and a closed one stays so" {
+  for (id, status) in [
+    ("waiting", Status.confirmed),
+    ("waiting", :rejected),
+    ("confirmed", :retracted),
+  ] {
+    expect may_edit("lea", id, it => { it.status = status })
+    expect not may_edit("ann", id, it => { it.status = status })
+  }
+
+  for id in ["confirmed", "rejected", "withdrawn", "retracted"] {
+    expect not may_edit("lea", id, it => { it.status = :waiting })
+    expect may_edit("lea", id, it => { it.status = :confirmed }) == (id == "confirmed")
+  }
+
+  born_confirmed = Entry { ..entry_by("lea", "May Day"), status: :confirmed }
+  expect not is_allowed("lea", current => current.entries.put("new", born_confirmed))
+}
+
+test "only a waiting entry is corrected, by its author or a lead" {
+  expect may_edit(each("ann", "lea"), "waiting", it => { it.facts.name = "Other" })
+  expect not may_edit("bo", each("waiting", "shared"), it => { it.facts.name = "Other" })
+  expect not may_edit("lea", "confirmed", it => { it.facts.name = "Other" })
+  expect not may_edit("lea", "waiting", it => { it.region_id = "west" })
+  expect not may_edit("lea", "waiting", it => {
+    it.facts.name = "Other"
+    it.status = :confirmed
+  })
+}
+
+test "nobody withdraws an entry for someone else" {
+  for id in ["waiting", "shared"] {
+    is_withdrawn = may_edit("ann", id, it => {
+      it.entered_by.retain(user_id => user_id != "ann")
+      it.status = :withdrawn
+    })
+
+    expect is_withdrawn == (id == "waiting")
+  }
 }

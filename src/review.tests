@@ -1,0 +1,83 @@
+import calls { Edit }
+import tasks
+import server/scenarios { TestClient }
+import ../share/details { Details }
+import ./account { joined, signed_in }
+import ./entries { holiday, seen_now, send_entry }
+import ./main { play }
+import ./people { invited }
+import ./regions { add_region }
+
+// Has a lead enter something and confirm it, and returns its id.
+pub fn add_confirmed(lead: TestClient, region_id: Str, details: Details) -> Text {
+  id = send_entry(lead, region_id, details).id
+  lead.send(Server.review.confirm(seen_now(lead, region_id, id)))
+  id
+}
+
+test "only a lead confirms, rejects or retracts" with scenarios {
+  play(() => {
+    (ann, (lea, _)) = (joined("ann"), invited("lea", :lead))
+    north = add_region(lea, "North")
+    id = send_entry(ann, north, holiday("May Day", "2027-05-01")).id
+    (waiting, refusal) = (seen_now(ann, north, id), "Only a desk lead can decide that.")
+    expect ann.send(Server.entries.list(north))[0].actions == [:correct, :withdraw]
+    expect lea.send(Server.entries.list(north))[0].actions == [:correct, :confirm, :reject]
+    expect ann.send(Server.review.confirm(waiting)) fails e and e.message == refusal
+    expect ann.send(Server.review.reject(waiting, "No")) fails e and e.message == refusal
+    expect lea.send(Server.review.retract(waiting, "No")) fails e
+      and e.message == "That entry hasn't been confirmed."
+
+    lea.send(Server.review.confirm(waiting))
+    confirmed = seen_now(ann, north, id)
+    expect ann.send(Server.entries.list(north))[0].actions.is_empty()
+    expect ann.send(Server.review.retract(confirmed, "No")) fails e and e.message == refusal
+    lea.send(Server.review.retract(confirmed, "Not in this region"))
+    expect seen_now(ann, north, id).value.status == :retracted
+  })
+}
+
+test "a lead confirms only what they saw, and it can't change afterward" with scenarios {
+  play(() => {
+    (ann, lead) = (joined("ann"), signed_in("admin"))
+    north = add_region(lead, "North")
+    (first, second) = (holiday("May Day", "2027-05-01"), holiday("May Day", "2027-05-03"))
+    id = send_entry(ann, north, first).id
+    stale = seen_now(lead, north, id)
+    _ = ann.send(Server.entries.correct(id, Edit.of(first, second)))
+    expect lead.send(Server.review.confirm(stale)) fails e
+      and e.message == "That entry has been corrected since you saw it. Look at it again."
+
+    lead.send(Server.review.confirm(seen_now(lead, north, id)))
+    for client in [copy ann, lead] {
+      expect client.send(Server.entries.correct(id, Edit.of(second, first))) fails e
+        and e.message == "That entry has already been confirmed."
+    }
+
+    expect ann.send(Server.entries.withdraw(seen_now(ann, north, id))) fails e
+      and e.message == "That entry has already been confirmed."
+    expect send_entry(joined("bo"), north, second).outcome == :already_confirmed
+    expect seen_now(ann, north, id).value.status == :confirmed
+  })
+}
+
+test "of a confirmation, a rejection and a withdrawal at once, just one is made" with scenarios {
+  play(() => {
+    (ann, admin, (lea, _)) = (joined("ann"), signed_in("admin"), invited("lea", :lead))
+    north = add_region(lea, "North")
+    simulate(only: [], () => {
+      id = send_entry(ann, north, holiday("May Day", "2027-05-01")).id
+      seen = seen_now(lea, north, id)
+      racers = [
+        lea.new_call(Server.review.confirm(seen)),
+        admin.new_call(Server.review.reject(seen, "Wrong date")),
+        ann.new_call(Server.entries.withdraw(seen)),
+      ]
+
+      have_won = tasks.map_index(3, i => racers[i].send().status() < 300)
+      status = seen_now(lea, north, id).value.status
+      expect have_won == [status == :confirmed, status == :rejected, status == :withdrawn]
+      expect status != :waiting
+    })
+  })
+}
