@@ -86,3 +86,36 @@ table role_refusal(action: Action, by_lead: Bool, is_theirs: Bool, is_only_their
   :correct  | false | _     | false => "Someone else entered this, so ask a desk lead to correct it."
   _         | false | _     | _     => "Only a desk lead can decide that."
 }
+
+// ## Results
+
+// Labels and comparisons read the entries only through this.
+pub fn State.almanac(self, user: User, region_id: Str) -> Almanac {
+  claim if succeeds {
+    @regions.row(region_id)?.region.weekend == result.weekend
+      and (every period in result.periods {
+        any id: Text {
+          @entries.row(id) is some(saved) and counts_in(region_id, saved, period)
+        }
+      })
+  }
+
+  claim if succeeds {
+    every id: Text {
+      if @entries.row(id) is some(saved)
+          and saved.region_id == region_id
+          and saved.status == :confirmed {
+        result.periods.has(Period(saved.facts))
+      }
+    }
+  }
+
+  weekend = @region(user, region_id).region.weekend
+  rows = @entries_in(user, region_id)
+  prove every row in rows { @entries.row(row.0) == some(row.1) and row.1.region_id == region_id }
+  Almanac(weekend, rows.map(row => row.1))
+}
+
+spec fn counts_in(region_id: Str, saved: Entry, period: Period) -> Bool {
+  saved.region_id == region_id and saved.status == :confirmed and period == Period(saved.facts)
+}

@@ -12,6 +12,7 @@ import server/saved_state
 import server/store
 import ../share/entry { Action, Facts, Note, Status, name_key }
 import ../share/region { Region }
+import ./almanac { Almanac, Period }
 import ./roles { Role }
 
 // A form shows the message that follows each `where`.

@@ -1,0 +1,130 @@
+// A region's almanac has its weekend and its confirmed entries, and works out each day's labels.
+// Days are numbered here, as by `Date.day_number`, so the day after `day` is `day + 1`.
+import ../share/entry { Facts, Kind, name_key }
+import ../share/region { Weekend }
+import ./state { Entry }
+
+// A holiday is known by its name's key, so that it matches however it was spelled in another year.
+pub type Label = working_day | weekend | bridge_day | school_break | holiday(key: Text)
+
+// What one confirmed entry says.
+pub data Period { kind: Kind, name: Text, key: Text, first: Int, last: Int }
+
+pub fn Period.new(facts: Facts) -> Period {
+  Period {
+    kind: facts.kind,
+    name: facts.name,
+    key: name_key(facts.name),
+    first: facts.first.day_number(),
+    last: facts.last.day_number(),
+  }
+}
+
+pub type Almanac { pub readonly weekend: Weekend, pub readonly periods: List<Period> }
+
+pub fn Almanac.new(weekend: Weekend, entries: [Entry]) -> Almanac {
+  claim result.weekend == weekend
+  claim every period in result.periods {
+    any saved in entries { saved.status == :confirmed and period == Period(saved.facts) }
+  }
+
+  claim every saved in entries {
+    if saved.status == :confirmed { result.periods.has(Period(saved.facts)) }
+  }
+
+  confirmed = entries.filter(saved => saved.status == :confirmed)
+  Almanac { weekend, periods: confirmed.map(saved => Period(saved.facts)) }
+}
+
+// Labels and comparisons are worked out from an Almanac alone, so an entry that leaves it as it was
+// can't affect them.
+pub proof fn unconfirmed_entries_change_nothing(
+  weekend: Weekend,
+  earlier: List<Entry>,
+  unconfirmed: Entry,
+  later: List<Entry>,
+) {
+  require unconfirmed.status != :confirmed and earlier.size + later.size < Size.max_items()
+  claim Almanac(weekend, earlier + [unconfirmed] + later) == Almanac(weekend, earlier + later)
+}
+
+pub fn Almanac.labels(self, day: Int) -> List<Label> {
+  spec is_working = not is_off(@weekend, day) and not @records(:holiday, day)
+  spec follows_holiday = @records(:holiday, day - 1) and is_off(@weekend, day + 1)
+  spec precedes_holiday = is_off(@weekend, day - 1) and @records(:holiday, day + 1)
+  claim not result.is_empty()
+  claim result.has(:working_day) == is_working
+  claim result.has(:weekend) == is_off(@weekend, day)
+  claim result.has(:bridge_day) == (is_working and (follows_holiday or precedes_holiday))
+  claim result.has(:school_break) == @records(:school_break, day)
+  claim every key: Text {
+    result.has(:holiday(key)) == (any it in @periods {
+      it.kind == :holiday and it.key == key and it.first <= day <= it.last
+    })
+  }
+
+  var labels = List<Label>()
+  for holiday in @on(day, :holiday) {
+    if not labels.has(:holiday(holiday.key)) { labels.push(:holiday(holiday.key)) }
+  }
+
+  if @is_weekend(day) {
+    labels.push(:weekend)
+  } else if labels.is_empty() {
+    labels.push(:working_day)
+    if @is_squeezed(day) { labels.push(:bridge_day) }
+  }
+
+  if @has(day, :school_break) { labels.push(:school_break) }
+  labels
+}
+
+// Returns the periods of one kind that include `day`.
+pub fn Almanac.on(self, day: Int, kind: Kind) -> List<Period> {
+  @periods.filter(it => it.covers(day, kind))
+}
+
+fn Almanac.has(self, day: Int, kind: Kind) -> Bool { @periods.any(it => it.covers(day, kind)) }
+
+fn Period.covers(self, day: Int, kind: Kind) -> Bool { @first <= day <= @last and @kind == kind }
+
+fn Almanac.is_squeezed(self, day: Int) -> Bool {
+  (@is_weekend(day + 1) and @has(day - 1, :holiday))
+    or (@is_weekend(day - 1) and @has(day + 1, :holiday))
+}
+
+fn Almanac.is_weekend(self, day: Int) -> Bool {
+  // Day 0 was a Thursday, and Monday is 1 here.
+  is_weekend_day(@weekend, (day + 3).floor_mod(7) + 1)
+}
+
+table is_weekend_day(weekend: Weekend, weekday: Int) -> Bool {
+  :saturday_and_sunday | 6 or 7 => true
+  :friday_and_saturday | 5 or 6 => true
+  :thursday_and_friday | 4 or 5 => true
+  :friday_only         | 5      => true
+  :saturday_only       | 6      => true
+  :sunday_only         | 7      => true
+  _                    | _      => false
+}
+
+// ## What the claims mean
+// These share nothing with the code above, so that one slip can't change both.
+
+pub spec fn Almanac.records(self, kind: Kind, day: Int) -> Bool {
+  any it in @periods { it.kind == kind and it.first <= day and day <= it.last }
+}
+
+spec fn is_off(weekend: Weekend, day: Int) -> Bool {
+  // Days 0 to 3 were Thursday 1 to Sunday 4 January 1970.
+  since = day.floor_mod(7)
+  (thursday, friday, saturday, sunday) = (since == 0, since == 1, since == 2, since == 3)
+  match weekend {
+    :saturday_and_sunday => saturday or sunday
+    :friday_and_saturday => friday or saturday
+    :thursday_and_friday => thursday or friday
+    :friday_only => friday
+    :saturday_only => saturday
+    :sunday_only => sunday
+  }
+}
