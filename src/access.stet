@@ -112,7 +112,10 @@ pub fn State.almanac(self, user: User, region_id: Str) -> Almanac {
 
   weekend = @region(user, region_id).region.weekend
   rows = @entries_in(user, region_id)
-  prove every row in rows { @entries.row(row.0) == some(row.1) and row.1.region_id == region_id }
+  prove every row in rows {
+    @entries.row(row.0) == some(row.1) and row.1.region_id == region_id
+  }
+
   Almanac(weekend, rows.map(row => row.1))
 }
 

@@ -1,5 +1,6 @@
 // A region's almanac has its weekend and its confirmed entries, and works out each day's labels.
 // Days are numbered here, as by `Date.day_number`, so the day after `day` is `day + 1`.
+import time { DayNumber }
 import ../share/entry { Facts, Kind, name_key }
 import ../share/region { Weekend }
 import ./state { Entry }
@@ -48,7 +49,7 @@ pub proof fn unconfirmed_entries_change_nothing(
   claim Almanac(weekend, earlier + [unconfirmed] + later) == Almanac(weekend, earlier + later)
 }
 
-pub fn Almanac.labels(self, day: Int) -> List<Label> {
+pub fn Almanac.labels(self, day: DayNumber) -> List<Label> {
   spec is_working = not is_off(@weekend, day) and not @records(:holiday, day)
   spec follows_holiday = @records(:holiday, day - 1) and is_off(@weekend, day + 1)
   spec precedes_holiday = is_off(@weekend, day - 1) and @records(:holiday, day + 1)
@@ -57,17 +58,9 @@ pub fn Almanac.labels(self, day: Int) -> List<Label> {
   claim result.has(:weekend) == is_off(@weekend, day)
   claim result.has(:bridge_day) == (is_working and (follows_holiday or precedes_holiday))
   claim result.has(:school_break) == @records(:school_break, day)
-  claim every key: Text {
-    result.has(:holiday(key)) == (any it in @periods {
-      it.kind == :holiday and it.key == key and it.first <= day <= it.last
-    })
-  }
+  claim every key: Text { result.has(:holiday(key)) == @records_holiday(key, day) }
 
-  var labels = List<Label>()
-  for holiday in @on(day, :holiday) {
-    if not labels.has(:holiday(holiday.key)) { labels.push(:holiday(holiday.key)) }
-  }
-
+  var labels = @holiday_labels(day)
   if @is_weekend(day) {
     labels.push(:weekend)
   } else if labels.is_empty() {
@@ -77,6 +70,14 @@ pub fn Almanac.labels(self, day: Int) -> List<Label> {
 
   if @has(day, :school_break) { labels.push(:school_break) }
   labels
+}
+
+fn Almanac.holiday_labels(self, day: DayNumber) -> List<Label> {
+  claim result.all(label => label is :holiday(_))
+  claim result.is_empty() == not @records(:holiday, day)
+  claim every key: Text { result.has(:holiday(key)) == @records_holiday(key, day) }
+
+  @on(day, :holiday).map(holiday => Label.holiday(holiday.key))
 }
 
 // Returns the periods of one kind that include `day`.
@@ -94,6 +95,8 @@ fn Almanac.is_squeezed(self, day: Int) -> Bool {
 }
 
 fn Almanac.is_weekend(self, day: Int) -> Bool {
+  claim result == is_off(@weekend, day)
+
   // Day 0 was a Thursday, and Monday is 1 here.
   is_weekend_day(@weekend, (day + 3).floor_mod(7) + 1)
 }
@@ -113,6 +116,12 @@ table is_weekend_day(weekend: Weekend, weekday: Int) -> Bool {
 
 pub spec fn Almanac.records(self, kind: Kind, day: Int) -> Bool {
   any it in @periods { it.kind == kind and it.first <= day and day <= it.last }
+}
+
+spec fn Almanac.records_holiday(self, key: Text, day: Int) -> Bool {
+  any it in @periods {
+    it.kind == :holiday and it.key == key and it.first <= day <= it.last
+  }
 }
 
 spec fn is_off(weekend: Weekend, day: Int) -> Bool {

@@ -1,0 +1,168 @@
+// Finds the past days that are fit to compare with a chosen one.
+import time { Date, DayNumber }
+import ./almanac { Almanac, Label }
+
+pub data Search {
+  chosen: Date,
+  records_begin: DayNumber,
+  today: DayNumber,
+  same_weekday: Bool = false,
+}
+
+// Why a day is left out: a disruption's name, or a label that it and the chosen day don't share.
+pub type Objection = disrupted(Text) | has(Label) | lacks(Label)
+
+// `offset` is how many days later in the year it is than the chosen day.
+pub data PastDay { day: DayNumber, offset: Int, objections: List<Objection> }
+
+pub data Comparison { matches: List<PastDay>, left_out: List<PastDay> }
+
+pub fn compare(almanac: Almanac, search: Search) -> Comparison {
+  spec chosen = search.chosen.day_number()
+  claim every past in result.matches {
+    is_searched(search, past.day) and is_fit(almanac, chosen, past.day)
+  }
+
+  claim every past in result.left_out {
+    is_searched(search, past.day)
+      and not is_fit(almanac, chosen, past.day)
+      and not past.objections.is_empty()
+      and past.objections.all(objection => is_true(almanac, chosen, past.day, objection))
+  }
+
+  claim every day: DayNumber {
+    if is_searched(search, day) {
+      result.matches.any(past => past.day == day) or result.left_out.any(past => past.day == day)
+    }
+  }
+
+  claim every past in result.matches { past.offset == offset_in_year(search.chosen, past.day) }
+  claim every i in 1..result.matches.size {
+    result.matches[i - 1].offset.abs() <= result.matches[i].offset.abs()
+  }
+
+  // Whatever the labels say, an analyst must never be handed a holiday to compare with a day that
+  // isn't one, nor the other way round.
+  claim every past in result.matches {
+    almanac.records(:holiday, past.day) == almanac.records(:holiday, chosen)
+  }
+
+  judged = judge_each_day(almanac, search)
+  Comparison {
+    matches: nearest_first(judged.filter(past => past.objections.is_empty())),
+    left_out: nearest_first(judged.filter(past => not past.objections.is_empty())),
+  }
+}
+
+fn judge_each_day(almanac: Almanac, search: Search) -> List<PastDay> {
+  claim result.all(past => is_judged(almanac, search, past))
+  claim every day: DayNumber {
+    if is_searched(search, day) { result.any(it => it.day == day) }
+  }
+
+  chosen = search.chosen.day_number()
+  wanted = almanac.labels(chosen)
+  var judged = List<PastDay>()
+  for day in search.records_begin..min(search.today, chosen) {
+    invariant judged.all(past => is_judged(almanac, search, past))
+    invariant every earlier: DayNumber {
+      if earlier < day and is_searched(search, earlier) { judged.any(it => it.day == earlier) }
+    }
+
+    if search.same_weekday and (chosen - day) % 7 != 0 { continue }
+    offset = offset_in_year(search.chosen, day)
+    judged.push(PastDay { day, offset, objections: objections_to(almanac, chosen, wanted, day) })
+  }
+
+  judged
+}
+
+// `wanted` has the chosen day's labels, so that they're worked out only once.
+fn objections_to(
+  almanac: Almanac,
+  chosen: DayNumber,
+  wanted: List<Label>,
+  day: DayNumber,
+) -> List<Objection> {
+  proved require wanted == almanac.labels(chosen)
+  claim result.is_empty() == is_fit(almanac, chosen, day)
+  claim result.all(objection => is_true(almanac, chosen, day, objection))
+  claim if result.is_empty() {
+    almanac.records(:holiday, day) == almanac.records(:holiday, chosen)
+  }
+
+  proof shares_holidays(almanac, chosen, day)
+  proof shares_holidays(almanac, day, chosen)
+  labels = almanac.labels(day)
+  disruptions = almanac.on(day, :disruption).map(it => Objection.disrupted(it.name))
+  extra = labels.filter(label => not wanted.has(label)).map(label => Objection.has(label))
+  missing = wanted.filter(label => not labels.has(label)).map(label => Objection.lacks(label))
+  disruptions + extra + missing
+}
+
+fn nearest_first(days: [PastDay]) -> List<PastDay> {
+  claim result.all(past => days.has(past)) and days.all(past => result.has(past))
+  claim every i in 1..result.size { result[i - 1].offset.abs() <= result[i].offset.abs() }
+
+  days.sorted_by(past => (past.offset.abs(), -past.day))
+}
+
+// Counts the days to `day` from the closest anniversary of `chosen`, which may be across New Year.
+pub fn offset_in_year(chosen: Date, day: DayNumber) -> Int {
+  year = Date.from_day_number(day).year
+  offsets = [year - 1, year, year + 1].filter_map(it => day - (try anniversary(chosen, it)))
+  offsets.min_by(offset => offset.abs()) else panic("the day's own year has an anniversary")
+}
+
+// In a year with no 29 February, its anniversary is the 28th.
+pub fn anniversary(chosen: Date, year: Int) -> DayNumber? {
+  (try Date.of(year, chosen.month, 1)).with_day(chosen.day).day_number()
+}
+
+// ## What the claims mean
+
+spec fn is_searched(search: Search, day: Int) -> Bool {
+  chosen = search.chosen.day_number()
+  search.records_begin <= day < search.today
+    and day < chosen
+    and (not search.same_weekday or day.floor_mod(7) == chosen.floor_mod(7))
+}
+
+spec fn is_judged(almanac: Almanac, search: Search, past: PastDay) -> Bool {
+  chosen = search.chosen.day_number()
+  is_searched(search, past.day)
+    and past.offset == offset_in_year(search.chosen, past.day)
+    and past.objections.is_empty() == is_fit(almanac, chosen, past.day)
+    and past.objections.all(objection => is_true(almanac, chosen, past.day, objection))
+    and (if past.objections.is_empty() {
+      almanac.records(:holiday, past.day) == almanac.records(:holiday, chosen)
+    })
+}
+
+spec fn is_fit(almanac: Almanac, chosen: DayNumber, day: DayNumber) -> Bool {
+  (wanted, labels) = (almanac.labels(chosen), almanac.labels(day))
+  labels.all(label => wanted.has(label))
+    and wanted.all(label => labels.has(label))
+    and not almanac.records(:disruption, day)
+}
+
+spec fn is_true(almanac: Almanac, chosen: DayNumber, day: DayNumber, objection: Objection) -> Bool {
+  match objection {
+    :disrupted(name) => any it in almanac.periods {
+      it.kind == :disruption and it.name == name and it.first <= day <= it.last
+    }
+    :has(label) => almanac.labels(day).has(label) and not almanac.labels(chosen).has(label)
+    :lacks(label) => almanac.labels(chosen).has(label) and not almanac.labels(day).has(label)
+  }
+}
+
+proof fn shares_holidays(almanac: Almanac, one: DayNumber, other: DayNumber) {
+  claim if almanac.records(:holiday, one)
+      and almanac.labels(one).all(label => almanac.labels(other).has(label)) {
+    almanac.records(:holiday, other)
+  }
+
+  if almanac.on(one, :holiday).first() is some(holiday) {
+    prove almanac.labels(one).has(:holiday(holiday.key))
+  }
+}
