@@ -24,3 +24,10 @@
 .sign-in-again > .row { order: -1 }
 .sign-in-again::backdrop { background: var(--background) }
 fieldset[name=code] { display: contents }
+
+/* A region's screens */
+.nav-heading { padding: 1rem .6rem .25rem; color: var(--muted-foreground); font-size: .72rem; font-weight: 600; letter-spacing: .06em; text-transform: uppercase }
+.sections { display: flex; gap: 1.5rem; overflow-x: auto; border-bottom: 1px solid var(--border) }
+.sections a { padding-block: .5rem; border-bottom: 2px solid transparent; color: var(--muted-foreground); font-weight: 500; text-decoration: none; white-space: nowrap }
+.sections a:hover { color: var(--foreground) }
+.sections a[aria-current] { border-color: var(--primary); color: var(--foreground) }

@@ -1,3 +1,4 @@
+import calls { Edit }
 import server/access_test { Customer }
 import server/scenarios { anonymous }
 import server/two_worlds
@@ -5,7 +6,7 @@ import ./account { joined, signed_in }
 import ./entries { holiday, seen_now, send_entry }
 import ./main { play }
 import ./people { invited }
-import ./regions { add_region }
+import ./regions { add_region, region_named }
 import ./review { add_confirmed }
 
 // The whole desk shares the almanac, so this tests the roles, and people who have left. It finds
@@ -38,7 +39,7 @@ const only_for_admins = """
 
 const only_for_leads = """
   /_calls/* except /_calls/account/* /_calls/reset/* /_calls/session /_calls/sign_out
-  /_calls/regions/list /_calls/entries/*
+  /_calls/regions/list /_calls/regions/one /_calls/regions/time_zones /_calls/entries/*
   """
 
 const only_for_the_desk = """
@@ -53,6 +54,8 @@ fn set_up_users(name: Str) -> Customer {
   ((lead, _), (leaver, leaver_id)) = (invited("lead-{name}", :lead), invited("left-{name}", :lead))
   admin.send(Server.people.set_disabled(leaver_id, true))
   region_id = add_region(lead, name)
+  (before, after) = (region_named(name), region_named("{name} coast"))
+  _ = lead.send(Server.regions.update(region_id, Edit.of(before, after)))
   _ = send_entry(analyst, region_id, holiday("{name} day", "2027-05-06"))
   mistaken = send_entry(analyst, region_id, holiday("{name} night", "2027-05-04")).id
   lead.send(Server.review.reject(seen_now(lead, region_id, mistaken), "No such day"))

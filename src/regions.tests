@@ -3,6 +3,7 @@ import time
 import server/scenarios { TestClient, anonymous }
 import ./account { joined, signed_in }
 import ./main { play }
+import ./people { invited }
 
 pub fn date(text: Str) -> time.Date { time.Date.parse(text) else panic("that isn't a date") }
 
@@ -35,5 +36,50 @@ test "the desk lists its regions by name" with scenarios, test_tabs {
     expect lead.open_tab("/").is_visible("There are no regions yet")
     for name in ["Saxony", "bavaria", "Hesse"] { _ = add_region(lead, name) }
     expect lead.open_tab("/").texts(css("main h2")) == ["bavaria", "Hesse", "Saxony"]
+  })
+}
+
+test "a lead adds a region by the form" with scenarios, test_tabs {
+  play(() => {
+    tab = invited("lea", :lead).0.open_tab("/")
+    tab.click("Add a region")
+    tab.type("Name", "Riyadh")
+    tab.type("Weekend", "friday_and_saturday")
+    tab.type("Time zone", "riy")
+    tab.type("Records begin", "2020-01-01")
+    tab.click("Add region")
+    expect tab.is_visible("Choose a time zone from the list, such as Europe/Berlin.")
+    tab.type("Time zone", "riya")
+    tab.click(css("[role=option]", text: "Asia/Riyadh"))
+    tab.click("Add region")
+    expect tab.texts(css("hgroup > *"))
+      == ["Riyadh", "Weekend: Friday and Saturday · Records begin Jan 1, 2020"]
+  })
+}
+
+test "a lead changes a region, and an analyst can't" with scenarios, test_tabs {
+  play(() => {
+    (ann, (lea, _)) = (joined("ann"), invited("lea", :lead))
+    id = add_region(lea, "North")
+    expect not ann.open_tab("/").is_visible("Add a region")
+    expect not ann.open_tab("/regions/{id}/settings").is_visible("Save")
+    renaming = Server.regions.update(id, Edit.of(region_named("North"), region_named("South")))
+    expect ann.send(renaming) fails e and e.kind is :forbidden
+
+    tab = lea.open_tab("/regions/{id}/settings")
+    tab.type("Weekend", "sunday_only")
+    tab.click("Save")
+    expect ann.send(Server.regions.one(id)).region.weekend == :sunday_only
+    expect lea.send(renaming) fails e and e.code == "changed_elsewhere"
+  })
+}
+
+test "today is the region's own" with scenarios {
+  play(() => {
+    lead = signed_in("admin")
+    hawaii = Region { ..region_named("Hawaii"), time_zone: "Pacific/Honolulu" }
+    ids = [lead.send(Server.regions.add(hawaii)), add_region(lead, "Bavaria")]
+    expect ids.map(id => "{lead.send(Server.regions.one(id)).today}")
+      == ["2027-02-28", "2027-03-01"]
   })
 }

@@ -1,11 +1,19 @@
 // The first screen, which has a card for each region.
+import icons { Icon }
+import ../../src/account
 import ../../src/regions
 import ./layout { Shell }
 
 view DeskScreen() at "/" in Shell {
   live all_regions = await Server.regions.list()
+  live is_lead = await Server.account.is_lead()
 
-  <header><h1>"The desk"</h1></header>
+  <header>
+    <h1>"The desk"</h1>
+    if @is_lead {
+      <a class="button" href="/new-region"><Icon name={icons.plus}/>"Add a region"</a>
+    }
+  </header>
   if @all_regions.is_empty() {
     <div class="empty"><h2>"There are no regions yet"</h2></div>
   }

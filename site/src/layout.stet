@@ -2,7 +2,11 @@
 import avatar { Avatar }
 import icons { Icon }
 import router
+import widgets/dialog
+import widgets/toasts
+import widgets/tooltips
 import ../../src/account
+import ../../src/regions
 import ./sign_in { SignInAgain }
 
 // Goes around every screen.
@@ -33,6 +37,7 @@ pub view Porch(children: view()) in Layout {
 pub view Shell(children: view()) in Layout {
   live name = await Server.account.my_name()
   live is_lead = await Server.account.is_lead()
+  live all_regions = await Server.regions.list()
 
   // Shows what the rest of the desk has done meanwhile.
   task live { await Server.follow_changes() }
@@ -41,9 +46,16 @@ pub view Shell(children: view()) in Layout {
     <header>
       <a class="brand" href="/"><Icon name={icons.calendar_search}/>"Odd Days"</a>
       <nav aria-label="Main">
-        <NavLink to="/" section=""><Icon name={icons.layout_grid}/>"Desk"</NavLink>
+        <NavLink to="/" section="/"><Icon name={icons.layout_grid}/>"Desk"</NavLink>
         if @is_lead {
-          <NavLink to="/people" section="people"><Icon name={icons.users}/>"People"</NavLink>
+          <NavLink to="/people" section="/people"><Icon name={icons.users}/>"People"</NavLink>
+        }
+        <small class="wide-only nav-heading">"Regions"</small>
+        for named in @all_regions {
+          <NavLink to="/regions/{named.id}" section="/regions/{named.id}" class="wide-only">
+            <Icon name={icons.map_pin}/>
+            {named.region.name}
+          </NavLink>
         }
       </nav>
       <div class="row me">
@@ -56,13 +68,17 @@ pub view Shell(children: view()) in Layout {
     </header>
     <main class="flow">children()</main>
   </div>
+  <dialog.ConfirmDialog/>
+  <toasts.ToastList/>
+  <tooltips.Tooltips/>
 }
 
-// A link that's marked while the address begins with `section`.
-view NavLink(to: Href, section: Str, children: view()) {
-  live is_current = (router.segments().first() else "") == section
+// A link that's marked while the address is in `section`, which has up to two segments.
+view NavLink(to: Href, section: Str, children: view(), ...a) {
+  live segments = router.segments()
+  live is_current = "/{@segments[..min(2, @segments.size)].join("/")}" == section
 
-  <a href={to} aria-current={if @is_current { "page" }}>
+  <a href={to} aria-current={if @is_current { "page" }} ...>
     children()
   </a>
 }
