@@ -31,3 +31,17 @@ fieldset[name=code] { display: contents }
 .sections a { padding-block: .5rem; border-bottom: 2px solid transparent; color: var(--muted-foreground); font-weight: 500; text-decoration: none; white-space: nowrap }
 .sections a:hover { color: var(--foreground) }
 .sections a[aria-current] { border-color: var(--primary); color: var(--foreground) }
+
+/* Each kind of day has one color, in tags, the calendar and the chart alike. */
+.is-working_day { --fill: var(--secondary); --ink: var(--foreground) }
+.is-weekend { --fill: var(--accent); --ink: var(--foreground) }
+.is-holiday { --fill: light-dark(#f9d9d3, #5c2722); --ink: light-dark(#96261a, #ffc4ba) }
+.is-bridge_day { --fill: light-dark(#fbe7b0, #524010); --ink: light-dark(#714c00, #f8dc8f) }
+.is-school_break { --fill: light-dark(#d8e9f8, #1d3a55); --ink: light-dark(#17507f, #b1d6f7) }
+.is-disruption { --fill: light-dark(#e8dcf6, #432d61); --ink: light-dark(#5a2d96, #dcc5fb) }
+.tag { display: inline-block; padding: .1em .6em; border-radius: 1em; background: var(--fill); color: var(--ink); font-size: .82rem; font-weight: 550 }
+.tags { display: flex; flex-wrap: wrap; gap: .3rem }
+
+/* Entries */
+.kinds { --gap: 1.25rem }
+.date-fields { display: grid; grid-template-columns: repeat(auto-fit, minmax(10rem, 1fr)); gap: 1rem }

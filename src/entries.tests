@@ -1,5 +1,6 @@
 import tasks
-import server/scenarios { TestClient, anonymous, kill, start }
+import test_tabs { BrowserTab, css }
+import server/scenarios { TestClient, anonymous, becomes_true, kill, start, wait }
 import ./account { joined, signed_in }
 import ./main { play }
 import ./regions { add_region, date }
@@ -136,5 +137,64 @@ test "an analyst corrects only what's theirs alone, and never into a duplicate" 
     correcting = Server.entries.correct(id, Edit.of(labour_day, typo))
     expect ann.send(correcting) fails e and e.kind is :forbidden
     expect lead.send(correcting) == typo
+  })
+}
+
+// ## Through the page
+
+fn fill_in_holiday(tab: BrowserTab, name: Str, day: Str) {
+  tab.click("Add an entry")
+  tab.type("Date", day)
+  tab.type("Name", name)
+}
+
+test "an analyst enters a school break, after a mistake that's explained"
+    with scenarios, test_tabs {
+  play(() => {
+    north = add_region(signed_in("admin"), "North")
+    tab = joined("ann").open_tab("/regions/{north}/entries")
+    expect tab.is_visible("Nothing has been entered for this region yet.")
+    fill_in_holiday(tab, "May Day", "2027-05-01")
+    tab.click("Enter it")
+
+    tab.click("Add an entry")
+    tab.click("School break")
+    tab.type("First day", "2027-08-02")
+    tab.type("Last day (optional)", "2026-09-13")
+    tab.type("Name", "Summer")
+    tab.click("Enter it")
+    expect tab.is_visible("The last day can't be before the first.")
+    tab.type("Last day (optional)", "2027-09-13")
+    tab.click("Enter it")
+    expect tab.texts(css("tbody td")).chunks(6).map(row => row.join(" | ")) == [
+      "Summer | School break | Mon, Aug 2, 2027 | 43 | Waiting | ann",
+      "May Day | Holiday | Sat, May 1, 2027 | 1 | Waiting | ann",
+    ]
+  })
+}
+
+test "the form points out a holiday that's there under another name" with scenarios, test_tabs {
+  play(() => {
+    north = add_region(signed_in("admin"), "North")
+    tab = joined("bo").open_tab("/regions/{north}/entries")
+    _ = send_entry(joined("ann"), north, holiday("Christmas Day", "2027-12-25"))
+    fill_in_holiday(tab, "Xmas", "2027-12-25")
+    tab.click("I mean Christmas Day")
+    tab.click("Enter it")
+    expect tab.has_text(css("body"), "A colleague had entered that already")
+    expect tab.count(css("tbody tr")) == 1 and tab.is_visible("ann, bo")
+  })
+}
+
+test "an entry is made once, whatever the network does" with scenarios, test_tabs {
+  play(() => {
+    (ann, north) = (joined("ann"), add_region(signed_in("admin"), "North"))
+    tab = ann.open_tab("/regions/{north}/entries")
+    fill_in_holiday(tab, "May Day", "2027-05-01")
+    tab.set_network(each(:lost_request(1), :lost_reply(1), :repeat(5s)))
+    tab.click("Enter it")
+    expect becomes_true(45s, () => tab.has_text(css("body"), "Entered. It will count once"))
+    wait(10s)  // A repeated request has arrived by then.
+    expect ann.send(Server.entries.list(north)).size == 1
   })
 }

@@ -4,6 +4,7 @@ import site
 import ./layout { Porch }
 import ./account_screen
 import ./desk_screen
+import ./entries_screen
 import ./people_screen
 import ./region_screens
 import ./reset_screens

@@ -21,7 +21,7 @@ view NewRegionScreen() at "/new-region" in Shell {
     key={1}
     on.submit={
       id = await Server.regions.add(form)
-      router.push("/regions/{id}/settings")
+      router.push("/regions/{id}/entries")
     }
   >
     <RegionFields draft={edit @draft}/>

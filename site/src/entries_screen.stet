@@ -1,0 +1,90 @@
+// Everything that has been entered for a region, as a table to search, sort and filter.
+import fields
+import time { Date }
+import extra/data_table { DataTable, FilterOption, Query }
+import ../../share/entry { Kind, Status }
+import ../../src/entries { ListedEntry }
+import ../../src/regions
+import ./entry_forms { NewEntryButton }
+import ./layout { Shell }
+import ./region_header { RegionHeader }
+import ./wording { KindBadge, StatusBadge, day_text }
+
+data Row {
+  id: Text,
+  name: Text,
+  kind: Kind,
+  first: Date,
+  days: Int,
+  status: Status,
+  entered_by: Text,
+}
+
+Row is fields.Fields
+
+fn Row.new(listed: ListedEntry) -> Row {
+  facts = listed.entry.facts
+  Row {
+    id: listed.entry.id,
+    name: facts.name,
+    kind: facts.kind,
+    first: facts.first,
+    days: time.days_between(facts.first, facts.last) + 1,
+    status: listed.entry.status,
+    entered_by: listed.entered_by.join(", "),
+  }
+}
+
+fn columns() -> List<data_table.Column> {
+  kinds = Kind.all.map(it => FilterOption { value: it.name, label: it.title })
+  statuses = Status.all.map(it => FilterOption { value: it.name, label: it.title })
+  [
+    data_table.column("name", "Name", cell_class: "wrap"),
+    data_table.column("kind", "Kind", options: kinds),
+    data_table.column("first", "First day"),
+    data_table.column("days", "Days"),
+    data_table.column("status", "Status", options: statuses),
+    data_table.column("entered_by", "Entered by", cell_class: "wrap"),
+  ]
+}
+
+view EntriesScreen(
+  id: Text,
+  edit search: Text = "",
+  edit filter: Text = "",
+  edit sort: Text = "",
+  edit page: Int = 1,
+  edit page_size: Int = 25,
+) at "/regions/{id}/entries" in Shell {
+  live region = await Server.regions.one(id)
+  live listed = await Server.entries.list(id)
+  live query = Query {
+    search: @search,
+    filter: @filter,
+    sort: @sort,
+    page: @page,
+    page_size: @page_size,
+  }
+
+  live table = data_table.table(
+    @listed.map(it => Row(it)),
+    row => row.id,
+    columns(),
+    @query,
+    default_sort: "-first",
+    on.query: (@search, @filter, @sort, @page, @page_size) = value.parts(),
+  )
+
+  <RegionHeader page={@region} current={:entries}><NewEntryButton region_id={id}/></RegionHeader>
+  <DataTable table={@table} label="Entries" empty="Nothing has been entered for this region yet.">
+    view cell(row, field) {
+      match field {
+        "name" => "{row.name}"
+        "kind" => <KindBadge kind={row.kind}/>
+        "first" => "{day_text(row.first)}"
+        "status" => <StatusBadge status={row.status}/>
+        else => "{@table.cell_text(row, field)}"
+      }
+    }
+  </DataTable>
+}

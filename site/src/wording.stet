@@ -1,0 +1,24 @@
+// How dates and entries are written on the page.
+import locale
+import time { Date }
+import ../../share/entry { Facts, Kind, Status }
+
+// The day of the week matters to demand, so it's always shown.
+pub fn day_text(day: Date) -> Text { "{locale.date(day, :short_weekday)}, {locale.date(day)}" }
+
+pub fn span_text(facts: Facts) -> Text {
+  if facts.first == facts.last { return day_text(facts.first) }
+  days = time.days_between(facts.first, facts.last) + 1
+  "{day_text(facts.first)} to {day_text(facts.last)} ({days.with_commas()} days)"
+}
+
+// Buttons in a list go by this, since a holiday's name comes round every year.
+pub fn entry_label(facts: Facts) -> Text { "{facts.name} {facts.first}" }
+
+pub view KindBadge(kind: Kind) { <span class="tag is-{kind.name}">{kind.title}</span> }
+
+pub view StatusBadge(status: Status) {
+  <span class="status" class.warning={status == :waiting} class.success={status == :confirmed}>
+    {status.title}
+  </span>
+}
