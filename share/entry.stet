@@ -25,7 +25,7 @@ pub type Reason = Text
   where not it.is_blank() and it.char_count() <= 500, "Say why, in up to 500 characters."
 
 // What someone might do to an entry that's already there.
-pub type Action = correct | withdraw | confirm | reject | retract
+pub type Action = correct | withdraw | reject | confirm | retract
 
 // Both dates are included. A holiday is a single day, so two entries for it can't partly overlap.
 pub data Facts { kind: Kind, name: EntryName, first: Day, last: Day }

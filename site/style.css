@@ -45,3 +45,8 @@ fieldset[name=code] { display: contents }
 /* Entries */
 .kinds { --gap: 1.25rem }
 .date-fields { display: grid; grid-template-columns: repeat(auto-fit, minmax(10rem, 1fr)); gap: 1rem }
+.entry-buttons { --gap: .4rem }
+.confirm-entry { border-color: var(--success); background: var(--success-soft); color: var(--success) }
+.history { display: grid; gap: 1rem; max-width: 44rem; padding: 0; list-style: none }
+.history li { display: flex; align-items: start; gap: .75rem }
+.note { margin: .35rem 0 0; padding-inline-start: .75rem; border-inline-start: 2px solid var(--border); white-space: pre-line; overflow-wrap: anywhere }

@@ -58,9 +58,9 @@ fn set_up_users(name: Str) -> Customer {
   _ = lead.send(Server.regions.update(region_id, Edit.of(before, after)))
   _ = send_entry(analyst, region_id, holiday("{name} day", "2027-05-06"))
   mistaken = send_entry(analyst, region_id, holiday("{name} night", "2027-05-04")).id
-  lead.send(Server.review.reject(seen_now(lead, region_id, mistaken), "No such day"))
+  lead.send(Server.review.reject(seen_now(lead, mistaken), "No such day"))
   regretted = add_confirmed(lead, region_id, holiday("{name} eve", "2027-05-05"))
-  lead.send(Server.review.retract(seen_now(lead, region_id, regretted), "No such day"))
+  lead.send(Server.review.retract(seen_now(lead, regretted), "No such day"))
   Customer {
     people: [copy analyst],
     staff: [admin, copy lead],

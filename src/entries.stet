@@ -13,15 +13,42 @@ pub data SeenEntry { key id: Text, facts: Facts, status: Status }
 
 pub data ListedEntry { entry: SeenEntry, entered_by: List<Text>, actions: List<Action> }
 
+pub data HistoryLine { who: Text, at: Moment, step: state.Step, note: Text }
+
+pub data EntryPage {
+  listed: ListedEntry,
+  region_id: Text,
+  region_name: Text,
+  history: List<HistoryLine>,
+}
+
 pub data Entered { id: Text, outcome: Outcome }
 
-pub fn as_seen(id: Str, saved: state.Entry) -> SeenEntry {
+fn as_seen(id: Str, saved: state.Entry) -> SeenEntry {
   SeenEntry { id, facts: saved.facts, status: saved.status }
 }
 
-pub fn listed(db: State, user: User, id: Str, saved: state.Entry) -> ListedEntry {
+fn listed(db: State, user: User, id: Str, saved: state.Entry) -> ListedEntry {
   entered_by = saved.entered_by.map(user_id => account.name_of(db, user_id))
   ListedEntry { entry: as_seen(id, saved), entered_by, actions: state.allowed_actions(user, saved) }
+}
+
+pub fn page_for(db: State, user: User, id: Str, saved: state.Entry) -> EntryPage {
+  EntryPage {
+    listed: listed(db, user, id, saved),
+    region_id: saved.region_id,
+    region_name: db.region(user, saved.region_id).region.name,
+    history: saved.history.map(event => HistoryLine {
+      who: account.name_of(db, event.user_id),
+      at: event.at,
+      step: event.step,
+      note: event.note,
+    }),
+  }
+}
+
+export query one(user: User, db: State, id: Text) -> EntryPage {
+  page_for(db, user, id, db.entry(user, id))
 }
 
 // Gives all of a region's entries, in the order that they were entered.

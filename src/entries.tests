@@ -21,9 +21,8 @@ pub fn send_entry(analyst: TestClient, region_id: Str, details: Details) -> Ente
   analyst.send(Server.entries.enter(region_id, details, ""))
 }
 
-pub fn seen_now(client: TestClient, region_id: Str, id: Str) -> Seen<SeenEntry> {
-  all = client.send(Server.entries.list(region_id))
-  Seen.of((all.first_where(it => it.entry.id == id) else panic("it isn't listed")).entry)
+pub fn seen_now(client: TestClient, id: Str) -> Seen<SeenEntry> {
+  Seen.of(client.send(Server.entries.one(id)).listed.entry)
 }
 
 test "two analysts who enter the same holiday get one entry, however they type it" with scenarios {
@@ -107,14 +106,14 @@ test "an entry waits until everyone who entered it has withdrawn" with scenarios
     (ann, bo, north) = (joined("ann"), joined("bo"), add_region(signed_in("admin"), "North"))
     may_day = holiday("May Day", "2027-05-01")
     id = send_entry(ann, north, may_day).id
-    withdrawing = Server.entries.withdraw(seen_now(ann, north, id))
+    withdrawing = Server.entries.withdraw(seen_now(ann, id))
     expect bo.send(withdrawing) fails e and e.message == "You can only withdraw what you entered."
 
     _ = send_entry(bo, north, may_day)
     ann.send(withdrawing)
-    expect seen_now(ann, north, id).value.status == :waiting
+    expect seen_now(ann, id).value.status == :waiting
     bo.send(withdrawing)
-    expect seen_now(ann, north, id).value.status == :withdrawn
+    expect seen_now(ann, id).value.status == :withdrawn
     expect send_entry(ann, north, may_day).outcome == :added
   })
 }

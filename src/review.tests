@@ -1,6 +1,7 @@
 import calls { Edit }
 import tasks
-import server/scenarios { TestClient }
+import test_tabs { css }
+import server/scenarios { TestClient, becomes_true, wait }
 import ../share/details { Details }
 import ./account { joined, signed_in }
 import ./entries { holiday, seen_now, send_entry }
@@ -11,7 +12,7 @@ import ./regions { add_region }
 // Has a lead enter something and confirm it, and returns its id.
 pub fn add_confirmed(lead: TestClient, region_id: Str, details: Details) -> Text {
   id = send_entry(lead, region_id, details).id
-  lead.send(Server.review.confirm(seen_now(lead, region_id, id)))
+  lead.send(Server.review.confirm(seen_now(lead, id)))
   id
 }
 
@@ -20,20 +21,20 @@ test "only a lead confirms, rejects or retracts" with scenarios {
     (ann, (lea, _)) = (joined("ann"), invited("lea", :lead))
     north = add_region(lea, "North")
     id = send_entry(ann, north, holiday("May Day", "2027-05-01")).id
-    (waiting, refusal) = (seen_now(ann, north, id), "Only a desk lead can decide that.")
+    (waiting, refusal) = (seen_now(ann, id), "Only a desk lead can decide that.")
     expect ann.send(Server.entries.list(north))[0].actions == [:correct, :withdraw]
-    expect lea.send(Server.entries.list(north))[0].actions == [:correct, :confirm, :reject]
+    expect lea.send(Server.entries.list(north))[0].actions == [:correct, :reject, :confirm]
     expect ann.send(Server.review.confirm(waiting)) fails e and e.message == refusal
     expect ann.send(Server.review.reject(waiting, "No")) fails e and e.message == refusal
     expect lea.send(Server.review.retract(waiting, "No")) fails e
       and e.message == "That entry hasn't been confirmed."
 
     lea.send(Server.review.confirm(waiting))
-    confirmed = seen_now(ann, north, id)
+    confirmed = seen_now(ann, id)
     expect ann.send(Server.entries.list(north))[0].actions.is_empty()
     expect ann.send(Server.review.retract(confirmed, "No")) fails e and e.message == refusal
     lea.send(Server.review.retract(confirmed, "Not in this region"))
-    expect seen_now(ann, north, id).value.status == :retracted
+    expect seen_now(ann, id).value.status == :retracted
   })
 }
 
@@ -43,21 +44,21 @@ test "a lead confirms only what they saw, and it can't change afterward" with sc
     north = add_region(lead, "North")
     (first, second) = (holiday("May Day", "2027-05-01"), holiday("May Day", "2027-05-03"))
     id = send_entry(ann, north, first).id
-    stale = seen_now(lead, north, id)
+    stale = seen_now(lead, id)
     _ = ann.send(Server.entries.correct(id, Edit.of(first, second)))
     expect lead.send(Server.review.confirm(stale)) fails e
       and e.message == "That entry has been corrected since you saw it. Look at it again."
 
-    lead.send(Server.review.confirm(seen_now(lead, north, id)))
+    lead.send(Server.review.confirm(seen_now(lead, id)))
     for client in [copy ann, lead] {
       expect client.send(Server.entries.correct(id, Edit.of(second, first))) fails e
         and e.message == "That entry has already been confirmed."
     }
 
-    expect ann.send(Server.entries.withdraw(seen_now(ann, north, id))) fails e
+    expect ann.send(Server.entries.withdraw(seen_now(ann, id))) fails e
       and e.message == "That entry has already been confirmed."
     expect send_entry(joined("bo"), north, second).outcome == :already_confirmed
-    expect seen_now(ann, north, id).value.status == :confirmed
+    expect seen_now(ann, id).value.status == :confirmed
   })
 }
 
@@ -67,7 +68,7 @@ test "of a confirmation, a rejection and a withdrawal at once, just one is made"
     north = add_region(lea, "North")
     simulate(only: [], () => {
       id = send_entry(ann, north, holiday("May Day", "2027-05-01")).id
-      seen = seen_now(lea, north, id)
+      seen = seen_now(lea, id)
       racers = [
         lea.new_call(Server.review.confirm(seen)),
         admin.new_call(Server.review.reject(seen, "Wrong date")),
@@ -75,9 +76,59 @@ test "of a confirmation, a rejection and a withdrawal at once, just one is made"
       ]
 
       have_won = tasks.map_index(3, i => racers[i].send().status() < 300)
-      status = seen_now(lea, north, id).value.status
+      status = seen_now(lea, id).value.status
       expect have_won == [status == :confirmed, status == :rejected, status == :withdrawn]
       expect status != :waiting
     })
+  })
+}
+
+// ## Through the page
+
+test "an entry's screen has the buttons for each person, and its history"
+    with scenarios, test_tabs {
+  play(() => {
+    (ann, (lea, _)) = (joined("ann"), invited("lea", :lead))
+    north = add_region(lea, "North")
+    _ = ann.send(Server.entries.enter(north, holiday("May Day", "2027-05-02"), "From the gazette"))
+    tab = ann.open_tab("/regions/{north}/entries")
+    tab.click("May Day")
+    expect tab.texts(css(".entry-buttons button")) == ["Correct", "Withdraw"]
+    expect joined("bo").open_tab(tab.address()).count(css(".entry-buttons button")) == 0
+    tab.click("Correct May Day 2027-05-02")
+    tab.type("Date", "2027-05-01")
+    tab.click("Save")
+
+    office = lea.open_tab(tab.address())
+    office.click("Confirm May Day 2027-05-01")
+    expect office.is_visible("It counts in labels and comparisons.")
+    office.click("Retract May Day 2027-05-01")
+    office.type("Why?", "Abolished")
+    office.click("Retract it")
+    expect office.is_visible("Retracted")
+    expect office.texts(css(".history p, .history blockquote")) == [
+      "ann entered it",
+      "From the gazette",
+      "ann corrected it from May Day, holiday, Sun, May 2, 2027",
+      "lea confirmed it",
+      "lea retracted it",
+      "Abolished",
+    ]
+  })
+}
+
+test "a lead whose screen is behind is told that the entry was withdrawn"
+    with scenarios, test_tabs {
+  play(() => {
+    (ann, lead) = (joined("ann"), signed_in("admin"))
+    id = send_entry(ann, add_region(lead, "North"), holiday("May Day", "2027-05-01")).id
+    (tab, office) = (ann.open_tab("/entries/{id}"), lead.open_tab("/entries/{id}"))
+    office.set_network(:late_request(5s))
+    office.click("Confirm May Day 2027-05-01")
+    tab.click("Withdraw May Day 2027-05-01")
+    tab.click(css("dialog button", text: "Withdraw"))
+    expect becomes_true(15s, () => office.is_visible("That entry has already been withdrawn."))
+    wait(10s)  // The late request has arrived by then.
+    expect seen_now(ann, id).value.status == :withdrawn
   })
 }

@@ -5,6 +5,7 @@ import ./layout { Porch }
 import ./account_screen
 import ./desk_screen
 import ./entries_screen
+import ./entry_screen
 import ./people_screen
 import ./region_screens
 import ./reset_screens

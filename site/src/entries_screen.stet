@@ -79,7 +79,7 @@ view EntriesScreen(
   <DataTable table={@table} label="Entries" empty="Nothing has been entered for this region yet.">
     view cell(row, field) {
       match field {
-        "name" => "{row.name}"
+        "name" => <a class="row-link" href="/entries/{row.id}">{row.name}</a>
         "kind" => <KindBadge kind={row.kind}/>
         "first" => "{day_text(row.first)}"
         "status" => <StatusBadge status={row.status}/>
