@@ -50,3 +50,15 @@ fieldset[name=code] { display: contents }
 .history { display: grid; gap: 1rem; max-width: 44rem; padding: 0; list-style: none }
 .history li { display: flex; align-items: start; gap: .75rem }
 .note { margin: .35rem 0 0; padding-inline-start: .75rem; border-inline-start: 2px solid var(--border); white-space: pre-line; overflow-wrap: anywhere }
+
+/* Review */
+nav .count { margin-inline-start: auto }
+.queue { display: grid; gap: .6rem; padding: 0; list-style: none }
+.queue > li { display: flex; flex-wrap: wrap; align-items: start; justify-content: space-between; gap: .75rem; padding: .9rem 1.1rem }
+.queue > li > div:first-child { display: grid; flex: 1 1 22rem; gap: .2rem }
+.queue h2 { font-size: 1.1rem }
+.queue h2 a { color: inherit; text-decoration: none }
+.queue h2 a:hover { text-decoration: underline }
+.queue .tag { font-family: var(--font-sans) }
+.hint { display: flex; align-items: start; gap: .4rem; font-size: .9rem }
+.hint svg { flex: none; margin-top: .15em }

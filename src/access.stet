@@ -43,6 +43,15 @@ pub fn State.entries_in(self, _user: User, region_id: Str) -> List<(Text, Entry)
   @entries.all_with_key(it => it.region, region_id).to_list()
 }
 
+// Returns the first `limit` of the entries that are waiting in any region, oldest first.
+pub fn State.waiting(self, _user: User, limit: Int) -> List<(Text, Entry)> {
+  @entries.all_with_key(it => it.status, Status.waiting.name).limit(limit).to_list()
+}
+
+pub fn State.waiting_count(self, _user: User) -> Int {
+  @entries.count_by(it => it.status, Status.waiting.name)
+}
+
 pub fn State.entry(self, _user: User, id: Str) -> Entry {
   @entries.get(id) else fail no_such_entry()
 }

@@ -1,4 +1,4 @@
-import calls { Edit }
+import calls { Edit, Seen }
 import server/access_test { Customer }
 import server/scenarios { anonymous }
 import server/two_worlds
@@ -40,6 +40,7 @@ const only_for_admins = """
 const only_for_leads = """
   /_calls/* except /_calls/account/* /_calls/reset/* /_calls/session /_calls/sign_out
   /_calls/regions/list /_calls/regions/one /_calls/regions/time_zones /_calls/entries/*
+  /_calls/review/queue /_calls/review/waiting_count
   """
 
 const only_for_the_desk = """
@@ -59,6 +60,8 @@ fn set_up_users(name: Str) -> Customer {
   _ = send_entry(analyst, region_id, holiday("{name} day", "2027-05-06"))
   mistaken = send_entry(analyst, region_id, holiday("{name} night", "2027-05-04")).id
   lead.send(Server.review.reject(seen_now(lead, mistaken), "No such day"))
+  batched = send_entry(analyst, region_id, holiday("{name} week", "2027-05-03")).id
+  lead.send(Server.review.confirm_all(Seen.of([seen_now(lead, batched).value])))
   regretted = add_confirmed(lead, region_id, holiday("{name} eve", "2027-05-05"))
   lead.send(Server.review.retract(seen_now(lead, regretted), "No such day"))
   Customer {

@@ -1,6 +1,6 @@
 // A region's almanac has its weekend and its confirmed entries, and works out each day's labels.
 // Days are numbered here, as by `Date.day_number`, so the day after `day` is `day + 1`.
-import time { DayNumber }
+import time { Date, DayNumber }
 import ../share/entry { Facts, Kind, name_key }
 import ../share/region { Weekend }
 import ./state { Entry }
@@ -9,7 +9,7 @@ import ./state { Entry }
 pub type Label = working_day | weekend | bridge_day | school_break | holiday(key: Text)
 
 // What one confirmed entry says.
-pub data Period { kind: Kind, name: Text, key: Text, first: Int, last: Int }
+pub data Period { kind: Kind, name: Text, key: Text, first: DayNumber, last: DayNumber }
 
 pub fn Period.new(facts: Facts) -> Period {
   Period {
@@ -70,6 +70,15 @@ pub fn Almanac.labels(self, day: DayNumber) -> List<Label> {
 
   if @has(day, :school_break) { labels.push(:school_break) }
   labels
+}
+
+// Returns the days that would become bridge days if `facts` were confirmed.
+pub fn Almanac.bridges_made_by(self, facts: Facts) -> List<Date> {
+  supposed = Almanac { ..self, periods: @periods + [Period(facts)] }
+  [-1, 1].filter_map(side => facts.first.plus_days(side)).filter(date => {
+    day = date.day_number()
+    supposed.labels(day).has(:bridge_day) and not @labels(day).has(:bridge_day)
+  })
 }
 
 fn Almanac.holiday_labels(self, day: DayNumber) -> List<Label> {

@@ -24,7 +24,7 @@ pub data EntryPage {
 
 pub data Entered { id: Text, outcome: Outcome }
 
-fn as_seen(id: Str, saved: state.Entry) -> SeenEntry {
+pub fn as_seen(id: Str, saved: state.Entry) -> SeenEntry {
   SeenEntry { id, facts: saved.facts, status: saved.status }
 }
 

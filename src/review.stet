@@ -1,9 +1,52 @@
-// A desk lead's decisions. Each takes the entry as the lead saw it.
+// The entries that are waiting, and a desk lead's decisions. Each takes an entry as the lead saw
+// it.
 import calls { Seen }
+import time { Date }
 import server/backend { Tx, User }
 import ../share/entry { Reason }
-import ./entries { SeenEntry, check_current }
+import ./almanac { Almanac }
+import ./cautions { Other }
+import ./entries { EntryPage, SeenEntry, check_current }
 import ./state { State }
+
+pub type Caution = cautions.Caution
+
+// `bridge_days` are those that confirming it would make.
+pub data Pending { page: EntryPage, bridge_days: List<Date>, cautions: List<Caution> }
+
+pub data Queue { oldest: List<Pending>, total: Int, may_decide: Bool }
+
+const most_shown = 50
+
+export query waiting_count(user: User, db: State) -> Int { db.waiting_count(user) }
+
+export query queue(user: User, db: State) -> Queue {
+  var oldest = List<Pending>(), regions = Map<Text, (Almanac, List<Other>)>()
+  for (id, saved) in db.waiting(user, most_shown) {
+    region_id = saved.region_id
+    if not regions.has(region_id) {
+      all = db.entries_in(user, region_id).map(row => Other(row.0, row.1))
+      regions[region_id] = (db.almanac(user, region_id), all)
+    }
+
+    (confirmed, others) = regions.get(region_id) else panic("it has just been added")
+    oldest.push(Pending {
+      page: entries.page_for(db, user, id, saved),
+      bridge_days: confirmed.bridges_made_by(saved.facts),
+      cautions: cautions.about(id, saved, others),
+    })
+  }
+
+  Queue { oldest, total: db.waiting_count(user), may_decide: state.is_lead(user.role) }
+}
+
+// Confirms just the entries that the lead saw, or none if any of them has changed.
+export mutation confirm_all(user: User, edit db: State, edit tx: Tx, seen: Seen<List<SeenEntry>>) {
+  if seen.value.is_empty() { fail calls.invalid("There's nothing to confirm.") }
+  current = seen.value.map(it => entries.as_seen(it.id, db.entry(user, it.id)))
+  seen.check_unchanged(current, "One of those entries has changed since you saw it. Look again.")
+  for shown in current { db.confirm(tx, shown.id) }
+}
 
 export mutation confirm(user: User, edit db: State, edit tx: Tx, seen: Seen<SeenEntry>) {
   check_current(db, user, seen)

@@ -83,7 +83,66 @@ test "of a confirmation, a rejection and a withdrawal at once, just one is made"
   })
 }
 
+test "confirming several takes only those that were shown, and all of them or none" with scenarios {
+  play(() => {
+    (ann, lead) = (joined("ann"), signed_in("admin"))
+    north = add_region(lead, "North")
+    for year in 1970..2022 {
+      _ = send_entry(ann, north, holiday("May Day", "{year}-05-01"))
+    }
+
+    queue = lead.send(Server.review.queue())
+    expect queue.oldest.size == 50 and queue.total == 52
+    shown = queue.oldest.map(it => it.page.listed.entry)
+    expect ann.send(Server.review.confirm_all(Seen.of(shown))) fails e and e.kind is :forbidden
+
+    ann.send(Server.entries.withdraw(Seen.of(shown[49])))
+    expect lead.send(Server.review.confirm_all(Seen.of(shown))) fails e
+      and e.code == "changed_elsewhere"
+    expect lead.send(Server.review.waiting_count()) == 51
+    lead.send(Server.review.confirm_all(Seen.of(shown.filter(it => it != shown[49]))))
+    left = lead.send(Server.review.queue()).oldest
+    expect left.map(it => Int(it.page.listed.entry.facts.first.year)) == [2020, 2021]
+  })
+}
+
 // ## Through the page
+
+test "a lead works through the queue, which says what each entry would do"
+    with scenarios, test_tabs {
+  play(() => {
+    (ann, bo, lead) = (joined("ann"), joined("bo"), signed_in("admin"))
+    (north, south) = (add_region(lead, "North"), add_region(lead, "South"))
+    for analyst in [copy ann, bo] {
+      _ = send_entry(analyst, north, holiday("Ascension", "2027-05-06"))
+    }
+
+    _ = send_entry(ann, south, holiday("May Day", "2027-05-01"))
+    _ = send_entry(ann, south, holiday("Labour Day", "2027-05-01"))
+    expect not ann.open_tab("/review").has_text(css("main"), "Confirm")
+
+    tab = lead.open_tab("/review")
+    expect tab.texts(css(".count")) == ["3"] and tab.is_visible("Entered by ann and bo")
+    expect tab.texts(css(".queue p")) == [
+      "North · Thu, May 6, 2027",
+      "This makes Fri, May 7, 2027 a bridge day.",
+      "South · Sat, May 1, 2027",
+      "It shares a date with Labour Day. Are they the same thing?",
+      "South · Sat, May 1, 2027",
+      "It shares a date with May Day. Are they the same thing?",
+    ]
+
+    tab.click("Reject Labour Day 2027-05-01")
+    tab.type("Why?", "We call it May Day")
+    tab.click("Reject it")
+    tab.click("Confirm all 2")
+    tab.click("Confirm them")
+    expect tab.is_visible("Nothing is waiting") and tab.count(css(".count")) == 0
+    expect tab.is_visible("2 entries have been confirmed.")
+    expect ann.send(Server.entries.list(south)).map(it => it.entry.status)
+      == [:confirmed, :rejected]
+  })
+}
 
 test "an entry's screen has the buttons for each person, and its history"
     with scenarios, test_tabs {

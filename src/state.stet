@@ -57,11 +57,16 @@ fn identity(region_id: Str, facts: Facts) -> Identity {
   (Text(region_id), Text(facts.kind.name), facts.first, facts.last, name_key(facts.name))
 }
 
-pub data EntryIndexes { region: store.Index<Text>, identity: store.Index<Identity> }
+pub data EntryIndexes {
+  region: store.Index<Text>,
+  status: store.Index<Text>,
+  identity: store.Index<Identity>,
+}
 
 pub EntryIndexes is store.Indexes<Text, Entry> {
   fn add_keys(edit self, _id: Text, saved: Entry) {
     @region.add(saved.region_id)
+    @status.add(saved.status.name)
 
     // The store refuses any change that would leave two open entries for the same thing.
     if saved.status.is_open { @identity.add_unique(identity(saved.region_id, saved.facts)) }

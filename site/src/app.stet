@@ -9,6 +9,7 @@ import ./entry_screen
 import ./people_screen
 import ./region_screens
 import ./reset_screens
+import ./review_screen
 import ./sign_in { SignInForm }
 
 const config = site.Config {}

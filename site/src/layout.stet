@@ -7,6 +7,7 @@ import widgets/toasts
 import widgets/tooltips
 import ../../src/account
 import ../../src/regions
+import ../../src/review
 import ./sign_in { SignInAgain }
 
 // Goes around every screen.
@@ -38,6 +39,7 @@ pub view Shell(children: view()) in Layout {
   live name = await Server.account.my_name()
   live is_lead = await Server.account.is_lead()
   live all_regions = await Server.regions.list()
+  live waiting = await Server.review.waiting_count()
 
   // Shows what the rest of the desk has done meanwhile.
   task live { await Server.follow_changes() }
@@ -47,6 +49,11 @@ pub view Shell(children: view()) in Layout {
       <a class="brand" href="/"><Icon name={icons.calendar_search}/>"Odd Days"</a>
       <nav aria-label="Main">
         <NavLink to="/" section="/"><Icon name={icons.layout_grid}/>"Desk"</NavLink>
+        <NavLink to="/review" section="/review">
+          <Icon name={icons.inbox}/>
+          "Review"
+          if @waiting > 0 { <span class="badge warning count">"{@waiting}"</span> }
+        </NavLink>
         if @is_lead {
           <NavLink to="/people" section="/people"><Icon name={icons.users}/>"People"</NavLink>
         }

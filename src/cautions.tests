@@ -1,0 +1,35 @@
+import ../share/details { Details }
+import ./almanac { entry_of }
+import ./entries { disruption, holiday, school_break }
+import ./regions { date }
+
+fn cautions_for(details: Details, others: [(Details, Status)]) -> List<Caution> {
+  saved = entry_of(details, :waiting)
+  var all = others.map(((other, status)) => Other("other", entry_of(other, status)))
+  all.push(Other("own", saved))
+  about("own", saved, all)
+}
+
+test "a lead is warned of a likely duplicate, wrong date or misspelling" {
+  christmas = holiday("Christmas Day", "2027-12-25")
+  last_year = holiday("christmas day", "2026-12-25")
+  expect cautions_for(christmas, []).is_empty()
+  expect cautions_for(christmas, [(last_year, :confirmed)]).is_empty()
+  expect cautions_for(holiday("Xmas", "2027-12-25"), [(christmas, :confirmed)])
+    == [:overlaps("Christmas Day"), :new_name]
+  expect cautions_for(holiday("Christmas Day", "2027-12-15"), [(christmas, :waiting)])
+    == [:also_on(date("2027-12-25"))]
+  expect cautions_for(christmas, [(christmas, each(:rejected, :retracted))]) == [:turned_down]
+  expect cautions_for(christmas, [(christmas, :withdrawn)]).is_empty()
+}
+
+test "only an entry of the same kind counts as overlapping" {
+  summer = school_break("Summer", "2027-08-02", "2027-09-13")
+  expect cautions_for(school_break("Late summer", "2027-09-13", "2027-09-20"), [
+    (summer, :confirmed),
+  ]) == [:overlaps("Summer")]
+  expect cautions_for(school_break("Autumn", "2027-09-14", "2027-09-20"), [(summer, :confirmed)])
+    .is_empty()
+  expect cautions_for(disruption("Flood", "2027-09-01", "2027-09-02"), [(summer, :confirmed)])
+    .is_empty()
+}
