@@ -1,5 +1,6 @@
 // What an entry in the almanac says, and where it stands.
 import text_search
+import time
 import ./dates { Day }
 
 pub table Kind | title: Str {
@@ -30,6 +31,8 @@ pub type Action = correct | withdraw | reject | confirm | retract
 // Both dates are included. A holiday is a single day, so two entries for it can't partly overlap.
 pub data Facts { kind: Kind, name: EntryName, first: Day, last: Day }
   where first <= last and (kind != :holiday or first == last)
+
+pub fn Facts.covers(self, date: time.Date) -> Bool { @first <= date <= @last }
 
 // Two names mean the same thing if their keys are equal, however they were typed.
 pub fn name_key(name: Str) -> Text {

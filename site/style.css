@@ -62,3 +62,25 @@ nav .count { margin-inline-start: auto }
 .queue .tag { font-family: var(--font-sans) }
 .hint { display: flex; align-items: start; gap: .4rem; font-size: .9rem }
 .hint svg { flex: none; margin-top: .15em }
+
+/* The calendar */
+.year-bar h2 { font-size: 1.6rem; font-variant-numeric: lining-nums }
+.months { display: grid; grid-template-columns: repeat(auto-fill, minmax(13.5rem, 1fr)); gap: 1.5rem 1.75rem }
+.month { display: block; padding: 0; border: 0 }
+.month h3 { margin-bottom: .4rem; font-family: var(--font-heading); font-size: 1.1rem }
+.weeks { display: grid; grid-template-columns: repeat(7, 1fr); gap: 2px; text-align: center }
+.weeks small { color: var(--muted-foreground); font-size: .7rem }
+.day { position: relative; display: grid; place-items: center; height: 1.85rem; padding: 0; overflow: hidden; border-radius: 4px; background: var(--fill); color: var(--ink); font-size: .82rem; font-variant-numeric: tabular-nums }
+.day.is-working_day { background: var(--muted) }
+.day.is-holiday, .day.is-bridge_day { font-weight: 700 }
+.day.in-break { box-shadow: inset 0 -3px light-dark(#4f97d3, #5fa7e3) }
+.day.disrupted::after { content: ""; position: absolute; inset: 0 0 auto auto; border: 5px solid light-dark(#7b43c4, #b98cf5); border-left-color: transparent; border-bottom-color: transparent }
+.day.has-waiting::before { content: ""; position: absolute; inset: 0; border: 1.5px dashed var(--muted-foreground); border-radius: inherit }
+.day[aria-current] { outline: 2px solid var(--primary); outline-offset: -1px; font-weight: 700 }
+button.day:hover { filter: brightness(.94) }
+.named-days { margin-top: .5rem; padding: 0; font-size: .82rem; list-style: none }
+.named-days li { color: var(--muted-foreground) }
+.named-days b { display: inline-block; min-width: 1.2rem; color: var(--ink); text-align: end; margin-inline-end: .2rem }
+.legend { display: flex; flex-wrap: wrap; gap: .3rem 1rem; padding: 0; color: var(--muted-foreground); font-size: .82rem; list-style: none }
+.legend li { display: flex; align-items: center; gap: .35rem }
+.legend i { width: 1.1rem; height: 1.1rem }

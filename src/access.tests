@@ -8,6 +8,7 @@ import ./main { play }
 import ./people { invited }
 import ./regions { add_region, region_named }
 import ./review { add_confirmed }
+import ./calendar
 
 // The whole desk shares the almanac, so this tests the roles, and people who have left. It finds
 // each export by itself.
@@ -40,7 +41,7 @@ const only_for_admins = """
 const only_for_leads = """
   /_calls/* except /_calls/account/* /_calls/reset/* /_calls/session /_calls/sign_out
   /_calls/regions/list /_calls/regions/one /_calls/regions/time_zones /_calls/entries/*
-  /_calls/review/queue /_calls/review/waiting_count
+  /_calls/review/queue /_calls/review/waiting_count /_calls/calendar/*
   """
 
 const only_for_the_desk = """
@@ -64,6 +65,7 @@ fn set_up_users(name: Str) -> Customer {
   lead.send(Server.review.confirm_all(Seen.of([seen_now(lead, batched).value])))
   regretted = add_confirmed(lead, region_id, holiday("{name} eve", "2027-05-05"))
   lead.send(Server.review.retract(seen_now(lead, regretted), "No such day"))
+  _ = analyst.send(Server.calendar.year(region_id, 2027))
   Customer {
     people: [copy analyst],
     staff: [admin, copy lead],

@@ -3,6 +3,7 @@ import calls { CallError }
 import site
 import ./layout { Porch }
 import ./account_screen
+import ./calendar_screen
 import ./desk_screen
 import ./entries_screen
 import ./entry_screen

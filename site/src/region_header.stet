@@ -3,6 +3,7 @@ import locale
 import ../../src/regions { RegionPage }
 
 pub table Section | title: Str {
+  calendar        | "Calendar"
   entries         | "Entries"
   settings        | "Settings"
 }

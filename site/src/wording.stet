@@ -2,6 +2,7 @@
 import locale
 import time { Date }
 import ../../share/entry { Facts, Kind, Status }
+import ../../share/tags { Tag }
 
 // The day of the week matters to demand, so it's always shown.
 pub fn day_text(day: Date) -> Text { "{locale.date(day, :short_weekday)}, {locale.date(day)}" }
@@ -20,5 +21,16 @@ pub view KindBadge(kind: Kind) { <span class="tag is-{kind.name}">{kind.title}</
 pub view StatusBadge(status: Status) {
   <span class="status" class.warning={status == :waiting} class.success={status == :confirmed}>
     {status.title}
+  </span>
+}
+
+pub view Tags(tags: List<Tag>) {
+  <span class="tags">
+    for i, tag in tags key i {
+      <span class="tag is-{tag.kind.name}">
+        if tag.kind == :disruption { "Disrupted: " }
+        {tag.text}
+      </span>
+    }
   </span>
 }

@@ -1,0 +1,56 @@
+import test_tabs { css }
+import server/scenarios { becomes_true }
+import ./account { joined, signed_in }
+import ./entries { disruption, holiday, school_break, send_entry }
+import ./main { play }
+import ./regions { add_region }
+import ./review { add_confirmed }
+
+test "the calendar marks what's confirmed, and only outlines what's waiting"
+    with scenarios, test_tabs {
+  play(() => {
+    (ann, lead) = (joined("ann"), signed_in("admin"))
+    (north, south) = (add_region(lead, "North"), add_region(lead, "South"))
+    _ = add_confirmed(lead, north, holiday("Ascension Day", "2027-05-06"))
+    _ = add_confirmed(lead, north, school_break("Whitsun", "2027-05-30", "2027-06-02"))
+    _ = add_confirmed(lead, north, disruption("Strike", "2027-02-09", "2027-02-11"))
+    _ = add_confirmed(lead, south, holiday("Statehood Day", "2027-08-10"))
+    _ = send_entry(ann, north, holiday("Corpus Christi", "2027-05-27"))
+
+    tab = ann.open_tab("/regions/{north}/calendar")
+    expect tab.count(css("button.day")) == 365 and tab.count(css("button.is-weekend")) == 104
+    expect tab.texts(css("button.is-holiday")) == ["6"]
+    expect tab.texts(css("button.is-bridge_day")) == ["7"]
+    expect tab.texts(css("button.in-break")) == ["30", "31", "1", "2"]
+    expect tab.texts(css("button.disrupted")) == ["9", "10", "11"]
+    expect tab.texts(css("button.has-waiting")) == ["27"]
+    expect tab.texts(css(".named-days li")) == ["9 Strike", "6 Ascension Day", "7 Bridge day"]
+    expect tab.name_of(css("button[aria-current=date]")) == "Mon, Mar 1, 2027: Working day"
+
+    expect tab.count(css(".month:first-child .blank")) == 4  // January begins on a Friday.
+    tab.press_in("Thu, May 6, 2027: Ascension Day", "arrowright")
+    expect tab.is_focused("Fri, May 7, 2027: Working day, Bridge day")
+    tab.click("Show 2028")
+    expect tab.count(css("button.day")) == 366 and tab.count(css(".named-days li")) == 0
+  })
+}
+
+test "an analyst enters a holiday from its day, whose label waits for a lead"
+    with scenarios, test_tabs {
+  play(() => {
+    (ann, lead) = (joined("ann"), signed_in("admin"))
+    north = add_region(lead, "North")
+    tab = ann.open_tab("/regions/{north}/calendar?year=2026")
+    tab.click("Thu, May 14, 2026: Working day")
+    tab.click(css("dialog button", text: "Add an entry"))
+    expect tab.value("Date") == "2026-05-14"
+    tab.type("Name", "Ascension Day")
+    tab.click("Enter it")
+    expect tab.texts(css("dialog .tags .tag")) == ["Working day"] and tab.is_visible("Waiting")
+
+    lead.open_tab("/review").click("Confirm Ascension Day 2026-05-14")
+    expect becomes_true(15s, () => tab.texts(css("dialog .tags .tag")) == ["Ascension Day"])
+    tab.visit("/regions/{north}/calendar?year=9999")
+    expect tab.is_visible("The almanac runs from 1970 to 2099.")
+  })
+}
