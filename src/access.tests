@@ -41,7 +41,7 @@ const only_for_admins = """
 const only_for_leads = """
   /_calls/* except /_calls/account/* /_calls/reset/* /_calls/session /_calls/sign_out
   /_calls/regions/list /_calls/regions/one /_calls/regions/time_zones /_calls/entries/*
-  /_calls/review/queue /_calls/review/waiting_count /_calls/calendar/*
+  /_calls/review/queue /_calls/review/waiting_count /_calls/calendar/* /_calls/results/*
   """
 
 const only_for_the_desk = """

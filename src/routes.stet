@@ -8,6 +8,7 @@ import ./entries
 import ./people
 import ./regions
 import ./reset
+import ./results
 import ./review
 import ./state { database }
 
@@ -26,6 +27,7 @@ pub fn add(edit router: backend.Router) {
   people.add_routes(edit router)
   regions.add_routes(edit router)
   reset.add_routes(edit router)
+  results.add_routes(edit router)
   review.add_routes(edit router)
   backend.add_sign_out(edit router, database)
   router.background(() => account_mail.send_codes(database))
