@@ -84,3 +84,19 @@ button.day:hover { filter: brightness(.94) }
 .legend { display: flex; flex-wrap: wrap; gap: .3rem 1rem; padding: 0; color: var(--muted-foreground); font-size: .82rem; list-style: none }
 .legend li { display: flex; align-items: center; gap: .35rem }
 .legend i { width: 1.1rem; height: 1.1rem }
+
+/* Comparing */
+.question { display: flex; flex-wrap: wrap; align-items: center; gap: 1rem 1.75rem }
+.picker { --gap: .3rem; flex-wrap: nowrap }
+.picker input { width: 10rem }
+.chosen { display: grid; flex: 1 1 16rem; gap: .35rem }
+.chosen h2 { font-size: 1.5rem }
+.notices { display: grid; gap: .3rem; color: var(--muted-foreground) }
+.notices:empty { display: none }
+.answer { display: flex; flex-wrap: wrap; align-items: start; gap: 1.5rem 2rem }
+.answer > section { display: grid; gap: .6rem; min-width: 0 }
+.answer header { display: flex; flex-wrap: wrap; align-items: center; gap: .25rem; min-height: 2.4rem }
+.answer h2 { margin-inline-end: auto; font-size: 1.2rem }
+.matches { flex: 2 1 21rem }
+.left-out { flex: 3 1 32rem }
+.spoiled { color: light-dark(#5a2d96, #dcc5fb); font-weight: 550 }

@@ -14,6 +14,7 @@ pub data RegionPage {
   id: Text,
   region: Region,
   today: time.Date,
+  waiting: Int,  // How many of its entries are waiting for a lead.
   changed_by: Text,
   changed_at: Moment,
   may_change: Bool,
@@ -36,6 +37,7 @@ export query one(user: User, db: State, now: Now, id: Text) -> RegionPage {
     id,
     region: saved.region,
     today: today_in(saved.region, now),
+    waiting: db.entries_in(user, id).count(row => row.1.status == :waiting),
     changed_by: account.name_of(db, saved.changed_by),
     changed_at: saved.changed_at,
     may_change: state.is_lead(user.role),

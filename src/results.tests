@@ -1,4 +1,5 @@
-import server/scenarios { TestClient, anonymous, wait }
+import test_tabs { BrowserTab, css }
+import server/scenarios { TestClient, anonymous, becomes_true, wait }
 import ./account { joined, signed_in }
 import ./entries { disruption, holiday, school_break, seen_now, send_entry }
 import ./main { play }
@@ -94,5 +95,91 @@ test "a day is offered once it has ended in the region, and not before" with sce
     expect not fit_dates(lead, north, "2027-03-03").has("2027-03-01")
     wait(90m)  // It's still 1 March in UTC.
     expect fit_dates(lead, north, "2027-03-03").has("2027-03-01")
+  })
+}
+
+// ## Through the page
+
+fn rows_in(tab: BrowserTab, list: Str, columns: Int) -> List<Text> {
+  tab.texts(css("{list} tbody td")).chunks(columns).map(cells => cells.join(" | "))
+}
+
+test "an analyst picks a bridge day, and reads its matches and what was left out"
+    with scenarios, test_tabs {
+  play(() => {
+    tab = joined("ann").open_tab("/regions/{add_sample_region(signed_in("admin"))}")
+    expect tab.value("Day to compare") == "2027-03-02"
+    tab.type("Day to compare", "2027-05-07")
+    expect tab.texts(css(".chosen h2, .chosen .tag"))
+      == ["Friday, May 7, 2027", "Working day", "Bridge day"]
+    expect tab.is_visible("3 comparison days") and tab.count(css(".notices p")) == 0
+    expect rows_in(tab, ".matches", 2) == [
+      "Fri, May 10, 2024 | 3 days later",
+      "Fri, May 2, 2025 | 5 days earlier",
+      "Fri, Oct 4, 2024 | 150 days later",
+    ]
+    expect rows_in(tab, ".left-out", 3)[..4] == [
+      "Thu, May 7, 2026 | Same date | Not a bridge day",
+      "Wed, May 7, 2025 | Same date | Not a bridge day",
+      "Tue, May 7, 2024 | Same date | Not a bridge day",
+      "Fri, May 8, 2026 | 1 day later | Not a bridge day",
+    ]
+
+    expect tab.texts(css(".segmented button"))
+      == ["All 1,152", "Other labels 1,151", "Only disrupted 1"]
+    tab.click("Only disrupted 1")
+    tab.reload()
+    expect rows_in(tab, ".left-out", 3)
+      == ["Fri, May 15, 2026 | 8 days later | Disrupted by Rail strike"]
+
+    tab.click("Copy the dates shown")
+    expect tab.copied() == "2024-05-10\n2025-05-02\n2024-10-04"
+    tab.click("Download every day as CSV")
+    lines = tab.downloads()[0].text().lines().map(line => Text(line))
+    expect lines.size == 1 + 1_155 and lines[2] == `"2025-05-02","-5","yes",""`
+    expect lines[4] == "2026-05-07,0,no,Not a bridge day"
+  })
+}
+
+test "an ordinary day's matches come in pages, and narrow to its weekday"
+    with scenarios, test_tabs {
+  play(() => {
+    north = add_sample_region(signed_in("admin"))
+    tab = joined("ann").open_tab("/regions/{north}?day=2027-07-14&page=2")
+
+    // The first ten are 14 July in 2026 and 2025, four days next to it, and four that are two off.
+    expect rows_in(tab, ".matches", 2)[0] == "Fri, Jul 17, 2026 | 3 days later"
+    tab.click("Only Wednesdays")
+    expect rows_in(tab, ".matches", 2)[..3] == [
+      "Wed, Jul 15, 2026 | 1 day later",
+      "Wed, Jul 16, 2025 | 2 days later",
+      "Wed, Jul 17, 2024 | 3 days later",
+    ]
+    tab.click("The day after")
+    expect tab.is_visible("Thursday, July 15, 2027") and tab.is_checked("Only Thursdays")
+  })
+}
+
+test "the screen says what might mislead, and follows a lead's decision" with scenarios, test_tabs {
+  play(() => {
+    (ann, lead) = (joined("ann"), signed_in("admin"))
+    north = add_sample_region(lead)
+    id = send_entry(ann, north, disruption("Flood", "2024-05-10", "2024-05-10")).id
+    tab = ann.open_tab("/regions/{north}?day=2026-05-15")
+    expect tab.is_visible("3 comparison days")
+      and tab.texts(css(".notices p")) == [
+        "This day has passed, so it's compared with the days before it.",
+        "This day has a disruption of its own, which none of its comparison days had.",
+        "1 entry for this region won't count until confirmed.",
+      ]
+    lead.send(Server.review.confirm(seen_now(lead, id)))
+    expect becomes_true(15s, () => tab.is_visible("2 comparison days"))
+
+    tab.type("Day to compare", "2028-01-03")
+    expect tab.texts(css(".notices p"))
+      == ["No holiday has been confirmed for 2028, so days there may be missing labels."]
+    tab.type("Day to compare", "2100-01-03")
+    expect tab.is_visible("Choose a date from 1970 to 2099.")
+      and tab.is_visible("Monday, January 3, 2028")
   })
 }

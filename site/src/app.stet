@@ -4,6 +4,7 @@ import site
 import ./layout { Porch }
 import ./account_screen
 import ./calendar_screen
+import ./compare_screen
 import ./desk_screen
 import ./entries_screen
 import ./entry_screen

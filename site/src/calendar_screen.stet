@@ -82,6 +82,9 @@ view DaySheet(region_id: Text, day: TaggedDay, entries: List<SeenEntry>, on.clos
         }
       </ul>
       <div class="row">
+        <a class="button primary" href="/regions/{region_id}?day={day.date}">
+          "Find comparison days"
+        </a>
         <NewEntryButton region_id={region_id} first={day.date}/>
       </div>
     </div>

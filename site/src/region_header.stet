@@ -3,12 +3,15 @@ import locale
 import ../../src/regions { RegionPage }
 
 pub table Section | title: Str {
+  compare         | "Compare"
   calendar        | "Calendar"
   entries         | "Entries"
   settings        | "Settings"
 }
 
-fn address(id: Str, section: Section) -> Href { "/regions/{id}/{section.name}" }
+fn address(id: Str, section: Section) -> Href {
+  if section == :compare { "/regions/{id}" } else { "/regions/{id}/{section.name}" }
+}
 
 // `children` has the screen's own buttons.
 pub view RegionHeader(page: RegionPage, current: Section, children: view()) {

@@ -13,6 +13,11 @@ pub fn span_text(facts: Facts) -> Text {
   "{day_text(facts.first)} to {day_text(facts.last)} ({days.with_commas()} days)"
 }
 
+pub fn offset_text(offset: Int) -> Text {
+  days = offset.abs().with_noun("day", "days")
+  if offset == 0 { "Same date" } else if offset < 0 { "{days} earlier" } else { "{days} later" }
+}
+
 // Buttons in a list go by this, since a holiday's name comes round every year.
 pub fn entry_label(facts: Facts) -> Text { "{facts.name} {facts.first}" }
 

@@ -1,0 +1,57 @@
+// The two lists in a comparison. The server sends each a page at a time, nearest in the year first.
+import fields
+import time { Date }
+import extra/data_table { Query, ServerPage }
+import ../../src/results { DayRow, Verdict }
+import ./wording { day_text, offset_text }
+
+data Row { date: Date, offset: Int, verdict: Verdict, reasons: Text }
+
+Row is fields.Fields
+
+fn Row.new(day: DayRow) -> Row {
+  Row { date: day.date, offset: day.offset, verdict: day.verdict, reasons: day.reasons.join(" · ") }
+}
+
+fn columns(has_reasons: Bool) -> List<data_table.Column> {
+  var all: List<data_table.Column> = [
+    data_table.column("date", "Date", sortable: false),
+    data_table.column("offset", "In the year", sortable: false),
+  ]
+
+  if has_reasons {
+    all.push(data_table.column("reasons", "Why", sortable: false, cell_class: "wrap"))
+  }
+
+  all
+}
+
+pub view DayTable(
+  label: Str,
+  days: ServerPage<DayRow>,
+  empty: Str,
+  has_reasons: Bool = false,
+  on.query: Query,
+) {
+  live table = data_table.table(
+    days.rows.map(day => Row(day)),
+    row => "{row.date}",
+    columns(has_reasons),
+    days.query,
+    server_total: days.total,
+    on.query: on.query(value),
+  )
+
+  <data_table.Table table={@table} label={label} empty={empty} cards={has_reasons}>
+    view cell(row, field) {
+      match field {
+        "date" => "{day_text(row.date)}"
+        "offset" => <span class="muted">{offset_text(row.offset)}</span>
+        else => <span class.spoiled={row.verdict == :disrupted}>{row.reasons}</span>
+      }
+    }
+  </data_table.Table>
+  if days.total > 10 {
+    <data_table.Footer table={@table} label="Pages of {label}"/>
+  }
+}
