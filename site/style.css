@@ -100,3 +100,29 @@ button.day:hover { filter: brightness(.94) }
 .matches { flex: 2 1 21rem }
 .left-out { flex: 3 1 32rem }
 .spoiled { color: light-dark(#5a2d96, #dcc5fb); font-weight: 550 }
+.coming { --gap: .4rem; flex-basis: 100%; padding-top: .9rem; border-top: 1px solid var(--border) }
+.coming .tag { width: auto; padding: .25em .75em }
+.coming .tag:hover { filter: brightness(.95) }
+.coming [aria-pressed=true] { box-shadow: 0 0 0 1.5px var(--ink) }
+
+.strips { display: grid; gap: .5rem; margin: 0 }
+.strip { display: flex; align-items: center; gap: clamp(1px, .2vw, 3px); margin-bottom: 3px }
+.strip small { flex: 0 0 2.5rem; color: var(--muted-foreground); font-variant-numeric: tabular-nums }
+.strip i { flex: 1; height: 1.05rem }
+.strips i { border-radius: 3px }
+.strips .fit { background: light-dark(#23835a, #4cc48f) }
+.strips .disrupted { background: repeating-linear-gradient(135deg, light-dark(#7b43c4, #b98cf5) 0 3px, light-dark(#d9c5f3, #432d61) 3px 5px) }
+.strips .different { background: var(--accent) }
+.strip .middle:not(.unsearched) { outline: 1.5px solid var(--foreground) }
+.axis { display: grid; grid-template-columns: 1fr auto 1fr; padding-inline-start: 2.6rem; color: var(--muted-foreground); font-size: .85rem }
+.axis strong { color: var(--foreground) }
+.axis :last-child { text-align: end }
+.strips .legend { justify-content: center; padding-inline-start: 2.6rem }
+
+/* The desk */
+.regions { display: grid; grid-template-columns: repeat(auto-fill, minmax(min(100%, 24rem), 1fr)); gap: 1rem; align-items: start }
+.regions h2 { font-size: 1.35rem }
+.regions h2 a { color: inherit; text-decoration: none }
+.odd-days { padding: 0; list-style: none }
+.odd-days a { display: grid; grid-template-columns: 8.75rem 1fr; gap: .5rem; margin-inline: -.5rem; padding: .4rem .5rem; border-radius: var(--radius); color: inherit; font-variant-numeric: tabular-nums; text-decoration: none }
+.odd-days a:hover { background: var(--muted) }

@@ -12,6 +12,24 @@ pub type TaggedDay = tagging.TaggedDay
 // `months` has each month's days, from January on.
 pub data YearPage { year: Int, months: List<List<TaggedDay>> }
 
+const most_coming = 6
+
+// Gives the next days, within a year of tomorrow, that are odd in a way that the day before isn't.
+// So a school break or a disruption is listed once, on its first day.
+export query coming(user: User, db: State, now: Now, region_id: Text) -> List<TaggedDay> {
+  almanac = db.almanac(user, region_id)
+  today = regions.today_in(db.region(user, region_id).region, now)
+  var found = List<TaggedDay>(), previous = tagged(almanac, today)
+  for ahead in 1..=366 {
+    day = tagged(almanac, Date.from_day_number(today.day_number() + ahead))
+    if day.tags.any(tag => tag.is_odd() and not previous.tags.has(tag)) { found.push(day) }
+    if found.size == most_coming { break }
+    previous = day
+  }
+
+  found
+}
+
 // With no `asked`, this gives the year that it is in the region.
 export query year(user: User, db: State, now: Now, region_id: Text, asked: Int?) -> YearPage {
   shown = asked else regions.today_in(db.region(user, region_id).region, now).year

@@ -54,3 +54,25 @@ test "an analyst enters a holiday from its day, whose label waits for a lead"
     expect tab.is_visible("The almanac runs from 1970 to 2099.")
   })
 }
+
+test "the desk lists each region's coming odd days, which lead to their comparisons"
+    with scenarios, test_tabs {
+  play(() => {
+    (ann, lead) = (joined("ann"), signed_in("admin"))
+    (north, _) = (add_region(lead, "North"), add_region(lead, "South"))
+    _ = add_confirmed(lead, north, holiday("Today's holiday", "2027-03-01"))
+    _ = add_confirmed(lead, north, school_break("Spring", "2027-05-03", "2027-05-14"))
+    _ = add_confirmed(lead, north, holiday("Ascension Day", "2027-05-06"))
+    _ = send_entry(ann, north, holiday("May Day", "2027-05-01"))
+
+    tab = ann.open_tab("/")
+    expect tab.texts(css(".odd-days time, .odd-days .tag")) == [
+      "Mon, May 3, 2027", "School break",
+      "Thu, May 6, 2027", "Ascension Day", "School break",
+      "Fri, May 7, 2027", "Bridge day", "School break",
+    ]
+    expect tab.is_visible("No odd day has been confirmed for the coming year.")
+    tab.click(css(".odd-days time", text: "Fri, May 7, 2027"))
+    expect tab.address() == "/regions/{north}?day=2027-05-07"
+  })
+}

@@ -35,7 +35,7 @@ test "the desk lists its regions by name" with scenarios, test_tabs {
     lead = signed_in("admin")
     expect lead.open_tab("/").is_visible("There are no regions yet")
     for name in ["Saxony", "bavaria", "Hesse"] { _ = add_region(lead, name) }
-    expect lead.open_tab("/").texts(css("main h2")) == ["bavaria", "Hesse", "Saxony"]
+    expect lead.open_tab("/").texts(css(".regions h2")) == ["bavaria", "Hesse", "Saxony"]
   })
 }
 

@@ -17,6 +17,12 @@ pub type Verdict = fit | disrupted | different
 
 pub data DayRow { date: Date, offset: Int, verdict: Verdict, reasons: List<Text> }
 
+// The days on each side of the chosen date in one year. One that wasn't searched is none.
+pub data Strip { key year: Int, days: List<DayRow?> }
+
+const strip_reach = 28
+const most_strips = 10
+
 pub data Counts { fit: Int, disrupted: Int, different: Int }
 
 pub data Results {
@@ -25,6 +31,7 @@ pub data Results {
   counts: Counts,
   matches: ServerPage<DayRow>,
   left_out: ServerPage<DayRow>,
+  strips: List<Strip>,
   years_without_holidays: List<Int>,
 }
 
@@ -69,6 +76,7 @@ export query find(
     },
     matches: answered.page(found.matches, matches),
     left_out: answered.page(narrowed, left_out),
+    strips: answered.strips(),
     years_without_holidays: answered.years_without_holidays(),
   }
 }
@@ -113,6 +121,22 @@ fn Answer.reason(self, day: Int, objection: Objection) -> Text? {
     :has(holiday) => "A holiday: {tag_for(@almanac, day, holiday).text}"
     :lacks(holiday) => "Not {tag_for(@almanac, @search.chosen.day_number(), holiday).text}"
   }
+}
+
+// Returns the latest years in which any day near the chosen date was searched, newest first.
+fn Answer.strips(self) -> List<Strip> {
+  near = (@found.matches + @found.left_out).filter(past => past.offset.abs() <= strip_reach)
+  var by_year = Map<Int, List<DayRow?>>()
+  for past in near {
+    // The year is the anniversary's, so late December may be on the next year's strip.
+    year = year_of(past.day - past.offset)
+    edit days = by_year.get_or_insert(year, List.filled(2 * strip_reach + 1, none))
+    days[past.offset + strip_reach] = @row(past)
+  }
+
+  var strips = by_year.map((year, days) => Strip { year, days }).sorted_by(strip => -strip.year)
+  strips.truncate(most_strips)
+  strips
 }
 
 // A year that nobody has filled in looks like nothing but working days and weekends.

@@ -183,3 +183,26 @@ test "the screen says what might mislead, and follows a lead's decision" with sc
       and tab.is_visible("Monday, January 3, 2028")
   })
 }
+
+test "the picture puts each day in its year and place, across New Year too"
+    with scenarios, test_tabs {
+  play(() => {
+    north = add_sample_region(signed_in("admin"))
+    tab = joined("ann").open_tab("/regions/{north}")
+    tab.click("May 7 · Bridge day")
+    expect tab.texts(css(".strip small")) == ["2026", "2025", "2024"]
+    expect tab.count(css(".strip i")) == 3 * 57 and tab.count(css(".strip .fit")) == 2
+
+    // The year is a strip's first child, so the chosen date is its 30th.
+    expect tab.attribute(css(".strip:nth-child(1) .disrupted:nth-child(38)"), "data-tip")
+      == "Fri, May 15, 2026: Disrupted by Rail strike"
+    expect tab.attribute(css(".strip:nth-child(2) .fit:nth-child(25)"), "data-tip")
+      == "Fri, May 2, 2025: Fit to compare"
+
+    tab.visit("/regions/{north}?day=2028-01-03")
+    expect tab.texts(css(".strip small")) == ["2027", "2026", "2025", "2024"]
+    expect tab.count(css(".strip .unsearched")) == 26  // Those are before the records begin.
+    expect tab.attribute(css(".strip:nth-child(1) i:nth-child(2)"), "data-tip")
+      == "Sun, Dec 6, 2026: On a weekend"
+  })
+}

@@ -4,6 +4,7 @@ import locale
 import time { Date }
 import extra/data_table { Query }
 import ../../share/dates { Day, first_year, last_year }
+import ../../src/calendar { TaggedDay }
 import ../../src/regions { RegionPage }
 import ../../src/results { Counts, Question, Results, Verdict }
 import ./day_tables { DayTable }
@@ -12,6 +13,7 @@ import ./exporting { CopyButton, DownloadButton }
 import ./layout { Shell }
 import ./region_header { RegionHeader }
 import ./wording { Tags }
+import ./year_strips { YearStrips }
 
 // The whole question is in the address, so that a link shows a colleague the same thing.
 view CompareScreen(
@@ -30,6 +32,7 @@ view CompareScreen(
     Query { page: @left_page, page_size: @page_size },
     @only,
   )
+  live coming = await Server.calendar.coming(id)
   live chosen = @found.chosen.date
 
   fn start_over() { (@page, @left_page) = (1, 1) }
@@ -59,8 +62,17 @@ view CompareScreen(
       />
       "Only {locale.date(@chosen, :weekday)}s"
     </label>
+    <ComingDays
+      days={@coming}
+      chosen={@chosen}
+      on.pick={
+        @day = value
+        start_over()
+      }
+    />
   </div>
   <Notices region={@region} found={@found}/>
+  if not @found.strips.is_empty() { <YearStrips strips={@found.strips} chosen={@chosen}/> }
   <div class="answer">
     <section class="matches">
       <header>
@@ -125,6 +137,24 @@ view DayPicker(chosen: Date, on.pick: Day) {
       <small class="danger">"Choose a date from {first_year} to {last_year}."</small>
     }
   </div>
+}
+
+view ComingDays(days: List<TaggedDay>, chosen: Date, on.pick: Day) {
+  if not days.is_empty() {
+    <div class="row coming">
+      <small class="muted">"Coming up"</small>
+      for day in days {
+        tag = day.tags.first_where(it => it.is_odd()) else continue
+        <button
+          class="plain tag is-{tag.kind.name}"
+          aria-pressed={day.date == chosen}
+          on.click={if Day.of(day.date) is some(picked) { on.pick(picked) }}
+        >
+          "{locale.date(day.date, :month_and_day)} · {tag.text}"
+        </button>
+      }
+    </div>
+  }
 }
 
 view Notices(region: RegionPage, found: Results) {
