@@ -126,3 +126,7 @@ button.day:hover { filter: brightness(.94) }
 .odd-days { padding: 0; list-style: none }
 .odd-days a { display: grid; grid-template-columns: 8.75rem 1fr; gap: .5rem; margin-inline: -.5rem; padding: .4rem .5rem; border-radius: var(--radius); color: inherit; font-variant-numeric: tabular-nums; text-decoration: none }
 .odd-days a:hover { background: var(--muted) }
+
+/* Pasting */
+.paste { max-width: 52rem }
+.paste textarea { min-height: 9rem; max-height: 16rem; font-family: ui-monospace, monospace; font-size: .85rem }

@@ -3,6 +3,7 @@ import calls { Edit, Seen }
 import server/backend { Tx, User }
 import ../share/details { Details }
 import ../share/entry { Action, Facts, Note, Reason, Status }
+import ../share/pasted
 import ./account
 import ./state { State }
 
@@ -67,6 +68,24 @@ export mutation enter(
   Entered { id, outcome }
 }
 
+// Enters all of them, or none if any is wrong. Returns how many weren't there already.
+export mutation enter_many(
+  edit db: State,
+  edit tx: Tx,
+  region_id: Text,
+  all: List<Details>,
+  note: Note,
+) -> Int {
+  if all.size > pasted.most_rows { fail calls.invalid(pasted.too_many()) }
+  var added = 0
+  for details in all {
+    (_, outcome) = db.enter(edit tx, region_id, facts_of(details), note)
+    if outcome == :added { added += 1 }
+  }
+
+  added
+}
+
 export mutation correct(
   user: User,
   edit db: State,
@@ -97,6 +116,6 @@ pub fn check_current(db: State, user: User, seen: Seen<SeenEntry>) {
   seen.check_unchanged(as_seen(id, saved), message)
 }
 
-pub fn facts_of(details: Details) -> Facts {
+fn facts_of(details: Details) -> Facts {
   details.facts() catch mistake { fail calls.invalid(mistake.message, field: mistake.field) }
 }

@@ -139,6 +139,18 @@ test "an analyst corrects only what's theirs alone, and never into a duplicate" 
   })
 }
 
+test "a list with a mistake in it, or one that's too long, enters nothing" with scenarios {
+  play(() => {
+    (ann, north) = (joined("ann"), add_region(signed_in("admin"), "North"))
+    (good, bad) = (holiday("May Day", "2027-05-01"), holiday("?", "2027-05-02"))
+    expect ann.send(Server.entries.enter_many(north, [good, bad], "")) fails e
+      and e.kind is :invalid
+    expect ann.send(Server.entries.enter_many(north, List.filled(501, good), "")) fails e
+      and e.message == "Enter up to 500 rows at a time."
+    expect ann.send(Server.entries.list(north)).is_empty()
+  })
+}
+
 // ## Through the page
 
 fn fill_in_holiday(tab: BrowserTab, name: Str, day: Str) {
@@ -195,5 +207,27 @@ test "an entry is made once, whatever the network does" with scenarios, test_tab
     expect becomes_true(45s, () => tab.has_text(css("body"), "Entered. It will count once"))
     wait(10s)  // A repeated request has arrived by then.
     expect ann.send(Server.entries.list(north)).size == 1
+  })
+}
+
+test "an analyst pastes a list, and what's there already isn't entered twice"
+    with scenarios, test_tabs {
+  play(() => {
+    north = add_region(signed_in("admin"), "North")
+    _ = send_entry(joined("bo"), north, holiday("May Day", "2027-05-01"))
+    tab = joined("ann").open_tab("/regions/{north}/entries")
+    tab.click("Paste a list")
+    rows = "holiday,may day,2027-05-01\ndisruption,Flood,2024-06-01,2024-06-05\n"
+    tab.type(css("textarea"), "{rows}holiday,Unity Day,3 October")
+    expect tab.is_visible("“holiday, Unity Day, 3 October”: Write dates like 2027-05-06.")
+    expect tab.is_disabled("Enter 2 rows")
+    expect tab.texts(css("tbody td"))[4..]
+      == ["Flood", "Disruption", "Sat, Jun 1, 2024", "Wed, Jun 5, 2024"]
+
+    tab.type(css("textarea"), "{rows}{rows}holiday,Unity Day,2027-10-03")
+    tab.click("Enter 5 rows")
+    expect tab.is_visible("2 new entries are waiting for a desk lead. 3 rows were there already.")
+    expect tab.texts(css("tbody td:first-child")) == ["Unity Day", "May Day", "Flood"]
+    expect tab.texts(css("tbody td:last-child")) == ["ann", "bo, ann", "ann"]
   })
 }

@@ -8,6 +8,7 @@ import ./compare_screen
 import ./desk_screen
 import ./entries_screen
 import ./entry_screen
+import ./paste_screen
 import ./people_screen
 import ./region_screens
 import ./reset_screens

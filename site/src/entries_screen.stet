@@ -1,5 +1,6 @@
 // Everything that has been entered for a region, as a table to search, sort and filter.
 import fields
+import icons { Icon }
 import time { Date }
 import extra/data_table { DataTable, FilterOption, Query }
 import ../../share/entry { Kind, Status }
@@ -75,7 +76,12 @@ view EntriesScreen(
     on.query: (@search, @filter, @sort, @page, @page_size) = value.parts(),
   )
 
-  <RegionHeader page={@region} current={:entries}><NewEntryButton region_id={id}/></RegionHeader>
+  <RegionHeader page={@region} current={:entries}>
+    <a class="button ghost" href="/regions/{id}/paste">
+      <Icon name={icons.clipboard_paste}/>"Paste a list"
+    </a>
+    <NewEntryButton region_id={id}/>
+  </RegionHeader>
   <DataTable table={@table} label="Entries" empty="Nothing has been entered for this region yet.">
     view cell(row, field) {
       match field {

@@ -1,0 +1,56 @@
+// Reads entries from rows that were pasted from a spreadsheet: kind, name, first day and last day.
+import csv
+import time { Date }
+import ./dates { Day }
+import ./details { Details, Mistake }
+import ./entry { EntryName, Facts, Kind, name_key }
+
+// They're saved in one change, which mustn't keep the rest of the desk waiting.
+pub const most_rows = 500
+
+// `problems` says what's wrong with each row that isn't in `entries`.
+pub data Pasted { entries: List<Facts> = [], problems: List<Text> = [] }
+
+pub fn read(text: Str) -> Pasted {
+  rows = csv.rows(text, csv.guess_separator(text)) catch e {
+    return Pasted { problems: ["Line {e.line} has a quotation mark out of place."] }
+  }
+
+  var pasted = Pasted {}
+  for index, cells in rows {
+    is_heading = index == 0 and name_key(cells.first() else "") == "kind"
+    if is_heading or cells.all(cell => cell.is_blank()) { continue }
+    facts = read_row(cells) catch mistake {
+      pasted.problems.push("“{cells.join(", ").first_bytes(80)}”: {mistake.message}")
+      continue
+    }
+
+    pasted.entries.push(facts)
+  }
+
+  if pasted.entries.size > most_rows { pasted.problems.push(too_many()) }
+  pasted
+}
+
+pub fn too_many() -> Text { "Enter up to {most_rows} rows at a time." }
+
+fn read_row(cells: [Text]) -> Facts fails Mistake {
+  if cells.size < 3 or cells[min(4, cells.size)..].any(cell => not cell.is_blank()) {
+    fail mistake("row", "A row has a kind, a name, a first day and perhaps a last day.")
+  }
+
+  kind = Kind.all.first_where(it => name_key(it.title) == name_key(cells[0]))
+    else fail mistake("kind", "The kind has to be holiday, school break or disruption.")
+  name = EntryName.of(cells[1]) else fail mistake("name", "Give it a name of up to 80 characters.")
+  first = read_day(cells[2], "first")
+  last = if cells.size > 3 and not cells[3].is_blank() { read_day(cells[3], "last") } else { first }
+  Details { kind, name, first, last }.facts()
+}
+
+// Only one form is read, since 05/06/2027 is a different day in different regions.
+fn read_day(cell: Str, field: Str) -> Day fails Mistake {
+  date = Date.parse(cell.trim()) else fail mistake(field, "Write dates like 2027-05-06.")
+  Day.of(date) else fail mistake(field, "Use a date from 1970 to 2099.")
+}
+
+fn mistake(field: Str, message: Str) -> Mistake { Mistake { field, message } }

@@ -1,0 +1,42 @@
+fn summary(text: Str) -> List<Text> {
+  pasted = read(text)
+  pasted.entries.map(it => "{it.kind.name} {it.name} {it.first} {it.last}") + pasted.problems
+}
+
+test "rows are read with commas, semicolons or tabs, and with or without a heading" {
+  rows = each("", "Kind,Name,First day,Last day\n")
+    + "holiday, May Day ,2027-05-01\n\n,,,\nSchool break,Summer,2027-08-02,2027-09-13\n"
+  expect summary(rows.replace(",", each(",", ";", "\t")))
+    == ["holiday May Day 2027-05-01 2027-05-01", "school_break Summer 2027-08-02 2027-09-13"]
+}
+
+test "a row that can't be read is quoted, with what's wrong" {
+  for (row, problem) in [
+    ("party,Fair,2027-05-01", "The kind has to be holiday, school break or disruption."),
+    ("holiday,Fair", "A row has a kind, a name, a first day and perhaps a last day."),
+    ("holiday,,2027-05-01", "Give it a name of up to 80 characters."),
+    ("holiday,Fair,05/06/2027", "Write dates like 2027-05-06."),
+    ("holiday,Fair,2027-02-29", "Write dates like 2027-05-06."),
+    ("holiday,Fair,1969-12-31", "Use a date from 1970 to 2099."),
+    ("disruption,Fair,2027-05-02,2027-05-01", "The last day can't be before the first."),
+  ] {
+    expect summary(row) == ["“{row.replace(",", ", ")}”: {problem}"]
+  }
+
+  expect summary(`holiday,"Fair,2027-05-01`) == ["Line 1 has a quotation mark out of place."]
+}
+
+test "there's a limit to how many rows are pasted at once" {
+  row = "holiday,Fair,2027-05-01\n"
+  expect read(row.repeat(500)).problems.is_empty()
+  expect read(row.repeat(501)).problems == ["Enter up to 500 rows at a time."]
+}
+
+test "any text can be pasted" (text: Text) { _ = read(text) }
+
+const sample: [u8] = embed "../sample/entries.csv"
+
+test "the sample that README.md mentions can be pasted" {
+  pasted = read(sample.utf8_lossy())
+  expect pasted.problems.is_empty() and not pasted.entries.is_empty()
+}
