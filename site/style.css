@@ -10,6 +10,7 @@
 .me { flex-wrap: nowrap }
 .me > a { display: flex; align-items: center; gap: .5rem; min-width: 0; color: inherit; text-decoration: none }
 .me > a > span:last-child { overflow: hidden; text-overflow: ellipsis; white-space: nowrap }
+.refused { margin: 15vh 1rem }
 .form-card { max-width: 34rem }
 
 /* Signing in */
@@ -48,6 +49,7 @@ fieldset[name=code] { display: contents }
 .entry-buttons { --gap: .4rem }
 .confirm-entry { border-color: var(--success); background: var(--success-soft); color: var(--success) }
 .history { display: grid; gap: 1rem; max-width: 44rem; padding: 0; list-style: none }
+.history p { margin: 0 }
 .history li { display: flex; align-items: start; gap: .75rem }
 .note { margin: .35rem 0 0; padding-inline-start: .75rem; border-inline-start: 2px solid var(--border); white-space: pre-line; overflow-wrap: anywhere }
 
@@ -56,7 +58,9 @@ nav .count { margin-inline-start: auto }
 .queue { display: grid; gap: .6rem; padding: 0; list-style: none }
 .queue > li { display: flex; flex-wrap: wrap; align-items: start; justify-content: space-between; gap: .75rem; padding: .9rem 1.1rem }
 .queue > li > div:first-child { display: grid; flex: 1 1 22rem; gap: .2rem }
-.queue h2 { font-size: 1.1rem }
+.queue h2, .queue p { margin: 0 }
+.queue .note { margin-block: .3rem }
+.queue h2 { font-family: var(--font-heading); font-size: 1.2rem }
 .queue h2 a { color: inherit; text-decoration: none }
 .queue h2 a:hover { text-decoration: underline }
 .queue .tag { font-family: var(--font-sans) }
@@ -64,14 +68,14 @@ nav .count { margin-inline-start: auto }
 .hint svg { flex: none; margin-top: .15em }
 
 /* The calendar */
-.year-bar h2 { font-size: 1.6rem; font-variant-numeric: lining-nums }
+.year-bar h2 { font-family: var(--font-heading); font-size: 1.6rem; font-variant-numeric: lining-nums }
 .months { display: grid; grid-template-columns: repeat(auto-fill, minmax(13.5rem, 1fr)); gap: 1.5rem 1.75rem }
 .month { display: block; padding: 0; border: 0 }
 .month h3 { margin-bottom: .4rem; font-family: var(--font-heading); font-size: 1.1rem }
 .weeks { display: grid; grid-template-columns: repeat(7, 1fr); gap: 2px; text-align: center }
 .weeks small { color: var(--muted-foreground); font-size: .7rem }
 .day { position: relative; display: grid; place-items: center; height: 1.85rem; padding: 0; overflow: hidden; border-radius: 4px; background: var(--fill); color: var(--ink); font-size: .82rem; font-variant-numeric: tabular-nums }
-.day.is-working_day { background: var(--muted) }
+.day.is-working_day { background: light-dark(white, var(--muted)) }
 .day.is-holiday, .day.is-bridge_day { font-weight: 700 }
 .day.in-break { box-shadow: inset 0 -3px light-dark(#4f97d3, #5fa7e3) }
 .day.disrupted::after { content: ""; position: absolute; inset: 0 0 auto auto; border: 5px solid light-dark(#7b43c4, #b98cf5); border-left-color: transparent; border-bottom-color: transparent }
@@ -90,22 +94,24 @@ button.day:hover { filter: brightness(.94) }
 .picker { --gap: .3rem; flex-wrap: nowrap }
 .picker input { width: 10rem }
 .chosen { display: grid; flex: 1 1 16rem; gap: .35rem }
-.chosen h2 { font-size: 1.5rem }
+.chosen h2 { margin: 0; font-family: var(--font-heading); font-size: 1.5rem }
 .notices { display: grid; gap: .3rem; color: var(--muted-foreground) }
+.notices p { margin: 0 }
 .notices:empty { display: none }
 .answer { display: flex; flex-wrap: wrap; align-items: start; gap: 1.5rem 2rem }
 .answer > section { display: grid; gap: .6rem; min-width: 0 }
 .answer header { display: flex; flex-wrap: wrap; align-items: center; gap: .25rem; min-height: 2.4rem }
-.answer h2 { margin-inline-end: auto; font-size: 1.2rem }
-.matches { flex: 2 1 21rem }
-.left-out { flex: 3 1 32rem }
+.answer h2 { margin: 0 auto 0 0; font-family: var(--font-heading); font-size: 1.3rem }
+.answer > section > * { margin-block: 0 }
+.matches, .left-out { flex: 1 1 29rem }
 .spoiled { color: light-dark(#5a2d96, #dcc5fb); font-weight: 550 }
 .coming { --gap: .4rem; flex-basis: 100%; padding-top: .9rem; border-top: 1px solid var(--border) }
 .coming .tag { width: auto; padding: .25em .75em }
+@media (width < 40rem) { .coming { flex-wrap: nowrap; min-width: 0; overflow-x: auto; padding-bottom: 2px; white-space: nowrap } .coming > * { flex: none } }
 .coming .tag:hover { filter: brightness(.95) }
 .coming [aria-pressed=true] { box-shadow: 0 0 0 1.5px var(--ink) }
 
-.strips { display: grid; gap: .5rem; margin: 0 }
+.strips { display: grid; gap: .5rem; margin: 1.5rem 0 }
 .strip { display: flex; align-items: center; gap: clamp(1px, .2vw, 3px); margin-bottom: 3px }
 .strip small { flex: 0 0 2.5rem; color: var(--muted-foreground); font-variant-numeric: tabular-nums }
 .strip i { flex: 1; height: 1.05rem }
@@ -120,9 +126,10 @@ button.day:hover { filter: brightness(.94) }
 .strips .legend { justify-content: center; padding-inline-start: 2.6rem }
 
 /* The desk */
-.regions { display: grid; grid-template-columns: repeat(auto-fill, minmax(min(100%, 24rem), 1fr)); gap: 1rem; align-items: start }
-.regions h2 { font-size: 1.35rem }
+.regions { display: grid; grid-template-columns: repeat(auto-fill, minmax(min(100%, 25rem), 1fr)); gap: 1rem; align-items: start }
+.regions h2 { font-family: var(--font-heading); font-size: 1.35rem }
 .regions h2 a { color: inherit; text-decoration: none }
+.odd-days:empty { display: none }
 .odd-days { padding: 0; list-style: none }
 .odd-days a { display: grid; grid-template-columns: 8.75rem 1fr; gap: .5rem; margin-inline: -.5rem; padding: .4rem .5rem; border-radius: var(--radius); color: inherit; font-variant-numeric: tabular-nums; text-decoration: none }
 .odd-days a:hover { background: var(--muted) }

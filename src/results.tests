@@ -145,7 +145,8 @@ test "an ordinary day's matches come in pages, and narrow to its weekday"
     with scenarios, test_tabs {
   play(() => {
     north = add_sample_region(signed_in("admin"))
-    tab = joined("ann").open_tab("/regions/{north}?day=2027-07-14&page=2")
+    tab = joined("ann").open_tab("/regions/{north}?day=2027-07-14")
+    tab.click(css(".matches nav button", text: "2"))
 
     // The first ten are 14 July in 2026 and 2025, four days next to it, and four that are two off.
     expect rows_in(tab, ".matches", 2)[0] == "Fri, Jul 17, 2026 | 3 days later"

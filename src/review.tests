@@ -135,7 +135,7 @@ test "a lead works through the queue, which says what each entry would do"
     tab.click("Reject Labour Day 2027-05-01")
     tab.type("Why?", "We call it May Day")
     tab.click("Reject it")
-    tab.click("Confirm all 2")
+    tab.click("Confirm these 2")
     tab.click("Confirm them")
     expect tab.is_visible("Nothing is waiting") and tab.count(css(".count")) == 0
     expect tab.is_visible("2 entries have been confirmed.")

@@ -1,7 +1,7 @@
 // The page. Each screen is a view with an address, in one of the files that's imported here.
 import calls { CallError }
 import site
-import ./layout { Porch }
+import ./layout { Layout, Porch }
 import ./account_screen
 import ./calendar_screen
 import ./compare_screen
@@ -19,13 +19,17 @@ const config = site.Config {}
 
 // This takes a screen's place if there's no such address, or if a query that the screen awaits is
 // refused.
-view ErrorPage(error: CallError) at else in Porch {
+view ErrorPage(error: CallError) at else in Layout {
   // If a session has just ended, the layout is already offering a sign-in.
   if error.kind is :signed_out and not Server.session_ended {
-    <SignInForm/>
-    <p class="muted">"New here? Ask your desk lead for an invitation."</p>
+    <Porch>
+      <SignInForm/>
+      <p class="muted">"New here? Ask your desk lead for an invitation."</p>
+    </Porch>
   } else {
-    <h2>{error.message}</h2>
-    <a href="/">"Back to the desk"</a>
+    <div class="empty refused">
+      <h1>{error.message}</h1>
+      <a href="/">"Back to the desk"</a>
+    </div>
   }
 }

@@ -64,6 +64,9 @@ view DaySheet(region_id: Text, day: TaggedDay, entries: List<SeenEntry>, on.clos
         </button>
       </div>
       <Tags tags={day.tags}/>
+      if day.tags.any(tag => tag.kind == :bridge_day) {
+        <p>"It's a working day squeezed between a holiday and a weekend."</p>
+      }
       if entries.is_empty() {
         <p class="muted">"Nothing has been entered for this day."</p>
       }

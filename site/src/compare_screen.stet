@@ -15,6 +15,8 @@ import ./region_header { RegionHeader }
 import ./wording { Tags }
 import ./year_strips { YearStrips }
 
+const page_size = 10
+
 // The whole question is in the address, so that a link shows a colleague the same thing.
 view CompareScreen(
   id: Text,
@@ -23,13 +25,12 @@ view CompareScreen(
   edit only: Verdict? = none,
   edit page: Int = 1,
   edit left_page: Int = 1,
-  edit page_size: Int = 10,
 ) at "/regions/{id}" in Shell {
   live region = await Server.regions.one(id)
   live found = await Server.results.find(
     Question { region_id: id, day: @day, same_weekday: @same_weekday },
-    Query { page: @page, page_size: @page_size },
-    Query { page: @left_page, page_size: @page_size },
+    Query { page: @page, page_size },
+    Query { page: @left_page, page_size },
     @only,
   )
   live coming = await Server.calendar.coming(id)
@@ -87,7 +88,7 @@ view CompareScreen(
         label="comparison days"
         days={@found.matches}
         empty="No undisrupted day on record has exactly these labels."
-        on.query={(@page, @page_size) = (value.page, value.page_size)}
+        on.turn={@page = value}
       />
     </section>
     <section class="left-out">
@@ -104,7 +105,7 @@ view CompareScreen(
         days={@found.left_out}
         has_reasons={true}
         empty="No day was left out for that."
-        on.query={(@left_page, @page_size) = (value.page, value.page_size)}
+        on.turn={@left_page = value}
       />
     </section>
   </div>

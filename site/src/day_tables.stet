@@ -1,7 +1,8 @@
 // The two lists in a comparison. The server sends each a page at a time, nearest in the year first.
 import fields
 import time { Date }
-import extra/data_table { Query, ServerPage }
+import extra/data_table { ServerPage }
+import extra/data_table/pagination { Pagination }
 import ../../src/results { DayRow, Verdict }
 import ./wording { day_text, offset_text }
 
@@ -16,7 +17,7 @@ fn Row.new(day: DayRow) -> Row {
 fn columns(has_reasons: Bool) -> List<data_table.Column> {
   var all: List<data_table.Column> = [
     data_table.column("date", "Date", sortable: false),
-    data_table.column("offset", "In the year", sortable: false),
+    data_table.column("offset", "In the year", sortable: false, cell_class: "card-top"),
   ]
 
   if has_reasons {
@@ -31,7 +32,7 @@ pub view DayTable(
   days: ServerPage<DayRow>,
   empty: Str,
   has_reasons: Bool = false,
-  on.query: Query,
+  on.turn: Int,
 ) {
   live table = data_table.table(
     days.rows.map(day => Row(day)),
@@ -39,7 +40,6 @@ pub view DayTable(
     columns(has_reasons),
     days.query,
     server_total: days.total,
-    on.query: on.query(value),
   )
 
   <data_table.Table table={@table} label={label} empty={empty} cards={has_reasons}>
@@ -51,7 +51,12 @@ pub view DayTable(
       }
     }
   </data_table.Table>
-  if days.total > 10 {
-    <data_table.Footer table={@table} label="Pages of {label}"/>
+  if @table.page_count > 1 {
+    <Pagination
+      page={@table.page_number}
+      page_count={@table.page_count}
+      label="Pages of {label}"
+      on.change={on.turn(value)}
+    />
   }
 }

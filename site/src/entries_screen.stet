@@ -44,8 +44,8 @@ fn columns() -> List<data_table.Column> {
     data_table.column("kind", "Kind", options: kinds),
     data_table.column("first", "First day"),
     data_table.column("days", "Days"),
-    data_table.column("status", "Status", options: statuses),
-    data_table.column("entered_by", "Entered by", cell_class: "wrap"),
+    data_table.column("status", "Status", options: statuses, cell_class: "card-top"),
+    data_table.column("entered_by", "Entered by", cell_class: "wrap wide-only"),
   ]
 }
 

@@ -38,14 +38,10 @@ pub view EntryButtons(listed: ListedEntry, region_id: Text) {
   <div class="row entry-buttons">
     for allowed in listed.actions {
       match allowed {
-        :correct => <button
-          class="ghost"
-          aria-label="Correct {@label}"
-          on.click={@asking = :correction}
-        >
+        :correct => <button aria-label="Correct {@label}" on.click={@asking = :correction}>
           "Correct"
         </button>
-        :withdraw => <button class="ghost" aria-label="Withdraw {@label}" on.click={withdraw()}>
+        :withdraw => <button aria-label="Withdraw {@label}" on.click={withdraw()}>
           "Withdraw"
         </button>
         :reject => <button aria-label="Reject {@label}" on.click={ask_why(false)}>"Reject"</button>

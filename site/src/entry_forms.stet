@@ -109,9 +109,7 @@ pub view EntryFields(region_id: Text, edit draft: Draft<Details>, own_id: Text =
       </combobox.Combobox>
     </label>
     if @kind == :holiday {
-      <small class="muted">
-        "Use the same name each year, since holidays are matched by name."
-      </small>
+      <small class="muted">"Holidays are matched by name, so use the same one each year."</small>
     }
   </div>
   for other in @others

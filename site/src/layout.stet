@@ -11,7 +11,7 @@ import ../../src/review
 import ./sign_in { SignInAgain }
 
 // Goes around every screen.
-view Layout(children: view()) {
+pub view Layout(children: view()) {
   <title>"The Calendar of Odd Days"</title>
   if Server.session_ended { <SignInAgain/> }
 
@@ -23,7 +23,7 @@ view Layout(children: view()) {
 }
 
 // Goes around the screens that need no account.
-pub view Porch(children: view()) in Layout {
+pub view Porch(children: view()) {
   <main class="porch">
     <hgroup>
       <Icon name={icons.calendar_search}/>

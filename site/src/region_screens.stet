@@ -74,7 +74,7 @@ view RegionFields(edit draft: Draft<Region>) {
   </div>
   <TimeZoneField zone={edit @draft.time_zone}/>
   <div>
-    <Field label="Records begin" type="date" value={edit @draft.records_begin} required/>
+    <label>"Records begin" <input type="date" value={edit @draft.records_begin} required/></label>
     <small class="muted">
       "Earlier days are never offered, since a holiday that nobody entered would pass for a working day."
     </small>

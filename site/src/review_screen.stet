@@ -49,13 +49,13 @@ view ConfirmAllButton(oldest: List<Pending>) {
       "They'll count in labels and comparisons at once."
     }
 
-    if await dialog.confirm("Confirm all {count} entries?", detail, accept: "Confirm them") {
+    if await dialog.confirm("Confirm these {count} entries?", detail, accept: "Confirm them") {
       await Server.review.confirm_all(@decision.seen)
       toasts.show("{count} entries have been confirmed.", kind: :success)
     }
   }
 
-  <button class="primary" on.click={confirm_all()}>"Confirm all {oldest.size}"</button>
+  <button class="primary" on.click={confirm_all()}>"Confirm these {oldest.size}"</button>
 }
 
 view PendingCard(pending: Pending) {
