@@ -13,6 +13,21 @@ pub fn State.enter(
   facts: Facts,
   note: Note,
 ) -> (Text, Outcome) {
+  claim succeeds == (old @regions).has(region_id)
+  claim if succeeds {
+    @entries.row(result.0) is some(saved)
+      and is_open_for(saved, region_id, facts)
+      and saved.entered_by.has(tx.user_id)
+      and @entries.differs_only_at(old @entries, result.0)
+  }
+
+  // If the same thing has been entered already, no entry is added.
+  claim every id: Text {
+    if succeeds and (old @entries).row(id) is some(twin) and is_open_for(twin, region_id, facts) {
+      (old @entries).row(result.0) is not none
+    }
+  }
+
   if not @regions.has(region_id) { fail no_such_region() }
   if @entries.find(it => it.identity, identity(region_id, facts)) is some((id, twin)) {
     return (copy id, @merge_into(tx, id, twin, note))
@@ -87,4 +102,13 @@ fn State.record(edit self, id: Str, take changed: Entry, take happened: Event) {
 
 fn event(tx: saved_state.Tx, step: Step, note: Note) -> Event {
   Event { user_id: tx.user_id, at: tx.now, step, note }
+}
+
+spec fn is_open_for(saved: Entry, region_id: Str, facts: Facts) -> Bool {
+  saved.status is :waiting | :confirmed
+    and saved.region_id == region_id
+    and saved.facts.kind == facts.kind
+    and saved.facts.first == facts.first
+    and saved.facts.last == facts.last
+    and name_key(saved.facts.name) == name_key(facts.name)
 }
