@@ -106,6 +106,32 @@ test "confirming several takes only those that were shown, and all of them or no
   })
 }
 
+test "a confirmation is saved once, even if the server crashes or its disk fails" with scenarios {
+  set_time_limit(2m)
+  play(() => {
+    lead = signed_in("admin")
+    id = send_entry(lead, add_region(lead, "North"), holiday("May Day", "2027-05-01")).id
+    same_call = lead.with_header("idempotency-key", "first-confirmation")
+    confirming = Server.review.confirm(seen_now(lead, id))
+    _ = simulate(() => same_call.post_call(confirming))
+    same_call.send(confirming)
+    page = lead.send(Server.entries.one(id))
+    expect page.listed.entry.status == :confirmed
+    expect page.history.map(line => line.step) == [:entered, :confirmed]
+  })
+}
+
+test "a lead who has been demoted can't confirm from a screen that's still open" with scenarios {
+  play(() => {
+    ((lea, lea_id), admin) = (invited("lea", :lead), signed_in("admin"))
+    id = send_entry(lea, add_region(lea, "North"), holiday("May Day", "2027-05-01")).id
+    seen = seen_now(lea, id)
+    admin.send(Server.people.set_role(lea_id, :analyst))
+    expect lea.send(Server.review.confirm(seen)) fails e
+      and e.message == "Only a desk lead can decide that."
+  })
+}
+
 // ## Through the page
 
 test "a lead works through the queue, which says what each entry would do"

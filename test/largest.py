@@ -1,0 +1,86 @@
+#!/usr/bin/env python3
+"""Runs the built server with records from 1970, and with the largest list that can be pasted."""
+import datetime
+import json
+import os
+import subprocess
+import time
+import urllib.request
+
+URL = os.environ["URL"]
+EMAIL, PASSWORD = "admin@example.com", "a-long-password"
+cookie = ""
+
+
+def call(name, **arguments):
+    global cookie
+    headers = {"content-type": "application/json", "origin": URL, "cookie": cookie}
+    body = json.dumps(arguments, ensure_ascii=False).encode()
+    started = time.monotonic()
+    with urllib.request.urlopen(urllib.request.Request(f"{URL}/_calls/{name}", body, headers), timeout=30) as reply:
+        cookie = reply.headers.get("set-cookie", cookie).split(";")[0]
+        text = reply.read()
+    print(f"{name}: {len(text)} bytes in {time.monotonic() - started:.3f} s")
+    return json.loads(text) if text else None
+
+
+def wait_for_server():
+    for _ in range(300):
+        try:
+            return urllib.request.urlopen(f"{URL}/healthz", timeout=5).close()
+        except OSError:
+            time.sleep(0.1)
+    raise SystemExit("the server didn't start")
+
+
+def entries_for(year):
+    holidays = [{"kind": "holiday", "name": f"Feast {month}", "first": f"{year}-{month:02}-15"} for month in range(1, 13)]
+    breaks = [
+        {"kind": "school_break", "name": "Break", "first": f"{year}-{month:02}-01", "last": f"{year}-{month:02}-10"}
+        for month in range(1, 13, 2)
+    ]
+    strike = [{"kind": "disruption", "name": "Strike", "first": f"{year}-06-15"}] if year % 10 == 0 else []
+    return holidays + breaks + strike
+
+
+def confirm_everything():
+    while waiting := call("review/queue")["oldest"]:
+        call("review/confirm_all", seen=[pending["page"]["listed"]["entry"] for pending in waiting])
+
+
+def check():
+    wait_for_server()
+    call("account/sign_in", email=EMAIL, password=PASSWORD)
+    region = {"name": "North", "weekend": "saturday_and_sunday", "time_zone": "UTC", "records_begin": "1970-01-01"}
+    region_id = call("regions/add", region=region)
+    entries = [entry for year in range(1970, 2030) for entry in entries_for(year)]
+    for start in range(0, len(entries), 500):
+        call("entries/enter_many", region_id=region_id, all=entries[start : start + 500], note="")
+    confirm_everything()
+
+    # The chosen day has passed, so the answer doesn't depend on when this runs.
+    chosen = datetime.date(2023, 6, 15)
+    question = {"region_id": region_id, "day": str(chosen)}
+    days = call("results/every_day", question=question)
+    feasts = [datetime.date(year, 6, 15) for year in range(2022, 1969, -1) if year % 10 != 0]
+    expected = [str(feast) for feast in feasts if feast.weekday() < 5]
+    assert [day["date"] for day in days if day["verdict"] == "fit"] == expected
+    assert len(days) == (chosen - datetime.date(1970, 1, 1)).days
+    found = call("results/find", question=question, matches={}, left_out={})
+    assert found["counts"]["fit"] == len(expected) and len(found["strips"]) == 10
+
+    longest = [
+        {"kind": "disruption", "name": "𠀋" * 77 + f"{number:03}", "first": "1970-01-01", "last": "2099-12-31"}
+        for number in range(500)
+    ]
+    assert call("entries/enter_many", region_id=region_id, all=longest, note="𠀋" * 500) == 500
+    assert call("review/queue")["total"] == 500
+    assert call("results/find", question=question, matches={}, left_out={}) == found
+
+
+server = subprocess.Popen([os.environ["PROGRAM"]], env={**os.environ, "ADMIN_EMAIL": EMAIL, "ADMIN_PASSWORD": PASSWORD})
+try:
+    check()
+finally:
+    server.terminate()
+    server.wait()
