@@ -17,11 +17,15 @@ pub fn Other.new(id: Str, saved: Entry) -> Other {
   Other { id, period: Period(saved.facts), status: saved.status }
 }
 
+// A long entry can overlap hundreds of others, and a few make the point.
+const most_clashes = 3
+
 // `others` may include the entry itself.
 pub fn about(id: Str, saved: Entry, others: [Other]) -> List<Caution> {
   period = Period(saved.facts)
   alike = others.filter(it => it.id != id and it.period.kind == period.kind)
   var cautions = alike.filter_map(other => clash(period, other))
+  cautions.truncate(most_clashes)
   if alike.any(it => it.status is :rejected | :retracted and is_twin(period, it.period)) {
     cautions.push(:turned_down)
   }

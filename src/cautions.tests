@@ -33,3 +33,11 @@ test "only an entry of the same kind counts as overlapping" {
   expect cautions_for(disruption("Flood", "2027-09-01", "2027-09-02"), [(summer, :confirmed)])
     .is_empty()
 }
+
+test "an entry that overlaps many others names only the first few" {
+  storms = [1, 2, 3, 4, 5].map(
+    day => (disruption("Storm {day}", "2020-04-0{day}", "2020-04-0{day}"), Status.confirmed)
+  )
+  expect cautions_for(disruption("Lockdown", "2020-03-22", "2020-05-06"), storms)
+    == [:overlaps("Storm 1"), :overlaps("Storm 2"), :overlaps("Storm 3")]
+}
