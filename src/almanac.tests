@@ -45,6 +45,15 @@ test "a bridge reaches across New Year" {
   expect labels_on(almanac, "2029-12-31") == [:working_day, :bridge_day]
 }
 
+test "a lead is told only of the bridge days that an entry would add" {
+  ascension = holiday("Ascension Day", "2027-05-06").facts()
+  expect almanac_of([]).bridges_made_by(ascension) == [date("2027-05-07")]
+  expect almanac_of([holiday("St George", "2027-05-06")]).bridges_made_by(ascension).is_empty()
+  expect almanac_of([])
+    .bridges_made_by(disruption("Storm", "2027-05-06", "2027-05-06").facts())
+    .is_empty()
+}
+
 test "a day has every label that applies, and a disruption isn't one" {
   almanac = almanac_of([
     holiday("May Day", "2027-05-01"),

@@ -1,7 +1,7 @@
 import test_tabs { css }
 import server/scenarios { becomes_true }
 import ./account { joined, signed_in }
-import ./entries { disruption, holiday, school_break, send_entry }
+import ./entries { disruption, holiday, school_break, seen_now, send_entry }
 import ./main { play }
 import ./regions { add_region }
 import ./review { add_confirmed }
@@ -15,6 +15,8 @@ test "the calendar marks what's confirmed, and only outlines what's waiting"
     _ = add_confirmed(lead, north, school_break("Whitsun", "2027-05-30", "2027-06-02"))
     _ = add_confirmed(lead, north, disruption("Strike", "2027-02-09", "2027-02-11"))
     _ = add_confirmed(lead, south, holiday("Statehood Day", "2027-08-10"))
+    rumor = send_entry(ann, north, disruption("Rumor", "2027-02-10", "2027-02-10")).id
+    ann.send(Server.entries.withdraw(seen_now(ann, rumor)))
     _ = send_entry(ann, north, holiday("Corpus Christi", "2027-05-27"))
 
     tab = ann.open_tab("/regions/{north}/calendar")
@@ -30,6 +32,11 @@ test "the calendar marks what's confirmed, and only outlines what's waiting"
     expect tab.count(css(".month:first-child .blank")) == 4  // January begins on a Friday.
     tab.press_in("Thu, May 6, 2027: Ascension Day", "arrowright")
     expect tab.is_focused("Fri, May 7, 2027: Working day, Bridge day")
+
+    tab.click("Wed, Feb 10, 2027: Working day, Strike")
+    expect tab.texts(css("dialog li a, dialog li small"))
+      == ["Strike", "Tue, Feb 9, 2027 to Thu, Feb 11, 2027 (3 days)"]
+    tab.click("Close")
     tab.click("Show 2028")
     expect tab.count(css("button.day")) == 366 and tab.count(css(".named-days li")) == 0
   })
@@ -74,5 +81,15 @@ test "the desk lists each region's coming odd days, which lead to their comparis
     expect tab.is_visible("No odd day has been confirmed for the coming year.")
     tab.click(css(".odd-days time", text: "Fri, May 7, 2027"))
     expect tab.address() == "/regions/{north}?day=2027-05-07"
+  })
+}
+
+test "only the next six odd days are listed" with scenarios {
+  play(() => {
+    lead = signed_in("admin")
+    north = add_region(lead, "North")
+    mondays = ["04-05", "04-12", "04-19", "04-26", "05-03", "05-10", "05-17"].map(it => "2027-{it}")
+    for monday in mondays.reversed() { _ = add_confirmed(lead, north, holiday("Feast", monday)) }
+    expect lead.send(Server.calendar.coming(north)).map(it => "{it.date}") == mondays[..6]
   })
 }

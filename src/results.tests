@@ -55,6 +55,19 @@ test "a bridge day gets the undisrupted bridge days, and every other day has a r
   })
 }
 
+test "a reason says which of the two days has the label" with scenarios {
+  play(() => {
+    lead = signed_in("admin")
+    north = add_sample_region(lead)
+    _ = add_confirmed(lead, north, school_break("Summer", "2027-08-02", "2027-09-13"))
+    reasons =
+      Map.of(all_rows(lead, north, "2027-08-07"), it => ("{it.date}", it.reasons.join("; ")))
+    expect reasons.get("2026-08-08") == "Not in a school break"
+    expect reasons.get("2025-06-02") == "Not on a weekend"
+    expect fit_dates(lead, north, "2027-08-07") == ["2025-06-01", "2025-05-31"]
+  })
+}
+
 test "results change only when a lead confirms or retracts one of the region's entries"
     with scenarios {
   play(() => {
@@ -127,6 +140,8 @@ test "an analyst picks a bridge day, and reads its matches and what was left out
 
     expect tab.texts(css(".segmented button"))
       == ["All 1,152", "Other labels 1,151", "Only disrupted 1"]
+    tab.click(css(".left-out nav button", text: "2"))
+    expect rows_in(tab, ".left-out", 3)[0] == "Tue, May 5, 2026 | 2 days earlier | Not a bridge day"
     tab.click("Only disrupted 1")
     tab.reload()
     expect rows_in(tab, ".left-out", 3)
@@ -175,6 +190,12 @@ test "the screen says what might mislead, and follows a lead's decision" with sc
       ]
     lead.send(Server.review.confirm(seen_now(lead, id)))
     expect becomes_true(15s, () => tab.is_visible("2 comparison days"))
+
+    // Today hasn't passed, and a rejected entry isn't waiting.
+    rumor = send_entry(ann, north, disruption("Rumor", "2024-05-10", "2024-05-10")).id
+    lead.send(Server.review.reject(seen_now(lead, rumor), "It didn't happen"))
+    tab.visit("/regions/{north}?day=2027-03-01")
+    expect tab.count(css(".notices p")) == 0
 
     tab.type("Day to compare", "2028-01-03")
     expect tab.texts(css(".notices p"))
