@@ -39,3 +39,7 @@ Results:
 - A holiday is one day, so a longer one takes an entry for each day. Dates run from 1970 to 2099.
 - School breaks and disruptions are merged as holidays are, if their names and both their dates agree.
 - Rejecting or retracting an entry takes a reason. Entering the same thing afterward makes a new entry, which waits for a lead.
+- Entering something that's already confirmed adds your name and note to it, and it stays confirmed.
+- A pasted list has up to 500 rows, with dates like 2027-05-06. If any row is wrong, none is entered.
+- The review screen shows the oldest 50 entries that are waiting. A lead can confirm those together, and none is confirmed if any has changed meanwhile.
+- No two regions have the same name. A region can be renamed, but not removed.
