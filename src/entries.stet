@@ -77,13 +77,7 @@ export mutation enter_many(
   note: Note,
 ) -> Int {
   if all.size > pasted.most_rows { fail calls.invalid(pasted.too_many()) }
-  var added = 0
-  for details in all {
-    (_, outcome) = db.enter(edit tx, region_id, facts_of(details), note)
-    if outcome == :added { added += 1 }
-  }
-
-  added
+  db.enter_all(edit tx, region_id, all.map(details => facts_of(details)), note)
 }
 
 export mutation correct(

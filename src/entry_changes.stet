@@ -39,6 +39,32 @@ pub fn State.enter(
   (new_id, :added)
 }
 
+// Returns how many of them weren't there already.
+pub fn State.enter_all(
+  edit self,
+  edit tx: saved_state.Tx,
+  region_id: Str,
+  all: [Facts],
+  note: Note,
+) -> Int {
+  var added = 0
+  for facts in all {
+    // Entering never changes what an existing entry says, which the rules need to know.
+    invariant every id: Text {
+      if (old @entries).row(id) is some(before) {
+        @entries.row(id) is some(after)
+          and after.facts == before.facts
+          and after.region_id == before.region_id
+      }
+    }
+
+    (_, outcome) = @enter(edit tx, region_id, facts, note)
+    if outcome == :added { added += 1 }
+  }
+
+  added
+}
+
 fn State.merge_into(
   edit self,
   tx: saved_state.Tx,
