@@ -14,6 +14,18 @@ pub fn Details.new(facts: Facts) -> Details {
 }
 
 pub fn Details.facts(self) -> Facts fails Mistake {
+  spec has_dates =
+    @last is none or @last == @first or (@kind != :holiday and @first < (@last else @first))
+  spec has_name =
+    EntryName.of(unicode.trim(@name)) is some(it) and not entry.name_key(it).is_empty()
+  claim succeeds == (has_dates and has_name)
+  claim if succeeds {
+    result.kind == @kind
+      and result.name == unicode.trim(@name)
+      and result.first == @first
+      and result.last == (@last else @first)
+  }
+
   last = @last else @first
   if last < @first {
     fail Mistake { field: "last", message: "The last day can't be before the first." }

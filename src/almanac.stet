@@ -12,6 +12,12 @@ pub type Label = working_day | weekend | bridge_day | school_break | holiday(key
 pub data Period { kind: Kind, name: Text, key: Text, first: DayNumber, last: DayNumber }
 
 pub fn Period.new(facts: Facts) -> Period {
+  claim result.kind == facts.kind and result.name == facts.name
+  claim result.key == name_key(facts.name)
+  claim every date: Date {
+    (result.first <= date.day_number() <= result.last) == (facts.first <= date <= facts.last)
+  }
+
   Period {
     kind: facts.kind,
     name: facts.name,
@@ -31,6 +37,17 @@ pub fn Almanac.new(weekend: Weekend, entries: [Entry]) -> Almanac {
 
   claim every saved in entries {
     if saved.status == :confirmed { result.periods.has(Period(saved.facts)) }
+  }
+
+  // The claims about labels are in terms of these two, so this ties them to what was entered.
+  claim every kind: Kind, date: Date {
+    result.records(kind, date.day_number()) == any saved in entries { marks(saved, kind, date) }
+  }
+
+  claim every key: Text, date: Date {
+    result.records_holiday(key, date.day_number()) == any saved in entries {
+      marks(saved, :holiday, date) and name_key(saved.facts.name) == key
+    }
   }
 
   confirmed = entries.filter(saved => saved.status == :confirmed)
@@ -123,6 +140,12 @@ table is_weekend_day(weekend: Weekend, weekday: Int) -> Bool {
 // ## What the claims mean
 // These share nothing with the code above, so that one slip can't change both.
 
+spec fn marks(saved: Entry, kind: Kind, date: Date) -> Bool {
+  saved.status == :confirmed
+    and saved.facts.kind == kind
+    and saved.facts.first <= date <= saved.facts.last
+}
+
 pub spec fn Almanac.records(self, kind: Kind, day: Int) -> Bool {
   any it in @periods { it.kind == kind and it.first <= day and day <= it.last }
 }
@@ -145,4 +168,9 @@ spec fn is_off(weekend: Weekend, day: Int) -> Bool {
     :saturday_only => saturday
     :sunday_only => sunday
   }
+}
+
+// `is_off` counts its own way from day 0, so this holds it to the calendar's days of the week.
+pub proof fn weekends_follow_the_calendar(weekend: Weekend, date: Date) {
+  claim is_off(weekend, date.day_number()) == is_weekend_day(weekend, date.weekday())
 }
