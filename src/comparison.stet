@@ -37,9 +37,11 @@ pub fn compare(almanac: Almanac, search: Search) -> Comparison {
   }
 
   claim every past in result.matches { past.offset == offset_in_year(search.chosen, past.day) }
-  claim every i in 1..result.matches.size {
-    result.matches[i - 1].offset.abs() <= result.matches[i].offset.abs()
-  }
+  claim every past in result.left_out { past.offset == offset_in_year(search.chosen, past.day) }
+  claim is_nearest_first(result.matches) and is_nearest_first(result.left_out)
+
+  // A day that was listed twice would count double in whatever the analyst works out.
+  claim has_no_repeats(result.matches + result.left_out)
 
   // Whatever the labels say, an analyst must never be handed a holiday to compare with a day that
   // isn't one, nor the other way round.
@@ -56,6 +58,7 @@ pub fn compare(almanac: Almanac, search: Search) -> Comparison {
 
 fn judge_each_day(almanac: Almanac, search: Search) -> List<PastDay> {
   claim result.all(past => is_judged(almanac, search, past))
+  claim has_no_repeats(result)
   claim every day: DayNumber {
     if is_searched(search, day) { result.any(it => it.day == day) }
   }
@@ -64,7 +67,8 @@ fn judge_each_day(almanac: Almanac, search: Search) -> List<PastDay> {
   wanted = almanac.labels(chosen)
   var judged = List<PastDay>()
   for day in search.records_begin..min(search.today, chosen) {
-    invariant judged.all(past => is_judged(almanac, search, past))
+    invariant judged.all(past => past.day < day and is_judged(almanac, search, past))
+    invariant has_no_repeats(judged)
     invariant every earlier: DayNumber {
       if earlier < day and is_searched(search, earlier) { judged.any(it => it.day == earlier) }
     }
@@ -102,13 +106,21 @@ fn objections_to(
 
 fn nearest_first(days: [PastDay]) -> List<PastDay> {
   claim result.all(past => days.has(past)) and days.all(past => result.has(past))
-  claim every i in 1..result.size { result[i - 1].offset.abs() <= result[i].offset.abs() }
+  claim if has_no_repeats(days) { has_no_repeats(result) and is_nearest_first(result) }
 
   days.sorted_by(past => (past.offset.abs(), -past.day))
 }
 
 // Counts the days to `day` from the closest anniversary of `chosen`, which may be across New Year.
 pub fn offset_in_year(chosen: Date, day: DayNumber) -> Int {
+  claim any date: Date {
+    is_anniversary(chosen, date) and day - date.day_number() == result
+  }
+
+  claim every date: Date {
+    if is_anniversary(chosen, date) { result.abs() <= (day - date.day_number()).abs() }
+  }
+
   year = Date.from_day_number(day).year
   offsets = [year - 1, year, year + 1].filter_map(it => day - (try anniversary(chosen, it)))
   offsets.min_by(offset => offset.abs()) else panic("the day's own year has an anniversary")
@@ -116,10 +128,40 @@ pub fn offset_in_year(chosen: Date, day: DayNumber) -> Int {
 
 // In a year with no 29 February, its anniversary is the 28th.
 pub fn anniversary(chosen: Date, year: Int) -> DayNumber? {
+  claim (result is not none) == (0 <= year <= 9999)
+  claim if result is some(day) {
+    Date.from_day_number(day).year == year and is_anniversary(chosen, Date.from_day_number(day))
+  }
+
+  claim every date: Date {
+    if date.year == year and is_anniversary(chosen, date) { result == date.day_number() }
+  }
+
   (try Date.of(year, chosen.month, 1)).with_day(chosen.day).day_number()
 }
 
 // ## What the claims mean
+
+spec fn is_anniversary(chosen: Date, date: Date) -> Bool {
+  is_moved = chosen.month == 2 and chosen.day == 29 and not time.is_leap_year(date.year)
+  date.month == chosen.month and date.day == if is_moved { 28 } else { chosen.day }
+}
+
+// Of two days that are equally near, the more recent comes first.
+spec fn is_nearest_first(days: [PastDay]) -> Bool {
+  every i, one in days {
+    every j, other in days {
+      (near, far) = (one.offset.abs(), other.offset.abs())
+      if i < j { near < far or (near == far and one.day > other.day) }
+    }
+  }
+}
+
+spec fn has_no_repeats(days: [PastDay]) -> Bool {
+  every i, one in days {
+    every j, other in days { i == j or one.day != other.day }
+  }
+}
 
 spec fn is_searched(search: Search, day: Int) -> Bool {
   chosen = search.chosen.day_number()

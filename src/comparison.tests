@@ -24,6 +24,14 @@ test "nearness goes round New Year, and allows for leap days" {
   expect offset("2028-02-29", "2024-02-28") == -1
 }
 
+test "of days that are equally near, the more recent comes first, in both lists" {
+  almanac = almanac_of([disruption("Storm", "2026-03-10", "2026-03-10")])
+  found = compare(almanac, search_for("2027-03-10", from: "2024-01-01", today: "2027-01-01"))
+  expect dates_of(found.matches[..5])
+    == ["2025-03-10", "2026-03-11", "2026-03-09", "2025-03-11", "2024-03-11"]
+  expect dates_of(found.left_out[..4]) == ["2026-03-10", "2024-03-10", "2025-03-09", "2024-03-09"]
+}
+
 test "a holiday that moves is compared with itself, unless it was disrupted" {
   almanac = almanac_of([
     holiday("Good Friday", "2024-03-29"),
@@ -132,5 +140,7 @@ test "the search agrees with a plain version" (
   found = compare(Almanac(weekend, entries), search)
   expect dates_of(found.matches)
     == fit.sorted_by(it => plain_distance(chosen, it)).map(it => "{it}")
-  expect found.left_out.size == searched.size - fit.size
+  unfit = searched.filter(day => not fit.has(day))
+  expect dates_of(found.left_out)
+    == unfit.sorted_by(it => plain_distance(chosen, it)).map(it => "{it}")
 }
