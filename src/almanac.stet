@@ -67,15 +67,8 @@ pub proof fn unconfirmed_entries_change_nothing(
 }
 
 pub fn Almanac.labels(self, day: DayNumber) -> List<Label> {
-  spec is_working = not is_off(@weekend, day) and not @records(:holiday, day)
-  spec follows_holiday = @records(:holiday, day - 1) and is_off(@weekend, day + 1)
-  spec precedes_holiday = is_off(@weekend, day - 1) and @records(:holiday, day + 1)
   claim not result.is_empty()
-  claim result.has(:working_day) == is_working
-  claim result.has(:weekend) == is_off(@weekend, day)
-  claim result.has(:bridge_day) == (is_working and (follows_holiday or precedes_holiday))
-  claim result.has(:school_break) == @records(:school_break, day)
-  claim every key: Text { result.has(:holiday(key)) == @records_holiday(key, day) }
+  claim every label: Label { result.has(label) == @has_label(day, label) }
 
   var labels = @holiday_labels(day)
   if @is_weekend(day) {
@@ -139,6 +132,19 @@ table is_weekend_day(weekend: Weekend, weekday: Int) -> Bool {
 
 // ## What the claims mean
 // These share nothing with the code above, so that one slip can't change both.
+
+pub spec fn Almanac.has_label(self, day: Int, label: Label) -> Bool {
+  is_working = not is_off(@weekend, day) and not @records(:holiday, day)
+  follows_holiday = @records(:holiday, day - 1) and is_off(@weekend, day + 1)
+  precedes_holiday = is_off(@weekend, day - 1) and @records(:holiday, day + 1)
+  match label {
+    :working_day => is_working
+    :weekend => is_off(@weekend, day)
+    :bridge_day => is_working and (follows_holiday or precedes_holiday)
+    :school_break => @records(:school_break, day)
+    :holiday(key) => @records_holiday(key, day)
+  }
+}
 
 spec fn marks(saved: Entry, kind: Kind, date: Date) -> Bool {
   saved.status == :confirmed

@@ -20,14 +20,17 @@ pub data Comparison { matches: List<PastDay>, left_out: List<PastDay> }
 pub fn compare(almanac: Almanac, search: Search) -> Comparison {
   spec chosen = search.chosen.day_number()
   claim every past in result.matches {
-    is_searched(search, past.day) and is_fit(almanac, chosen, past.day)
+    is_searched(search, past.day)
+      and is_fit(almanac, chosen, past.day)
+      and past.objections.is_empty()
   }
 
   claim every past in result.left_out {
     is_searched(search, past.day)
       and not is_fit(almanac, chosen, past.day)
       and not past.objections.is_empty()
-      and past.objections.all(objection => is_true(almanac, chosen, past.day, objection))
+      and are_the_objections(almanac, chosen, past.day, past.objections)
+      and past.objections.any(objection => not is_about_working(objection))
   }
 
   claim every day: DayNumber {
@@ -75,7 +78,9 @@ fn judge_each_day(almanac: Almanac, search: Search) -> List<PastDay> {
 
     if search.same_weekday and (chosen - day) % 7 != 0 { continue }
     offset = offset_in_year(search.chosen, day)
-    judged.push(PastDay { day, offset, objections: objections_to(almanac, chosen, wanted, day) })
+    objections = objections_to(almanac, chosen, wanted, day)
+    proof objections_settle_it(almanac, chosen, day, objections)
+    judged.push(PastDay { day, offset, objections })
   }
 
   judged
@@ -88,19 +93,25 @@ fn objections_to(
   wanted: List<Label>,
   day: DayNumber,
 ) -> List<Objection> {
-  proved require wanted == almanac.labels(chosen)
-  claim result.is_empty() == is_fit(almanac, chosen, day)
-  claim result.all(objection => is_true(almanac, chosen, day, objection))
-  claim if result.is_empty() {
-    almanac.records(:holiday, day) == almanac.records(:holiday, chosen)
-  }
+  proved require every label: Label { wanted.has(label) == almanac.has_label(chosen, label) }
+  claim are_the_objections(almanac, chosen, day, result)
 
-  proof shares_holidays(almanac, chosen, day)
-  proof shares_holidays(almanac, day, chosen)
   labels = almanac.labels(day)
   disruptions = almanac.on(day, :disruption).map(it => Objection.disrupted(it.name))
   extra = labels.filter(label => not wanted.has(label)).map(label => Objection.has(label))
   missing = wanted.filter(label => not labels.has(label)).map(label => Objection.lacks(label))
+  prove every name: Text {
+    disruptions.has(:disrupted(name)) == is_true(almanac, chosen, day, :disrupted(name))
+  }
+
+  prove every label: Label {
+    extra.has(:has(label)) == is_true(almanac, chosen, day, :has(label))
+  }
+
+  prove every label: Label {
+    missing.has(:lacks(label)) == is_true(almanac, chosen, day, :lacks(label))
+  }
+
   disruptions + extra + missing
 }
 
@@ -175,17 +186,33 @@ spec fn is_judged(almanac: Almanac, search: Search, past: PastDay) -> Bool {
   is_searched(search, past.day)
     and past.offset == offset_in_year(search.chosen, past.day)
     and past.objections.is_empty() == is_fit(almanac, chosen, past.day)
-    and past.objections.all(objection => is_true(almanac, chosen, past.day, objection))
+    and are_the_objections(almanac, chosen, past.day, past.objections)
+    and (past.objections.is_empty() or past.objections.any(it => not is_about_working(it)))
     and (if past.objections.is_empty() {
       almanac.records(:holiday, past.day) == almanac.records(:holiday, chosen)
     })
 }
 
 spec fn is_fit(almanac: Almanac, chosen: DayNumber, day: DayNumber) -> Bool {
-  (wanted, labels) = (almanac.labels(chosen), almanac.labels(day))
-  labels.all(label => wanted.has(label))
-    and wanted.all(label => labels.has(label))
-    and not almanac.records(:disruption, day)
+  not almanac.records(:disruption, day) and every label: Label {
+    almanac.has_label(day, label) == almanac.has_label(chosen, label)
+  }
+}
+
+// Whether `listed` has all the objections that are true of `day`, and no others.
+spec fn are_the_objections(
+  almanac: Almanac,
+  chosen: DayNumber,
+  day: DayNumber,
+  listed: [Objection],
+) -> Bool {
+  every objection: Objection {
+    listed.has(objection) == is_true(almanac, chosen, day, objection)
+  }
+}
+
+pub spec fn is_about_working(objection: Objection) -> Bool {
+  objection is :has(:working_day) | :lacks(:working_day)
 }
 
 spec fn is_true(almanac: Almanac, chosen: DayNumber, day: DayNumber, objection: Objection) -> Bool {
@@ -193,18 +220,48 @@ spec fn is_true(almanac: Almanac, chosen: DayNumber, day: DayNumber, objection: 
     :disrupted(name) => any it in almanac.periods {
       it.kind == :disruption and it.name == name and it.first <= day <= it.last
     }
-    :has(label) => almanac.labels(day).has(label) and not almanac.labels(chosen).has(label)
-    :lacks(label) => almanac.labels(chosen).has(label) and not almanac.labels(day).has(label)
+    :has(label) => almanac.has_label(day, label) and not almanac.has_label(chosen, label)
+    :lacks(label) => almanac.has_label(chosen, label) and not almanac.has_label(day, label)
   }
 }
 
-proof fn shares_holidays(almanac: Almanac, one: DayNumber, other: DayNumber) {
-  claim if almanac.records(:holiday, one)
-      and almanac.labels(one).all(label => almanac.labels(other).has(label)) {
-    almanac.records(:holiday, other)
+// ## Lemmas
+
+proof fn objections_settle_it(
+  almanac: Almanac,
+  chosen: DayNumber,
+  day: DayNumber,
+  listed: [Objection],
+) {
+  require are_the_objections(almanac, chosen, day, listed)
+  claim listed.is_empty() == is_fit(almanac, chosen, day)
+  claim if listed.is_empty() {
+    almanac.records(:holiday, day) == almanac.records(:holiday, chosen)
+  } else {
+    listed.any(objection => not is_about_working(objection))
   }
 
-  if almanac.on(one, :holiday).first() is some(holiday) {
-    prove almanac.labels(one).has(:holiday(holiday.key))
+  prove every label: Label {
+    almanac.has_label(day, label) == almanac.has_label(chosen, label)
+      or listed.has(:has(label))
+      or listed.has(:lacks(label))
+  }
+
+  prove every it in almanac.periods {
+    if it.kind == :disruption and it.first <= day <= it.last { listed.has(:disrupted(it.name)) }
+  }
+
+  if listed.first() is some(first) { prove is_true(almanac, chosen, day, first) }
+
+  // If only one of two days is a working day, the other is on a weekend or is a holiday.
+  prove almanac.has_label(day, :weekend) == almanac.has_label(chosen, :weekend)
+    or listed.has(:has(:weekend))
+    or listed.has(:lacks(:weekend))
+  prove every it in almanac.periods {
+    if it.kind == :holiday and (it.first <= day <= it.last or it.first <= chosen <= it.last) {
+      almanac.records(:holiday, day) == almanac.records(:holiday, chosen)
+        or listed.has(:has(:holiday(it.key)))
+        or listed.has(:lacks(:holiday(it.key)))
+    }
   }
 }
