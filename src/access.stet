@@ -18,6 +18,8 @@ pub fn State.all_regions(self, _user: User) -> List<(Text, Region)> {
 }
 
 pub fn State.region(self, _user: User, id: Str) -> SavedRegion {
+  claim if succeeds { @regions.row(id) == result } else { not @regions.has(id) }
+
   @regions.get(id) else fail no_such_region()
 }
 
@@ -100,6 +102,7 @@ table role_refusal(action: Action, by_lead: Bool, is_theirs: Bool, is_only_their
 
 // Labels and comparisons read the entries only through this.
 pub fn State.almanac(self, user: User, region_id: Str) -> Almanac {
+  claim succeeds == @regions.has(region_id)
   claim if succeeds {
     @regions.row(region_id)?.region.weekend == result.weekend
       and (every period in result.periods {
@@ -119,6 +122,12 @@ pub fn State.almanac(self, user: User, region_id: Str) -> Almanac {
     }
   }
 
+  claim if succeeds {
+    every kind: Kind, date: time.Date {
+      result.records(kind, date.day_number()) == @has_confirmed(region_id, kind, date)
+    }
+  }
+
   weekend = @region(user, region_id).region.weekend
   rows = @entries_in(user, region_id)
   prove every row in rows {
@@ -128,6 +137,20 @@ pub fn State.almanac(self, user: User, region_id: Str) -> Almanac {
   Almanac(weekend, rows.map(row => row.1))
 }
 
+// ## What the claims mean
+
+pub spec fn State.region_row(self, id: Str) -> Region? { @regions.row(id)?.region }
+
 spec fn counts_in(region_id: Str, saved: Entry, period: Period) -> Bool {
   saved.region_id == region_id and saved.status == :confirmed and period == Period(saved.facts)
+}
+
+pub spec fn State.has_confirmed(self, region_id: Str, kind: Kind, date: time.Date) -> Bool {
+  any id: Text {
+    @entries.row(id) is some(saved)
+      and saved.region_id == region_id
+      and saved.status == :confirmed
+      and saved.facts.kind == kind
+      and saved.facts.first <= date <= saved.facts.last
+  }
 }

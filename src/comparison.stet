@@ -174,7 +174,7 @@ spec fn has_no_repeats(days: [PastDay]) -> Bool {
   }
 }
 
-spec fn is_searched(search: Search, day: Int) -> Bool {
+pub spec fn is_searched(search: Search, day: Int) -> Bool {
   chosen = search.chosen.day_number()
   search.records_begin <= day < search.today
     and day < chosen
@@ -193,7 +193,7 @@ spec fn is_judged(almanac: Almanac, search: Search, past: PastDay) -> Bool {
     })
 }
 
-spec fn is_fit(almanac: Almanac, chosen: DayNumber, day: DayNumber) -> Bool {
+pub spec fn is_fit(almanac: Almanac, chosen: DayNumber, day: DayNumber) -> Bool {
   not almanac.records(:disruption, day) and every label: Label {
     almanac.has_label(day, label) == almanac.has_label(chosen, label)
   }

@@ -3,6 +3,7 @@ import time { Date }
 import extra/data_table { Query, ServerPage }
 import server/backend { Now, User }
 import ../share/dates { Day }
+import ../share/region { Region }
 import ./almanac { Almanac }
 import ./comparison { Comparison, Objection, PastDay, Search }
 import ./regions
@@ -38,6 +39,20 @@ pub data Results {
 data Answer { almanac: Almanac, search: Search, found: Comparison }
 
 fn answer(db: State, user: User, now: Moment, question: Question) -> Answer {
+  claim succeeds == (db.region_row(question.region_id) is not none)
+  claim if succeeds {
+    result.almanac == db.almanac(user, question.region_id)
+      and db.region_row(question.region_id) is some(asked_about)
+      and asks(question, asked_about, now, result.search)
+      and result.found == comparison.compare(result.almanac, result.search)
+  }
+
+  claim if succeeds {
+    every past in result.found.matches {
+      is_safe_to_offer(db, now, question, Date.from_day_number(past.day))
+    }
+  }
+
   region = db.region(user, question.region_id).region
   today = regions.today_in(region, now).day_number()
   search = Search {
@@ -62,6 +77,31 @@ export query find(
   left_out: Query,
   only: Verdict?,
 ) -> Results {
+  spec asked = answer(db, user, now, question)
+  spec wanted = asked.found.left_out.filter(past => only is none or only == verdict_on(past))
+  claim succeeds == (db.region_row(question.region_id) is not none)
+  claim if succeeds {
+    result.chosen == tagged(asked.almanac, asked.search.chosen)
+      and is_page_of(result.matches, matches, asked.found.matches)
+      and is_page_of(result.left_out, left_out, wanted)
+  }
+
+  claim if succeeds {
+    result.counts.fit == asked.found.matches.size
+      and result.counts.disrupted
+        == asked.found.left_out.count(past => verdict_on(past) == :disrupted)
+      and result.counts.different
+        == asked.found.left_out.count(past => verdict_on(past) == :different)
+  }
+
+  claim if succeeds {
+    every row in result.matches.rows { is_safe_to_offer(db, now, question, row.date) }
+  }
+
+  claim if succeeds {
+    every row in result.left_out.rows { not row.reasons.is_empty() }
+  }
+
   answered = answer(db, user, now, question)
   Answer { almanac, search, found } = answered
   disrupted = found.left_out.count(past => verdict_on(past) == :disrupted)
@@ -83,8 +123,21 @@ export query find(
 
 // Gives every day that was searched, the matches first, for a spreadsheet.
 export query every_day(user: User, db: State, now: Now, question: Question) -> List<DayRow> {
+  spec found = answer(db, user, now, question).found
+  claim succeeds == (db.region_row(question.region_id) is not none)
+  claim if succeeds { show_each(result, found.matches + found.left_out) }
+  claim if succeeds {
+    every row in result {
+      if row.verdict == :fit {
+        is_safe_to_offer(db, now, question, row.date)
+      } else {
+        not row.reasons.is_empty()
+      }
+    }
+  }
+
   answered = answer(db, user, now, question)
-  (answered.found.matches + answered.found.left_out).map(past => answered.row(past))
+  answered.rows(answered.found.matches + answered.found.left_out)
 }
 
 fn verdict_on(past: PastDay) -> Verdict {
@@ -93,11 +146,30 @@ fn verdict_on(past: PastDay) -> Verdict {
 }
 
 fn Answer.page(self, days: [PastDay], query: Query) -> ServerPage<DayRow> {
+  proved require days.all(past => is_explained(past))
+  claim is_page_of(result, query, days)
+  claim every row in result.rows {
+    any past in days { shows(row, past) }
+  }
+
   page = query.page_of(days)
-  ServerPage { rows: page.rows.map(past => @row(past)), total: page.total, query: page.query }
+  prove any start in 0..=days.size - page.rows.size {
+    page.rows == days[start..start + page.rows.size]
+  }
+
+  ServerPage { rows: @rows(page.rows), total: page.total, query: page.query }
+}
+
+fn Answer.rows(self, days: [PastDay]) -> List<DayRow> {
+  proved require days.all(past => is_explained(past))
+  claim show_each(result, days)
+
+  days.map(past => @row(past))
 }
 
 fn Answer.row(self, past: PastDay) -> DayRow {
+  claim if is_explained(past) { shows(result, past) }
+
   DayRow {
     date: Date.from_day_number(past.day),
     offset: past.offset,
@@ -107,6 +179,8 @@ fn Answer.row(self, past: PastDay) -> DayRow {
 }
 
 fn Answer.reason(self, day: Int, objection: Objection) -> Text? {
+  claim (result is none) == comparison.is_about_working(objection)
+
   match objection {
     :disrupted(name) => "Disrupted by {name}"
 
@@ -151,3 +225,52 @@ fn Answer.years_without_holidays(self) -> List<Int> {
 }
 
 fn year_of(day: time.DayNumber) -> Int { Date.from_day_number(day).year }
+
+// ## What the claims mean
+
+spec fn asks(question: Question, region: Region, now: Moment, search: Search) -> Bool {
+  today = regions.today_in(region, now).day_number()
+  search.today == today
+    and search.chosen.day_number() == (question.day?.day_number() else today + 1)
+    and search.records_begin == region.records_begin.day_number()
+    and search.same_weekday == question.same_weekday
+}
+
+spec fn is_explained(past: PastDay) -> Bool {
+  past.objections.is_empty() or past.objections.any(it => not comparison.is_about_working(it))
+}
+
+spec fn shows(row: DayRow, past: PastDay) -> Bool {
+  row.date.day_number() == past.day
+    and row.offset == past.offset
+    and (row.verdict == :fit) == past.objections.is_empty()
+    and (row.verdict == :different) == past.objections.any(it => it is :has(_) | :lacks(_))
+    and row.reasons.size == past.objections.count(it => not comparison.is_about_working(it))
+    and row.reasons.is_empty() == past.objections.is_empty()
+}
+
+spec fn show_each(rows: [DayRow], days: [PastDay]) -> Bool {
+  rows.size == days.size and every i, row in rows { shows(row, days[i]) }
+}
+
+// Where a page starts is up to data_table, which the prover can't follow. results.tests tries that.
+spec fn is_page_of(page: ServerPage<DayRow>, query: Query, days: [PastDay]) -> Bool {
+  page.total == days.size
+    and page.rows.size <= query.limit()
+    and page.rows.is_empty() == days.is_empty()
+    and any start in 0..=days.size - page.rows.size {
+      show_each(page.rows, days[start..start + page.rows.size])
+    }
+}
+
+// What would spoil a forecast, in terms of the saved entries and not of labels: a day that isn't
+// over, one from before the records, a disrupted one, or a holiday in place of an ordinary day.
+spec fn is_safe_to_offer(db: State, now: Moment, question: Question, date: Date) -> Bool {
+  id = question.region_id
+  region = db.region_row(id) else return false
+  region.records_begin <= date < regions.today_in(region, now)
+    and not db.has_confirmed(id, :disruption, date)
+    and if question.day is some(chosen) {
+      db.has_confirmed(id, :holiday, date) == db.has_confirmed(id, :holiday, chosen)
+    }
+}

@@ -111,6 +111,33 @@ test "a day is offered once it has ended in the region, and not before" with sce
   })
 }
 
+// The claims say that a page is a run of the list, and not which run.
+test "the pages of each list have the download's days, each once and in its order" with scenarios {
+  play(() => {
+    lead = signed_in("admin")
+    question = Question {
+      region_id: add_sample_region(lead),
+      day: date("2027-05-08"),
+      same_weekday: true,
+    }
+
+    all = lead.send(Server.results.every_day(question))
+    (fit, unfit) = (all.filter(it => it.verdict == :fit), all.filter(it => it.verdict != :fit))
+    expect fit.size == 163 and unfit.map(it => "{it.date}") == ["2026-05-16", "2025-05-31"]
+
+    page_size = each(10, 25)
+    pages = fit.chunks(page_size).list()
+    for index in 0..=pages.size {
+      queries = (Query { page: index + 1, page_size }, Query { page: index + 1, page_size: 1 })
+      found = lead.send(Server.results.find(question, queries.0, queries.1, none))
+
+      // Asking for a page past the end gives the last one.
+      expect found.matches.rows == pages[min(index, pages.size - 1)]
+      expect found.left_out.rows == [unfit[min(index, 1)]]
+    }
+  })
+}
+
 // ## Through the page
 
 fn rows_in(tab: BrowserTab, list: Str, columns: Int) -> List<Text> {
