@@ -17,6 +17,10 @@ const most_coming = 6
 // Gives the next days, within a year of tomorrow, that are odd in a way that the day before isn't.
 // So a school break or a disruption is listed once, on its first day.
 export query coming(user: User, db: State, now: Now, region_id: Text) -> List<TaggedDay> {
+  claim if succeeds {
+    every day in result { day == tagged(db.almanac(user, region_id), day.date) }
+  }
+
   almanac = db.almanac(user, region_id)
   today = regions.today_in(db.region(user, region_id).region, now)
   var found = List<TaggedDay>(), previous = tagged(almanac, today)
@@ -32,6 +36,20 @@ export query coming(user: User, db: State, now: Now, region_id: Text) -> List<Ta
 
 // With no `asked`, this gives the year that it is in the region.
 export query year(user: User, db: State, now: Now, region_id: Text, asked: Int?) -> YearPage {
+  claim if succeeds {
+    result.months.size == 12 and (asked is none or asked == result.year)
+  }
+
+  claim if succeeds {
+    every index, days in result.months { is_whole_month(days, result.year, index + 1) }
+  }
+
+  claim if succeeds {
+    every days in result.months {
+      every day in days { day == tagged(db.almanac(user, region_id), day.date) }
+    }
+  }
+
   shown = asked else regions.today_in(db.region(user, region_id).region, now).year
   if not (first_year <= shown <= last_year) {
     fail calls.not_found("The almanac runs from {first_year} to {last_year}.")
@@ -44,4 +62,10 @@ export query year(user: User, db: State, now: Now, region_id: Text, asked: Int?)
   })
 
   YearPage { year: shown, months }
+}
+
+spec fn is_whole_month(days: [TaggedDay], year_shown: Int, month: Int) -> Bool {
+  days.size == time.month_length(year_shown, month) and every index, day in days {
+    day.date.year == year_shown and day.date.month == month and day.date.day == index + 1
+  }
 }

@@ -84,6 +84,7 @@ export query find(
     result.chosen == tagged(asked.almanac, asked.search.chosen)
       and is_page_of(result.matches, matches, asked.found.matches)
       and is_page_of(result.left_out, left_out, wanted)
+      and result.strips.all(strip => is_drawn_from(strip.days, asked.found))
   }
 
   claim if succeeds {
@@ -199,9 +200,14 @@ fn Answer.reason(self, day: Int, objection: Objection) -> Text? {
 
 // Returns the latest years in which any day near the chosen date was searched, newest first.
 fn Answer.strips(self) -> List<Strip> {
+  proved require (@found.matches + @found.left_out).all(past => is_explained(past))
+  claim every strip in result { is_drawn_from(strip.days, @found) }
+
   near = (@found.matches + @found.left_out).filter(past => past.offset.abs() <= strip_reach)
   var by_year = Map<Int, List<DayRow?>>()
   for past in near {
+    invariant every _, days in by_year { is_drawn_from(days, @found) }
+
     // The year is the anniversary's, so late December may be on the next year's strip.
     year = year_of(past.day - past.offset)
     edit days = by_year.get_or_insert(year, List.filled(2 * strip_reach + 1, none))
@@ -261,6 +267,15 @@ spec fn is_page_of(page: ServerPage<DayRow>, query: Query, days: [PastDay]) -> B
     and any start in 0..=days.size - page.rows.size {
       show_each(page.rows, days[start..start + page.rows.size])
     }
+}
+
+// Whether each day in a strip is one of the comparison's, at its distance from the middle.
+spec fn is_drawn_from(strip: [DayRow?], found: Comparison) -> Bool {
+  every place, day in strip {
+    if day is some(row) {
+      row.offset == place - strip_reach and any past in found.matches + found.left_out { shows(row, past) }
+    }
+  }
 }
 
 // What would spoil a forecast, in terms of the saved entries and not of labels: a day that isn't
