@@ -22,6 +22,7 @@ Entries:
 - Nobody enters, withdraws or decides anything in someone else's name.
 - What a lead confirms is what they saw, and it never changes afterward. It can only be retracted.
 - No entry is ever deleted, and its history is only added to. One that's rejected, withdrawn or retracted stays that way.
+- All that happens to an entry is in its history, and each line truly says what happened and when. A rejection or a retraction has a reason.
 
 Results:
 - An entry that isn't confirmed never affects a label or a comparison, and nor does another region's.
@@ -38,7 +39,7 @@ Results:
 - A disruption isn't a label. If the chosen day has one, the screen says so, and it's still compared with undisrupted days.
 - A holiday is one day, so a longer one takes an entry for each day. Dates run from 1970 to 2099.
 - School breaks and disruptions are merged as holidays are, if their names and both their dates agree.
-- Rejecting or retracting an entry takes a reason. Entering the same thing afterward makes a new entry, which waits for a lead.
+- Entering something that was rejected or retracted makes a new entry, which waits for a lead.
 - Entering something that's already confirmed adds your name and note to it, and it stays confirmed.
 - A pasted list has up to 500 rows, with dates like 2027-05-06. If any row is wrong, none is entered.
 - The review screen shows the oldest 50 entries that are waiting. A lead can confirm those together, and none is confirmed if any has changed meanwhile.

@@ -21,6 +21,10 @@ pub fn State.enter(
       and @entries.differs_only_at(old @entries, result.0)
   }
 
+  claim if succeeds {
+    is_only_entered((old @entries).row(result.0), @entries.row(result.0), tx.user_id, tx.now)
+  }
+
   // If the same thing has been entered already, no entry is added.
   claim every id: Text {
     if succeeds and (old @entries).row(id) is some(twin) and is_open_for(twin, region_id, facts) {
@@ -49,13 +53,8 @@ pub fn State.enter_all(
 ) -> Int {
   var added = 0
   for facts in all {
-    // Entering never changes what an existing entry says, which the rules need to know.
     invariant every id: Text {
-      if (old @entries).row(id) is some(before) {
-        @entries.row(id) is some(after)
-          and after.facts == before.facts
-          and after.region_id == before.region_id
-      }
+      is_only_entered((old @entries).row(id), @entries.row(id), tx.user_id, tx.now)
     }
 
     (_, outcome) = @enter(edit tx, region_id, facts, note)
@@ -111,12 +110,12 @@ pub fn State.confirm(edit self, tx: saved_state.Tx, id: Str) {
   @record(id, Entry { ..saved, status: :confirmed }, event(tx, :confirmed, ""))
 }
 
-pub fn State.reject(edit self, tx: saved_state.Tx, id: Str, reason: Note) {
+pub fn State.reject(edit self, tx: saved_state.Tx, id: Str, reason: Reason) {
   saved = @entry_to(tx, id, :reject)
   @record(id, Entry { ..saved, status: :rejected }, event(tx, :rejected, reason))
 }
 
-pub fn State.retract(edit self, tx: saved_state.Tx, id: Str, reason: Note) {
+pub fn State.retract(edit self, tx: saved_state.Tx, id: Str, reason: Reason) {
   saved = @entry_to(tx, id, :retract)
   @record(id, Entry { ..saved, status: :retracted }, event(tx, :retracted, reason))
 }
@@ -137,4 +136,26 @@ spec fn is_open_for(saved: Entry, region_id: Str, facts: Facts) -> Bool {
     and saved.facts.first == facts.first
     and saved.facts.last == facts.last
     and name_key(saved.facts.name) == name_key(facts.name)
+}
+
+// Whether all that has happened to an entry, if anything, is that this user has entered it. That
+// changes neither what an existing one says nor where it stands.
+spec fn is_only_entered(was: Entry?, now: Entry?, user_id: Str, at: Moment) -> Bool {
+  if identical(was, now) { return true }
+  after = now else return false
+  kept = was?.history.size else 0
+  has_their_lines = after.history.size > kept and every i in kept..after.history.size {
+    line = after.history[i]
+    line.user_id == user_id
+      and line.at == at
+      and line.step == if i == 0 and was is none { Step.entered } else { :entered_again }
+  }
+
+  has_their_lines and after.status.is_open and after.entered_by.has(user_id) and match was {
+    none => after.status == :waiting
+    some(before) => after.facts == before.facts
+      and after.region_id == before.region_id
+      and after.status == before.status
+      and before.entered_by.all(id => after.entered_by.has(id))
+  }
 }

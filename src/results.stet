@@ -273,7 +273,8 @@ spec fn is_page_of(page: ServerPage<DayRow>, query: Query, days: [PastDay]) -> B
 spec fn is_drawn_from(strip: [DayRow?], found: Comparison) -> Bool {
   every place, day in strip {
     if day is some(row) {
-      row.offset == place - strip_reach and any past in found.matches + found.left_out { shows(row, past) }
+      row.offset == place - strip_reach
+        and any past in found.matches + found.left_out { shows(row, past) }
     }
   }
 }

@@ -44,6 +44,25 @@ pub State is saved_state.Stored {
     )
     kept_withdrawn = tx.keeps_rule("nobody withdraws an entry for someone else", withdrawn_by_all)
     proved require kept_withdrawn
+
+    truthful =
+      entries.all_changes(before.entries, (_, was, now) => has_true_lines(was, now, tx.now))
+    kept_truthful =
+      tx.keeps_rule("each new line of a history says what happened, and when", truthful)
+    proved require kept_truthful
+
+    recorded =
+      entries.all_changes(before.entries, (_, was, now) => has_line_for_each_change(was, now))
+    kept_recorded = tx.keeps_rule("all that happens to an entry is in its history", recorded)
+    proved require kept_recorded
+
+    explained = entries.all_changes(before.entries, (_, was, now) => {
+      new_lines(was, now)
+        .all(line => line.step is not :rejected | :retracted or not line.note.is_blank())
+    })
+
+    kept_explained = tx.keeps_rule("rejecting or retracting an entry takes a reason", explained)
+    proved require kept_explained
   }
 
   fn invariants(before: State, after: State, edit checks: saved_state.Checks) {
@@ -87,4 +106,47 @@ fn keeps_facts(was: Entry?, now: Entry?, user_id: Str, by_lead: Bool) -> Bool {
     and after.status == :waiting
     and (by_lead or before.entered_by.all(id => id == user_id))
   after.region_id == before.region_id and (after.facts == before.facts or may_correct)
+}
+
+// `is_signed` refuses an entry that's removed, or whose history has lost lines.
+fn new_lines(was: Entry?, now: Entry?) -> List<Event> {
+  after = now else return []
+  after.history[min(was?.history.size else 0, after.history.size)..]
+}
+
+fn has_true_lines(was: Entry?, now: Entry?, time_of_change: Moment) -> Bool {
+  after = now else return true
+  new_lines(was, now).all(line => line.at == time_of_change and has_happened(line, was, after))
+}
+
+fn has_happened(line: Event, was: Entry?, after: Entry) -> Bool {
+  has_moved = was?.status != after.status
+  is_on_it = after.entered_by.has(line.user_id)
+  match line.step {
+    :entered => was is none and is_on_it
+    :entered_again => is_on_it
+    :corrected(earlier) => was?.facts == earlier and after.facts != earlier
+    :withdrew => was?.entered_by.has(line.user_id) == true and not is_on_it
+    :confirmed => has_moved and after.status == :confirmed
+    :rejected => has_moved and after.status == :rejected
+    :retracted => has_moved and after.status == :retracted
+  }
+}
+
+fn has_line_for_each_change(was: Entry?, now: Entry?) -> Bool {
+  after = now else return true
+  steps = new_lines(was, now).map(line => line.step)
+  before = was else return steps.first() == Step.entered
+  (after.status == before.status or steps.has(step_to(after.status)))
+    and (after.facts == before.facts or steps.has(:corrected(before.facts)))
+    and (after.entered_by.all(id => before.entered_by.has(id)) or steps.has(:entered_again))
+    and (before.entered_by.all(id => after.entered_by.has(id)) or steps.has(:withdrew))
+}
+
+table step_to(status: Status) -> Step {
+  :waiting   => :entered
+  :confirmed => :confirmed
+  :rejected  => :rejected
+  :withdrawn => :withdrew
+  :retracted => :retracted
 }

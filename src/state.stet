@@ -10,7 +10,7 @@ import server/backend { User }
 import server/members
 import server/saved_state
 import server/store
-import ../share/entry { Action, Facts, Kind, Note, Status, name_key }
+import ../share/entry { Action, Facts, Kind, Note, Reason, Status, name_key }
 import ../share/region { Region }
 import ./almanac { Almanac, Period }
 import ./roles { Role }

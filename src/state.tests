@@ -26,53 +26,69 @@ fn entry_by(user_id: Str, name: Str) -> Entry {
   Entry { region_id: "north", facts, entered_by: [user_id], history: [event_by(user_id)] }
 }
 
-fn event_by(user_id: Str) -> Event {
-  Event { user_id, at: Moment.epoch(), step: :entered, note: "" }
+fn event_by(user_id: Str, step: Step = :entered) -> Event {
+  Event { user_id, at: Moment.epoch(), step, note: "Because" }
 }
 
-// Whether they may make this edit to an entry, if they add it to the history as they should.
-fn may_edit(user_id: Str, id: Str, make_edit: fn(edit Entry)) -> Bool {
-  is_allowed(user_id, current => {
+// Returns the first rule that's broken if they add `step` to an entry's history, and then edit it.
+fn broken_by_step(user_id: Str, id: Str, step: Step, make_edit: fn(edit Entry)) -> Text? {
+  broken_by(user_id, current => {
     _ = current.entries.update(id, saved => {
-      saved.history.push(event_by(user_id))
+      saved.history.push(event_by(user_id, step))
       make_edit(edit saved)
     })
   })
 }
 
-// Lea is a desk lead, and everyone else is an analyst.
-fn is_allowed(user_id: Str, make_edit: fn(edit State)) -> Bool {
+fn broken_by_adding(user_id: Str, added: Entry) -> Text? {
+  broken_by(user_id, current => current.entries.put("new", added))
+}
+
+// Lea is a desk lead, and everyone else is an analyst. Each test expects its own rule's name, since
+// a bad edit often breaks a later rule too, which would hide a gap in this one.
+fn broken_by(user_id: Str, make_edit: fn(edit State)) -> Text? {
   before = sample_state()
   role: Role = if user_id == "lea" { :lead } else { :analyst }
   var after = copy before, tx = saved_state.fake_tx(user_id, Moment.epoch(), role.rank())
   make_edit(edit after)
   saved_state.run_rules(before, after, edit tx)
-  tx.broken_rule is none
+  tx.broken_rule.map(broken => Text(broken.text()))
 }
 
+// The step that records a correction of this entry.
+fn correction_of(id: Str) -> Step {
+  :corrected(sample_state().entries.get(id)?.facts else panic("that isn't in the sample"))
+}
+
+fn rename(edit saved: Entry) { saved.facts.name = "Other" }
+
 test "only a lead can set someone else's name" {
-  expect is_allowed(each("ann", "lea"), current => current.names.put("ann", "Ann"))
-  expect not is_allowed("bo", current => current.names.put("ann", "Ann"))
+  rule = "only a lead can set someone else's name"
+  expect broken_by(each("ann", "lea"), current => current.names.put("ann", "Ann")) is none
+  expect broken_by("bo", current => current.names.put("ann", "Ann")) == rule
 }
 
 test "only a lead changes a region, and none is removed" {
+  rule = "only a lead changes a region, and none is removed"
   id = each("north", "south")
-  expect is_allowed("lea", current => current.regions.put(id, saved_region("South")))
-  expect not is_allowed("ann", current => current.regions.put(id, saved_region("South")))
-  expect not is_allowed("lea", current => current.regions.remove("north"))
+  expect broken_by("lea", current => current.regions.put(id, saved_region("South"))) is none
+  expect broken_by("ann", current => current.regions.put(id, saved_region("South"))) == rule
+  expect broken_by("lea", current => current.regions.remove("north")) == rule
 }
 
 test "an entry's history only grows, in the caller's own name" {
-  expect is_allowed("bo", current => current.entries.put("new", entry_by("bo", "May Day")))
-  expect not is_allowed("bo", current => current.entries.put("new", entry_by("ann", "May Day")))
-  expect not is_allowed(each("ann", "lea"), current => current.entries.remove("waiting"))
+  rule = "an entry's history only grows, in the caller's own name"
+  expect broken_by_adding("bo", entry_by("bo", "May Day")) is none
+  expect broken_by_adding("bo", entry_by("ann", "May Day")) == rule
+  expect broken_by(each("ann", "lea"), current => current.entries.remove("waiting")) == rule
 
-  expect may_edit("bo", "waiting", it => it.entered_by.push("bo"))
-  expect not may_edit("bo", "waiting", it => it.entered_by.push("cy"))
-  expect not may_edit("lea", "waiting", it => it.entered_by.clear())
-  expect not may_edit("bo", "waiting", it => it.history.push(event_by("ann")))
-  expect not may_edit("ann", "waiting", it => { it.history[0].note = "Reworded" })
-  expect not may_edit("bo", "waiting", it => {
+  again = Step.entered_again
+  expect broken_by_step("bo", "waiting", again, it => it.entered_by.push("bo")) is none
+  expect broken_by_step("bo", "waiting", again, it => it.entered_by.push("cy")) == rule
+  expect broken_by_step("lea", "waiting", :withdrew, it => it.entered_by.clear()) == rule
+  expect broken_by_step("bo", "waiting", again, it => it.history.push(event_by("ann"))) == rule
+  expect broken_by_step("ann", "waiting", again, it => { it.history[0].note = "Reworded" }) == rule
+  expect rule == broken_by_step("bo", "waiting", again, it => {
     it.entered_by.push("bo")
     it.history.truncate(1)
   })
@@ -80,46 +96,122 @@ test "an entry's history only grows, in the caller's own name" {
 
 test "an entry's region exists" {
   lost = Entry { ..entry_by("bo", "May Day"), region_id: "nowhere" }
-  expect not is_allowed("bo", current => current.entries.put("new", lost))
+  expect broken_by_adding("bo", lost) == "an entry's region exists"
 }
 
+const decisions: List<(Text, Status, Step)> = [
+  ("waiting", :confirmed, :confirmed),
+  ("waiting", :rejected, :rejected),
+  ("confirmed", :retracted, :retracted),
+]
+
 test "only a lead decides an entry, and a closed one stays so" {
-  for (id, status) in [
-    ("waiting", Status.confirmed),
-    ("waiting", :rejected),
-    ("confirmed", :retracted),
-  ] {
-    expect may_edit("lea", id, it => { it.status = status })
-    expect not may_edit("ann", id, it => { it.status = status })
+  rule = "only a lead decides an entry, and a closed one stays so"
+  for (id, status, step) in decisions {
+    expect broken_by_step("lea", id, step, it => { it.status = status }) is none
+    expect broken_by_step("ann", id, step, it => { it.status = status }) == rule
   }
 
   for id in ["confirmed", "rejected", "withdrawn", "retracted"] {
-    expect not may_edit("lea", id, it => { it.status = :waiting })
-    expect may_edit("lea", id, it => { it.status = :confirmed }) == (id == "confirmed")
+    expect broken_by_step("lea", id, :entered_again, it => { it.status = :waiting }) == rule
+    confirming = broken_by_step("lea", id, :entered_again, it => {
+      it.entered_by.push("lea")
+      it.status = :confirmed
+    })
+
+    expect if id == "confirmed" { confirming is none } else { confirming == rule }
   }
 
-  born_confirmed = Entry { ..entry_by("lea", "May Day"), status: :confirmed }
-  expect not is_allowed("lea", current => current.entries.put("new", born_confirmed))
+  expect broken_by_adding("lea", Entry { ..entry_by("lea", "May Day"), status: :confirmed }) == rule
 }
 
 test "only a waiting entry is corrected, by its author or a lead" {
-  expect may_edit(each("ann", "lea"), "waiting", it => { it.facts.name = "Other" })
-  expect not may_edit("bo", each("waiting", "shared"), it => { it.facts.name = "Other" })
-  expect not may_edit("lea", "confirmed", it => { it.facts.name = "Other" })
-  expect not may_edit("lea", "waiting", it => { it.region_id = "west" })
-  expect not may_edit("lea", "waiting", it => {
-    it.facts.name = "Other"
+  rule = "only a waiting entry is corrected, by its author or a lead"
+  step = correction_of("waiting")
+  expect broken_by_step(each("ann", "lea"), "waiting", step, rename) is none
+  for id in ["waiting", "shared"] {
+    expect broken_by_step("bo", id, correction_of(id), rename) == rule
+  }
+
+  expect broken_by_step("lea", "confirmed", correction_of("confirmed"), rename) == rule
+  expect broken_by_step("lea", "waiting", step, it => { it.region_id = "west" }) == rule
+  expect rule == broken_by_step("lea", "waiting", step, it => {
+    rename(edit it)
     it.status = :confirmed
   })
 }
 
 test "nobody withdraws an entry for someone else" {
   for id in ["waiting", "shared"] {
-    is_withdrawn = may_edit("ann", id, it => {
+    broken = broken_by_step("ann", id, :withdrew, it => {
       it.entered_by.retain(user_id => user_id != "ann")
       it.status = :withdrawn
     })
 
-    expect is_withdrawn == (id == "waiting")
+    expect if id == "waiting" {
+      broken is none
+    } else {
+      broken == "nobody withdraws an entry for someone else"
+    }
+  }
+}
+
+test "each new line of a history says what happened, and when" {
+  rule = "each new line of a history says what happened, and when"
+  steps: List<Step> = [
+    :entered, :entered_again, correction_of("waiting"), :withdrew, :confirmed, :rejected,
+    :retracted,
+  ]
+  for step in steps {
+    // Nothing else happens here, and Lea's name isn't on these entries.
+    for id in ["waiting", "confirmed"] {
+      expect broken_by_step("lea", id, step, _ => {}) == rule
+    }
+
+    for (id, status, _) in decisions.filter(it => it.2 != step) {
+      expect broken_by_step("lea", id, step, it => { it.status = status }) == rule
+    }
+  }
+
+  expect broken_by_step("ann", "waiting", :withdrew, _ => {}) == rule
+  expect broken_by_step("ann", "waiting", correction_of("shared"), rename) == rule
+  expect broken_by_adding("bo", Entry { ..entry_by("bo", "May Day"), entered_by: [] }) == rule
+  expect broken_by_step("ann", "waiting", :entered_again, it => { it.history[1].at -= 1h }) == rule
+}
+
+test "all that happens to an entry is in its history" {
+  rule = "all that happens to an entry is in its history"
+
+  // Each of these has a true line, and then does something else as well.
+  for step in [Step.entered_again, :confirmed] {
+    expect rule == broken_by_step("lea", "waiting", step, it => {
+      it.entered_by.push("lea")
+      it.status = :confirmed
+    })
+  }
+
+  expect broken_by_step("ann", "waiting", :entered_again, rename) == rule
+  expect rule == broken_by_step("ann", "waiting", correction_of("waiting"), it => {
+    rename(edit it)
+    it.entered_by.clear()
+  })
+
+  unannounced = Entry { ..entry_by("bo", "May Day"), history: [event_by("bo", :entered_again)] }
+  expect broken_by_adding("bo", unannounced) == rule
+}
+
+test "rejecting or retracting an entry takes a reason" {
+  blank: Note = each("", " ")
+  for (id, status, step) in decisions {
+    broken = broken_by_step("lea", id, step, it => {
+      it.status = status
+      it.history[1].note = blank
+    })
+
+    expect if status == :confirmed {
+      broken is none
+    } else {
+      broken == "rejecting or retracting an entry takes a reason"
+    }
   }
 }

@@ -38,7 +38,9 @@ pub fn tag_for(almanac: Almanac, day: Int, label: Label) -> Tag {
 pub spec fn is_right(almanac: Almanac, shown: TaggedDay) -> Bool {
   day = shown.date.day_number()
   has_each_label = every label: Label {
-    if almanac.has_label(day, label) { any tag in shown.tags { stands_for(almanac, day, tag, label) } }
+    if almanac.has_label(day, label) {
+      any tag in shown.tags { stands_for(almanac, day, tag, label) }
+    }
   }
 
   has_each_disruption = every it in almanac.periods {
@@ -49,9 +51,13 @@ pub spec fn is_right(almanac: Almanac, shown: TaggedDay) -> Bool {
 
   has_no_others = every tag in shown.tags {
     if tag.kind == :disruption {
-      any it in almanac.periods { it.kind == :disruption and it.first <= day <= it.last and it.name == tag.text }
+      any it in almanac.periods {
+        it.kind == :disruption and it.first <= day <= it.last and it.name == tag.text
+      }
     } else {
-      any label: Label { almanac.has_label(day, label) and stands_for(almanac, day, tag, label) }
+      any label: Label {
+        almanac.has_label(day, label) and stands_for(almanac, day, tag, label)
+      }
     }
   }
 
