@@ -141,6 +141,14 @@ pub fn State.almanac(self, user: User, region_id: Str) -> Almanac {
 
 pub spec fn State.region_row(self, id: Str) -> Region? { @regions.row(id)?.region }
 
+pub spec fn State.entry_row(self, id: Str) -> Entry? { @entries.row(id) }
+
+pub spec fn State.has_same_entries_but(self, earlier: State, id: Str) -> Bool {
+  every other: Text {
+    other == id or identical(@entry_row(other), earlier.entry_row(other))
+  }
+}
+
 spec fn counts_in(region_id: Str, saved: Entry, period: Period) -> Bool {
   saved.region_id == region_id and saved.status == :confirmed and period == Period(saved.facts)
 }

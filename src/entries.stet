@@ -99,6 +99,8 @@ export mutation withdraw(user: User, edit db: State, edit tx: Tx, seen: Seen<See
 
 // Refuses a decision that was made on a screen that's out of date.
 pub fn check_current(db: State, user: User, seen: Seen<SeenEntry>) {
+  claim succeeds == stands_as(db, seen.value, seen.value.status)
+
   id = seen.value.id
   saved = db.entry(user, id)
   message = if saved.status == :waiting or saved.status == seen.value.status {
@@ -112,4 +114,11 @@ pub fn check_current(db: State, user: User, seen: Seen<SeenEntry>) {
 
 fn facts_of(details: Details) -> Facts {
   details.facts() catch mistake { fail calls.invalid(mistake.message, field: mistake.field) }
+}
+
+// ## What the claims mean
+
+// Whether the saved entry says just what was shown, and has this status.
+pub spec fn stands_as(db: State, shown: SeenEntry, status: Status) -> Bool {
+  db.entry_row(shown.id) is some(saved) and saved.facts == shown.facts and saved.status == status
 }

@@ -3,10 +3,10 @@
 import calls { Seen }
 import time { Date }
 import server/backend { Tx, User }
-import ../share/entry { Reason }
+import ../share/entry { Reason, Status }
 import ./almanac { Almanac }
 import ./cautions { Other }
-import ./entries { EntryPage, SeenEntry, check_current }
+import ./entries { EntryPage, SeenEntry, check_current, stands_as }
 import ./state { State }
 
 pub type Caution = cautions.Caution
@@ -42,13 +42,42 @@ export query queue(user: User, db: State) -> Queue {
 
 // Confirms just the entries that the lead saw, or none if any of them has changed.
 export mutation confirm_all(user: User, edit db: State, edit tx: Tx, seen: Seen<List<SeenEntry>>) {
+  claim succeeds
+    == (not seen.value.is_empty()
+      and are_distinct(seen.value)
+      and seen.value.all(shown => may_decide(old db, old tx.role, shown, :waiting)))
+  claim if succeeds {
+    every shown in seen.value { stands_as(db, shown, :confirmed) }
+  }
+
+  claim every id: Text {
+    seen.value.any(shown => shown.id == id) or identical(db.entry_row(id), (old db).entry_row(id))
+  }
+
   if seen.value.is_empty() { fail calls.invalid("There's nothing to confirm.") }
   current = seen.value.map(it => entries.as_seen(it.id, db.entry(user, it.id)))
   seen.check_unchanged(current, "One of those entries has changed since you saw it. Look again.")
-  for shown in current { db.confirm(tx, shown.id) }
+  prove current == seen.value
+  prove every shown in current { stands_as(db, shown, shown.status) }
+  for done, shown in current {
+    invariant every it in current[..done] {
+      stands_as(db, it, :confirmed) and may_decide(old db, tx.role, it, :waiting)
+    }
+
+    invariant are_distinct(current[..done])
+    invariant every id: Text {
+      current[..done].any(it => it.id == id) or identical(db.entry_row(id), (old db).entry_row(id))
+    }
+
+    db.confirm(tx, shown.id)
+  }
 }
 
 export mutation confirm(user: User, edit db: State, edit tx: Tx, seen: Seen<SeenEntry>) {
+  claim succeeds == may_decide(old db, old tx.role, seen.value, :waiting)
+  claim if succeeds { stands_as(db, seen.value, :confirmed) }
+  claim db.has_same_entries_but(old db, seen.value.id)
+
   check_current(db, user, seen)
   db.confirm(tx, seen.value.id)
 }
@@ -60,6 +89,13 @@ export mutation reject(
   seen: Seen<SeenEntry>,
   reason: Reason,
 ) {
+  claim succeeds == may_decide(old db, old tx.role, seen.value, :waiting)
+  claim if succeeds {
+    stands_as(db, seen.value, :rejected) and last_note(db, seen.value.id) == reason
+  }
+
+  claim db.has_same_entries_but(old db, seen.value.id)
+
   check_current(db, user, seen)
   db.reject(tx, seen.value.id, reason)
 }
@@ -71,6 +107,28 @@ export mutation retract(
   seen: Seen<SeenEntry>,
   reason: Reason,
 ) {
+  claim succeeds == may_decide(old db, old tx.role, seen.value, :confirmed)
+  claim if succeeds {
+    stands_as(db, seen.value, :retracted) and last_note(db, seen.value.id) == reason
+  }
+
+  claim db.has_same_entries_but(old db, seen.value.id)
+
   check_current(db, user, seen)
   db.retract(tx, seen.value.id, reason)
 }
+
+// ## What the claims mean
+
+// Whether a lead saw the entry with this status, and it's still just as they saw it.
+spec fn may_decide(db: State, rank: Int, shown: SeenEntry, status: Status) -> Bool {
+  state.is_lead(rank) and shown.status == status and stands_as(db, shown, status)
+}
+
+spec fn are_distinct(all: [SeenEntry]) -> Bool {
+  every i, one in all {
+    every j, other in all { i == j or one.id != other.id }
+  }
+}
+
+spec fn last_note(db: State, id: Str) -> Text? { (try db.entry_row(id)).history.last()?.note }
