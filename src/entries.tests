@@ -1,3 +1,4 @@
+import sim
 import tasks
 import test_tabs { BrowserTab, css }
 import server/scenarios { TestClient, anonymous, becomes_true, kill, start, wait }
@@ -23,6 +24,20 @@ pub fn send_entry(analyst: TestClient, region_id: Str, details: Details) -> Ente
 
 pub fn seen_now(client: TestClient, id: Str) -> Seen<SeenEntry> {
   Seen.of(client.send(Server.entries.one(id)).listed.entry)
+}
+
+// Starting a server is most of a run's work, so stet makes few runs, and each holds this many
+// races. The tests also try a single race, for which it varies the order of the server's tasks
+// more.
+pub const race_rounds = 24
+
+// Makes `count` calls at once, any of which may have a slight head start.
+pub fn race<T: Owned>(count: Int, call: concurrent fn(Int) -> T) -> List<T> {
+  delays = List.filled_by(count, _ => 1ms * Random.below(3))
+  tasks.map_index(count, i => {
+    sim.sleep(delays[i])
+    call(i)
+  })
 }
 
 test "two analysts who enter the same holiday get one entry, however they type it" with scenarios {
@@ -59,17 +74,21 @@ test "another name, date, kind or region makes another entry" with scenarios {
 }
 
 test "four analysts who enter a holiday at the same moment get one entry" with scenarios {
+  set_time_limit(2m)
+  rounds = each(1, race_rounds)
   play(() => {
     north = add_region(signed_in("admin"), "North")
     analysts = ["ann", "bo", "cy", "di"].map(name => joined(name))
     simulate(only: [], () => {
-      outcomes = tasks.map_index(4, i => {
-        send_entry(analysts[i], north, holiday("May Day", "2027-05-01")).outcome
-      })
+      for round in 0..rounds {
+        may_day = holiday("May Day", "{2027 + round}-05-01")
+        outcomes = race(4, i => send_entry(analysts[i], north, may_day).outcome)
+        expect outcomes.count(it => it == :added) == 1
+      }
 
-      expect outcomes.count(it => it == :added) == 1
-      [only] = analysts[0].send(Server.entries.list(north)) else panic("there isn't just one")
-      expect only.entered_by.sorted() == ["ann", "bo", "cy", "di"]
+      listed = analysts[0].send(Server.entries.list(north))
+      expect listed.size == rounds
+      expect listed.all(it => it.entered_by.sorted() == ["ann", "bo", "cy", "di"])
     })
   })
 }

@@ -1,10 +1,9 @@
 import calls { Edit }
-import tasks
 import test_tabs { css }
 import server/scenarios { TestClient, becomes_true, wait }
 import ../share/details { Details }
 import ./account { joined, signed_in }
-import ./entries { holiday, seen_now, send_entry }
+import ./entries { holiday, race, race_rounds, seen_now, send_entry }
 import ./main { play }
 import ./people { invited }
 import ./regions { add_region }
@@ -63,22 +62,59 @@ test "a lead confirms only what they saw, and it can't change afterward" with sc
 }
 
 test "of a confirmation, a rejection and a withdrawal at once, just one is made" with scenarios {
+  set_time_limit(2m)
+  rounds = each(1, race_rounds)
   play(() => {
     (ann, admin, (lea, _)) = (joined("ann"), signed_in("admin"), invited("lea", :lead))
     north = add_region(lea, "North")
     simulate(only: [], () => {
-      id = send_entry(ann, north, holiday("May Day", "2027-05-01")).id
-      seen = seen_now(lea, id)
-      racers = [
-        lea.new_call(Server.review.confirm(seen)),
-        admin.new_call(Server.review.reject(seen, "Wrong date")),
-        ann.new_call(Server.entries.withdraw(seen)),
-      ]
+      for round in 0..rounds {
+        id = send_entry(ann, north, holiday("May Day", "{2027 + round}-05-01")).id
+        seen = seen_now(lea, id)
+        racers = [
+          lea.new_call(Server.review.confirm(seen)),
+          admin.new_call(Server.review.reject(seen, "Wrong date")),
+          ann.new_call(Server.entries.withdraw(seen)),
+        ]
 
-      have_won = tasks.map_index(3, i => racers[i].send().status() < 300)
-      status = seen_now(lea, id).value.status
-      expect have_won == [status == :confirmed, status == :rejected, status == :withdrawn]
-      expect status != :waiting
+        have_won = race(3, i => racers[i].send().status() < 300)
+        status = seen_now(lea, id).value.status
+        expect have_won == [status == :confirmed, status == :rejected, status == :withdrawn]
+        expect status != :waiting
+      }
+    })
+  })
+}
+
+test "a confirmation that races a correction never confirms the corrected date" with scenarios {
+  set_time_limit(2m)
+  play(() => {
+    (ann, lead) = (joined("ann"), signed_in("admin"))
+    north = add_region(lead, "North")
+    simulate(only: [], () => {
+      var endings = Set<Status>()
+      for round in 0..race_rounds {
+        (first, third) =
+          (holiday("May Day", "{2027 + round}-05-01"), holiday("May Day", "{2027 + round}-05-03"))
+        id = send_entry(ann, north, first).id
+        seen = seen_now(lead, id)
+        racers = [
+          if round % 2 == 0 {
+            lead.new_call(Server.review.confirm(seen))
+          } else {
+            lead.new_call(Server.review.confirm_all(Seen.of([seen.value])))
+          },
+          ann.new_call(Server.entries.correct(id, Edit.of(first, third))),
+        ]
+
+        have_won = race(2, i => racers[i].send().status() < 300)
+        now = seen_now(lead, id).value
+        expect have_won == [now.status == :confirmed, now.status == :waiting]
+        expect Details(now.facts) == if now.status == :confirmed { first } else { third }
+        endings.add(now.status)
+      }
+
+      expect endings.size == 2  // Each has won at least once, so both orders were tried.
     })
   })
 }

@@ -7,10 +7,15 @@ fn saved_region(name: Str) -> SavedRegion {
   SavedRegion { region: region_named(name), changed_by: "lea", changed_at: Moment.epoch() }
 }
 
-fn sample_state() -> State {
+pub fn with_two_regions() -> State {
   var sample = State {}
   sample.regions.insert("north", saved_region("North"))
   sample.regions.insert("west", saved_region("West"))
+  sample
+}
+
+fn sample_state() -> State {
+  var sample = with_two_regions()
   sample.entries.insert("waiting", entry_by("ann", "Ascension Day"))
   shared = Entry { ..entry_by("ann", "Father's Day"), entered_by: ["ann", "bo"] }
   sample.entries.insert("shared", shared)
