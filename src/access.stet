@@ -73,9 +73,15 @@ fn State.entry_to(self, tx: saved_state.Tx, id: Str, action: Action) -> Entry {
 }
 
 fn refusal(user_id: Str, rank: Int, saved: Entry, action: Action) -> Text? {
-  // The rules would all hold if everything were refused, so this claims exactly who may confirm.
-  claim if action is :confirm {
-    (result is none) == (is_lead(rank) and saved.status == :waiting)
+  // The rules would all hold if everything were refused, so this claims exactly who may do what.
+  spec is_waiting = saved.status == :waiting
+  spec is_sole_author = saved.entered_by.has(user_id)
+    and every id in saved.entered_by { id == user_id }
+  claim (result is none) == match action {
+    :correct => is_waiting and (is_lead(rank) or is_sole_author)
+    :withdraw => is_waiting and saved.entered_by.has(user_id)
+    :confirm | :reject => is_waiting and is_lead(rank)
+    :retract => saved.status == :confirmed and is_lead(rank)
   }
 
   if saved.status == :waiting and action == :retract { return "That entry hasn't been confirmed." }

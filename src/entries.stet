@@ -64,6 +64,8 @@ export mutation enter(
   details: Details,
   note: Note,
 ) -> Entered {
+  claim if succeeds { db.has_entered(tx.user_id, region_id, details.facts()) }
+
   (id, outcome) = db.enter(edit tx, region_id, facts_of(details), note)
   Entered { id, outcome }
 }
@@ -76,8 +78,19 @@ export mutation enter_many(
   all: List<Details>,
   note: Note,
 ) -> Int {
+  claim if succeeds {
+    every details in all {
+      if details.facts() returns facts { db.has_entered(tx.user_id, region_id, facts) }
+    }
+  }
+
   if all.size > pasted.most_rows { fail calls.invalid(pasted.too_many()) }
-  db.enter_all(edit tx, region_id, all.map(details => facts_of(details)), note)
+  checked = all.map(details => facts_of(details))
+  prove every i, details in all {
+    if details.facts() returns facts { checked[i] == facts }
+  }
+
+  db.enter_all(edit tx, region_id, checked, note)
 }
 
 export mutation correct(
@@ -113,6 +126,8 @@ pub fn check_current(db: State, user: User, seen: Seen<SeenEntry>) {
 }
 
 fn facts_of(details: Details) -> Facts {
+  claim if succeeds { result == details.facts() }
+
   details.facts() catch mistake { fail calls.invalid(mistake.message, field: mistake.field) }
 }
 

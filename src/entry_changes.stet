@@ -32,6 +32,11 @@ pub fn State.enter(
     }
   }
 
+  claim if succeeds { @has_just_one(region_id, facts, result.0) }
+  claim if succeeds {
+    (result.1 == :added) == ((old @entries).row(result.0) is none)
+  }
+
   if not @regions.has(region_id) { fail no_such_region() }
   if @entries.find(it => it.identity, identity(region_id, facts)) is some((id, twin)) {
     return (copy id, @merge_into(tx, id, twin, note))
@@ -51,8 +56,16 @@ pub fn State.enter_all(
   all: [Facts],
   note: Note,
 ) -> Int {
+  claim if succeeds {
+    every facts in all { @has_entered(tx.user_id, region_id, facts) }
+  }
+
+  claim succeeds == (all.is_empty() or (old @regions).has(region_id))
+
   var added = 0
-  for facts in all {
+  for done, facts in all {
+    invariant every earlier in all[..done] { @has_entered(tx.user_id, region_id, earlier) }
+    invariant identical(@regions, old @regions) and (done == 0 or @regions.has(region_id))
     invariant every id: Text {
       is_only_entered((old @entries).row(id), @entries.row(id), tx.user_id, tx.now)
     }
@@ -86,6 +99,14 @@ fn State.merge_into(
 }
 
 pub fn State.correct(edit self, tx: saved_state.Tx, id: Str, facts: Facts) {
+  claim if succeeds {
+    @entries.row(id) is some(corrected)
+      and corrected.facts == facts
+      and ((old @entries).row(id)?.facts == facts or @has_just_one(corrected.region_id, facts, id))
+  }
+
+  claim @entries.differs_only_at(old @entries, id)
+
   var saved = @entry_to(tx, id, :correct)
   if saved.facts == facts { return }
   if @entries.find(it => it.identity, identity(saved.region_id, facts)) is some((twin_id, _))
@@ -99,6 +120,14 @@ pub fn State.correct(edit self, tx: saved_state.Tx, id: Str, facts: Facts) {
 
 // Takes the caller's name off an entry, which goes on waiting if anyone else has entered it too.
 pub fn State.withdraw(edit self, tx: saved_state.Tx, id: Str) {
+  claim if succeeds {
+    @entries.row(id) is some(left)
+      and not left.entered_by.has(tx.user_id)
+      and left.status == if left.entered_by.is_empty() { Status.withdrawn } else { :waiting }
+  }
+
+  claim @entries.differs_only_at(old @entries, id)
+
   var saved = @entry_to(tx, id, :withdraw)
   saved.entered_by.retain(user_id => user_id != tx.user_id)
   if saved.entered_by.is_empty() { saved.status = :withdrawn }
@@ -127,6 +156,25 @@ fn State.record(edit self, id: Str, take changed: Entry, take happened: Event) {
 
 fn event(tx: saved_state.Tx, step: Step, note: Note) -> Event {
   Event { user_id: tx.user_id, at: tx.now, step, note }
+}
+
+// ## What the claims mean
+
+// Whether no entry but `id` is open for this thing.
+spec fn State.has_just_one(self, region_id: Str, facts: Facts, id: Str) -> Bool {
+  every other_id: Text {
+    if @entries.row(other_id) is some(other) and is_open_for(other, region_id, facts) {
+      other_id == id
+    }
+  }
+}
+
+pub spec fn State.has_entered(self, user_id: Str, region_id: Str, facts: Facts) -> Bool {
+  any id: Text {
+    @entries.row(id) is some(saved)
+      and is_open_for(saved, region_id, facts)
+      and saved.entered_by.has(user_id)
+  }
 }
 
 spec fn is_open_for(saved: Entry, region_id: Str, facts: Facts) -> Bool {
