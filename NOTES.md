@@ -5,7 +5,7 @@ SPEC.md leaves these open. Each says what the app does until the owner decides.
 
 - **Is the day of the week a label?** No. A day is a working day, a weekend day or a holiday, since otherwise Christmas Day would find a match only every six years or so. An analyst can narrow a search to one day of the week.
 - **Is one holiday as good as another?** No. A holiday's label has its name, so Good Friday only matches Good Friday. Every school break has the same label, whatever it's called.
-- **When are two holidays the same?** When their names differ only in capitals, accents, spaces or punctuation. "Christmas" and "Christmas Day" stay two entries, since two holidays can share a date. The form and the review screen both point out the other one.
+- **When are two holidays the same?** When their names differ only in capitals, accents, spaces or punctuation, in any script. "Christmas" and "Christmas Day" stay two entries, since two holidays can share a date. The form and the review screen both point out the other one.
 - **Is a disruption "recorded" before it's confirmed?** No, since unconfirmed entries never affect results. The comparison screen says how many of the region's entries are still waiting.
 - **How long can a bridge be?** One day, with a holiday on one side and a weekend day on the other. Two working days in a row aren't bridge days, and nor is a day between two midweek holidays.
 - **May a desk lead confirm their own entry?** Yes, since a desk may have only one lead. The entry's history shows who did each.

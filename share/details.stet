@@ -17,7 +17,7 @@ pub fn Details.facts(self) -> Facts fails Mistake {
   spec has_dates =
     @last is none or @last == @first or (@kind != :holiday and @first < (@last else @first))
   spec has_name =
-    EntryName.of(unicode.trim(@name)) is some(it) and not entry.name_key(it).is_empty()
+    EntryName.of(unicode.trim(@name)) is some(it) and not entry.rough_key(it).is_empty()
   claim succeeds == (has_dates and has_name)
   claim if succeeds {
     result.kind == @kind
@@ -36,7 +36,7 @@ pub fn Details.facts(self) -> Facts fails Mistake {
   }
 
   name = EntryName.of(unicode.trim(@name)) else fail unnamed()
-  if entry.name_key(name).is_empty() { fail unnamed() }
+  if entry.rough_key(name).is_empty() { fail unnamed() }
   Facts { kind: @kind, name, first: @first, last }
 }
 

@@ -1,6 +1,7 @@
 // What an entry in the almanac says, and where it stands.
 import text_search
 import time
+import unicode
 import ./dates { Day }
 
 pub table Kind | title: Str {
@@ -36,6 +37,13 @@ pub fn Facts.covers(self, date: time.Date) -> Bool { @first <= date <= @last }
 
 // Two names mean the same thing if their keys are equal, however they were typed.
 pub fn name_key(name: Str) -> Text {
+  rough = rough_key(name)
+  if rough.is_ascii() { rough } else { rough_key(unicode.name_key(rough)) }
+}
+
+// The page uses this for its hints, since `name_key` would add large tables to its download. It
+// tells apart a few more names, such as Korean typed in syllables and letter by letter.
+pub fn rough_key(name: Str) -> Text {
   var key = ""
   for char in text_search.fold(name).chars {
     if not is_ignored(char) { key.push_char(char) }
@@ -44,11 +52,24 @@ pub fn name_key(name: Str) -> Text {
   key
 }
 
-fn is_ignored(char: Char) -> Bool {
-  is_punctuation = char is '!'..='/' | ':'..='@' | '['..='`' | '{'..='~' | '´' | 'ʼ' | '«' | '»'
+// The first and last code of each run of punctuation, in every script.
+const punctuation: List<Int> = unicode.category_ranges("P") else panic("that's a category")
 
-  // This range has the dashes, curly quotes and zero-width spaces that come with pasted text.
-  is_punctuation or char.is_space() or char is '\u{2000}'..='\u{206F}' | '\u{AD}' | '\u{FEFF}'
+fn is_ignored(char: Char) -> Bool {
+  if char < '\u{80}' {
+    return char.is_space() or char is '!'..='/' | ':'..='@' | '['..='`' | '{'..='~'
+  }
+
+  // The range has the zero-width spaces and direction marks that come with pasted text.
+  char.is_space()
+    or char is '´' | 'ʼ' | '\u{2000}'..='\u{206F}' | '\u{AD}' | '\u{FEFF}'
+    or is_punctuation(Int(char))
+}
+
+fn is_punctuation(code: Int) -> Bool {
+  // An odd number of smaller codes means that a run has begun and not ended.
+  smaller = punctuation.partition_point(it => it < code)
+  smaller % 2 == 1 or punctuation.get(smaller) == code
 }
 
 expect name_key(" New  Year’s Day") == name_key("new years-day.")

@@ -3,7 +3,7 @@ import csv
 import time { Date }
 import ./dates { Day }
 import ./details { Details, Mistake }
-import ./entry { EntryName, Facts, Kind, name_key }
+import ./entry { EntryName, Facts, Kind, rough_key }
 
 // They're saved in one change, which mustn't keep the rest of the desk waiting.
 pub const most_rows = 500
@@ -18,7 +18,7 @@ pub fn read(text: Str) -> Pasted {
 
   var pasted = Pasted {}
   for index, cells in rows {
-    is_heading = index == 0 and name_key(cells.first() else "") == "kind"
+    is_heading = index == 0 and rough_key(cells.first() else "") == "kind"
     if is_heading or cells.all(cell => cell.is_blank()) { continue }
     facts = read_row(cells) catch mistake {
       pasted.problems.push("“{cells.join(", ").first_bytes(80)}”: {mistake.message}")
@@ -39,7 +39,7 @@ fn read_row(cells: [Text]) -> Facts fails Mistake {
     fail mistake("row", "A row has a kind, a name, a first day and perhaps a last day.")
   }
 
-  kind = Kind.all.first_where(it => name_key(it.title) == name_key(cells[0]))
+  kind = Kind.all.first_where(it => rough_key(it.title) == rough_key(cells[0]))
     else fail mistake("kind", "The kind has to be holiday, school break or disruption.")
   name = EntryName.of(cells[1]) else fail mistake("name", "Give it a name of up to 80 characters.")
   first = read_day(cells[2], "first")

@@ -100,6 +100,18 @@ test "results change only when a lead confirms or retracts one of the region's e
   })
 }
 
+test "spellings that merge on one date also match across the years" with scenarios {
+  play(() => {
+    (ann, lead) = (joined("ann"), signed_in("admin"))
+    north = add_region(lead, "North")
+    _ = add_confirmed(lead, north, holiday("DIA DE REYES", "2025-01-06"))
+    _ = add_confirmed(lead, north, holiday("Día de Reyes 2", "2026-01-06"))
+    id = add_confirmed(lead, north, holiday("¡Día de Reyes!", "2028-01-06"))
+    expect send_entry(ann, north, holiday("Dia de Reyes", "2028-01-06")).id == id
+    expect fit_dates(ann, north, "2028-01-06") == ["2025-01-06"]
+  })
+}
+
 test "a day is offered once it has ended in the region, and not before" with scenarios {
   play(() => {
     lead = signed_in("admin")

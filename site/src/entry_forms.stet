@@ -8,7 +8,7 @@ import widgets/dialog
 import widgets/toasts
 import ../../share/dates { Day }
 import ../../share/details { Details }
-import ../../share/entry { Facts, Kind, name_key }
+import ../../share/entry { Facts, Kind, rough_key }
 import ../../src/entries { Outcome }
 import ./layout { Field }
 
@@ -115,7 +115,7 @@ pub view EntryFields(region_id: Text, edit draft: Draft<Details>, own_id: Text =
   for other in @others
       if other.kind == :holiday
         and @draft.first.value() == other.first
-        and name_key(other.name) != name_key(@draft.name.text())
+        and rough_key(other.name) != rough_key(@draft.name.text())
       key other.name {
     <div class="alert warning row">
       <span>"{other.name} is already on that date."</span>
@@ -129,5 +129,5 @@ pub view EntryFields(region_id: Text, edit draft: Draft<Details>, own_id: Text =
 // Offers each name that the region has used once, if it has what's been typed.
 fn known_names(others: [Facts], typed: Str) -> List<Text> {
   matching = others.filter(it => text_search.contains(it.name, typed))
-  Map.of(matching, it => (name_key(it.name), Text(it.name))).values().sorted()
+  Map.of(matching, it => (rough_key(it.name), Text(it.name))).values().sorted()
 }

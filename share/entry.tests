@@ -1,0 +1,137 @@
+// `name_key` decides both which entries merge and which holidays match. These tests hold it to
+// NOTES.md: names are the same if they differ only in capitals, accents, spaces or punctuation.
+
+// The keys are written out, so that this also notices if a later Stet folds text differently.
+test name_key {
+  "St. Stephen’s Day"            => "ststephensday"
+  "Buß- und Bettag"              => "bussundbettag"
+  "¡Día de Reyes!"               => "diadereyes"
+  "Dia de l'Il\u{B7}lustració"   => "diadelillustracio"
+  "Święto Łodzi"                 => "swietolodzi"
+  "IŞIK İftarı"                  => "isikiftari"
+  "Tết Nguyên Đán"               => "tetnguyendan"
+  "Ἅγιον Πάσχα"                  => "αγιονπασχα"
+  "Первое Мая"                   => "первоемая"
+  "عيد\u{60C} الفطر"             => "عيدالفطر"
+  "ל\u{5F4}ג בעומר"              => "לגבעומר"
+  "दिवाली\u{964}"                => "दिवाली"
+  "春节、元宵。"                 => "春节元宵"
+  "元旦\u{FF08}\u{FF12}\u{FF09}" => "元旦2"
+}
+
+test "pairs that used to make two entries are one name" {
+  expect name_key("ゴールデン・ウィーク") == name_key("ゴールデンウィーク")
+  expect name_key("설날") == name_key(unicode.nfd("설날"))
+  expect name_key("こどもの日") == name_key(unicode.nfd("こどもの日"))
+  expect name_key("\u{A7AB}a") == name_key("\u{25C}a")  // A rare capital, and its small letter.
+}
+
+// ## Every character
+
+// Returns the codes of the characters in Unicode of which `is_wrong` is true.
+fn codes_where(is_wrong: fn(Char) -> Bool) -> List<Int> {
+  var codes = List<Int>()
+  for code in 0..=0x10FFFF {
+    char = Char.of(code) else continue
+    if unicode.category(char) is not :unassigned | :private_use and is_wrong(char) {
+      codes.push(code)
+    }
+  }
+
+  codes
+}
+
+test "no space or punctuation mark, in any script, tells two names apart" {
+  set_time_limit(2m)
+  expect codes_where(char => {
+    (char.is_space() or unicode.category(char).label[0] is 'P' | 'Z')
+      and name_key("a{char}b") != "ab"
+  }) == []
+}
+
+test "no capital tells two names apart" {
+  set_time_limit(2m)
+  differing = codes_where(char => {
+    key = name_key("{char}")
+    name_key("{unicode.upper_char(char)}") != key or name_key("{unicode.lower_char(char)}") != key
+  })
+
+  // Ancient Greek's small iota counts as an accent, and its capital as a letter.
+  expect differing == [0x345]
+}
+
+test "a letter is the same whether it's typed whole or in parts, and with or without its accent" {
+  set_time_limit(2m)
+  differing = codes_where(char => {
+    if not unicode.is_letter(char) { return false }
+    (key, parts) = (name_key("{char}"), unicode.nfd("{char}"))
+    has_accents = unicode.script(char) is :latin | :greek
+    name_key(parts) != key or (has_accents and name_key("{parts.chars.first() else char}") != key)
+  })
+
+  expect differing == [0x3D3, 0x3D4, 0x105C9, 0x105E4]  // None of these is in a living alphabet.
+}
+
+// The harm on the other side is that two holidays become one.
+test "every letter and digit counts" {
+  set_time_limit(2m)
+  dropped = codes_where(char => {
+    (unicode.is_letter(char) or unicode.is_digit(char)) and name_key("a{char}b") == "ab"
+  })
+
+  expect dropped == [0x2BB, 0x2BC, 0x640]  // Two apostrophes, and the line that stretches Arabic.
+}
+
+test "no two letters or digits of an alphabet are taken for each other" {
+  alphabets = [
+    "abcdefghijklmnopqrstuvwxyz0123456789",
+    "αβγδεζηθικλμνξοπρστυφχψω",
+    "абвгдежзийклмнопрстуфхцчшщъыьэюя",
+    "ابتثجحخدذرزسشصضطظعغفقكلمنهوي",
+    "はばぱかがカガ春秋节日설날",
+  ]
+
+  letters = alphabets.join("")
+  var keys = Set<Text>()
+  for letter in letters.chars { keys.add(name_key("{letter}")) }
+  expect keys.size == letters.char_count()
+}
+
+// ## Whole names
+
+// No word's letters begin another's, so different lists of words are different names.
+table Word | plain: Str | accented: Str {
+  day      | "dia"      | "día"
+  mary     | "maria"    | "mariä"
+  penance  | "buss"     | "buß"
+  easter   | "πασχα"    | "πάσχα"
+  seollal  | "설날"     | "설날"
+  first    | "1"        | "\u{FF11}"
+  second   | "2"        | "\u{FF12}"
+}
+
+table Gap     | text: Str {
+  nothing     | ""
+  space       | " "
+  hard_space  | "\u{A0}"
+  dash        | " – "
+  apostrophe  | "’"
+  inverted    | "¿"
+  ideographic | "、"
+}
+
+data Typed { word: Word, gap: Gap, has_accents: Bool, is_upper: Bool, is_in_parts: Bool }
+
+fn Typed.spelled(self) -> Text {
+  var text = Text(if @has_accents { @word.accented } else { @word.plain })
+  if @is_upper { text = unicode.upper(text) }
+  if @is_in_parts { text = unicode.nfd(text) }
+  text + @gap.text
+}
+
+test "two names are the same just when their words are" (one: List<Typed>, other: List<Typed>) {
+  (words, key) = (one.map(it => it.word), name_key(one.map(it => it.spelled()).join("")))
+  expect key == name_key(words.map(it => Text(it.plain)).join(" "))
+  expect (key == name_key(other.map(it => it.spelled()).join("")))
+    == (words == other.map(it => it.word))
+}
