@@ -39,6 +39,20 @@ test "an admin invites someone as a lead, demotes them, and disables them"
   })
 }
 
+test "a lead invites an analyst and disables them, but can't promote them" with scenarios {
+  play(() => {
+    ((lea, _), since) = (invited("lea", :lead), checkpoint())
+    lea.send(Server.people.invite("ann", "ann@example.com", :analyst))
+    anonymous().send(Server.reset.set_password(mailed_code("ann", since), "a-password"))
+    (ann, ann_id) = (signed_in("ann"), id_of(lea, "ann"))
+    expect lea.send(Server.people.set_role(ann_id, :lead)) fails e and e.kind is :forbidden
+    expect not ann.send(Server.account.is_lead())
+
+    lea.send(Server.people.set_disabled(ann_id, true))
+    expect ann.send(Server.account.is_lead()) fails e and e.kind is :signed_out
+  })
+}
+
 test "a lead can't give a role, or change their equals or an admin" with scenarios {
   play(() => {
     ((ann, _), _) = (invited("ann", :lead), invited("bo", :lead))

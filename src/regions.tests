@@ -83,3 +83,18 @@ test "today is the region's own" with scenarios {
       == ["2027-02-28", "2027-03-01"]
   })
 }
+
+test "a day ends at the region's own midnight, in summer and winter and on both sides of UTC" {
+  for (time_zone, midnight, day) in [
+    ("Europe/Berlin", "2027-03-27T23:00:00Z", "2027-03-28"),
+    ("Europe/Berlin", "2027-03-28T22:00:00Z", "2027-03-29"),  // The clocks have gone forward.
+    ("Asia/Kathmandu", "2027-12-31T18:15:00Z", "2028-01-01"),
+    ("Pacific/Honolulu", "2028-02-29T10:00:00Z", "2028-02-29"),
+    ("America/New_York", "2099-07-04T04:00:00Z", "2099-07-04"),
+  ] {
+    region = Region { ..region_named("North"), time_zone }
+    moment = time.parse(midnight) else panic("that isn't a time")
+    expect today_in(region, moment) == date(day)
+    expect today_in(region, moment - 1ms).plus_days(1) == date(day)
+  }
+}
