@@ -135,12 +135,24 @@ pub fn State.almanac(self, user: User, region_id: Str) -> Almanac {
   }
 
   weekend = @region(user, region_id).region.weekend
+  Almanac(weekend, @entries_of(user, region_id))
+}
+
+fn State.entries_of(self, user: User, region_id: Str) -> List<Entry> {
+  claim every saved in result {
+    saved.region_id == region_id and any id: Text { @entries.row(id) == saved }
+  }
+
+  claim every id: Text {
+    if @entries.row(id) is some(saved) and saved.region_id == region_id { result.has(saved) }
+  }
+
   rows = @entries_in(user, region_id)
   prove every row in rows {
     @entries.row(row.0) == some(row.1) and row.1.region_id == region_id
   }
 
-  Almanac(weekend, rows.map(row => row.1))
+  rows.map(row => row.1)
 }
 
 // ## What the claims mean
