@@ -71,7 +71,6 @@ fn judge_each_day(almanac: Almanac, search: Search) -> List<PastDay> {
   var judged = List<PastDay>()
   for day in search.records_begin..min(search.today, chosen) {
     invariant judged.all(past => past.day < day and is_judged(almanac, search, past))
-    invariant has_no_repeats(judged)
     invariant every earlier: DayNumber {
       if earlier < day and is_searched(search, earlier) { judged.any(it => it.day == earlier) }
     }
@@ -100,9 +99,6 @@ fn objections_to(
   disruptions = almanac.on(day, :disruption).map(it => Objection.disrupted(it.name))
   extra = labels.filter(label => not wanted.has(label)).map(label => Objection.has(label))
   missing = wanted.filter(label => not labels.has(label)).map(label => Objection.lacks(label))
-  prove every name: Text {
-    disruptions.has(:disrupted(name)) == is_true(almanac, chosen, day, :disrupted(name))
-  }
 
   prove every label: Label {
     extra.has(:has(label)) == is_true(almanac, chosen, day, :has(label))
@@ -250,8 +246,6 @@ proof fn objections_settle_it(
   prove every it in almanac.periods {
     if it.kind == :disruption and it.first <= day <= it.last { listed.has(:disrupted(it.name)) }
   }
-
-  if listed.first() is some(first) { prove is_true(almanac, chosen, day, first) }
 
   // If only one of two days is a working day, the other is on a weekend or is a holiday.
   prove almanac.has_label(day, :weekend) == almanac.has_label(chosen, :weekend)

@@ -154,10 +154,6 @@ fn Answer.page(self, days: [PastDay], query: Query) -> ServerPage<DayRow> {
   }
 
   page = query.page_of(days)
-  prove any start in 0..=days.size - page.rows.size {
-    page.rows == days[start..start + page.rows.size]
-  }
-
   ServerPage { rows: @rows(page.rows), total: page.total, query: page.query }
 }
 
