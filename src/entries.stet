@@ -64,6 +64,7 @@ export mutation enter(
   details: Details,
   note: Note,
 ) -> Entered {
+  claim succeeds == (details.facts() returns _ and (old db).region_row(region_id) is not none)
   claim if succeeds { db.has_entered(tx.user_id, region_id, details.facts()) }
 
   (id, outcome) = db.enter(edit tx, region_id, facts_of(details), note)
@@ -126,6 +127,7 @@ pub fn check_current(db: State, user: User, seen: Seen<SeenEntry>) {
 }
 
 fn facts_of(details: Details) -> Facts {
+  claim succeeds == (details.facts() returns _)
   claim if succeeds { result == details.facts() }
 
   details.facts() catch mistake { fail calls.invalid(mistake.message, field: mistake.field) }
