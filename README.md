@@ -14,16 +14,21 @@ To try it with some data, add a region whose records begin on 2022-01-01, put sa
 The checks are `stet prove --thorough` and `stet test --thorough --scripts`, which need Node 22.15 or later, Python 3 and Chromium.
 
 ## What's proved, and what's only tested
-| Proved | Only tested |
+| Proved | Where that stops, and what's only tested |
 |-|-|
-| Every comparison day has exactly the chosen day's labels and no confirmed disruption. Every day that's searched is either offered, or left out with at least one reason, and each reason is true (src/comparison.stet). | Working out today's date in the region, putting the reasons into words, and paging the lists. |
-| Comparison days are sorted by their distance in the year. | Measuring that distance, the order of ties, and the order of the days left out. The whole search is compared with a plain version. |
-| Every date has a label, and is a working day, a weekend day, a bridge day, a holiday or in a school break exactly when the region's weekend and almanac make it one (src/almanac.stet). | Copying an entry's dates and name into the almanac. |
-| A region's almanac has all of its confirmed entries and no others, so an unconfirmed one leaves it as it was. | That each screen's labels and results come from that almanac alone. |
-| Entering something that's already waiting or confirmed adds no entry, and leaves your name on the one that's there (src/entry_changes.stet). | Which spellings count as one name. That a correction can't make a duplicate is checked on every change, by the store. |
-| No mutation lets anyone but a lead or an admin change a region, or confirm, reject or retract an entry. None deletes an entry, reopens a closed one, changes what a confirmed one says, rewrites its history, or acts on it in someone else's name (src/rules.stet). | That a decision from an out-of-date screen is refused, and that strangers and people who have left see nothing. |
+| Every comparison day is in the past, has exactly the chosen day's labels and has no confirmed disruption. Every day that's searched is listed once: offered, or left out with all the objections that are true of it and no others (src/comparison.stet). | Working out today's date in the region is tested, at midnight in four zones. |
+| Both lists come nearest in the year first, and the more recent of two equally near days first. Nearness is the number of days to the closest anniversary, across New Year and leap years too. | The whole search is also compared with a plain version. |
+| What the server sends for a comparison or its download is that answer, for the region and day that were asked about, with the right counts. Each day that's left out has a reason. A page is an unbroken run of its list, and each day in the picture of past years is one of the answer's, at its right distance (src/results.stet). | The words of each reason, which run of the list a page number gives, which years and days the picture has, and the notices above it. |
+| Every date has a label, and is a working day, a weekend day, a bridge day, a holiday or in a school break exactly when the region's weekend and confirmed entries make it one (src/almanac.stet). The calendar has every date of its year. It and the coming odd days show each day's labels and disruptions, and no others. | Which days are listed as coming up, and the review screen's cautions and foreseen bridge days. |
+| Those labels and comparisons come from the region's almanac, which has the kind, name and dates of all of its confirmed entries and no others. So an unconfirmed entry, or another region's, can't affect them. | A query that's added later needs a claim of its own. |
+| An entry that makes sense is accepted. Afterward, and after each row of a pasted list, the region has an open entry for it with your name on it. Neither entering nor correcting makes a second open entry for the same thing (src/entry_changes.stet). | Which spellings are one name is tested, on every character in Unicode and on generated names (share/entry.tests, which lists the few exceptions). So is reading pasted text. The store also refuses a duplicate at run time, whatever made it. |
+| A lead's confirmation, rejection or retraction is accepted exactly when the entry has the right status and still says what they saw, and it changes no other entry. The same goes for confirming several (src/review.stet). The compiler lets no other route call the functions that decide. | That the page sends what it showed, that a refused batch saves nothing, and that a correction or a withdrawal from an out-of-date screen is refused. |
+| No mutation lets anyone but a lead or an admin change a region, or confirm, reject or retract an entry. None deletes an entry, reopens a closed one, changes what a confirmed one says, rewrites its history, or acts on it in someone else's name (src/rules.stet). | That strangers and people who have left see nothing, and who may invite, disable or give roles. That only a lead sets someone else's name is checked at run time, on every change. |
+| Each change to an entry has a line in its history, each new line says what happened and when, and a rejection or a retraction has a reason. | These are rules about changes, so they say nothing of lines that an earlier build saved. |
 
-Nothing about the page is proved. Its tests read back the lists, counts and pictures, and others have several people act at once, lose replies and crash the server.
+The proofs are about calls that return, and take Stet's store at its word. Nothing about the page is proved. Its tests read back the lists, counts and pictures, and others lose replies and crash the server.
+
+The store makes one change at a time, so a race can only choose their order. src/orders.tests compares all 5,040 orders of seven calls about one entry with a plain version. Three tests also run about a hundred races each on the simulated server. stet calls those partly tested, since it can vary the server's own tasks in only a few ways before its time is up.
 
 ## Finding your way
 - src/ is the server. Start with state.stet for the data, rules.stet and access.stet for who may do what, and almanac.stet and comparison.stet for the labels and the search.
