@@ -21,7 +21,7 @@ The checks are `stet prove --thorough` and `stet test --thorough --scripts`, whi
 | What the server sends for a comparison or its download is that answer, for the region and day that were asked about, with the right counts. Each day that's left out has a reason. A page is an unbroken run of its list, and each day in the picture of past years is one of the answer's, at its right distance (src/results.stet). | The words of each reason, which run of the list a page number gives, which years and days the picture has, and the notices above it. |
 | Every date has a label, and is a working day, a weekend day, a bridge day, a holiday or in a school break exactly when the region's weekend and confirmed entries make it one (src/almanac.stet). The calendar has every date of its year. It and the coming odd days show each day's labels and disruptions, and no others. | Which days are listed as coming up, and the review screen's cautions and foreseen bridge days. |
 | Those labels and comparisons come from the region's almanac, which has the kind, name and dates of all of its confirmed entries and no others. So an unconfirmed entry, or another region's, can't affect them. | A query that's added later needs a claim of its own. |
-| An entry that makes sense is accepted. Afterward, and after each row of a pasted list, the region has an open entry for it with your name on it. Neither entering nor correcting makes a second open entry for the same thing (src/entry_changes.stet). | Which spellings are one name is tested, on every character in Unicode and on generated names (share/entry.tests, which lists the few exceptions). So is reading pasted text. The store also refuses a duplicate at run time, whatever made it. |
+| An entry that makes sense is accepted. Afterward the region has an open entry for it with your name on it, as it does for each row of a pasted list. Neither entering nor correcting makes a second open entry for the same thing (src/entry_changes.stet). | Which spellings are one name is tested, on every character in Unicode and on generated names (share/entry.tests, which lists the few exceptions). So is reading pasted text. The store also refuses a duplicate at run time, whatever made it. |
 | A lead's confirmation, rejection or retraction is accepted exactly when the entry has the right status and still says what they saw, and it changes no other entry. The same goes for confirming several (src/review.stet). The compiler lets no other route call the functions that decide. | That the page sends what it showed, that a refused batch saves nothing, and that a correction or a withdrawal from an out-of-date screen is refused. |
 | No mutation lets anyone but a lead or an admin change a region, or confirm, reject or retract an entry. None deletes an entry, reopens a closed one, changes what a confirmed one says, rewrites its history, or acts on it in someone else's name (src/rules.stet). | That strangers and people who have left see nothing, and who may invite, disable or give roles. That only a lead sets someone else's name is checked at run time, on every change. |
 | Each change to an entry has a line in its history, each new line says what happened and when, and a rejection or a retraction has a reason. | These are rules about changes, so they say nothing of lines that an earlier build saved. |
