@@ -11,6 +11,7 @@ import server/config
 import server/earlier_pages
 import server/http
 import server/saved_state
+import ./entries
 import ./people
 import ./review
 import ./routes
@@ -20,6 +21,9 @@ import ./state { database }
 claim never uses state.State.confirm except [review.confirm, review.confirm_all]
 claim never uses state.State.reject except [review.reject]
 claim never uses state.State.retract except [review.retract]
+
+// Unconfirmed entries can pile up, so only the screens that show them may go through them.
+claim never uses state.State.entries_in except [entries.list, review.queue]
 
 fn main() {
   system.private_file_modes()  // so that this machine's other users can't read what it saves
