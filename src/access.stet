@@ -40,9 +40,15 @@ pub fn State.put_region(edit self, tx: saved_state.Tx, id: Str, take changed: Re
 
 // ## Entries
 
-// Returns a region's entries with their ids, whatever their status.
-pub fn State.entries_in(self, _user: User, region_id: Str) -> List<(Text, Entry)> {
-  @entries.all_with_key(it => it.region, region_id).to_list()
+// Gives `summary` the id and the row of each of a region's entries, whatever its status. It takes
+// them one at a time, since all of their histories may not fit in a request's memory.
+pub fn State.entries_in<T: Owned>(
+  self,
+  _user: User,
+  region_id: Str,
+  summary: fn(Str, Entry) -> T,
+) -> List<T> {
+  @entries.all_with_key(it => it.region, region_id).map(row => summary(row.key(), row.value()))
 }
 
 // Returns the first `limit` of the entries that are waiting in any region, oldest first.
@@ -52,6 +58,10 @@ pub fn State.waiting(self, _user: User, limit: Int) -> List<(Text, Entry)> {
 
 pub fn State.waiting_count(self, _user: User) -> Int {
   @entries.count_by(it => it.status, Status.waiting.name)
+}
+
+pub fn State.waiting_count_in(self, _user: User, region_id: Str) -> Int {
+  @entries.count_by(it => it.region_and_status, (Text(region_id), Text(Status.waiting.name)))
 }
 
 pub fn State.entry(self, _user: User, id: Str) -> Entry {
@@ -135,19 +145,20 @@ pub fn State.almanac(self, user: User, region_id: Str) -> Almanac {
   }
 
   weekend = @region(user, region_id).region.weekend
-  Almanac(weekend, @entries_of(user, region_id))
+  Almanac(weekend, @confirmed_in(region_id))
 }
 
-fn State.entries_of(self, user: User, region_id: Str) -> List<Entry> {
+fn State.confirmed_in(self, region_id: Str) -> List<Entry> {
   claim every saved in result {
     saved.region_id == region_id and any id: Text { @entries.row(id) == saved }
   }
 
   claim every id: Text {
-    if @entries.row(id) is some(saved) and saved.region_id == region_id { result.has(saved) }
+    if @entries.row(id) is some(saved) and saved.region_id == region_id and saved.status == :confirmed { result.has(saved) }
   }
 
-  rows = @entries_in(user, region_id)
+  key = (Text(region_id), Text(Status.confirmed.name))
+  rows = @entries.all_with_key(it => it.region_and_status, key).to_list()
   prove every row in rows {
     @entries.row(row.0) == some(row.1) and row.1.region_id == region_id
   }

@@ -36,7 +36,8 @@ fn within<R: Copy + Owned, E: Copy>(megabytes: Int, query: concurrent fn() -> R 
 
 test "entries that aren't confirmed change no result, however many there are" {
   set_time_limit(2m)
-  (db, empty) = (with_backlog(each(:waiting, :rejected, :withdrawn, :retracted)), with_two_regions())
+  (db, empty) =
+    (with_backlog(each(:waiting, :rejected, :withdrawn, :retracted)), with_two_regions())
   (bo, now) = (backend.fake_user("bo"), Moment.epoch() + 24h * date("2027-03-01").day_number())
   question = Question { region_id: "north", day: date("2027-05-07") }
   expect within(1, () => results.every_day(bo, db, now, question))

@@ -20,19 +20,25 @@ pub fn Other.new(id: Str, saved: Entry) -> Other {
 // A long entry can overlap hundreds of others, and a few make the point.
 const most_clashes = 3
 
-// `others` may include the entry itself.
+// `others` may include the entry itself. There may be very many, so this copies none of them.
 pub fn about(id: Str, saved: Entry, others: [Other]) -> List<Caution> {
   period = Period(saved.facts)
-  alike = others.filter(it => it.id != id and it.period.kind == period.kind)
-  var cautions = alike.filter_map(other => clash(period, other))
-  cautions.truncate(most_clashes)
-  if alike.any(it => it.status is :rejected | :retracted and is_twin(period, it.period)) {
-    cautions.push(:turned_down)
+  var cautions = List<Caution>(), was_turned_down = false, has_confirmed = false, is_known = false
+  for other in others {
+    if other.id == id or other.period.kind != period.kind { continue }
+    if cautions.size < most_clashes and clash(period, other) is some(it) { cautions.push(it) }
+    if other.status is :rejected | :retracted and is_twin(period, other.period) {
+      was_turned_down = true
+    }
+
+    if other.status == :confirmed {
+      has_confirmed = true
+      if other.period.key == period.key { is_known = true }
+    }
   }
 
-  confirmed = alike.filter(it => it.status == :confirmed)
-  is_unknown = not confirmed.is_empty() and confirmed.all(it => it.period.key != period.key)
-  if period.kind == :holiday and is_unknown { cautions.push(:new_name) }
+  if was_turned_down { cautions.push(:turned_down) }
+  if period.kind == :holiday and has_confirmed and not is_known { cautions.push(:new_name) }
   cautions
 }
 

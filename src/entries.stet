@@ -54,7 +54,7 @@ export query one(user: User, db: State, id: Text) -> EntryPage {
 
 // Gives all of a region's entries, in the order that they were entered.
 export query list(user: User, db: State, region_id: Text) -> List<ListedEntry> {
-  db.entries_in(user, region_id).map(((id, saved)) => listed(db, user, id, saved))
+  db.entries_in(user, region_id, (id, saved) => listed(db, user, id, saved))
 }
 
 export mutation enter(

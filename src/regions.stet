@@ -37,7 +37,7 @@ export query one(user: User, db: State, now: Now, id: Text) -> RegionPage {
     id,
     region: saved.region,
     today: today_in(saved.region, now),
-    waiting: db.entries_in(user, id).count(row => row.1.status == :waiting),
+    waiting: db.waiting_count_in(user, id),
     changed_by: account.name_of(db, saved.changed_by),
     changed_at: saved.changed_at,
     may_change: state.is_lead(user.role),

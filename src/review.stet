@@ -25,7 +25,7 @@ export query queue(user: User, db: State) -> Queue {
   for (id, saved) in db.waiting(user, most_shown) {
     region_id = saved.region_id
     if not regions.has(region_id) {
-      all = db.entries_in(user, region_id).map(row => Other(row.0, row.1))
+      all = db.entries_in(user, region_id, (other_id, other) => Other(other_id, other))
       regions[region_id] = (db.almanac(user, region_id), all)
     }
 

@@ -60,6 +60,7 @@ fn identity(region_id: Str, facts: Facts) -> Identity {
 pub data EntryIndexes {
   region: store.Index<Text>,
   status: store.Index<Text>,
+  region_and_status: store.Index<(Text, Text)>,
   identity: store.Index<Identity>,
 }
 
@@ -67,6 +68,7 @@ pub EntryIndexes is store.Indexes<Text, Entry> {
   fn add_keys(edit self, _id: Text, saved: Entry) {
     @region.add(saved.region_id)
     @status.add(saved.status.name)
+    @region_and_status.add((saved.region_id, Text(saved.status.name)))
 
     // The store refuses any change that would leave two open entries for the same thing.
     if saved.status.is_open { @identity.add_unique(identity(saved.region_id, saved.facts)) }
