@@ -5,6 +5,7 @@ import server/scenarios { TestClient, anonymous, becomes_true, kill, start, wait
 import ./account { joined, signed_in }
 import ./main { play }
 import ./regions { add_region, date }
+import ./review
 
 pub fn holiday(name: Str, day: Str) -> Details {
   Details { kind: :holiday, name, first: date(day) }
@@ -167,6 +168,19 @@ test "a list with a mistake in it, or one that's too long, enters nothing" with 
     expect ann.send(Server.entries.enter_many(north, List.filled(501, good), "")) fails e
       and e.message == "Enter up to 500 rows at a time."
     expect ann.send(Server.entries.list(north)).is_empty()
+  })
+}
+
+test "a note is kept once, however often its row is pasted" with scenarios {
+  play(() => {
+    (ann, north) = (joined("ann"), add_region(signed_in("admin"), "North"))
+    rows = List.filled(3, holiday("May Day", "2027-05-01"))
+    for note in ["From the gazette", "From the gazette", "Page 12"] {
+      _ = ann.send(Server.entries.enter_many(north, rows, note))
+    }
+
+    history = ann.send(Server.review.queue()).oldest[0].page.history
+    expect history.map(line => line.note) == ["From the gazette", "Page 12"]
   })
 }
 
