@@ -154,7 +154,11 @@ fn State.confirmed_in(self, region_id: Str) -> List<Entry> {
   }
 
   claim every id: Text {
-    if @entries.row(id) is some(saved) and saved.region_id == region_id and saved.status == :confirmed { result.has(saved) }
+    if @entries.row(id) is some(saved)
+        and saved.region_id == region_id
+        and saved.status == :confirmed {
+      result.has(saved)
+    }
   }
 
   key = (Text(region_id), Text(Status.confirmed.name))

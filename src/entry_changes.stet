@@ -32,6 +32,12 @@ pub fn State.enter(
     }
   }
 
+  // The note is never lost, and saying the same again leaves the entry as it was.
+  claim if succeeds { has_said(@entries.row(result.0), tx.user_id, note) }
+  claim if succeeds and has_said((old @entries).row(result.0), tx.user_id, note) {
+    @entries.row(result.0) == (old @entries).row(result.0)
+  }
+
   claim if succeeds { @has_just_one(region_id, facts, result.0) }
   claim if succeeds {
     (result.1 == :added) == ((old @entries).row(result.0) is none)
@@ -175,6 +181,14 @@ pub spec fn State.has_entered(self, user_id: Str, region_id: Str, facts: Facts) 
       and is_open_for(saved, region_id, facts)
       and saved.entered_by.has(user_id)
   }
+}
+
+// Whether the entry has this user's name on it, and this note of theirs unless it's blank.
+spec fn has_said(row: Entry?, user_id: Str, note: Note) -> Bool {
+  saved = row else return false
+  saved.entered_by.has(user_id)
+    and (note.is_blank()
+      or any line in saved.history { line.user_id == user_id and line.note == note })
 }
 
 spec fn is_open_for(saved: Entry, region_id: Str, facts: Facts) -> Bool {
