@@ -45,6 +45,7 @@ pub fn State.enter(
 
   if not @regions.has(region_id) { fail no_such_region() }
   if @entries.find(it => it.identity, identity(region_id, facts)) is some((id, twin)) {
+    prove @has_just_one(region_id, facts, id)
     return (copy id, @merge_into(tx, id, twin, note))
   }
 
@@ -99,8 +100,9 @@ fn State.merge_into(
     :already_yours
   }
 
+  has_new_note = not note.is_blank() and not twin.history.any(it => it.user_id == tx.user_id and it.note == note)
   if is_new_to_it { twin.entered_by.push(tx.user_id) }
-  if is_new_to_it or not note.is_blank() { @record(id, twin, event(tx, :entered_again, note)) }
+  if is_new_to_it or has_new_note { @record(id, twin, event(tx, :entered_again, note)) }
   outcome
 }
 
