@@ -55,6 +55,24 @@ test "two analysts who enter the same holiday get one entry, however they type i
   })
 }
 
+test "a name that's copied from a PDF or a chat joins the one that was typed" with scenarios {
+  play(() => {
+    (ann, bo, north) = (joined("ann"), joined("bo"), add_region(signed_in("admin"), "North"))
+    for (typed, copied) in [
+      ("عيد", "\u{FECB}\u{FEF4}\u{FEAA}"),  // A PDF has each letter's joined shape.
+      ("ガ", "\u{FF76}\u{FF9E}"),           // Half-width kana.
+      ("Christmas", "Christmas\u{FE0F}"),   // What's left of a deleted emoji.
+    ] {
+      id = send_entry(ann, north, holiday(typed, "2027-05-01")).id
+      expect send_entry(bo, north, holiday(copied, "2027-05-01"))
+        == Entered { id, outcome: :merged }
+    }
+
+    expect send_entry(ann, north, holiday("\u{3164}", "2027-05-01")) fails e
+      and e.message == "Give it a name with a word in it."
+  })
+}
+
 test "another name, date, kind or region makes another entry" with scenarios {
   play(() => {
     lead = signed_in("admin")
