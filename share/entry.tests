@@ -49,6 +49,19 @@ test "no space or punctuation mark, in any script, tells two names apart" {
   }) == []
 }
 
+test "nothing that can't be seen tells two names apart" {
+  set_time_limit(2m)
+  expect codes_where(char => {
+    (unicode.is_default_ignorable(char) or unicode.category(char).label == "Cc")
+      and name_key("a{char}b") != "ab"
+  }) == []
+}
+
+test "a character is the same in each of its widths, shapes and ligatures" {
+  set_time_limit(2m)
+  expect codes_where(char => name_key(unicode.nfkd("{char}")) != name_key("{char}")) == []
+}
+
 test "no capital tells two names apart" {
   set_time_limit(2m)
   differing = codes_where(char => {
