@@ -37,8 +37,8 @@ pub fn Facts.covers(self, date: time.Date) -> Bool { @first <= date <= @last }
 
 // Two names mean the same thing if their keys are equal, however they were typed.
 pub fn name_key(name: Str) -> Text {
-  rough = rough_key(name)
-  if rough.is_ascii() { rough } else { rough_key(unicode.name_key(rough)) }
+  rough = rough_key(unicode.nfc(name))
+  if rough.is_ascii() { rough } else { rough_key(unicode.name_key(unicode.nfkc(rough))) }
 }
 
 // The page uses this for its hints, since `name_key` would add large tables to its download. It
@@ -56,13 +56,12 @@ pub fn rough_key(name: Str) -> Text {
 const punctuation: List<Int> = unicode.category_ranges("P") else panic("that's a category")
 
 fn is_ignored(char: Char) -> Bool {
-  if char < '\u{80}' {
-    return char.is_space() or char is '!'..='/' | ':'..='@' | '['..='`' | '{'..='~'
-  }
+  // The first 160 codes are ASCII and the control characters.
+  if char < '\u{A0}' { return char is not 'a'..='z' | 'A'..='Z' | '0'..='9' }
 
-  // The range has the zero-width spaces and direction marks that come with pasted text.
   char.is_space()
-    or char is '´' | 'ʼ' | '\u{2000}'..='\u{206F}' | '\u{AD}' | '\u{FEFF}'
+    or unicode.is_default_ignorable(char)
+    or char is '´' | 'ʼ' | '\u{2000}'..='\u{206F}'
     or is_punctuation(Int(char))
 }
 

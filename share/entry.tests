@@ -1,5 +1,6 @@
 // `name_key` decides both which entries merge and which holidays match. These tests hold it to
-// NOTES.md: names are the same if they differ only in capitals, accents, spaces or punctuation.
+// NOTES.md: names are the same if they differ only in capitals, accents, spaces, punctuation,
+// invisible characters or the shapes of their letters.
 
 // The keys are written out, so that this also notices if a later Stet folds text differently.
 test name_key {
@@ -59,7 +60,10 @@ test "nothing that can't be seen tells two names apart" {
 
 test "a character is the same in each of its widths, shapes and ligatures" {
   set_time_limit(2m)
-  expect codes_where(char => name_key(unicode.nfkd("{char}")) != name_key("{char}")) == []
+  differing = codes_where(char => name_key(unicode.nfkd("{char}")) != name_key("{char}"))
+
+  // Ancient Greek's small iota is taken for a letter, and Armenian's և has its modern spelling.
+  expect differing == [0x37A, 0x587]
 }
 
 test "no capital tells two names apart" {
@@ -82,7 +86,7 @@ test "a letter is the same whether it's typed whole or in parts, and with or wit
     name_key(parts) != key or (has_accents and name_key("{parts.chars.first() else char}") != key)
   })
 
-  expect differing == [0x3D3, 0x3D4, 0x105C9, 0x105E4]  // None of these is in a living alphabet.
+  expect differing == []
 }
 
 // The harm on the other side is that two holidays become one.
@@ -92,7 +96,14 @@ test "every letter and digit counts" {
     (unicode.is_letter(char) or unicode.is_digit(char)) and name_key("a{char}b") == "ab"
   })
 
-  expect dropped == [0x2BB, 0x2BC, 0x640]  // Two apostrophes, and the line that stretches Arabic.
+  // Unicode counts all of these as letters. 0x640 is the line that stretches Arabic.
+  apostrophes: List<Int> = [0x2BB, 0x2BC]
+  korean_blanks: List<Int> = [0x115F, 0x1160, 0x3164, 0xFFA0]
+  arabic_accents: List<Int> = [
+    0x640, 0xFC5E, 0xFC5F, 0xFC60, 0xFC61, 0xFC62, 0xFC63, 0xFCF2, 0xFCF3, 0xFCF4, 0xFE70, 0xFE71,
+    0xFE72, 0xFE74, 0xFE76, 0xFE77, 0xFE78, 0xFE79, 0xFE7A, 0xFE7B, 0xFE7C, 0xFE7D, 0xFE7E, 0xFE7F,
+  ]
+  expect dropped == (apostrophes + korean_blanks + arabic_accents).sorted()
 }
 
 test "no two letters or digits of an alphabet are taken for each other" {
