@@ -30,6 +30,15 @@ test "a region needs a lead, a name of its own and a real time zone" with scenar
   })
 }
 
+test "a second space doesn't make a second region" with scenarios {
+  play(() => {
+    lead = signed_in("admin")
+    _ = add_region(lead, "New York")
+    expect add_region(lead, "New  York") fails e
+      and e.message == "There's already a region called New York."
+  })
+}
+
 test "the desk lists its regions by name" with scenarios, test_tabs {
   play(() => {
     lead = signed_in("admin")
