@@ -1,9 +1,12 @@
 import test_tabs { css }
 import time
+import server/saved_state
 import server/scenarios { TestClient, anonymous }
 import ./account { joined, signed_in }
 import ./main { play }
 import ./people { invited }
+import ./roles { Role }
+import ./state { with_two_regions }
 
 pub fn date(text: Str) -> time.Date { time.Date.parse(text) else panic("that isn't a date") }
 
@@ -37,6 +40,35 @@ test "a second space doesn't make a second region" with scenarios {
     expect add_region(lead, "New  York") fails e
       and e.message == "There's already a region called New York."
   })
+}
+
+// The first four show as one space, and the rest show as nothing.
+const gaps: List<Text> = [
+  " ",
+  "\t",
+  "\u{A0}",
+  "\u{3000}",
+  "\u{200B}",
+  "\u{200E}",
+  "\u{AD}",
+  "\u{FE0F}",
+]
+
+type Gap = Int where 0 <= it < 8
+
+test "regions' names clash just when they look alike" (before: List<Gap>, between: List<Gap>) {
+  var db = with_two_regions(), tx = saved_state.fake_tx("lea", Moment.epoch(), Role.lead.rank())
+  _ = add(edit db, edit tx, region_named("Zone 1 2"))
+  (start, middle) = (before.map(it => gaps[it]).join(""), between.map(it => gaps[it]).join(""))
+  name = RegionName.of("{start}ZONE 1{middle}2") else return
+  has_clashed = {
+    _ = add(edit db, edit tx, region_named(name))
+    false
+  } catch _ {
+    true
+  }
+
+  expect has_clashed == between.any(it => it < 4)
 }
 
 test "the desk lists its regions by name" with scenarios, test_tabs {
