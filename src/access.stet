@@ -30,7 +30,7 @@ pub fn State.put_region(edit self, tx: saved_state.Tx, id: Str, take changed: Re
     fail calls.forbidden("Only a desk lead can set up a region.")
   }
 
-  if @regions.find(it => it.name, unicode.name_key(changed.name)) is some((other_id, other))
+  if @regions.find(it => it.name, region_key(changed.name)) is some((other_id, other))
       and other_id != id {
     fail calls.invalid("There's already a region called {other.region.name}.", field: "name")
   }

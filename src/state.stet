@@ -22,11 +22,21 @@ pub type UserName = Text
 // A lead may set all that's in `region`, and nothing else.
 pub data SavedRegion { region: Region, changed_by: Text, changed_at: Moment }
 
+// Names that look alike have the same key. Punctuation counts, as in "Zone 1-2" and "Zone 12".
+fn region_key(name: Str) -> Text {
+  var visible = ""
+  for char in name.chars {
+    if not unicode.is_default_ignorable(char) { visible.push_char(char) }
+  }
+
+  unicode.name_key(unicode.words(visible).join(" "))
+}
+
 pub data RegionIndexes { name: store.Index<Text> }
 
 pub RegionIndexes is store.Indexes<Text, SavedRegion> {
   fn add_keys(edit self, _id: Text, saved: SavedRegion) {
-    @name.add_unique(unicode.name_key(saved.region.name))
+    @name.add_unique(region_key(saved.region.name))
   }
 }
 
