@@ -10,6 +10,20 @@ test "rows are read with commas, semicolons or tabs, and with or without a headi
     == ["holiday May Day 2027-05-01 2027-05-01", "school_break Summer 2027-08-02 2027-09-13"]
 }
 
+test "rows from a spreadsheet may have commas and quotation marks in their names" {
+  expect summary(
+    "holiday\tKing, Jr. Day\t2027-01-18\ndisruption\tFlood, Passau\t2024-06-01\t2024-06-05"
+  )
+    == [
+      "holiday King, Jr. Day 2027-01-18 2027-01-18",
+      "disruption Flood, Passau 2024-06-01 2024-06-05",
+    ]
+  expect summary("disruption\tStorm \"Kyrill\"\t2007-01-18")
+    == [`disruption Storm "Kyrill" 2007-01-18 2007-01-18`]
+  expect summary(`holiday, "King, Jr. Day", 2027-01-18`)
+    == ["holiday King, Jr. Day 2027-01-18 2027-01-18"]
+}
+
 test "a row that can't be read is quoted, with what's wrong" {
   for (row, problem) in [
     ("party,Fair,2027-05-01", "The kind has to be holiday, school break or disruption."),
