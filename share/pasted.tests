@@ -24,6 +24,58 @@ test "rows from a spreadsheet may have commas and quotation marks in their names
     == ["holiday King, Jr. Day 2027-01-18 2027-01-18"]
 }
 
+table Piece | text: Str {
+  word      | "Día"
+  long_word | "Donaudampfschifffahrt"
+  comma     | ", and"
+  semicolon | "; or"
+  bar       | "|"
+  quoted    | `"Kyrill"`
+  inches    | `5"`
+}
+
+// A spreadsheet puts its cells on the clipboard as they are, and a CSV file quotes some of them.
+table Source | separator: Str | quotes: Bool {
+  clipboard  | "\t"           | false
+  commas     | ","            | true
+  semicolons | ";"            | true
+  bars       | "|"            | true
+}
+
+table Padding | text: Str {
+  nothing     | ""
+  space       | " "
+  hard_space  | "\u{A0}"
+}
+
+data Line { kind: Kind, name: List<Piece>, first: Day, last: Day? }
+
+fn Source.cell(self, text: Str, padding: Padding) -> Text {
+  if @quotes and (text.contains(@separator) or text.has('"')) {
+    " \"{text.replace(`"`, `""`)}\""
+  } else {
+    "{padding.text}{text}{padding.text}"
+  }
+}
+
+test "any good rows are read back as they were written" (
+  lines: List<Line>,
+  source: Source,
+  padding: Padding,
+) {
+  var text = "", written = List<Facts>()
+  for Line { kind, name, first, last } in lines {
+    words = EntryName.of(name.map(it => Text(it.text)).join(" ") + " Day") else continue
+    facts = Details { kind, name: words, first, last }.facts() catch _ { continue }
+    var cells: List<Text> = [kind.title, facts.name, "{first}"]
+    if last is some(day) { cells.push("{day}") }
+    text.add(cells.map(cell => source.cell(cell, padding)).join(source.separator) + "\n")
+    written.push(facts)
+  }
+
+  expect read(text) == Pasted { entries: written }
+}
+
 test "a row that can't be read is quoted, with what's wrong" {
   for (row, problem) in [
     ("party,Fair,2027-05-01", "The kind has to be holiday, school break or disruption."),
