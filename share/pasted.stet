@@ -1,6 +1,7 @@
 // Reads entries from rows that were pasted from a spreadsheet: kind, name, first day and last day.
 import csv
 import time { Date }
+import unicode
 import ./dates { Day }
 import ./details { Details, Mistake }
 import ./entry { EntryName, Facts, Kind, rough_key }
@@ -12,7 +13,9 @@ pub const most_rows = 500
 pub data Pasted { entries: List<Facts> = [], problems: List<Text> = [] }
 
 pub fn read(text: Str) -> Pasted {
-  rows = csv.rows(text, csv.guess_separator(text)) catch e {
+  separator = separator_in(text)
+  leniency = csv.Leniency { quotes: :allow_stray, trim_around_quotes: true }
+  rows = csv.rows(csv.repair(text, separator, leniency), separator) catch e {
     return Pasted { problems: ["Line {e.line} has a quotation mark out of place."] }
   }
 
@@ -20,7 +23,7 @@ pub fn read(text: Str) -> Pasted {
   for index, cells in rows {
     is_heading = index == 0 and rough_key(cells.first() else "") == "kind"
     if is_heading or cells.all(cell => cell.is_blank()) { continue }
-    facts = read_row(cells) catch mistake {
+    facts = read_row(cells.map(cell => Text(unicode.trim(cell)))) catch mistake {
       pasted.problems.push("“{cells.join(", ").first_bytes(80)}”: {mistake.message}")
       continue
     }
@@ -33,6 +36,12 @@ pub fn read(text: Str) -> Pasted {
 }
 
 pub fn too_many() -> Text { "Enter up to {most_rows} rows at a time." }
+
+// A row begins with its kind, which has no separator in it, so the first one in the text is right.
+fn separator_in(text: Str) -> csv.Separator {
+  first = text.trim().bytes.first_where(byte => byte is '\t' | ',' | ';' | '|') else return ','
+  csv.Separator.of(first) else panic("each of those can separate cells")
+}
 
 fn read_row(cells: [Text]) -> Facts fails Mistake {
   if cells.size < 3 or cells[min(4, cells.size)..].any(cell => not cell.is_blank()) {
@@ -49,7 +58,7 @@ fn read_row(cells: [Text]) -> Facts fails Mistake {
 
 // Only one form is read, since 05/06/2027 is a different day in different regions.
 fn read_day(cell: Str, field: Str) -> Day fails Mistake {
-  date = Date.parse(cell.trim()) else fail mistake(field, "Write dates like 2027-05-06.")
+  date = Date.parse(cell) else fail mistake(field, "Write dates like 2027-05-06.")
   Day.of(date) else fail mistake(field, "Use a date from 1970 to 2099.")
 }
 
