@@ -195,6 +195,18 @@ test "an analyst picks a bridge day, and reads its matches and what was left out
   })
 }
 
+test "the download tells Excel that it's in UTF-8" with scenarios, test_tabs {
+  play(() => {
+    lead = signed_in("admin")
+    north = add_region(lead, "North")
+    _ = add_confirmed(lead, north, holiday("Mariä Himmelfahrt", "2025-08-15"))
+    tab = lead.open_tab("/regions/{north}")
+    tab.click("Download every day as CSV")
+    sheet = tab.downloads()[0].body
+    expect sheet.contains("A holiday: Mariä Himmelfahrt") and sheet.starts_with("\u{FEFF}date,")
+  })
+}
+
 test "an ordinary day's matches come in pages, and narrow to its weekday"
     with scenarios, test_tabs {
   play(() => {
