@@ -50,5 +50,6 @@ fn as_csv(days: [DayRow]) -> Text {
     sheet.write_row(["{day.date}", "{day.offset}", is_fit, day.reasons.join("; ")])
   }
 
-  sheet.take_text()
+  // Without this mark, Excel garbles every name that isn't ASCII.
+  "\u{FEFF}{sheet.take_text()}"
 }
