@@ -93,3 +93,22 @@ test "only the next six odd days are listed" with scenarios {
     expect lead.send(Server.calendar.coming(north)).map(it => "{it.date}") == mondays[..6]
   })
 }
+
+test "what began today is still coming, and a strike in a school break is named"
+    with scenarios, test_tabs {
+  play(() => {
+    lead = signed_in("admin")
+    (north, south) = (add_region(lead, "North"), add_region(lead, "South"))
+    _ = add_confirmed(lead, north, school_break("Spring", "2027-05-03", "2027-05-14"))
+    _ = add_confirmed(lead, north, disruption("Strike", "2027-05-11", "2027-05-11"))
+    for day in ["2027-03-01", "2027-03-02"] { _ = add_confirmed(lead, south, holiday("Eid", day)) }
+
+    tab = lead.open_tab("/")
+    expect not tab.is_visible("No odd day has been confirmed for the coming year.")
+    tab.visit("/regions/{south}")
+    expect tab.texts(css(".coming button")) == ["Mar 2 · Eid"]
+    tab.visit("/regions/{north}")
+    expect tab.texts(css(".coming button"))
+      == ["May 3 · School break", "May 11 · School break, Strike"]
+  })
+}
