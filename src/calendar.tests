@@ -1,9 +1,11 @@
 import test_tabs { css }
 import server/scenarios { becomes_true }
+import ../share/details { Details }
+import ../share/entry { Kind }
 import ./account { joined, signed_in }
 import ./entries { disruption, holiday, school_break, seen_now, send_entry }
 import ./main { play }
-import ./regions { add_region }
+import ./regions { add_region, date }
 import ./review { add_confirmed }
 
 test "the calendar marks what's confirmed, and only outlines what's waiting"
@@ -110,5 +112,32 @@ test "what began today is still coming, and a strike in a school break is named"
     tab.visit("/regions/{north}")
     expect tab.texts(css(".coming button"))
       == ["May 3 · School break", "May 11 · School break, Strike"]
+  })
+}
+
+// Each is a kind, how many days after today it begins, and how many more it lasts.
+type Happenings = List<(Kind, Few, Few)> where it.size <= 4
+type Few = Int where 0 <= it <= 3
+
+test "each odd thing on the calendar's coming days is on a button, and nothing else is" (
+  all: Happenings,
+) with scenarios, test_tabs {
+  set_time_limit(2m)
+  play(() => {
+    lead = signed_in("admin")
+    north = add_region(lead, "North")
+    for number, (kind, start, length) in all {
+      (name, first) = (Text("Thing {number}"), Text("2027-03-0{1 + start}"))
+      last = if kind == :holiday { copy first } else { "2027-03-0{1 + start + length}" }
+      details = Details { kind, name, first: date(first), last: date(last) }
+      _ = add_confirmed(lead, north, details)
+    }
+
+    ahead = lead.send(Server.calendar.year(north, 2027)).months[2][1..]
+    odd = ahead.flat_map(day => day.tags.filter(tag => tag.is_odd()).map(tag => Text(tag.text)))
+    named = lead.open_tab("/regions/{north}")
+      .texts(css(".coming button"))
+      .flat_map(text => (text.cut_text(" · ").1 else "").split_text(", ").map(it => Text(it)))
+    expect odd.all(it => named.has(it)) and named.all(it => odd.has(it))
   })
 }
