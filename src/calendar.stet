@@ -3,6 +3,7 @@ import calls
 import time { Date }
 import server/backend { Now, User }
 import ../share/dates { first_year, last_year }
+import ../share/tags { Tag }
 import ./regions
 import ./state { State }
 import ./tagging { tagged }
@@ -14,8 +15,8 @@ pub data YearPage { year: Int, months: List<List<TaggedDay>> }
 
 const most_coming = 6
 
-// Gives the next days, within a year of tomorrow, that are odd in a way that the day before isn't.
-// So a school break or a disruption is listed once, on its first day.
+// Gives the next odd days, from tomorrow on for a year. Whatever lasts several days is listed once,
+// on the first of them that's still to come.
 export query coming(user: User, db: State, now: Now, region_id: Text) -> List<TaggedDay> {
   claim if succeeds {
     every day in result { day == tagged(db.almanac(user, region_id), day.date) }
@@ -23,12 +24,12 @@ export query coming(user: User, db: State, now: Now, region_id: Text) -> List<Ta
 
   almanac = db.almanac(user, region_id)
   today = regions.today_in(db.region(user, region_id).region, now)
-  var found = List<TaggedDay>(), previous = tagged(almanac, today)
+  var found = List<TaggedDay>(), previous = List<Tag>()
   for ahead in 1..=366 {
     day = tagged(almanac, Date.from_day_number(today.day_number() + ahead))
-    if day.tags.any(tag => tag.is_odd() and not previous.tags.has(tag)) { found.push(day) }
+    if day.tags.any(tag => tag.is_odd() and not previous.has(tag)) { found.push(day) }
     if found.size == most_coming { break }
-    previous = day
+    previous = day.tags
   }
 
   found

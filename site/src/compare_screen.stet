@@ -145,13 +145,14 @@ view ComingDays(days: List<TaggedDay>, chosen: Date, on.pick: Day) {
     <div class="row coming">
       <small class="muted">"Coming up"</small>
       for day in days {
-        tag = day.tags.first_where(it => it.is_odd()) else continue
+        odd = day.tags.filter(it => it.is_odd())
+        kind = odd.first_where(it => it.kind != :school_break)?.kind else :school_break
         <button
-          class="plain tag is-{tag.kind.name}"
+          class="plain tag is-{kind.name}"
           aria-pressed={day.date == chosen}
           on.click={if Day.of(day.date) is some(picked) { on.pick(picked) }}
         >
-          "{locale.date(day.date, :month_and_day)} · {tag.text}"
+          "{locale.date(day.date, :month_and_day)} · {odd.map(it => it.text).join(", ")}"
         </button>
       }
     </div>
