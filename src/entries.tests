@@ -235,6 +235,19 @@ test "an analyst enters a school break, after a mistake that's explained"
   })
 }
 
+test "a break keeps its last day when its kind passes through Holiday" with scenarios, test_tabs {
+  play(() => {
+    (ann, north) = (joined("ann"), add_region(signed_in("admin"), "North"))
+    id = send_entry(ann, north, disruption("Summer", "2027-08-02", "2027-09-13")).id
+    tab = ann.open_tab("/entries/{id}")
+    tab.click("Correct Summer 2027-08-02")
+    for kind in ["holiday", "school_break"] { tab.click(css("input[value={kind}]")) }
+    tab.click("Save")
+    expect Details(seen_now(ann, id).value.facts)
+      == school_break("Summer", "2027-08-02", "2027-09-13")
+  })
+}
+
 test "the form points out a holiday that's there under another name" with scenarios, test_tabs {
   play(() => {
     north = add_region(signed_in("admin"), "North")
