@@ -2,6 +2,7 @@ import sim
 import tasks
 import test_tabs { BrowserTab, css }
 import server/scenarios { TestClient, anonymous, becomes_true, kill, start, wait }
+import ../share/entry { Kind }
 import ./account { joined, signed_in }
 import ./main { play }
 import ./regions { add_region, date }
@@ -245,6 +246,27 @@ test "a break keeps its last day when its kind passes through Holiday" with scen
     tab.click("Save")
     expect Details(seen_now(ann, id).value.facts)
       == school_break("Summer", "2027-08-02", "2027-09-13")
+  })
+}
+
+test "whichever kinds are tried on the way, what was typed is saved under the last"
+    with scenarios, test_tabs {
+  set_time_limit(2m)
+  kinds: List<Kind> = [
+    each(:holiday, :disruption), each(:holiday, :school_break), each(:holiday, :disruption),
+  ]
+  play(() => {
+    (ann, north) = (joined("ann"), add_region(signed_in("admin"), "North"))
+    tab = ann.open_tab("/regions/{north}/entries")
+    fill_in_holiday(tab, "Summer", "2027-08-02")
+    tab.click(css("dialog input[value=school_break]"))
+    tab.type("Last day (optional)", "2027-09-13")
+    for kind in kinds { tab.click(css("dialog input[value={kind.name}]")) }
+    tab.click("Enter it")
+
+    last = date(if kinds[2] == :holiday { "2027-08-02" } else { "2027-09-13" })
+    expect ann.send(Server.entries.list(north)).map(it => it.entry.facts)
+      == [Facts { kind: kinds[2], name: "Summer", first: date("2027-08-02"), last }]
   })
 }
 
