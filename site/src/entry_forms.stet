@@ -72,6 +72,19 @@ pub view EntryFields(region_id: Text, edit draft: Draft<Details>, own_id: Text =
     )
     .map(it => it.entry.facts)
 
+  // A holiday has no last day, but the arrow keys pass through it on the way to another kind.
+  var last_set_aside: Day? = none
+
+  fn choose(choice: Kind) {
+    if choice == :holiday {
+      @last_set_aside = @draft.last.value() else none
+      @draft.last.set(none)
+    } else if @last_set_aside is some(last) {
+      @draft.last.set(last)
+      @last_set_aside = none
+    }
+  }
+
   <fieldset class="row kinds">
     <legend class="sr-only">"Kind"</legend>
     for choice in Kind.all {
@@ -80,7 +93,7 @@ pub view EntryFields(region_id: Text, edit draft: Draft<Details>, own_id: Text =
           type="radio"
           value={choice.name}
           checked={edit @draft.kind}
-          on.change={if choice == :holiday { @draft.last.set(none) }}
+          on.change={choose(choice)}
         />
         {choice.title}
       </label>
