@@ -18,6 +18,7 @@ const most_coming = 6
 // Gives the next odd days, from tomorrow on for a year. Whatever lasts several days is listed once,
 // on the first of them that's still to come.
 export query coming(user: User, db: State, now: Now, region_id: Text) -> List<TaggedDay> {
+  claim succeeds == (db.region_row(region_id) is not none)
   claim if succeeds {
     every day in result { day == tagged(db.almanac(user, region_id), day.date) }
   }
@@ -37,6 +38,10 @@ export query coming(user: User, db: State, now: Now, region_id: Text) -> List<Ta
 
 // With no `asked`, this gives the year that it is in the region.
 export query year(user: User, db: State, now: Now, region_id: Text, asked: Int?) -> YearPage {
+  claim if asked is some(number) {
+    succeeds == (1970 <= number <= 2099 and db.region_row(region_id) is not none)
+  }
+
   claim if succeeds {
     result.months.size == 12 and (asked is none or asked == result.year)
   }

@@ -79,6 +79,10 @@ export mutation enter_many(
   all: List<Details>,
   note: Note,
 ) -> Int {
+  claim succeeds
+    == (all.size <= 500
+      and (every details in all { details.facts() returns _ })
+      and (all.is_empty() or (old db).region_row(region_id) is not none))
   claim if succeeds {
     every details in all {
       if details.facts() returns facts { db.has_entered(tx.user_id, region_id, facts) }
@@ -101,12 +105,30 @@ export mutation correct(
   id: Text,
   change: Edit<Details>,
 ) -> Details {
+  // What's saved is what was typed, over what the form began with.
+  claim if succeeds {
+    (old db).entry_row(id) is some(was)
+      and change.over(Details(was.facts)) returns typed
+      and db.entry_row(id)?.facts == typed.facts()
+  }
+
+  claim db.has_same_entries_but(old db, id)
+
   facts = facts_of(change.over(Details(db.entry(user, id).facts)))
   db.correct(tx, id, facts)
   Details(facts)
 }
 
 export mutation withdraw(user: User, edit db: State, edit tx: Tx, seen: Seen<SeenEntry>) {
+  spec was_theirs = (old db).entry_row(seen.value.id)?.entered_by.has(old tx.user_id) == true
+  claim succeeds
+    == (was_theirs and seen.value.status == :waiting and stands_as(old db, seen.value, :waiting))
+  claim if succeeds {
+    db.entry_row(seen.value.id)?.entered_by.has(tx.user_id) == false
+  }
+
+  claim db.has_same_entries_but(old db, seen.value.id)
+
   check_current(db, user, seen)
   db.withdraw(tx, seen.value.id)
 }

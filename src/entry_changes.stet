@@ -100,7 +100,8 @@ fn State.merge_into(
     :already_yours
   }
 
-  has_new_note = not note.is_blank() and not twin.history.any(it => it.user_id == tx.user_id and it.note == note)
+  has_new_note =
+    not note.is_blank() and not twin.history.any(it => it.user_id == tx.user_id and it.note == note)
   if is_new_to_it { twin.entered_by.push(tx.user_id) }
   if is_new_to_it or has_new_note { @record(id, twin, event(tx, :entered_again, note)) }
   outcome
