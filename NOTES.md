@@ -5,10 +5,13 @@ SPEC.md leaves these open. Each says what the app does until the owner decides.
 
 - **Is the day of the week a label?** No. A day is a working day, a weekend day or a holiday, since otherwise Christmas Day would find a match only every six years or so. An analyst can narrow a search to one day of the week.
 - **Is one holiday as good as another?** No. A holiday's label has its name, so Good Friday only matches Good Friday. Every school break has the same label, whatever it's called.
-- **When are two holidays the same?** When their names differ only in capitals, accents, spaces or punctuation, in any script. "Christmas" and "Christmas Day" stay two entries, since two holidays can share a date. The form and the review screen both point out the other one.
-- **Is a disruption "recorded" before it's confirmed?** No, since unconfirmed entries never affect results. The comparison screen says how many of the region's entries are still waiting.
+- **When are two holidays the same?** When their names differ only in capitals, accents, spaces, punctuation, invisible characters, or the width or shape of their letters. The marks of Indian, Thai and Japanese letters count, and so do symbols such as ° and emoji. "Christmas" and "Christmas Day" stay two entries, since two holidays can share a date. The form and the review screen both point out the other one. If a lead confirms both, that day matches no year that has only one.
+- **Is a disruption "recorded" before it's confirmed?** No, since unconfirmed entries never affect results. So its day is still offered. The comparison screen says how many of the region's entries are waiting, but not on which days, and the download doesn't say at all.
 - **How long can a bridge be?** One day, with a holiday on one side and a weekend day on the other. Two working days in a row aren't bridge days, and nor is a day between two midweek holidays.
 - **May a desk lead confirm their own entry?** Yes, since a desk may have only one lead. The entry's history shows who did each.
+- **Is there a limit to what one analyst may enter?** No, and nothing is ever deleted. Comparisons don't slow down, but the calendar and the list of entries download all of a region's, and stop loading somewhere between 200,000 and 350,000. Thousands of different notes on waiting entries would do the same to the review screen. The alternative is a daily quota.
+- **Is the first day on record fit to compare?** Yes. But if records begin on Friday 2 January and nobody has entered the 1st, that bridge day passes for an ordinary one. The alternative is to search from the second day.
+- **Should a new build start on saved entries that it counts as duplicates?** No, so that there's never a second open entry, and README.md says what to do. The alternative is to start, keep the old pair, and refuse only new ones.
 
 ## Rules that must always hold
 Who may see and do what:
@@ -40,7 +43,9 @@ Results:
 - A holiday is one day, so a longer one takes an entry for each day. Dates run from 1970 to 2099.
 - School breaks and disruptions are merged as holidays are, if their names and both their dates agree.
 - Entering something that was rejected or retracted makes a new entry, which waits for a lead.
-- Entering something that's already confirmed adds your name and note to it, and it stays confirmed.
-- A pasted list has up to 500 rows, with dates like 2027-05-06. If any row is wrong, none is entered.
+- Entering something that's already confirmed adds your name and note to it, and it stays confirmed. Entering something again with a note that you've already put on it adds nothing.
+- A pasted list has up to 500 rows, with dates like 2027-05-06. If any row is wrong, none is entered. Its separator is its first tab, comma, semicolon or bar.
+- The coming odd days are the next six within a year. Whatever lasts several days is listed once, on the first of them that's still to come.
+- The download is UTF-8 with a byte-order mark, which Excel needs.
 - The review screen shows the oldest 50 entries that are waiting. A lead can confirm those together, and none is confirmed if any has changed meanwhile.
-- No two regions have the same name. A region can be renamed, but not removed.
+- No two regions have the same name, ignoring capitals, extra spaces and invisible characters. A region can be renamed, but not removed.

@@ -19,10 +19,11 @@ The checks are `stet prove --thorough` and `stet test --thorough --scripts`, whi
 | Every comparison day is in the past, has exactly the chosen day's labels and has no confirmed disruption. Every day that's searched is listed once: offered, or left out with all the objections that are true of it and no others (src/comparison.stet). | Working out today's date in the region is tested, at midnight in four zones. |
 | Both lists come nearest in the year first, and the more recent of two equally near days first. Nearness is the number of days to the closest anniversary, across New Year and leap years too. | The whole search is also compared with a plain version. |
 | What the server sends for a comparison or its download is that answer, for the region and day that were asked about, with the right counts. Each day that's left out has a reason. A page is an unbroken run of its list, and each day in the picture of past years is one of the answer's, at its right distance (src/results.stet). | The words of each reason, which run of the list a page number gives, which years and days the picture has, and the notices above it. |
-| Every date has a label, and is a working day, a weekend day, a bridge day, a holiday or in a school break exactly when the region's weekend and confirmed entries make it one (src/almanac.stet). The calendar has every date of its year. It and the coming odd days show each day's labels and disruptions, and no others. | Which days are listed as coming up, and the review screen's cautions and foreseen bridge days. |
-| Those labels and comparisons come from the region's almanac, which has the kind, name and dates of all of its confirmed entries and no others. So an unconfirmed entry, or another region's, can't affect them. | A query that's added later needs a claim of its own. |
-| An entry that makes sense is accepted. Afterward the region has an open entry for it with your name on it, as it does for each row of a pasted list. Neither entering nor correcting makes a second open entry for the same thing (src/entry_changes.stet). | Which spellings are one name is tested, on every character in Unicode and on generated names (share/entry.tests, which lists the few exceptions). So is reading pasted text. The store also refuses a duplicate at run time, whatever made it. |
-| A lead's confirmation, rejection or retraction is accepted exactly when the entry has the right status and still says what they saw, and it changes no other entry. The same goes for confirming several (src/review.stet). The compiler lets no other route call the functions that decide. | That the page sends what it showed, that a refused batch saves nothing, and that a correction or a withdrawal from an out-of-date screen is refused. |
+| Every date has a label, and is a working day, a weekend day, a bridge day, a holiday or in a school break exactly when the region's weekend and confirmed entries make it one (src/almanac.stet). Any year from 1970 to 2099 can be asked for, and its calendar has every date. It and the coming odd days have each day's labels and disruptions, and no others. | The words for each label, which days are listed as coming up, and the review screen's cautions and foreseen bridge days. |
+| Those labels and comparisons come from the region's almanac, which has the kind, name and dates of all of its confirmed entries and no others. So an unconfirmed entry, or another region's, can't affect them. The compiler lets only the list of entries and the review screen go through all of a region's entries. | That a pile of unconfirmed entries can't make a result run out of memory (src/backlog.tests). A query that's added later needs a claim of its own. |
+| An entry that makes sense is accepted, and so is a list of up to 500. Afterward the region has an open entry for each with your name on it. Entering keeps your note, and saying the same again leaves the entry as it was. Neither entering nor correcting makes a second open entry for the same thing (src/entry_changes.stet). | Which spellings are one name is tested, on every character in Unicode and on generated names (share/entry.tests, which lists the few exceptions). So are reading pasted text, and that the note in a request is the one that's entered. The store also refuses a duplicate at run time, whatever made it. |
+| A lead's confirmation, rejection or retraction is accepted exactly when the entry has the right status and still says what they saw, and it changes no other entry. The same goes for confirming several (src/review.stet). The compiler lets no other route call the functions that decide. | That the page sends what it showed, and that a refused batch saves nothing. |
+| A withdrawal is accepted exactly when the entry is waiting, has your name on it and still says what you saw. A correction that's accepted saves what was typed. Neither changes another entry (src/entries.stet). | That a good correction is accepted, and one from an out-of-date form is refused. |
 | No mutation lets anyone but a lead or an admin change a region, or confirm, reject or retract an entry. None deletes an entry, reopens a closed one, changes what a confirmed one says, rewrites its history, or acts on it in someone else's name (src/rules.stet). | That strangers and people who have left see nothing, and who may invite, disable or give roles. That only a lead sets someone else's name is checked at run time, on every change. |
 | Each change to an entry has a line in its history, each new line says what happened and when, and a rejection or a retraction has a reason. | These are rules about changes, so they say nothing of lines that an earlier build saved. |
 
@@ -45,4 +46,4 @@ For a hosting service, run `stet release --verify --target x86_64-linux-gnu` and
 - ADMIN_EMAIL and ADMIN_PASSWORD add an admin. Use an address that's yours, since its mail can reset the password. If no admin can sign in, a new address adds another.
 - SMTP is the mail relay's HOST:PORT, and SMTP_LOGIN is user:password@HOST if it needs a login. MAIL_FROM is the sender's address, and SITE_URL is where a mail's links lead.
 
-Earlier builds kept two entries for names such as "¡Reyes!" and "Reyes". If your data has such a pair that's still open, this build won't start, and its log gives their ids. Nothing is changed, so run the earlier build, have a lead reject or retract one of them at /entries/ID, and deploy again.
+Earlier builds told apart some names that this one doesn't, such as "¡Reyes!" and "Reyes", or two that differ by an invisible character. If your data has two open entries for what's now the same thing, or two regions with what's now the same name, this build won't start, and its log gives their ids. Nothing is changed, so run the earlier build, have a lead reject or retract one entry at /entries/ID or rename one region at /regions/ID/settings, and deploy again.
