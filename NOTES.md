@@ -1,17 +1,10 @@
 # Notes
 
 ## Open questions
-SPEC.md leaves these open. Each says what the app does until the owner decides.
+The ticket for yearly holidays leaves these open. Each says what the app does until the owner decides.
 
-- **Is the day of the week a label?** No. A day is a working day, a weekend day or a holiday, since otherwise Christmas Day would find a match only every six years or so. An analyst can narrow a search to one day of the week.
-- **Is one holiday as good as another?** No. A holiday's label has its name, so Good Friday only matches Good Friday. Every school break has the same label, whatever it's called.
-- **When are two holidays the same?** When their names differ only in capitals, accents, spaces, punctuation, invisible characters, or the width or shape of their letters. The marks of Indian, Thai and Japanese letters count, and so do symbols such as ° and emoji. "Christmas" and "Christmas Day" stay two entries, since two holidays can share a date. The form and the review screen both point out the other one. If a lead confirms both, that day matches no year that has only one.
-- **Is a disruption "recorded" before it's confirmed?** No, since unconfirmed entries never affect results. So its day is still offered. The comparison screen says how many of the region's entries are waiting, but not on which days, and the download doesn't say at all.
-- **How long can a bridge be?** One day, with a holiday on one side and a weekend day on the other. Two working days in a row aren't bridge days, and nor is a day between two midweek holidays.
-- **May a desk lead confirm their own entry?** Yes, since a desk may have only one lead. The entry's history shows who did each.
-- **Is there a limit to what one analyst may enter?** No, and nothing is ever deleted. Comparisons don't slow down, but the calendar and the list of entries download all of a region's, and stop loading somewhere between 200,000 and 350,000. Thousands of different notes on waiting entries would do the same to the review screen. The alternative is a daily quota.
-- **Is the first day on record fit to compare?** Yes. But if records begin on Friday 2 January and nobody has entered the 1st, that bridge day passes for an ordinary one. The alternative is to search from the second day.
-- **Should a new build start on saved entries that it counts as duplicates?** No, so that there's never a second open entry, and README.md says what to do. The alternative is to start, keep the old pair, and refuse only new ones.
+- **Can a correction bring back a year that was left out?** Only if it changes the holiday's name, or its date in that year, since the single entry was then about something else. Otherwise the year stays out, even if that entry has been retracted.
+- **Does a single "Christmas Day (observed)" join the yearly Christmas Day?** No, since a day off is no entry, and can move. It's an entry of its own, and stays put if the weekend changes.
 
 ## Rules that must always hold
 Who may see and do what:
@@ -21,20 +14,47 @@ Who may see and do what:
 - An admin can do all that a lead can, and gives out roles.
 
 Entries:
-- Two analysts who enter the same holiday for the same date and region get one entry, with both their names on it.
+- No two open entries in a region give the same holiday on the same date. An entry is open while it's waiting or confirmed.
+- Two analysts who enter the same holiday for the same date and region get one entry, with both their names on it. A yearly holiday that can't join the other entry leaves that year out, or is refused.
 - Nobody enters, withdraws or decides anything in someone else's name.
-- What a lead confirms is what they saw, and it never changes afterward. It can only be retracted.
-- No entry is ever deleted, and its history is only added to. One that's rejected, withdrawn or retracted stays that way.
+- What a lead confirms is what they saw, and it never changes afterward. It can only be retracted: whole or, if it's yearly, for one year or from a year onward.
+- No entry is ever deleted, and its history is only added to. One that's rejected, withdrawn or retracted stays that way, and so does a retracted year. With no year left, a yearly holiday is retracted.
 - All that happens to an entry is in its history, and each line truly says what happened and when. A rejection or a retraction has a reason.
 
 Results:
-- An entry that isn't confirmed never affects a label or a comparison, and nor does another region's.
-- Every date has a label. A working day between a holiday and a weekend is a bridge day.
+- An entry that isn't confirmed never affects a label, a comparison or where a day off lands, and nor does another region's.
+- A confirmed yearly holiday gives exactly the labels and comparisons that its dates and days off would give as confirmed single holidays.
+- Every date has a label, and none shows one twice. A working day between a holiday and a weekend is a bridge day.
 - A comparison day is in the past, has exactly the chosen day's labels, and has no confirmed disruption.
 - Comparison days come nearest in the year first.
 - Every past day that's searched is either offered, or left out with its reasons.
 
 ## Other rules that a user would notice
+Decided by the owner:
+- The day of the week isn't a label. An analyst can narrow a search to one day of the week.
+- A holiday's label has its name, so Good Friday only matches Good Friday. Every school break has the same label, whatever it's called.
+- Two names are the same when they differ only in capitals, accents, spaces, punctuation, invisible characters, or the width or shape of their letters. The marks of Indian, Thai and Japanese letters count, and so do symbols such as ° and emoji. "Christmas" and "Christmas Day" stay two entries, and the form and the review screen point out the other one. If a lead confirms both, that day matches no year that has only one.
+- A day whose disruption is still waiting is offered. The comparison screen says how many of the region's entries are waiting, but not on which days, and the download doesn't say at all.
+- A bridge is one day, with a holiday on one side and a weekend day on the other. A day between two midweek holidays isn't one.
+- A desk lead may confirm their own entry.
+- There's no limit to what one analyst may enter. The calendar and the list of entries download all of a region's, and stop loading somewhere between 200,000 and 350,000. Thousands of different notes on waiting entries would do the same to the review screen.
+- The first day on record is fit to compare, even if nobody has entered the day before it.
+- A new build doesn't start on saved entries that it counts as duplicates. README.md says what to do.
+
+Yearly holidays:
+- A yearly holiday is one entry, with a name, a pattern, and a first and a last year from 1970 to 2099. A blank last year is 2099. It can't be pasted.
+- Its pattern is a fixed date other than 29 February, the first to fourth or last given weekday of a month, or 0 to 70 days before or after Western or Orthodox Easter Sunday, as dated in our calendar.
+- A fixed date may give a day off whenever it falls on the region's weekend: the next free day, or the nearest, which is the later on a tie. That's a holiday named like "Christmas Day (observed)", and the real date keeps its labels.
+- A free day is within seven days, and isn't a weekend day, another's day off, or a holiday with any name but this day off's. If none is free, there's no day off. Earlier dates choose first, and then the entries that were entered first.
+- A day off is no entry. It follows the confirmed entries and the weekend as they change.
+- A single holiday, typed or pasted, joins an open yearly one that gives its name and date.
+- A yearly holiday leaves out, for good, each year in which a confirmed single entry already has its name and date. It's refused if that leaves no year, or if such an entry is still waiting.
+- It then joins an open yearly one of its name that has all its dates and the same choice of day off, whatever their patterns. If they share a date in any other way, it's refused.
+- A correction leaves out years likewise, and is refused where an entry would join. It can make a single holiday yearly, or a yearly one single.
+- Each of those refusals names the entry that's in the way, or the one with the earliest date if there are several.
+- A year that's retracted or left out gives no date and no day off, and its date can be entered afresh. A retraction that would take away no date is refused.
+
+The rest:
 - Each region has its own weekend and time zone. A day is past once it has ended there. Changing the weekend relabels all of the region's dates.
 - Each region says when its records begin. Earlier days are never searched, since a holiday that nobody entered would pass for a working day.
 - Nearness is counted in days from the chosen day's closest anniversary, across New Year too. The anniversary of 29 February is the 28th in other years. Of two days that are equally near, the more recent comes first.
