@@ -10,6 +10,7 @@ pub type Label = working_day | weekend | bridge_day | school_break | holiday(key
 
 // What one confirmed entry says.
 pub data Period { kind: Kind, name: Text, key: Text, first: DayNumber, last: DayNumber }
+  where kind != :holiday or first == last
 
 pub fn Period.new(facts: Facts) -> Period {
   claim result.kind == facts.kind and result.name == facts.name
@@ -28,6 +29,25 @@ pub fn Period.new(facts: Facts) -> Period {
 }
 
 pub type Almanac { pub readonly weekend: Weekend, pub readonly periods: List<Period> }
+  claim every i, one in @periods {
+    every j, other in @periods {
+      if i < j { rank(one.kind, one.first) <= rank(other.kind, other.first) }
+    }
+  }
+
+// Most periods are holidays, so those are kept in order of their day, for a binary search. The rest
+// come before them, as they were entered.
+fn rank(kind: Kind, day: Int) -> Int {
+  if kind == :holiday { day } else { Int.min_value() }
+}
+
+fn arranged(weekend: Weekend, take periods: List<Period>) -> Almanac {
+  claim result.weekend == weekend
+  claim every it: Period { result.periods.has(it) == (old periods).has(it) }
+
+  periods.sort_by(it => rank(it.kind, it.first))
+  Almanac { weekend, periods }
+}
 
 pub fn Almanac.new(weekend: Weekend, entries: [Entry]) -> Almanac {
   claim result.weekend == weekend
@@ -51,7 +71,7 @@ pub fn Almanac.new(weekend: Weekend, entries: [Entry]) -> Almanac {
   }
 
   confirmed = entries.filter(saved => saved.status == :confirmed)
-  Almanac { weekend, periods: confirmed.map(saved => Period(saved.facts)) }
+  arranged(weekend, confirmed.map(saved => Period(saved.facts)))
 }
 
 // Labels and comparisons are worked out from an Almanac alone, so an entry that leaves it as it was
@@ -84,7 +104,7 @@ pub fn Almanac.labels(self, day: DayNumber) -> List<Label> {
 
 // Returns the days that would become bridge days if `facts` were confirmed.
 pub fn Almanac.bridges_made_by(self, facts: Facts) -> List<Date> {
-  supposed = Almanac { ..self, periods: @periods + [Period(facts)] }
+  supposed = arranged(@weekend, @periods + [Period(facts)])
   [-1, 1].filter_map(side => facts.first.plus_days(side)).filter(date => {
     day = date.day_number()
     supposed.labels(day).has(:bridge_day) and not @labels(day).has(:bridge_day)
@@ -101,10 +121,28 @@ fn Almanac.holiday_labels(self, day: DayNumber) -> List<Label> {
 
 // Returns the periods of one kind that include `day`.
 pub fn Almanac.on(self, day: Int, kind: Kind) -> List<Period> {
-  @periods.filter(it => it.covers(day, kind))
+  claim every it: Period {
+    result.has(it) == (@periods.has(it) and it.covers(day, kind))
+  }
+
+  @with_rank(rank(kind, day)).filter(it => it.covers(day, kind))
 }
 
-fn Almanac.has(self, day: Int, kind: Kind) -> Bool { @periods.any(it => it.covers(day, kind)) }
+fn Almanac.has(self, day: Int, kind: Kind) -> Bool {
+  claim result == @records(kind, day)
+
+  @with_rank(rank(kind, day)).any(it => it.covers(day, kind))
+}
+
+fn Almanac.with_rank(self, wanted: Int) -> [Period] {
+  claim every it: Period {
+    result.has(it) == (@periods.has(it) and rank(it.kind, it.first) == wanted)
+  }
+
+  start = @periods.partition_point(it => rank(it.kind, it.first) < wanted)
+  end = @periods.partition_point(it => rank(it.kind, it.first) <= wanted)
+  @periods[start..end]
+}
 
 fn Period.covers(self, day: Int, kind: Kind) -> Bool { @first <= day <= @last and @kind == kind }
 
