@@ -2,7 +2,8 @@
 import text_search
 import time
 import unicode
-import ./dates { Day }
+import ./dates { Day, Year }
+import ./yearly { Yearly }
 
 pub table Kind | title: Str {
   holiday      | "Holiday"
@@ -30,8 +31,29 @@ pub type Reason = Text
 pub type Action = correct | withdraw | reject | confirm | retract
 
 // Both dates are included. A holiday is a single day, so two entries for it can't partly overlap.
-pub data Facts { kind: Kind, name: EntryName, first: Day, last: Day }
-  where first <= last and (kind != :holiday or first == last)
+// A yearly one has its pattern's date in its first year here, and `spans` has the dates that it
+// gives.
+pub data Facts { kind: Kind, name: EntryName, first: Day, last: Day, yearly: Yearly? = none }
+  where first <= last
+    and (kind != :holiday or first == last)
+    and (yearly is none or kind == :holiday)
+
+pub data Span { first: Day, last: Day }
+
+// `retracted` has the years that a lead has taken from a yearly holiday.
+pub fn Facts.spans(self, retracted: [Year]) -> List<Span> {
+  claim every span: Span { result.has(span) == @gives(retracted, span) }
+
+  repeating = @yearly else return [Span { first: @first, last: @last }]
+  repeating.dates(retracted).map(date => Span { first: date, last: date })
+}
+
+pub spec fn Facts.gives(self, retracted: [Year], span: Span) -> Bool {
+  match @yearly {
+    none => span.first == @first and span.last == @last
+    some(it) => span.first == span.last and it.gives(retracted, span.first)
+  }
+}
 
 pub fn Facts.covers(self, date: time.Date) -> Bool { @first <= date <= @last }
 

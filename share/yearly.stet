@@ -49,6 +49,35 @@ pub data FromEaster { days: DaysFromEaster, side: Side = :after, church: Church 
 
 pub type Pattern = fixed(FixedDate) | weekday(NthWeekday) | easter(FromEaster)
 
+// `left_out` has the years in which a confirmed single entry had its name and date already.
+pub data Yearly { pattern: Pattern, first_year: Year, last_year: Year, left_out: List<Year> = [] }
+  where first_year <= last_year
+
+// Returns none for a year in which it gives no date.
+pub fn Yearly.date_in(self, year: Int, retracted: [Year]) -> Day? {
+  claim every date: Date {
+    (result == date) == (date.year == year and @gives(retracted, date))
+  }
+
+  if not (@first_year <= year <= @last_year) or @left_out.has(year) or retracted.has(year) {
+    return none
+  }
+
+  @pattern.date_in(year)
+}
+
+pub fn Yearly.dates(self, retracted: [Year]) -> List<Day> {
+  claim every date: Day { result.has(date) == @gives(retracted, date) }
+
+  @years().filter_map(year => @date_in(year, retracted))
+}
+
+pub fn Yearly.years(self) -> List<Year> {
+  claim every year: Year { result.has(year) == (@first_year <= year <= @last_year) }
+
+  List.filled_by(@last_year - @first_year + 1, since => @first_year + since)
+}
+
 pub fn Pattern.date_in(self, year: Year) -> Day {
   claim result.year == year
   claim match self {
@@ -105,6 +134,13 @@ fn easter_sunday(church: Church, year: Year) -> Date {
 }
 
 // ## What the claims mean
+
+pub spec fn Yearly.gives(self, retracted: [Year], date: Date) -> Bool {
+  @first_year <= date.year <= @last_year
+    and not @left_out.has(date.year)
+    and not retracted.has(date.year)
+    and @pattern.date_in(date.year) == date
+}
 
 spec fn is_in_week(date: Date, nth: Nth) -> Bool {
   match nth {

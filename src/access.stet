@@ -133,7 +133,7 @@ pub fn State.almanac(self, user: User, region_id: Str) -> Almanac {
       if @entries.row(id) is some(saved)
           and saved.region_id == region_id
           and saved.status == :confirmed {
-        result.periods.has(Period(saved.facts))
+        result.has_all_of(saved)
       }
     }
   }
@@ -183,15 +183,13 @@ pub spec fn State.has_same_entries_but(self, earlier: State, id: Str) -> Bool {
 }
 
 spec fn counts_in(region_id: Str, saved: Entry, period: Period) -> Bool {
-  saved.region_id == region_id and saved.status == :confirmed and period == Period(saved.facts)
+  saved.region_id == region_id and saved.status == :confirmed and almanac.is_from(saved, period)
 }
 
 pub spec fn State.has_confirmed(self, region_id: Str, kind: Kind, date: time.Date) -> Bool {
   any id: Text {
     @entries.row(id) is some(saved)
       and saved.region_id == region_id
-      and saved.status == :confirmed
-      and saved.facts.kind == kind
-      and saved.facts.first <= date <= saved.facts.last
+      and almanac.marks(saved, kind, date)
   }
 }

@@ -1,24 +1,35 @@
 // A region's almanac has its weekend and its confirmed entries, and works out each day's labels.
 // Days are numbered here, as by `Date.day_number`, so the day after `day` is `day + 1`.
 import time { Date, DayNumber }
-import ../share/entry { Facts, Kind, name_key }
+import ../share/entry { Facts, Kind, Span, name_key }
 import ../share/region { Weekend }
 import ./state { Entry }
 
 // A holiday is known by its name's key, so that it matches however it was spelled in another year.
 pub type Label = working_day | weekend | bridge_day | school_break | holiday(key: Text)
 
-// What one confirmed entry says.
+// What a confirmed entry says of one run of days.
 pub data Period { kind: Kind, name: Text, key: Text, first: DayNumber, last: DayNumber }
   where kind != :holiday or first == last
 
-pub fn Period.new(facts: Facts) -> Period {
-  claim result.kind == facts.kind and result.name == facts.name
-  claim result.key == name_key(facts.name)
-  claim every date: Date {
-    (result.first <= date.day_number() <= result.last) == (facts.first <= date <= facts.last)
+// Returns one period, or one for each date of a yearly holiday.
+fn periods_of(saved: Entry) -> List<Period> {
+  claim every period in result { is_from(saved, period) }
+  claim every span: Span {
+    if saved.gives(span) { result.any(it => says(it, saved.facts, span)) }
   }
 
+  (kind, name, key) = (saved.facts.kind, saved.facts.name, name_key(saved.facts.name))
+  saved.spans().map(span => Period {
+    kind,
+    name,
+    key,
+    first: span.first.day_number(),
+    last: span.last.day_number(),
+  })
+}
+
+pub fn Period.new(facts: Facts) -> Period {
   Period {
     kind: facts.kind,
     name: facts.name,
@@ -52,11 +63,11 @@ fn arranged(weekend: Weekend, take periods: List<Period>) -> Almanac {
 pub fn Almanac.new(weekend: Weekend, entries: [Entry]) -> Almanac {
   claim result.weekend == weekend
   claim every period in result.periods {
-    any saved in entries { saved.status == :confirmed and period == Period(saved.facts) }
+    any saved in entries { saved.status == :confirmed and is_from(saved, period) }
   }
 
   claim every saved in entries {
-    if saved.status == :confirmed { result.periods.has(Period(saved.facts)) }
+    if saved.status == :confirmed { result.has_all_of(saved) }
   }
 
   // The claims about labels are in terms of these two, so this ties them to what was entered.
@@ -71,7 +82,7 @@ pub fn Almanac.new(weekend: Weekend, entries: [Entry]) -> Almanac {
   }
 
   confirmed = entries.filter(saved => saved.status == :confirmed)
-  arranged(weekend, confirmed.map(saved => Period(saved.facts)))
+  arranged(weekend, confirmed.flat_map(saved => periods_of(saved)))
 }
 
 // Labels and comparisons are worked out from an Almanac alone, so an entry that leaves it as it was
@@ -184,10 +195,30 @@ pub spec fn Almanac.has_label(self, day: Int, label: Label) -> Bool {
   }
 }
 
-spec fn marks(saved: Entry, kind: Kind, date: Date) -> Bool {
+pub spec fn marks(saved: Entry, kind: Kind, date: Date) -> Bool {
   saved.status == :confirmed
     and saved.facts.kind == kind
-    and saved.facts.first <= date <= saved.facts.last
+    and any span: Span { saved.gives(span) and span.first <= date <= span.last }
+}
+
+spec fn says(period: Period, facts: Facts, span: Span) -> Bool {
+  period.kind == facts.kind
+    and period.name == facts.name
+    and period.key == name_key(facts.name)
+    and period.first == span.first.day_number()
+    and period.last == span.last.day_number()
+}
+
+pub spec fn is_from(saved: Entry, period: Period) -> Bool {
+  any span: Span { saved.gives(span) and says(period, saved.facts, span) }
+}
+
+pub spec fn Almanac.has_all_of(self, saved: Entry) -> Bool {
+  every span: Span {
+    if saved.gives(span) {
+      any it in @periods { says(it, saved.facts, span) }
+    }
+  }
 }
 
 pub spec fn Almanac.records(self, kind: Kind, day: Int) -> Bool {

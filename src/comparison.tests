@@ -80,7 +80,9 @@ fn Drawn.details(self) -> Details {
 }
 
 fn plain_names(confirmed: [Details], kind: Kind, day: Date) -> List<Text> {
-  found = confirmed.filter(it => it.kind == kind and it.first <= day <= (it.last else it.first))
+  found = confirmed.filter(
+    it => it.kind == kind and it.first is some(first) and first <= day <= (it.last else first)
+  )
   Set.of(found.map(it => Text(it.name))).into_list().sorted()
 }
 

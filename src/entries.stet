@@ -81,7 +81,7 @@ export mutation enter_many(
 ) -> Int {
   claim succeeds
     == (all.size <= 500
-      and (every details in all { details.facts() returns _ })
+      and (every details in all { details.yearly is none and details.facts() returns _ })
       and (all.is_empty() or (old db).region_row(region_id) is not none))
   claim if succeeds {
     every details in all {
@@ -90,6 +90,10 @@ export mutation enter_many(
   }
 
   if all.size > pasted.most_rows { fail calls.invalid(pasted.too_many()) }
+  if all.any(details => details.yearly is not none) {
+    fail calls.invalid("Enter each yearly holiday by itself.")
+  }
+
   checked = all.map(details => facts_of(details))
   prove every i, details in all {
     if details.facts() returns facts { checked[i] == facts }

@@ -2,7 +2,10 @@ import sim
 import tasks
 import test_tabs { BrowserTab, css }
 import server/scenarios { TestClient, anonymous, becomes_true, kill, start, wait }
+import ../share/dates { Year }
+import ../share/details { Repeat }
 import ../share/entry { Kind }
+import ../share/yearly { Pattern }
 import ./account { joined, signed_in }
 import ./main { play }
 import ./regions { add_region, date }
@@ -10,6 +13,15 @@ import ./review
 
 pub fn holiday(name: Str, day: Str) -> Details {
   Details { kind: :holiday, name, first: date(day) }
+}
+
+pub fn every_year(
+  name: Str,
+  pattern: Pattern,
+  first_year: Year = 2022,
+  last_year: Year? = none,
+) -> Details {
+  Details { name, yearly: Repeat { pattern, first_year, last_year } }
 }
 
 pub fn school_break(name: Str, first: Str, last: Str) -> Details {

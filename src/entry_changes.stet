@@ -44,7 +44,7 @@ pub fn State.enter(
   }
 
   if not @regions.has(region_id) { fail no_such_region() }
-  if @entries.find(it => it.identity, identity(region_id, facts)) is some((id, twin)) {
+  if @twin_of(region_id, facts) is some((id, twin)) {
     prove @has_just_one(region_id, facts, id)
     return (copy id, @merge_into(tx, id, twin, note))
   }
@@ -53,6 +53,13 @@ pub fn State.enter(
   history: List<Event> = [event(tx, :entered, note)]
   @entries.insert(new_id, Entry { region_id, facts, entered_by: [tx.user_id], history })
   (new_id, :added)
+}
+
+// A yearly holiday joins nothing so far, and the store refuses one that repeats another's date.
+fn State.twin_of(self, region_id: Str, facts: Facts) -> (Text, Entry)? {
+  if facts.yearly is not none { return none }
+  span = Span { first: facts.first, last: facts.last }
+  @entries.find(it => it.identity, identity(region_id, facts.kind, name_key(facts.name), span))
 }
 
 // Returns how many of them weren't there already.
@@ -118,8 +125,7 @@ pub fn State.correct(edit self, tx: saved_state.Tx, id: Str, facts: Facts) {
 
   var saved = @entry_to(tx, id, :correct)
   if saved.facts == facts { return }
-  if @entries.find(it => it.identity, identity(saved.region_id, facts)) is some((twin_id, _))
-      and twin_id != id {
+  if @twin_of(saved.region_id, facts) is some((twin_id, _)) and twin_id != id {
     fail calls.invalid("That has been entered already, so this entry would be a duplicate.")
   }
 

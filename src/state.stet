@@ -10,7 +10,8 @@ import server/backend { User }
 import server/members
 import server/saved_state
 import server/store
-import ../share/entry { Action, Facts, Kind, Note, Reason, Status, name_key }
+import ../share/dates { Year }
+import ../share/entry { Action, Facts, Kind, Note, Reason, Span, Status, name_key }
 import ../share/region { Region }
 import ./almanac { Almanac, Period }
 import ./roles { Role }
@@ -58,13 +59,18 @@ pub data Entry {
   status: Status = :waiting,
   entered_by: List<Text>,  // User ids, in the order that they entered it.
   history: List<Event>,
+  retracted_years: List<Year> = [],  // These aren't in `facts`, which stay as they were confirmed.
 }
 
-// Entries with the same identity are about the same thing.
+pub fn Entry.spans(self) -> List<Span> { @facts.spans(@retracted_years) }
+
+pub spec fn Entry.gives(self, span: Span) -> Bool { @facts.gives(@retracted_years, span) }
+
+// Entries with the same identity are about the same thing. A yearly holiday has one for each date.
 pub type Identity = (Text, Text, time.Date, time.Date, Text)
 
-fn identity(region_id: Str, facts: Facts) -> Identity {
-  (Text(region_id), Text(facts.kind.name), facts.first, facts.last, name_key(facts.name))
+fn identity(region_id: Str, kind: Kind, key: Str, span: Span) -> Identity {
+  (Text(region_id), Text(kind.name), span.first, span.last, Text(key))
 }
 
 pub data EntryIndexes {
@@ -81,7 +87,11 @@ pub EntryIndexes is store.Indexes<Text, Entry> {
     @region_and_status.add((saved.region_id, Text(saved.status.name)))
 
     // The store refuses any change that would leave two open entries for the same thing.
-    if saved.status.is_open { @identity.add_unique(identity(saved.region_id, saved.facts)) }
+    if not saved.status.is_open { return }
+    key = name_key(saved.facts.name)
+    for span in saved.spans() {
+      @identity.add_unique(identity(saved.region_id, saved.facts.kind, key, span))
+    }
   }
 }
 

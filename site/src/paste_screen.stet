@@ -83,7 +83,7 @@ Row is fields.Fields
 
 view Preview(entries: List<Facts>) {
   live rows = List.filled_by(entries.size, position => {
-    Facts { kind, name, first, last } = entries[position]
+    Facts { kind, name, first, last, yearly: _ } = entries[position]
     Row { position, name, kind, first, last }
   })
 

@@ -1,0 +1,93 @@
+// Yearly holidays, from entering them to the labels that they give.
+import calls { Edit }
+import extra/data_table { Query }
+import server/scenarios { TestClient }
+import ../share/details { Details }
+import ../share/region { Region }
+import ../share/yearly { fixed, from_easter, nth_weekday }
+import ./account { joined, signed_in }
+import ./calendar
+import ./entries { Entered, every_year, holiday, seen_now, send_entry }
+import ./main { play }
+import ./regions { date, region_named }
+import ./results { Question }
+import ./review { add_confirmed }
+
+fn north_from_2022() -> Region {
+  Region { ..region_named("North"), records_begin: date("2022-01-01") }
+}
+
+// Returns an analyst, a lead and the id of an empty region.
+pub fn new_desk() -> (TestClient, TestClient, Text) {
+  lead = signed_in("admin")
+  north = lead.send(Server.regions.add(north_from_2022()))
+  (joined("ann"), lead, north)
+}
+
+pub fn labels_on(client: TestClient, region_id: Str, day: Str) -> Text {
+  wanted = date(day)
+  months = client.send(Server.calendar.year(region_id, wanted.year)).months
+  months[wanted.month - 1][wanted.day - 1].tags.map(it => it.text).join(", ")
+}
+
+test "a yearly holiday counts in every year, once it's confirmed" with scenarios {
+  play(() => {
+    (ann, lead, north) = new_desk()
+    id = send_entry(ann, north, every_year("Ascension Day", from_easter(39))).id
+    expect labels_on(ann, north, "2028-05-25") == "Working day"
+    lead.send(Server.review.confirm(seen_now(lead, id)))
+    expect labels_on(ann, north, "2028-05-25") == "Ascension Day"
+    expect labels_on(ann, north, "2028-05-26") == "Working day, Bridge day"
+
+    question = Question { region_id: north, day: date("2028-05-25") }
+    found = ann.send(Server.results.find(question, Query {}, Query {}, none))
+    expect found.matches.rows.map(it => "{it.date}")
+      == ["2022-05-26", "2025-05-29", "2023-05-18", "2026-05-14", "2024-05-09"]
+    expect found.years_without_holidays.is_empty()
+    expect send_entry(ann, north, holiday("ascension day", "2026-05-14"))
+      == Entered { id, outcome: :already_confirmed }
+  })
+}
+
+test "a yearly holiday that makes no sense is refused" with scenarios {
+  play(() => {
+    (ann, _, north) = new_desk()
+    expect send_entry(ann, north, every_year("Feast", fixed(1, :may), 2022, 2021)) fails e
+      and e.message == "The last year can't be before the first."
+    feast = every_year("Feast", fixed(1, :may))
+    for wrong in [
+      Details { ..feast, kind: :disruption },
+      Details { ..feast, first: date("2027-05-01") },
+    ] {
+      expect send_entry(ann, north, wrong) fails e
+        and e.message.starts_with("Only a holiday can be yearly")
+    }
+
+    expect send_entry(ann, north, Details { name: "Feast" }) fails e
+      and e.message == "Choose a date."
+    expect ann.send(Server.entries.enter_many(north, [feast], "")) fails e
+      and e.message == "Enter each yearly holiday by itself."
+    expect ann.send(Server.entries.list(north)).is_empty()
+  })
+}
+
+// The types rule these out, so they're sent as raw JSON.
+test "a pattern or a year that's out of range is refused" with scenarios {
+  play(() => {
+    (ann, _, north) = new_desk()
+    for (pattern, first_year, status) in [
+      (`{"fixed":{"day":28,"month":"february"}}`, 1970, 200),
+      (`{"fixed":{"day":29,"month":"february"}}`, 2022, 400),
+      (`{"fixed":{"day":31,"month":"april"}}`, 2022, 400),
+      (`{"fixed":{"day":30,"month":"april"}}`, 1969, 400),
+      (`{"fixed":{"day":30,"month":"april"}}`, 2100, 400),
+      (`{"easter":{"days":70}}`, 2099, 200),
+      (`{"easter":{"days":71}}`, 2022, 400),
+    ] {
+      repeat = `{"pattern":` + pattern + `,"first_year":` + "{first_year}}"
+      body =
+        `{"region_id":"` + north + `","note":"","details":{"name":"Feast","yearly":` + repeat + "}}"
+      expect ann.post("/_calls/entries/enter", body).status() == status
+    }
+  })
+}
