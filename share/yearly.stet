@@ -78,6 +78,28 @@ pub fn Yearly.years(self) -> List<Year> {
   List.filled_by(@last_year - @first_year + 1, since => @first_year + since)
 }
 
+// Returns the years that it left out, and in which `corrected` falls on the same date.
+pub fn Yearly.left_out_under(self, corrected: Pattern) -> List<Year> {
+  @left_out.filter(year => @pattern.date_in(year) == corrected.date_in(year))
+}
+
+pub fn Yearly.years_in_words(self) -> Text {
+  if @first_year == @last_year { "{@first_year} only" } else { "{@first_year} to {@last_year}" }
+}
+
+pub fn Pattern.in_words(self) -> Text {
+  match self {
+    :fixed(it) => "{it.day} {it.month.title}"
+    :weekday(it) => "The {it.nth.name} {it.weekday.title} of {it.month.title}"
+    :easter(it) if it.days == 0 => "{it.church.title} Easter Sunday"
+    :easter(it) => "{it.days.with_noun("day", "days")} {it.side.name} {it.church.title} Easter"
+  }
+}
+
+pub fn Pattern.day_off(self) -> DayOff {
+  if self is :fixed(it) { it.day_off } else { :no }
+}
+
 pub fn Pattern.date_in(self, year: Year) -> Day {
   claim result.year == year
   claim match self {

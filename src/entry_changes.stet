@@ -44,22 +44,33 @@ pub fn State.enter(
   }
 
   if not @regions.has(region_id) { fail no_such_region() }
-  if @twin_of(region_id, facts) is some((id, twin)) {
-    prove @has_just_one(region_id, facts, id)
-    return (copy id, @merge_into(tx, id, twin, note))
+  settled = duplicates.settle(facts, @twins(region_id, facts), [])
+  if settled.joins is some(joined) {
+    twin = @entries.get(joined.id) else panic("it has just been found")
+    return (copy joined.id, @merge_into(tx, joined.id, twin, note))
   }
 
   new_id = tx.new_id()
   history: List<Event> = [event(tx, :entered, note)]
-  @entries.insert(new_id, Entry { region_id, facts, entered_by: [tx.user_id], history })
+  @entries.insert(new_id, Entry {
+    region_id,
+    facts: settled.facts,
+    entered_by: [tx.user_id],
+    history,
+  })
+
   (new_id, :added)
 }
 
-// A yearly holiday joins nothing so far, and the store refuses one that repeats another's date.
-fn State.twin_of(self, region_id: Str, facts: Facts) -> (Text, Entry)? {
-  if facts.yearly is not none { return none }
-  span = Span { first: facts.first, last: facts.last }
-  @entries.find(it => it.identity, identity(region_id, facts.kind, name_key(facts.name), span))
+// Returns the open entry, if there is one, for each date or run of days that `facts` gives.
+fn State.twins(self, region_id: Str, facts: Facts) -> List<Twin> {
+  key = name_key(facts.name)
+  facts.spans([]).filter_map(span => @twin(region_id, facts.kind, key, span))
+}
+
+fn State.twin(self, region_id: Str, kind: Kind, key: Str, span: Span) -> Twin? {
+  (id, saved) = try @entries.find(it => it.identity, identity(region_id, kind, key, span))
+  Twin { date: span.first, id, facts: saved.facts, status: saved.status }
 }
 
 // Returns how many of them weren't there already.
@@ -124,12 +135,12 @@ pub fn State.correct(edit self, tx: saved_state.Tx, id: Str, facts: Facts) {
   claim @entries.differs_only_at(old @entries, id)
 
   var saved = @entry_to(tx, id, :correct)
-  if saved.facts == facts { return }
-  if @twin_of(saved.region_id, facts) is some((twin_id, _)) and twin_id != id {
-    fail calls.invalid("That has been entered already, so this entry would be a duplicate.")
-  }
+  others = @twins(saved.region_id, facts).filter(it => it.id != id)
+  settled = duplicates.settle(facts, others, duplicates.still_left_out(saved.facts, facts))
+  if settled.joins is some(twin) { fail duplicates.would_repeat(twin) }
+  if saved.facts == settled.facts { return }
 
-  before = replace(edit saved.facts, facts)
+  before = replace(edit saved.facts, settled.facts)
   @record(id, saved, event(tx, :corrected(before), ""))
 }
 

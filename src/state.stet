@@ -14,6 +14,7 @@ import ../share/dates { Year }
 import ../share/entry { Action, Facts, Kind, Note, Reason, Span, Status, name_key }
 import ../share/region { Region }
 import ./almanac { Almanac, Period }
+import ./duplicates { Twin }
 import ./roles { Role }
 
 // A form shows the message that follows each `where`.
