@@ -1,16 +1,25 @@
 // A region's almanac has its weekend and its confirmed entries, and works out each day's labels.
 // Days are numbered here, as by `Date.day_number`, so the day after `day` is `day + 1`.
+part days_off
+
 import time { Date, DayNumber }
 import ../share/entry { Facts, Kind, Span, name_key }
 import ../share/region { Weekend }
+import ../share/yearly { DayOff }
 import ./state { Entry }
 
 // A holiday is known by its name's key, so that it matches however it was spelled in another year.
 pub type Label = working_day | weekend | bridge_day | school_break | holiday(key: Text)
 
-// What a confirmed entry says of one run of days.
-pub data Period { kind: Kind, name: Text, key: Text, first: DayNumber, last: DayNumber }
-  where kind != :holiday or first == last
+// What a confirmed entry says of one run of days, or a day off that follows from one.
+pub data Period {
+  kind: Kind,
+  name: Text,
+  key: Text,
+  first: DayNumber,
+  last: DayNumber,
+  is_day_off: Bool = false,
+} where kind != :holiday or first == last
 
 // Returns one period, or one for each date of a yearly holiday.
 fn periods_of(saved: Entry) -> List<Period> {
@@ -39,7 +48,11 @@ pub fn Period.new(facts: Facts) -> Period {
   }
 }
 
-pub type Almanac { pub readonly weekend: Weekend, pub readonly periods: List<Period> }
+pub type Almanac {
+  pub readonly weekend: Weekend,
+  pub readonly periods: List<Period>,
+  owed: List<Owed>,
+}
   claim every i, one in @periods {
     every j, other in @periods {
       if i < j { rank(one.kind, one.first) <= rank(other.kind, other.first) }
@@ -52,14 +65,15 @@ fn rank(kind: Kind, day: Int) -> Int {
   if kind == :holiday { day } else { Int.min_value() }
 }
 
-fn arranged(weekend: Weekend, take periods: List<Period>) -> Almanac {
+fn arranged(weekend: Weekend, take periods: List<Period>, take owed: List<Owed>) -> Almanac {
   claim result.weekend == weekend
   claim every it: Period { result.periods.has(it) == (old periods).has(it) }
 
   periods.sort_by(it => rank(it.kind, it.first))
-  Almanac { weekend, periods }
+  Almanac { weekend, periods, owed }
 }
 
+// `entries` has the oldest first.
 pub fn Almanac.new(weekend: Weekend, entries: [Entry]) -> Almanac {
   claim result.weekend == weekend
   claim every period in result.periods {
@@ -82,7 +96,9 @@ pub fn Almanac.new(weekend: Weekend, entries: [Entry]) -> Almanac {
   }
 
   confirmed = entries.filter(saved => saved.status == :confirmed)
-  arranged(weekend, confirmed.flat_map(saved => periods_of(saved)))
+  var owed = List<Owed>()
+  for seniority, saved in confirmed { owed.append(owed_by(saved, seniority, weekend)) }
+  with_days_off(weekend, confirmed.flat_map(saved => periods_of(saved)), owed)
 }
 
 // Labels and comparisons are worked out from an Almanac alone, so an entry that leaves it as it was
@@ -102,7 +118,7 @@ pub fn Almanac.labels(self, day: DayNumber) -> List<Label> {
   claim every label: Label { result.has(label) == @has_label(day, label) }
 
   var labels = @holiday_labels(day)
-  if @is_weekend(day) {
+  if is_weekend(@weekend, day) {
     labels.push(:weekend)
   } else if labels.is_empty() {
     labels.push(:working_day)
@@ -115,7 +131,7 @@ pub fn Almanac.labels(self, day: DayNumber) -> List<Label> {
 
 // Returns the days that would become bridge days if `facts` were confirmed.
 pub fn Almanac.bridges_made_by(self, facts: Facts) -> List<Date> {
-  supposed = arranged(@weekend, @periods + [Period(facts)])
+  supposed = arranged(@weekend, @periods + [Period(facts)], [])
   [-1, 1].filter_map(side => facts.first.plus_days(side)).filter(date => {
     day = date.day_number()
     supposed.labels(day).has(:bridge_day) and not @labels(day).has(:bridge_day)
@@ -158,15 +174,15 @@ fn Almanac.with_rank(self, wanted: Int) -> [Period] {
 fn Period.covers(self, day: Int, kind: Kind) -> Bool { @first <= day <= @last and @kind == kind }
 
 fn Almanac.is_squeezed(self, day: Int) -> Bool {
-  (@is_weekend(day + 1) and @has(day - 1, :holiday))
-    or (@is_weekend(day - 1) and @has(day + 1, :holiday))
+  (is_weekend(@weekend, day + 1) and @has(day - 1, :holiday))
+    or (is_weekend(@weekend, day - 1) and @has(day + 1, :holiday))
 }
 
-fn Almanac.is_weekend(self, day: Int) -> Bool {
-  claim result == is_off(@weekend, day)
+fn is_weekend(weekend: Weekend, day: Int) -> Bool {
+  claim result == is_off(weekend, day)
 
   // Day 0 was a Thursday, and Monday is 1 here.
-  is_weekend_day(@weekend, (day + 3).floor_mod(7) + 1)
+  is_weekend_day(weekend, (day + 3).floor_mod(7) + 1)
 }
 
 table is_weekend_day(weekend: Weekend, weekday: Int) -> Bool {

@@ -71,7 +71,7 @@ type Length = Int where 0 <= it <= 5
 type Name = feast | fast
 data Drawn { kind: Kind, name: Name, year: Year, nudge: Nudge, length: Length, is_waiting: Bool }
 
-fn shifted(day: Date, days: Int) -> Date { day.plus_days(days) else panic("that's in range") }
+pub fn shifted(day: Date, days: Int) -> Date { day.plus_days(days) else panic("that's in range") }
 
 fn Drawn.details(self) -> Details {
   first = shifted(date("{@year}-01-01"), @nudge)
@@ -86,7 +86,7 @@ fn plain_names(confirmed: [Details], kind: Kind, day: Date) -> List<Text> {
   Set.of(found.map(it => Text(it.name))).into_list().sorted()
 }
 
-fn plain_is_weekend(weekend: Weekend, day: Date) -> Bool {
+pub fn plain_is_weekend(weekend: Weekend, day: Date) -> Bool {
   weekend.title.contains(["Mon", "Tue", "Wed", "Thu", "Fri", "Sat", "Sun"][day.weekday() - 1])
 }
 

@@ -91,3 +91,54 @@ test "a pattern or a year that's out of range is refused" with scenarios {
     }
   })
 }
+
+// ## Days off
+
+test "a day off makes way for a holiday that's confirmed, and not for one that waits"
+    with scenarios {
+  play(() => {
+    (ann, lead, north) = new_desk()
+    _ = add_confirmed(lead, north, every_year("Christmas Day", fixed(25, :december, :next)))
+    boxing_day = send_entry(ann, north, every_year("Boxing Day", fixed(26, :december, :next))).id
+    expect labels_on(ann, north, "2022-12-26") == "Christmas Day (observed)"
+    expect labels_on(ann, north, "2022-12-27") == "Working day"
+
+    lead.send(Server.review.confirm(seen_now(lead, boxing_day)))
+    expect labels_on(ann, north, "2022-12-26") == "Boxing Day"
+    expect labels_on(ann, north, "2022-12-27") == "Christmas Day (observed)"
+    expect labels_on(ann, north, "2027-12-25") == "Christmas Day, Weekend"
+    expect labels_on(ann, north, "2027-12-27") == "Christmas Day (observed)"
+    expect labels_on(ann, north, "2027-12-28") == "Boxing Day (observed)"
+
+    before = ann.send(Server.calendar.year(north, 2027))
+    _ = add_confirmed(lead, north, holiday("Christmas Day (observed)", "2027-12-27"))
+    expect ann.send(Server.calendar.year(north, 2027)) == before
+  })
+}
+
+test "the nearest day off may be in the year before, and follows the weekend" with scenarios {
+  play(() => {
+    (ann, lead, north) = new_desk()
+    _ = add_confirmed(lead, north, every_year("New Year's Day", fixed(1, :january, :nearest)))
+    for day in ["2027-12-31", "2023-01-02"] {
+      expect labels_on(ann, north, day) == "New Year's Day (observed)"
+    }
+
+    changed = Region { ..north_from_2022(), weekend: :friday_and_saturday }
+    _ = lead.send(Server.regions.update(north, Edit.of(north_from_2022(), changed)))
+    expect labels_on(ann, north, "2028-01-02") == "New Year's Day (observed)"
+    expect labels_on(ann, north, "2027-12-31") == "Weekend"
+    expect labels_on(ann, north, "2023-01-02") == "Working day"
+  })
+}
+
+test "of two holidays on one date, the one that was entered first chooses first" with scenarios {
+  play(() => {
+    (ann, lead, north) = new_desk()
+    older = send_entry(ann, north, every_year("Workers' Day", fixed(1, :may, :next))).id
+    _ = add_confirmed(lead, north, every_year("Constitution Day", fixed(1, :may, :next)))
+    lead.send(Server.review.confirm(seen_now(lead, older)))
+    expect labels_on(ann, north, "2027-05-03") == "Workers' Day (observed)"
+    expect labels_on(ann, north, "2027-05-04") == "Constitution Day (observed)"
+  })
+}
