@@ -53,6 +53,16 @@ pub type Pattern = fixed(FixedDate) | weekday(NthWeekday) | easter(FromEaster)
 pub data Yearly { pattern: Pattern, first_year: Year, last_year: Year, left_out: List<Year> = [] }
   where first_year <= last_year
 
+// The years that a lead retracts.
+pub type Years = only(Year) | onward(Year)
+
+pub fn Years.has(self, year: Int) -> Bool {
+  match self {
+    :only(it) => year == it
+    :onward(it) => year >= it
+  }
+}
+
 // Returns none for a year in which it gives no date.
 pub fn Yearly.date_in(self, year: Int, retracted: [Year]) -> Day? {
   claim every date: Date {

@@ -2,8 +2,9 @@ import calls { Edit, Seen }
 import server/access_test { Customer }
 import server/scenarios { anonymous }
 import server/two_worlds
+import ../share/yearly { fixed }
 import ./account { joined, signed_in }
-import ./entries { holiday, seen_now, send_entry }
+import ./entries { every_year, holiday, seen_now, send_entry }
 import ./main { play }
 import ./people { invited }
 import ./regions { add_region, region_named }
@@ -65,6 +66,8 @@ fn set_up_users(name: Str) -> Customer {
   lead.send(Server.review.confirm_all(Seen.of([seen_now(lead, batched).value])))
   regretted = add_confirmed(lead, region_id, holiday("{name} eve", "2027-05-05"))
   lead.send(Server.review.retract(seen_now(lead, regretted), "No such day"))
+  shortened = add_confirmed(lead, region_id, every_year("{name} feast", fixed(1, :may)))
+  lead.send(Server.review.retract_years(seen_now(lead, shortened), :onward(2030), "Abolished"))
   _ = analyst.send(Server.calendar.year(region_id, 2027))
   Customer {
     people: [copy analyst],

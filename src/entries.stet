@@ -1,6 +1,7 @@
 // The holidays, school breaks and disruptions that analysts enter.
 import calls { Edit, Seen }
 import server/backend { Tx, User }
+import ../share/dates { Year }
 import ../share/details { Details }
 import ../share/entry { Action, Facts, Note, Reason, Status }
 import ../share/pasted
@@ -10,7 +11,7 @@ import ./state { State }
 pub type Outcome = state.Outcome
 
 // An entry as someone saw it. A decision passes this back, and is refused if it's out of date.
-pub data SeenEntry { key id: Text, facts: Facts, status: Status }
+pub data SeenEntry { key id: Text, facts: Facts, status: Status, retracted_years: List<Year> = [] }
 
 pub data ListedEntry { entry: SeenEntry, entered_by: List<Text>, actions: List<Action> }
 
@@ -26,7 +27,7 @@ pub data EntryPage {
 pub data Entered { id: Text, outcome: Outcome }
 
 pub fn as_seen(id: Str, saved: state.Entry) -> SeenEntry {
-  SeenEntry { id, facts: saved.facts, status: saved.status }
+  SeenEntry { id, facts: saved.facts, status: saved.status, retracted_years: saved.retracted_years }
 }
 
 fn listed(db: State, user: User, id: Str, saved: state.Entry) -> ListedEntry {
@@ -143,7 +144,10 @@ pub fn check_current(db: State, user: User, seen: Seen<SeenEntry>) {
 
   id = seen.value.id
   saved = db.entry(user, id)
-  message = if saved.status == :waiting or saved.status == seen.value.status {
+  message = if saved.status == seen.value.status
+      and saved.retracted_years != seen.value.retracted_years {
+    "Some of that entry's years have been retracted since you saw it. Look at it again."
+  } else if saved.status == :waiting or saved.status == seen.value.status {
     "That entry has been corrected since you saw it. Look at it again."
   } else {
     "That entry has already been {saved.status.name}."
@@ -163,5 +167,8 @@ fn facts_of(details: Details) -> Facts {
 
 // Whether the saved entry says just what was shown, and has this status.
 pub spec fn stands_as(db: State, shown: SeenEntry, status: Status) -> Bool {
-  db.entry_row(shown.id) is some(saved) and saved.facts == shown.facts and saved.status == status
+  db.entry_row(shown.id) is some(saved)
+    and saved.facts == shown.facts
+    and saved.retracted_years == shown.retracted_years
+    and saved.status == status
 }

@@ -175,6 +175,21 @@ pub fn State.retract(edit self, tx: saved_state.Tx, id: Str, reason: Reason) {
   @record(id, Entry { ..saved, status: :retracted }, event(tx, :retracted, reason))
 }
 
+// Takes some years from a yearly holiday, which is retracted if it has none left.
+pub fn State.retract_years(edit self, tx: saved_state.Tx, id: Str, years: Years, reason: Reason) {
+  var saved = @entry_to(tx, id, :retract)
+  repeating = saved.facts.yearly else fail calls.invalid("That isn't a yearly holiday.")
+  given = repeating.dates(saved.retracted_years)
+  lost = given.filter(date => years.has(date.year)).map(date => Year(date.year))
+  if lost.is_empty() {
+    fail calls.invalid("It has no date to retract then.", field: "year")
+  }
+
+  saved.retracted_years += lost
+  if saved.spans().is_empty() { saved.status = :retracted }
+  @record(id, saved, event(tx, :retracted_years(years), reason))
+}
+
 fn State.record(edit self, id: Str, take changed: Entry, take happened: Event) {
   changed.history.push(happened)
   @entries.put(id, changed)
@@ -234,8 +249,9 @@ spec fn is_only_entered(was: Entry?, now: Entry?, user_id: Str, at: Moment) -> B
   }
 
   has_their_lines and after.status.is_open and after.entered_by.has(user_id) and match was {
-    none => after.status == :waiting
+    none => after.status == :waiting and after.retracted_years.is_empty()
     some(before) => after.facts == before.facts
+      and after.retracted_years == before.retracted_years
       and after.region_id == before.region_id
       and after.status == before.status
       and before.entered_by.all(id => after.entered_by.has(id))

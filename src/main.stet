@@ -21,6 +21,7 @@ import ./state { database }
 claim never uses state.State.confirm except [review.confirm, review.confirm_all]
 claim never uses state.State.reject except [review.reject]
 claim never uses state.State.retract except [review.retract]
+claim never uses state.State.retract_years except [review.retract_years]
 
 // Unconfirmed entries can pile up, so only the screens that show them may go through them.
 claim never uses state.State.entries_in except [entries.list, review.queue]

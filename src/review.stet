@@ -3,7 +3,8 @@
 import calls { Seen }
 import time { Date }
 import server/backend { Tx, User }
-import ../share/entry { Reason, Status }
+import ../share/entry { Reason, Span, Status }
+import ../share/yearly { Years }
 import ./almanac { Almanac }
 import ./cautions { Other }
 import ./entries { EntryPage, SeenEntry, check_current, stands_as }
@@ -118,7 +119,49 @@ export mutation retract(
   db.retract(tx, seen.value.id, reason)
 }
 
+export mutation retract_years(
+  user: User,
+  edit db: State,
+  edit tx: Tx,
+  seen: Seen<SeenEntry>,
+  years: Years,
+  reason: Reason,
+) {
+  spec id = seen.value.id
+  claim succeeds
+    == (may_decide(old db, old tx.role, seen.value, :confirmed)
+      and seen.value.facts.yearly is not none
+      and any span: Span { gives(old db, id, span) and is_in(years, span) })
+  claim if succeeds {
+    every span: Span {
+      gives(db, id, span) == (gives(old db, id, span) and not is_in(years, span))
+    }
+  }
+
+  claim if succeeds {
+    has_a_year_left = any span: Span { gives(db, id, span) }
+    db.entry_row(id)?.status == (if has_a_year_left { Status.confirmed } else { :retracted })
+      and last_note(db, id) == reason
+  }
+
+  claim db.has_same_entries_but(old db, id)
+
+  check_current(db, user, seen)
+  db.retract_years(tx, seen.value.id, years, reason)
+}
+
 // ## What the claims mean
+
+spec fn gives(db: State, id: Str, span: Span) -> Bool {
+  db.entry_row(id) is some(saved) and saved.gives(span)
+}
+
+spec fn is_in(years: Years, span: Span) -> Bool {
+  match years {
+    :only(year) => span.first.year == year
+    :onward(year) => span.first.year >= year
+  }
+}
 
 // Whether a lead saw the entry with this status, and it's still just as they saw it.
 spec fn may_decide(db: State, rank: Int, shown: SeenEntry, status: Status) -> Bool {

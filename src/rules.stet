@@ -37,6 +37,11 @@ pub State is saved_state.Stored {
     kept_fixed = tx.keeps_rule("only a waiting entry is corrected, by its author or a lead", fixed)
     proved require kept_fixed
 
+    final = entries.all_changes(before.entries, (_, was, now) => keeps_years(was, now, by_lead))
+    kept_final =
+      tx.keeps_rule("only a lead retracts a year, for good, and the last ends the entry", final)
+    proved require kept_final
+
     withdrawn_by_all = entries.all_new_values(
       before.entries,
       it => it.status == :withdrawn and not it.entered_by.is_empty(),
@@ -57,8 +62,10 @@ pub State is saved_state.Stored {
     proved require kept_recorded
 
     explained = entries.all_changes(before.entries, (_, was, now) => {
-      new_lines(was, now)
-        .all(line => line.step is not :rejected | :retracted or not line.note.is_blank())
+      new_lines(was, now).all(
+        line => line.step is not :rejected | :retracted | :retracted_years(_)
+          or not line.note.is_blank()
+      )
     })
 
     kept_explained = tx.keeps_rule("rejecting or retracting an entry takes a reason", explained)
@@ -108,6 +115,16 @@ fn keeps_facts(was: Entry?, now: Entry?, user_id: Str, by_lead: Bool) -> Bool {
   after.region_id == before.region_id and (after.facts == before.facts or may_correct)
 }
 
+fn keeps_years(was: Entry?, now: Entry?, by_lead: Bool) -> Bool {
+  after = now else return true
+  before = was else return after.retracted_years.is_empty()
+  if after.retracted_years == before.retracted_years { return true }
+  by_lead
+    and before.status == :confirmed
+    and before.retracted_years.all(year => after.retracted_years.has(year))
+    and (after.status == :retracted) == after.spans().is_empty()
+}
+
 // `is_signed` refuses an entry that's removed, or whose history has lost lines.
 fn new_lines(was: Entry?, now: Entry?) -> List<Event> {
   after = now else return []
@@ -130,14 +147,25 @@ fn has_happened(line: Event, was: Entry?, after: Entry) -> Bool {
     :confirmed => has_moved and after.status == :confirmed
     :rejected => has_moved and after.status == :rejected
     :retracted => has_moved and after.status == :retracted
+    :retracted_years(years) => was is some(before) and has_lost_just(years, before, after)
   }
+}
+
+fn has_lost_just(years: Years, before: Entry, after: Entry) -> Bool {
+  (had, left) = (before.spans(), after.spans())
+  after.retracted_years != before.retracted_years
+    and had.any(span => years.has(span.first.year))
+    and had.all(span => left.has(span) != years.has(span.first.year))
 }
 
 fn has_line_for_each_change(was: Entry?, now: Entry?) -> Bool {
   after = now else return true
   steps = new_lines(was, now).map(line => line.step)
   before = was else return steps.first() == Step.entered
-  (after.status == before.status or steps.has(step_to(after.status)))
+  retracts_years = steps.any(step => step is :retracted_years(_))
+  has_run_out = retracts_years and after.status == :retracted and after.spans().is_empty()
+  (after.status == before.status or steps.has(step_to(after.status)) or has_run_out)
+    and (after.retracted_years == before.retracted_years or retracts_years)
     and (after.facts == before.facts or steps.has(:corrected(before.facts)))
     and (after.entered_by.all(id => before.entered_by.has(id)) or steps.has(:entered_again))
     and (before.entered_by.all(id => after.entered_by.has(id)) or steps.has(:withdrew))

@@ -13,6 +13,7 @@ import server/store
 import ../share/dates { Year }
 import ../share/entry { Action, Facts, Kind, Note, Reason, Span, Status, name_key }
 import ../share/region { Region }
+import ../share/yearly { Years }
 import ./almanac { Almanac, Period }
 import ./duplicates { Twin }
 import ./roles { Role }
@@ -50,6 +51,7 @@ pub type Step =
   | confirmed
   | rejected
   | retracted
+  | retracted_years(Years)
 
 // One line of an entry's history.
 pub data Event { user_id: Text, at: Moment, step: Step, note: Note }

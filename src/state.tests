@@ -1,6 +1,7 @@
 // These tests break each rule in rules.stet on purpose. The mutations never do, so nothing else
 // would notice if a rule were weakened or removed.
-import ./entries { holiday }
+import ../share/yearly { fixed }
+import ./entries { every_year, holiday }
 import ./regions { region_named }
 
 fn saved_region(name: Str) -> SavedRegion {
@@ -21,6 +22,17 @@ fn sample_state() -> State {
   sample.entries.insert("shared", shared)
   for status in [Status.confirmed, :rejected, :withdrawn, :retracted] {
     sample.entries.insert(status.name, Entry { ..entry_by("ann", status.title), status })
+  }
+
+  for status in [Status.waiting, :confirmed] {
+    facts = every_year("{status.title} feast", fixed(1, :may), 2022, 2025).facts()
+    retracted_years: List<Year> = if status == :confirmed { [2022] } else { [] }
+    sample.entries.insert("yearly {status.name}", Entry {
+      ..entry_by("ann", "Feast"),
+      facts,
+      status,
+      retracted_years,
+    })
   }
 
   sample
@@ -165,7 +177,7 @@ test "each new line of a history says what happened, and when" {
   rule = "each new line of a history says what happened, and when"
   steps: List<Step> = [
     :entered, :entered_again, correction_of("waiting"), :withdrew, :confirmed, :rejected,
-    :retracted,
+    :retracted, :retracted_years(:only(2027)),
   ]
   for step in steps {
     // Nothing else happens here, and Lea's name isn't on these entries.
@@ -219,4 +231,52 @@ test "rejecting or retracting an entry takes a reason" {
       broken == "rejecting or retracting an entry takes a reason"
     }
   }
+}
+
+// The confirmed yearly holiday runs from 2022 to 2025, and has lost 2022 already.
+fn broken_by_retracting(
+  said: Years,
+  retracted: List<Year>,
+  status: Status = :confirmed,
+  user_id: Str = "lea",
+) -> Text? {
+  broken_by_step(user_id, "yearly confirmed", :retracted_years(said), it => {
+    it.retracted_years = retracted
+    it.status = status
+  })
+}
+
+test "only a lead retracts a year, for good, and the last ends the entry" {
+  rule = "only a lead retracts a year, for good, and the last ends the entry"
+  expect broken_by_retracting(:only(2023), [2022, 2023]) is none
+  expect broken_by_retracting(:onward(2023), [2022, 2023, 2024, 2025], :retracted) is none
+  expect broken_by_retracting(:only(2023), [2022, 2023], user_id: "ann") == rule
+  expect broken_by_retracting(:only(2023), [2023]) == rule
+  expect broken_by_retracting(:only(2023), [2022, 2023], :retracted) == rule
+  expect broken_by_retracting(:onward(2023), [2022, 2023, 2024, 2025]) == rule
+  expect rule == broken_by_step(
+    "lea",
+    "yearly waiting",
+    :retracted_years(:only(2023)),
+    it => it.retracted_years.push(2023),
+  )
+  expect broken_by_adding("lea", Entry { ..entry_by("lea", "May Day"), retracted_years: [2023] })
+    == rule
+}
+
+test "retracting a year takes a true line, with a reason" {
+  untrue = "each new line of a history says what happened, and when"
+  expect broken_by_retracting(each(:only(2022), :only(2024), :onward(2023)), [2022, 2023]) == untrue
+  expect broken_by_retracting(:only(2023), [2022, 2023, 2024]) == untrue
+  expect "all that happens to an entry is in its history"
+    == broken_by_step("lea", "yearly confirmed", :entered_again, it => {
+      it.entered_by.push("lea")
+      it.retracted_years.push(2023)
+    })
+
+  expect "rejecting or retracting an entry takes a reason"
+    == broken_by_step("lea", "yearly confirmed", :retracted_years(:only(2023)), it => {
+      it.retracted_years.push(2023)
+      it.history[1].note = " "
+    })
 }

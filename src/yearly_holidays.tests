@@ -1,7 +1,7 @@
 // Yearly holidays, from entering them to the labels that they give.
 import calls { Edit }
 import extra/data_table { Query }
-import server/scenarios { TestClient }
+import server/scenarios { TestClient, kill, start }
 import ../share/details { Details }
 import ../share/region { Region }
 import ../share/yearly { fixed, from_easter, nth_weekday }
@@ -140,5 +140,81 @@ test "of two holidays on one date, the one that was entered first chooses first"
     lead.send(Server.review.confirm(seen_now(lead, older)))
     expect labels_on(ann, north, "2027-05-03") == "Workers' Day (observed)"
     expect labels_on(ann, north, "2027-05-04") == "Constitution Day (observed)"
+  })
+}
+
+// ## Retracting
+
+// A typed call can't have a blank reason, so a test of one has to send raw JSON.
+fn entry_as_json(client: TestClient, id: Str) -> Text {
+  page = client.post_call(Server.entries.one(id)).body
+  rest = page.cut_text(`"entry":`).1 else panic("the page has its entry")
+  rest.cut_text(`,"entered_by":`).0
+}
+
+test "a lead retracts one year and then the later ones, which outlasts a restart" with scenarios {
+  play(() => {
+    (ann, lead, north) = new_desk()
+    name = "Spring Bank Holiday"
+    id = add_confirmed(lead, north, every_year(name, nth_weekday(:last, :monday, :may)))
+    whole = seen_now(lead, id)
+    for_the_jubilee = Server.review.retract_years(whole, :only(2022), "Moved for the Jubilee")
+    expect ann.send(for_the_jubilee) fails e and e.message == "Only a desk lead can decide that."
+    unexplained = lead.post(
+      "/_calls/review/retract_years",
+      `{"years":{"only":2022},"reason":" ","seen":` + entry_as_json(lead, id) + "}",
+    )
+    expect unexplained.status() == 400 and unexplained.body.contains("Say why")
+
+    lead.send(for_the_jubilee)
+    single = send_entry(ann, north, holiday(name, "2022-05-30"))
+    expect single.outcome == :added
+    expect lead.send(Server.review.retract_years(whole, :onward(2027), "Abolished")) fails e
+      and e.message.starts_with("Some of that entry's years have been retracted since you saw it.")
+    lead.send(Server.review.retract_years(seen_now(lead, id), :onward(2027), "Abolished"))
+
+    if each(false, true) {
+      kill()
+      start([])
+    }
+
+    expect ["2022-05-30", "2023-05-29", "2026-05-25", "2027-05-31", "2028-05-29"].map(
+      day => labels_on(ann, north, day)
+    ) == ["Working day", name, name, "Working day", "Working day"]
+    expect seen_now(ann, single.id).value.status == :waiting
+    expect ann.send(Server.entries.one(id)).history[2..].map(it => (it.step, it.note)) == [
+      (:retracted_years(:only(2022)), "Moved for the Jubilee"),
+      (:retracted_years(:onward(2027)), "Abolished"),
+    ]
+    expect send_entry(ann, north, every_year(name, nth_weekday(:last, :monday, :may), 2027)).outcome
+      == :added
+  })
+}
+
+test "a year that's gone gives no day off, and the last to go takes the entry with it"
+    with scenarios {
+  play(() => {
+    (ann, lead, north) = new_desk()
+    single = add_confirmed(lead, north, holiday("Christmas Day", "2022-12-25"))
+    id = add_confirmed(lead, north, every_year("Christmas Day", fixed(25, :december, :next)))
+    lead.send(Server.review.retract_years(seen_now(lead, id), :only(2027), "No"))
+    for day in ["2022-12-26", "2027-12-27"] { expect labels_on(ann, north, day) == "Working day" }
+    for year in [2021, 2022, 2027] {
+      expect lead.send(Server.review.retract_years(seen_now(lead, id), :only(year), "No")) fails e
+        and e.message == "It has no date to retract then."
+    }
+
+    expect lead.send(Server.review.retract_years(seen_now(lead, single), :only(2022), "No")) fails e
+      and e.message == "That isn't a yearly holiday."
+    lead.send(Server.review.retract_years(seen_now(lead, id), :onward(2024), "No"))
+    expect seen_now(ann, id).value.status == :confirmed
+    if each(false, true) {
+      lead.send(Server.review.retract(seen_now(lead, id), "No"))
+    } else {
+      lead.send(Server.review.retract_years(seen_now(lead, id), :only(2023), "No"))
+    }
+
+    expect seen_now(ann, id).value.status == :retracted
+      and labels_on(ann, north, "2023-12-25") == "Working day"
   })
 }

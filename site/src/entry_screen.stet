@@ -47,6 +47,8 @@ view HistoryItem(line: HistoryLine) {
     :confirmed => "confirmed it"
     :rejected => "rejected it"
     :retracted => "retracted it"
+    :retracted_years(:only(year)) => "retracted it for {year}"
+    :retracted_years(:onward(year)) => "retracted it from {year} onward"
   }
 
   <li>
