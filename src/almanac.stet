@@ -38,16 +38,6 @@ fn periods_of(saved: Entry) -> List<Period> {
   })
 }
 
-pub fn Period.new(facts: Facts) -> Period {
-  Period {
-    kind: facts.kind,
-    name: facts.name,
-    key: name_key(facts.name),
-    first: facts.first.day_number(),
-    last: facts.last.day_number(),
-  }
-}
-
 pub type Almanac {
   pub readonly weekend: Weekend,
   pub readonly periods: List<Period>,
@@ -129,13 +119,26 @@ pub fn Almanac.labels(self, day: DayNumber) -> List<Label> {
   labels
 }
 
-// Returns the days that would become bridge days if `facts` were confirmed.
-pub fn Almanac.bridges_made_by(self, facts: Facts) -> List<Date> {
-  supposed = arranged(@weekend, @periods + [Period(facts)], [])
-  [-1, 1].filter_map(side => facts.first.plus_days(side)).filter(date => {
-    day = date.day_number()
-    supposed.labels(day).has(:bridge_day) and not @labels(day).has(:bridge_day)
-  })
+// Returns the days that would become bridge days if `waiting` were confirmed, which may also move
+// another holiday's day off. `seniority` counts the confirmed entries that are older.
+pub fn Almanac.bridges_made_by(self, waiting: Entry, seniority: Int) -> List<Date> {
+  if waiting.facts.kind != :holiday { return [] }
+
+  entered = @periods.filter(it => not it.is_day_off) + periods_of(waiting)
+
+  // The sort is stable, so this one chooses before the next entry, which has the same seniority.
+  supposed = with_days_off(@weekend, entered, owed_by(waiting, seniority, @weekend) + @owed)
+  var bridges = Set<Int>()
+  for it in supposed.periods {
+    if it.kind != :holiday or @has(it.first, :holiday) { continue }
+    for day in [it.first - 1, it.first + 1] {
+      if supposed.labels(day).has(:bridge_day) and not @labels(day).has(:bridge_day) {
+        bridges.add(day)
+      }
+    }
+  }
+
+  bridges.into_list().map(day => Date.from_day_number(day))
 }
 
 fn Almanac.holiday_labels(self, day: DayNumber) -> List<Label> {

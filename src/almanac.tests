@@ -48,13 +48,23 @@ test "a bridge reaches across New Year" {
   expect labels_on(almanac, "2029-12-31") == [:working_day, :bridge_day]
 }
 
+fn foreseen(confirmed: [Details], waiting: Details) -> List<Date> {
+  almanac_of(confirmed).bridges_made_by(entry_of(waiting, :waiting), confirmed.size)
+}
+
 test "a lead is told only of the bridge days that an entry would add" {
-  ascension = holiday("Ascension Day", "2027-05-06").facts()
-  expect almanac_of([]).bridges_made_by(ascension) == [date("2027-05-07")]
-  expect almanac_of([holiday("St George", "2027-05-06")]).bridges_made_by(ascension).is_empty()
-  expect almanac_of([])
-    .bridges_made_by(disruption("Storm", "2027-05-06", "2027-05-06").facts())
-    .is_empty()
+  ascension = holiday("Ascension Day", "2027-05-06")
+  expect foreseen([], ascension) == [date("2027-05-07")]
+  expect foreseen([holiday("St George", "2027-05-06")], ascension).is_empty()
+  expect foreseen([], disruption("Storm", "2027-05-06", "2027-05-06")).is_empty()
+
+  // This pushes the day off for Saturday 1 May on to the Thursday.
+  confirmed = [
+    every_year("May Day", fixed(1, :may, :next)),
+    holiday("Fair", "2027-05-03"),
+    holiday("Fair", "2027-05-04"),
+  ]
+  expect foreseen(confirmed, holiday("Fair", "2027-05-05")) == [date("2027-05-07")]
 }
 
 test "a day has every label that applies, and a disruption isn't one" {
@@ -199,4 +209,21 @@ test "yearly holidays give the labels and comparisons that single ones would" (
   }
 
   expect compare(real, search) == compare(plain, search)
+}
+
+test "the bridge days that are foreseen are those that confirming makes" (
+  drawn: List<Drawn>,
+  weekend: Weekend,
+) {
+  set_time_limit(2m)
+  var all = without_duplicates(drawn).map(it => it.entry())
+  place = all.find_where(it => it.status == :waiting) else return
+  before = Almanac(weekend, all)
+  told = before.bridges_made_by(all[place], place)
+  all[place].status = :confirmed
+  after = Almanac(weekend, all)
+  expect told == date("2020-12-01").through(date("2024-01-31")).filter(it => {
+    after.labels(it.day_number()).has(:bridge_day)
+      and not before.labels(it.day_number()).has(:bridge_day)
+  })
 }

@@ -1,7 +1,6 @@
 // What a lead should know before confirming an entry. None of it stops them.
 import time { Date }
-import ../share/entry { Status }
-import ./almanac { Period }
+import ../share/entry { Kind, Span, Status, name_key }
 import ./state { Entry }
 
 pub type Caution =
@@ -10,11 +9,26 @@ pub type Caution =
   | turned_down           // The same thing was rejected or retracted before.
   | new_name              // No confirmed holiday has this name, which may be a misspelling.
 
-// Another of the region's entries. Its Period is worked out once for the whole queue.
-pub data Other { id: Text, period: Period, status: Status }
+// Another of the region's entries. Its key and dates are worked out once for the whole queue.
+pub data Other {
+  id: Text,
+  kind: Kind,
+  name: Text,
+  key: Text,
+  status: Status,
+  open: List<Span>,
+  turned_down: List<Span>,
+}
 
 pub fn Other.new(id: Str, saved: Entry) -> Other {
-  Other { id, period: Period(saved.facts), status: saved.status }
+  (facts, status) = (saved.facts, saved.status)
+  open: List<Span> = if status.is_open { saved.spans() } else { [] }
+  turned_down = facts.spans([]).filter(span => {
+    status is :rejected | :retracted or saved.retracted_years.has(span.first.year)
+  })
+
+  key = name_key(facts.name)
+  Other { id, kind: facts.kind, name: facts.name, key, status, open, turned_down }
 }
 
 // A long entry can overlap hundreds of others, and a few make the point.
@@ -22,40 +36,38 @@ const most_clashes = 3
 
 // `others` may include the entry itself. There may be very many, so this copies none of them.
 pub fn about(id: Str, saved: Entry, others: [Other]) -> List<Caution> {
-  period = Period(saved.facts)
+  own = Other(id, saved)
   var cautions = List<Caution>(), was_turned_down = false, has_confirmed = false, is_known = false
   for other in others {
-    if other.id == id or other.period.kind != period.kind { continue }
-    if cautions.size < most_clashes and clash(period, other) is some(it) { cautions.push(it) }
-    if other.status is :rejected | :retracted and is_twin(period, other.period) {
+    if other.id == id or other.kind != own.kind { continue }
+    if cautions.size < most_clashes and clash(own, other) is some(it) { cautions.push(it) }
+    if other.key == own.key and other.turned_down.any(span => own.open.has(span)) {
       was_turned_down = true
     }
 
     if other.status == :confirmed {
       has_confirmed = true
-      if other.period.key == period.key { is_known = true }
+      if other.key == own.key { is_known = true }
     }
   }
 
   if was_turned_down { cautions.push(:turned_down) }
-  if period.kind == :holiday and has_confirmed and not is_known { cautions.push(:new_name) }
+  if own.kind == :holiday and has_confirmed and not is_known { cautions.push(:new_name) }
   cautions
 }
 
-fn clash(period: Period, other: Other) -> Caution? {
-  if not other.status.is_open { return none }
-  theirs = other.period
-  if theirs.first <= period.last and period.first <= theirs.last { return :overlaps(theirs.name) }
+// Both lists of dates are in order, with at most one in a year, so this goes through them together.
+fn clash(own: Other, other: Other) -> Caution? {
+  var i = 0, j = 0
+  while i < own.open.size and j < other.open.size {
+    (ours, theirs) = (own.open[i], other.open[j])
+    if theirs.first <= ours.last and ours.first <= theirs.last { return :overlaps(other.name) }
+    if own.kind == :holiday and theirs.first.year == ours.first.year and other.key == own.key {
+      return :also_on(theirs.first)
+    }
 
-  their_day = Date.from_day_number(theirs.first)
-  is_same_year = their_day.year == Date.from_day_number(period.first).year
-  if period.kind == :holiday and theirs.key == period.key and is_same_year {
-    :also_on(their_day)
-  } else {
-    none
+    if ours.first < theirs.first { i += 1 } else { j += 1 }
   }
-}
 
-fn is_twin(a: Period, b: Period) -> Bool {
-  a.key == b.key and a.first == b.first and a.last == b.last
+  none
 }

@@ -1,6 +1,7 @@
 import ../share/details { Details }
+import ../share/yearly { fixed, from_easter }
 import ./almanac { entry_of }
-import ./entries { disruption, holiday, school_break }
+import ./entries { disruption, every_year, holiday, school_break }
 import ./regions { date }
 
 fn cautions_for(details: Details, others: [(Details, Status)]) -> List<Caution> {
@@ -40,4 +41,27 @@ test "an entry that overlaps many others names only the first few" {
   )
   expect cautions_for(disruption("Lockdown", "2020-03-22", "2020-05-06"), storms)
     == [:overlaps("Storm 1"), :overlaps("Storm 2"), :overlaps("Storm 3")]
+}
+
+test "each date of a yearly holiday gets the cautions that a single one would" {
+  ascension = every_year("Ascension Day", from_easter(39), 2000)
+  may_day = every_year("May Day", fixed(1, :may), 2000)
+  expect cautions_for(ascension, [(may_day, :waiting)]) == [:overlaps("May Day")]  // In 2008.
+  expect cautions_for(every_year("Ascension Day", from_easter(39)), [(may_day, :waiting)])
+    .is_empty()
+  expect cautions_for(holiday("Himmelfahrt", "2027-05-06"), [(ascension, :confirmed)])
+    == [:overlaps("Ascension Day"), :new_name]
+
+  slip = holiday("Ascension Day", "2027-05-07")
+  expect cautions_for(slip, [(ascension, :confirmed)]) == [:also_on(date("2027-05-06"))]
+  expect cautions_for(ascension, [(slip, :confirmed)]) == [:also_on(date("2027-05-07"))]
+  expect cautions_for(may_day, [(holiday("May Day", "2050-05-01"), :rejected)]) == [:turned_down]
+}
+
+test "a retracted year counts as turned down, and no longer overlaps" {
+  shortened = Entry { ..entry_of(every_year("May Day", fixed(1, :may))), retracted_years: [2027] }
+  others = [Other("other", shortened)]
+  expect about("own", entry_of(holiday("May Day", "2027-05-01"), :waiting), others)
+    == [:turned_down]
+  expect about("own", entry_of(holiday("May Day", "2027-05-03"), :waiting), others).is_empty()
 }

@@ -31,9 +31,10 @@ export query queue(user: User, db: State) -> Queue {
     }
 
     (confirmed, others) = regions.get(region_id) else panic("it has just been added")
+    seniority = others.count(it => it.status == :confirmed and it.id < id)
     oldest.push(Pending {
       page: entries.page_for(db, user, id, saved),
-      bridge_days: confirmed.bridges_made_by(saved.facts),
+      bridge_days: confirmed.bridges_made_by(saved, seniority),
       cautions: cautions.about(id, saved, others),
     })
   }
