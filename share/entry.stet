@@ -55,7 +55,13 @@ pub spec fn Facts.gives(self, retracted: [Year], span: Span) -> Bool {
   }
 }
 
-pub fn Facts.covers(self, date: time.Date) -> Bool { @first <= date <= @last }
+pub fn Facts.covers(self, date: time.Date, retracted: [Year]) -> Bool {
+  if @yearly is some(it) {
+    it.date_in(date.year, retracted) == date
+  } else {
+    @first <= date <= @last
+  }
+}
 
 // Two names mean the same thing if their keys are equal, however they were typed.
 pub fn name_key(name: Str) -> Text {

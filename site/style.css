@@ -53,6 +53,13 @@ fieldset[name=code] { display: contents }
 .history li { display: flex; align-items: start; gap: .75rem }
 .note { margin: .35rem 0 0; padding-inline-start: .75rem; border-inline-start: 2px solid var(--border); white-space: pre-line; overflow-wrap: anywhere }
 
+/* Yearly holidays */
+.pattern { display: block; font-weight: 400 }
+.yearly-dates { display: grid; gap: .35rem }
+.yearly-dates p { margin: 0 }
+.yearly-dates ol { display: grid; grid-template-columns: repeat(auto-fill, minmax(8rem, 1fr)); gap: .1rem .5rem; margin: 0; padding: .4rem .6rem; border: 1px solid var(--border); border-radius: var(--radius); font-size: .82rem; font-variant-numeric: tabular-nums; list-style: none; white-space: nowrap }
+:is(.queue, dialog) .yearly-dates ol { max-height: 5.2rem; overflow-y: auto }
+
 /* Review */
 nav .count { margin-inline-start: auto }
 .queue { display: grid; gap: .6rem; padding: 0; list-style: none }

@@ -38,7 +38,7 @@ view CalendarScreen(id: Text, year: Int? = none) at "/regions/{id}/calendar" in 
     <DaySheet
       region_id={id}
       day={day}
-      entries={@open_entries.filter(it => it.facts.covers(date))}
+      entries={@open_entries.filter(it => it.facts.covers(date, it.retracted_years))}
       on.close={@opened = none}
     />
   }
@@ -54,6 +54,8 @@ view YearLink(id: Text, year: Int, children: view()) {
 
 view DaySheet(region_id: Text, day: TaggedDay, entries: List<SeenEntry>, on.close) {
   live title = locale.date(day.date, :full)
+  live is_day_off = day.tags.any(tag => tag.kind == :holiday)
+    and not entries.any(it => it.status == :confirmed and it.facts.kind == :holiday)
 
   <dialog.Sheet side={:right} aria-label={@title} class="day-sheet" on.close={on.close()}>
     <div class="stack">
@@ -67,7 +69,9 @@ view DaySheet(region_id: Text, day: TaggedDay, entries: List<SeenEntry>, on.clos
       if day.tags.any(tag => tag.kind == :bridge_day) {
         <p>"It's a working day squeezed between a holiday and a weekend."</p>
       }
-      if entries.is_empty() {
+      if @is_day_off {
+        <p>"It's the day off for a yearly holiday that falls on the weekend."</p>
+      } else if entries.is_empty() {
         <p class="muted">"Nothing has been entered for this day."</p>
       }
       <ul class="list">

@@ -3,7 +3,8 @@ import fields
 import icons { Icon }
 import time { Date }
 import extra/data_table { DataTable, FilterOption, Query }
-import ../../share/entry { Kind, Status }
+import ../../share/entry { Kind, Span, Status }
+import ../../share/yearly { Yearly }
 import ../../src/entries { ListedEntry }
 import ../../src/regions
 import ./entry_forms { NewEntryButton }
@@ -14,6 +15,7 @@ import ./wording { KindBadge, StatusBadge, day_text }
 data Row {
   id: Text,
   name: Text,
+  pattern: Text,  // It's blank unless the entry is yearly.
   kind: Kind,
   first: Date,
   days: Int,
@@ -25,22 +27,37 @@ Row is fields.Fields
 
 fn Row.new(listed: ListedEntry) -> Row {
   facts = listed.entry.facts
+  spans = facts.spans(listed.entry.retracted_years)
   Row {
     id: listed.entry.id,
     name: facts.name,
+    pattern: facts.yearly.map(it => pattern_text(it, spans)) else "",
     kind: facts.kind,
-    first: facts.first,
+    first: spans.first()?.first else facts.first,
     days: time.days_between(facts.first, facts.last) + 1,
     status: listed.entry.status,
     entered_by: listed.entered_by.join(", "),
   }
 }
 
+// Its years run from the first date that it still gives to the last.
+fn pattern_text(take repeating: Yearly, spans: [Span]) -> Text {
+  if (spans.first(), spans.last()) is (some(earliest), some(latest)) {
+    repeating = Yearly {
+      ..repeating,
+      first_year: earliest.first.year,
+      last_year: latest.first.year,
+    }
+  }
+
+  "{repeating.pattern.in_words()}, {repeating.years_in_words()}"
+}
+
 fn columns() -> List<data_table.Column> {
   kinds = Kind.all.map(it => FilterOption { value: it.name, label: it.title })
   statuses = Status.all.map(it => FilterOption { value: it.name, label: it.title })
   [
-    data_table.column("name", "Name", cell_class: "wrap"),
+    data_table.column("name", "Name", cell_class: "wrap", also_shows: ["pattern"]),
     data_table.column("kind", "Kind", options: kinds),
     data_table.column("first", "First day"),
     data_table.column("days", "Days"),
@@ -85,7 +102,10 @@ view EntriesScreen(
   <DataTable table={@table} label="Entries" empty="Nothing has been entered for this region yet.">
     view cell(row, field) {
       match field {
-        "name" => <a class="row-link" href="/entries/{row.id}">{row.name}</a>
+        "name" => <div>
+          <a class="row-link" href="/entries/{row.id}">{row.name}</a>
+          if not row.pattern.is_empty() { <small class="muted pattern">{row.pattern}</small> }
+        </div>
         "kind" => <KindBadge kind={row.kind}/>
         "first" => "{day_text(row.first)}"
         "status" => <StatusBadge status={row.status}/>

@@ -6,6 +6,7 @@ import ../../src/entries { HistoryLine }
 import ./entry_buttons { EntryButtons }
 import ./layout { Shell }
 import ./wording { KindBadge, StatusBadge, span_text }
+import ./yearly_dates { YearlyDates }
 
 table effect(status: Status) -> Str {
   :waiting   => "It won't affect any label or comparison until a desk lead confirms it."
@@ -29,6 +30,12 @@ view EntryScreen(id: Text) at "/entries/{id}" in Shell {
     <StatusBadge status={@status}/>
     <span class="muted">{effect(@status)}</span>
   </p>
+  if @facts.yearly is some(repeating) {
+    <section>
+      <h2>"Dates"</h2>
+      <YearlyDates repeating={repeating} retracted={@page.listed.entry.retracted_years}/>
+    </section>
+  }
   <section>
     <h2>"History"</h2>
     <ol class="history">

@@ -27,7 +27,7 @@ pub view Month(days: List<TaggedDay>, waiting: List<Facts>, today: Date, on.open
       for day in days {
         <DayButton
           day={day}
-          has_waiting={waiting.any(facts => facts.covers(day.date))}
+          has_waiting={waiting.any(facts => facts.covers(day.date, retracted: []))}
           is_today={day.date == today}
           on.open={on.open(day.date)}
         />

@@ -2,12 +2,14 @@
 import calls
 import icons { Icon }
 import locale
+import time { Date }
 import widgets/dialog
 import widgets/toasts
 import ../../src/review { Caution, Pending }
 import ./entry_buttons { EntryButtons }
 import ./layout { Shell }
 import ./wording { KindBadge, day_text, span_text }
+import ./yearly_dates { YearlyDates }
 
 view ReviewScreen() at "/review" in Shell {
   live queue = await Server.review.queue()
@@ -69,28 +71,45 @@ view PendingCard(pending: Pending) {
         <KindBadge kind={@entry.facts.kind}/>
       </h2>
       <p class="when">"{@page.region_name} · {span_text(@entry.facts)}"</p>
+      if @entry.facts.yearly is some(repeating) { <YearlyDates repeating={repeating}/> }
       <small class="muted">"Entered by {locale.list(@page.listed.entered_by)}"</small>
       for i, line in @page.history if not line.note.is_blank() key i {
         <blockquote class="note">
           {line.note}<small class="muted">" — {line.who}"</small>
         </blockquote>
       }
-      for day in pending.bridge_days {
-        <p class="hint"><Icon name={icons.info}/>"This makes {day_text(day)} a bridge day."</p>
+      for hint in bridge_hints(pending.bridge_days) {
+        <p class="hint"><Icon name={icons.info}/>{hint}</p>
       }
       for i, caution in pending.cautions key i {
-        <p class="hint warning"><Icon name={icons.triangle_alert}/>{caution_text(caution)}</p>
+        <p class="hint warning">
+          <Icon name={icons.triangle_alert}/>
+          {caution_text(caution, @entry.facts.yearly is not none)}
+        </p>
       }
     </div>
     <EntryButtons listed={@page.listed} region_id={@page.region_id}/>
   </li>
 }
 
-fn caution_text(caution: Caution) -> Text {
+// A yearly holiday may make one in every year.
+fn bridge_hints(days: [Date]) -> List<Text> {
+  if days.size <= 3 {
+    return days.map(day => "This makes {day_text(day)} a bridge day.")
+  }
+
+  (first, last) = (day_text(days[0]), day_text(days[days.size - 1]))
+  ["This makes {days.size} bridge days, from {first} to {last}."]
+}
+
+fn caution_text(caution: Caution, is_yearly: Bool) -> Text {
   match caution {
     :overlaps(name) => "It shares a date with {name}. Are they the same thing?"
     :also_on(day) => "The same holiday has also been entered for {day_text(day)}."
+    :turned_down if is_yearly => "A lead has turned down this holiday on one of its dates before."
     :turned_down => "A lead has turned down the same entry before."
+    :new_name if is_yearly =>
+      "No confirmed holiday here has this name, so it will match only its own dates."
     :new_name => "No confirmed holiday here has this name, so it won't match another year's."
   }
 }
