@@ -55,9 +55,17 @@ fieldset[name=code] { display: contents }
 
 /* Yearly holidays */
 .pattern { display: block; font-weight: 400 }
+.pattern-fields { display: flex; flex-wrap: wrap; align-items: start; gap: .75rem }
+.pattern-fields:empty { display: none }
+.pattern-fields > * { flex: 1 1 7rem; min-width: 0 }
+.pattern-fields:has(.roomy) > div { flex-basis: 3.5rem }
+.pattern-fields > .roomy { flex-basis: 11.5rem }
+.pattern-fields > .field-error { flex-basis: 100%; order: 1 }
+@media (width < 28rem) { .pattern-fields > .roomy { flex-basis: 100% } }
+.preview > p { margin: 0 0 .35rem; font-weight: 550 }
 .yearly-dates { display: grid; gap: .35rem }
 .yearly-dates p { margin: 0 }
-.yearly-dates ol { display: grid; grid-template-columns: repeat(auto-fill, minmax(8rem, 1fr)); gap: .1rem .5rem; margin: 0; padding: .4rem .6rem; border: 1px solid var(--border); border-radius: var(--radius); font-size: .82rem; font-variant-numeric: tabular-nums; list-style: none; white-space: nowrap }
+.yearly-dates ol { display: grid; grid-template-columns: repeat(auto-fill, minmax(7.15rem, 1fr)); gap: .1rem .5rem; margin: 0; padding: .4rem .6rem; border: 1px solid var(--border); border-radius: var(--radius); font-size: .82rem; font-variant-numeric: tabular-nums; list-style: none; white-space: nowrap }
 :is(.queue, dialog) .yearly-dates ol { max-height: 5.2rem; overflow-y: auto }
 
 /* Review */

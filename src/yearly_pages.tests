@@ -1,7 +1,8 @@
 // Yearly holidays, through the page.
-import test_tabs { css }
+import test_tabs { BrowserTab, css }
 import server/scenarios
-import ../share/yearly { fixed, from_easter }
+import ../share/details { Details }
+import ../share/yearly { fixed, from_easter, nth_weekday }
 import ./entries { every_year, holiday, seen_now, send_entry }
 import ./main { play }
 import ./review { add_confirmed }
@@ -59,5 +60,118 @@ test "the calendar has each year's date and day off, and outlines one that waits
       "Christmas Day",
       "25 December, 2022 to 2099, with the next free day off when it falls on the weekend",
     ]
+  })
+}
+
+// ## The form
+
+fn begin_yearly(tab: BrowserTab, name: Str, first_year: Str) {
+  tab.click("Add an entry")
+  tab.type("Date", "2027-05-01")  // This is set aside.
+  tab.click("It comes every year")
+  tab.type("Name", name)
+  tab.type("First year", first_year)
+  tab.type("Pattern", "A fixed date")
+}
+
+test "an analyst enters a fixed date, after mistakes that are explained" with scenarios, test_tabs {
+  play(() => {
+    (ann, lead, north) = new_desk()
+    _ = add_confirmed(lead, north, holiday("King's Day", "2023-04-27"))
+    tab = ann.open_tab("/regions/{north}/entries")
+    begin_yearly(tab, "Kings Day", "2022")
+    for (day, month) in [("29", "February"), ("31", "April")] {
+      tab.type("Day", day)
+      tab.type("Month", month)
+      tab.click("Enter it")
+      expect tab.has_text(css("dialog"), "Choose a date that every year has.")
+    }
+
+    tab.type("Day", "27")
+    tab.type("Last year", "2021")
+    tab.click("Enter it")
+    expect tab.is_visible("The last year can't be before the first.")
+    tab.type("Last year", "2025")
+    tab.type("If it falls on the weekend", "Nearest free day off")
+    expect tab.texts(css(".preview p, .preview li")) == [
+      "27 April, 2022 to 2025, with the nearest free day off when it falls on the weekend",
+      "It leaves out 2023, which had been entered singly.",
+      "Wed, Apr 27, 2022",
+      "Sat, Apr 27, 2024",
+      "Sun, Apr 27, 2025",
+    ]
+    tab.click("Enter it")
+    expect Details(ann.send(Server.entries.list(north))[1].entry.facts)
+      == every_year("Kings Day", fixed(27, :april, :nearest), 2022, 2025)
+  })
+}
+
+test "an analyst enters a weekday of a month, and corrects it to count from Easter"
+    with scenarios, test_tabs {
+  play(() => {
+    (ann, _, north) = new_desk()
+    tab = ann.open_tab("/regions/{north}/entries")
+    begin_yearly(tab, "Feast", "2027")
+    tab.type("Day", "half typed")
+    tab.type("Pattern", "A weekday of a month")
+    tab.type("Which", "The last")
+    tab.type("Weekday", "Friday")
+    tab.type("Month", "May")
+    for kind in ["school_break", "disruption", "holiday"] {
+      tab.click(css("dialog input[value={kind}]"))
+    }
+
+    tab.click("Enter it")
+    expect ann.send(Server.entries.list(north)).map(it => Details(it.entry.facts))
+      == [every_year("Feast", nth_weekday(:last, :friday, :may), 2027)]
+
+    tab.click("Feast")
+    tab.click("Correct Feast from 2027-05-28")
+    tab.type("Pattern", "Counted from Easter")
+    tab.type("Number of days", "71")
+    tab.click("Save")
+    expect tab.is_visible("Enter from 0 to 70 days.")
+    tab.type("Number of days", "2")
+    tab.type("Before or after", "Before")
+    tab.type("Easter Sunday", "Orthodox")
+    tab.click("Save")
+    expect tab.texts(css("hgroup p, .yearly-dates li:first-child, .history p")) == [
+      "2 days before Orthodox Easter, 2027 to 2099",
+      "Fri, Apr 30, 2027",
+      "ann entered it",
+      "ann corrected it from Feast, holiday, The last Friday of May, 2027 to 2099",
+    ]
+
+    tab.click("Correct Feast from 2027-04-30")
+    tab.click("It comes every year")
+    tab.type("Date", "2027-04-30")
+    tab.click("Save")
+    expect tab.texts(css("hgroup p, .yearly-dates")) == ["Fri, Apr 30, 2027"]
+  })
+}
+
+test "the form points out a yearly holiday under another name, and single ones to a yearly"
+    with scenarios, test_tabs {
+  play(() => {
+    (ann, _, north) = new_desk()
+    for details in [
+      every_year("Christmas Day", fixed(25, :december)),
+      holiday("Noel", "2020-12-25"),
+      holiday("Noel", "2021-12-25"),
+    ] {
+      _ = send_entry(ann, north, details)
+    }
+
+    tab = ann.open_tab("/regions/{north}/entries")
+    tab.click("Add an entry")
+    tab.type("Date", "2031-12-25")
+    expect tab.texts(css(".alert span")) == ["Christmas Day is already on that date."]
+    tab.click("I mean Christmas Day")
+    tab.click("It comes every year")
+    tab.type("First year", "2020")
+    tab.type("Pattern", "A fixed date")
+    tab.type("Day", "25")
+    tab.type("Month", "December")
+    expect tab.texts(css(".alert span")) == ["Noel is already on one of those dates."]
   })
 }

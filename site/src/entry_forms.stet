@@ -8,9 +8,13 @@ import widgets/dialog
 import widgets/toasts
 import ../../share/dates { Day }
 import ../../share/details { Details }
-import ../../share/entry { Facts, Kind, rough_key }
-import ../../src/entries { Outcome }
+import ../../share/entry { EntryName, Facts, Kind, rough_key }
+import ../../share/yearly { Yearly }
+import ../../src/entries { Outcome, SeenEntry }
 import ./layout { Field }
+import ./wording { yearly_text }
+import ./yearly_dates { YearlyDates }
+import ./yearly_fields { YearlyFields }
 
 table outcome_text(outcome: Outcome) -> Str {
   :added             => "Entered. It will count once a desk lead confirms it."
@@ -70,12 +74,41 @@ pub view EntryFields(region_id: Text, edit draft: Draft<Details>, own_id: Text =
     .filter(
       it => it.entry.status.is_open and it.entry.facts.kind == @kind and it.entry.id != own_id
     )
-    .map(it => it.entry.facts)
+    .map(it => it.entry)
+  live own = (@listed else []).first_where(it => it.entry.id == own_id)?.entry.facts
+  live is_yearly = @draft.yearly.is_on()
+  live repeating = if @draft.yearly.value() is some(typed) and typed.checked() is some(it) {
+    some(leaving_out(it, @draft.name.text(), @others, @own))
+  } else {
+    none
+  }
+
+  live typed_dates: List<Day> = if @draft.first.value() is some(day) {
+    [day]
+  } else {
+    @repeating?.dates([]) else []
+  }
 
   // A holiday has no last day, but the arrow keys pass through it on the way to another kind.
   var last_set_aside: Day? = none
 
+  // Likewise, only a holiday is yearly.
+  var was_yearly = false
+
+  fn set_yearly(is_on: Bool) {
+    @draft.yearly.switch(is_on)
+    @draft.first.switch(not is_on)
+  }
+
   fn choose(choice: Kind) {
+    if choice != :holiday and @is_yearly {
+      set_yearly(false)
+      @was_yearly = true
+    } else if choice == :holiday and @was_yearly {
+      set_yearly(true)
+      @was_yearly = false
+    }
+
     if choice == :holiday {
       @last_set_aside = @draft.last.value() else none
       @draft.last.set(none)
@@ -99,14 +132,24 @@ pub view EntryFields(region_id: Text, edit draft: Draft<Details>, own_id: Text =
       </label>
     }
   </fieldset>
-  <div class="date-fields">
-    if @kind == :holiday {
-      <Field label="Date" type="date" value={edit @draft.first} required/>
-    } else {
-      <Field label="First day" type="date" value={edit @draft.first} required/>
-      <Field label="Last day (optional)" type="date" value={edit @draft.last}/>
-    }
-  </div>
+  if @kind == :holiday {
+    <label>
+      <input type="checkbox" checked={edit @draft.yearly} on.change={set_yearly(checked)}/>
+      "It comes every year"
+    </label>
+  }
+  if @is_yearly {
+    <YearlyFields repeat={edit @draft.yearly}/>
+  } else {
+    <div class="date-fields">
+      if @kind == :holiday {
+        <Field label="Date" type="date" value={edit @draft.first} required/>
+      } else {
+        <Field label="First day" type="date" value={edit @draft.first} required/>
+        <Field label="Last day (optional)" type="date" value={edit @draft.last}/>
+      }
+    </div>
+  }
   <div>
     <label>
       "Name"
@@ -125,22 +168,57 @@ pub view EntryFields(region_id: Text, edit draft: Draft<Details>, own_id: Text =
       <small class="muted">"Holidays are matched by name, so use the same one each year."</small>
     }
   </div>
-  for other in @others
-      if other.kind == :holiday
-        and @draft.first.value() == other.first
-        and rough_key(other.name) != rough_key(@draft.name.text())
-      key other.name {
+  if @repeating is some(it) {
+    <div class="preview">
+      <p>{yearly_text(it)}</p>
+      <YearlyDates repeating={it}/>
+    </div>
+  }
+  for name in other_names_on(@typed_dates, @others, @draft.name.text()) {
     <div class="alert warning row">
-      <span>"{other.name} is already on that date."</span>
-      <button type="button" class="small end" on.click={@draft.name.set(other.name)}>
-        "I mean {other.name}"
+      <span>
+        "{name} is already on {if @is_yearly { "one of those dates" } else { "that date" }}."
+      </span>
+      <button type="button" class="small end" on.click={@draft.name.set(name)}>
+        "I mean {name}"
       </button>
     </div>
   }
 }
 
+// Foresees the years that the server will leave out. `own` is what's being corrected.
+fn leaving_out(take typed: Yearly, name: Str, others: [SeenEntry], own: Facts?) -> Yearly {
+  key = rough_key(name)
+  if own is some(was) and was.yearly is some(before) and rough_key(was.name) == key {
+    typed.left_out = before.left_out_under(typed.pattern)
+  }
+
+  for other in others {
+    (facts, year) = (other.facts, other.facts.first.year)
+    if other.status == :confirmed
+        and facts.yearly is none
+        and typed.date_in(year, []) == facts.first
+        and rough_key(facts.name) == key {
+      typed.left_out.push(year)
+    }
+  }
+
+  typed
+}
+
+// Returns each holiday that's on one of these dates, other than the one that's been typed.
+fn other_names_on(typed_dates: [Day], others: [SeenEntry], typed: Str) -> List<EntryName> {
+  sharing = others.filter(it => {
+    it.facts.kind == :holiday
+      and typed_dates.any(date => it.facts.covers(date, it.retracted_years))
+      and rough_key(it.facts.name) != rough_key(typed)
+  })
+
+  Map.of(sharing, it => (rough_key(it.facts.name), it.facts.name)).values()
+}
+
 // Offers each name that the region has used once, if it has what's been typed.
-fn known_names(others: [Facts], typed: Str) -> List<Text> {
-  matching = others.filter(it => text_search.contains(it.name, typed))
-  Map.of(matching, it => (rough_key(it.name), Text(it.name))).values().sorted()
+fn known_names(others: [SeenEntry], typed: Str) -> List<Text> {
+  matching = others.filter(it => text_search.contains(it.facts.name, typed))
+  Map.of(matching, it => (rough_key(it.facts.name), Text(it.facts.name))).values().sorted()
 }
