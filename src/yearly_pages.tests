@@ -175,3 +175,47 @@ test "the form points out a yearly holiday under another name, and single ones t
     expect tab.texts(css(".alert span")) == ["Noel is already on one of those dates."]
   })
 }
+
+// ## Retracting
+
+test "a lead retracts a year, then the later ones, and then the rest" with scenarios, test_tabs {
+  play(() => {
+    (_, lead, north) = new_desk()
+    id = add_confirmed(lead, north, every_year("Spring", nth_weekday(:last, :monday, :may)))
+    tab = lead.open_tab("/entries/{id}")
+    tab.click("Retract Spring from 2022-05-30")
+    tab.type("Year", "2022")
+    tab.click("Retract it")
+    expect seen_now(lead, id).value.retracted_years.is_empty()  // It has no reason yet.
+    tab.type("Why?", "Moved for the Jubilee")
+    tab.click("Retract it")
+
+    tab.click("Retract Spring from 2022-05-30")
+    expect tab.texts(css("dialog option"))[..2] == ["Choose one", "2023"]
+    tab.click("From a year onward")
+    tab.type("Year", "2027")
+    tab.type("Why?", "Abolished")
+    tab.click("Retract it")
+    expect tab.texts(css(".yearly-dates p, .yearly-dates li")) == [
+      "It has been retracted for 2022 and 2027 to 2099.",
+      "Mon, May 29, 2023",
+      "Mon, May 27, 2024",
+      "Mon, May 26, 2025",
+      "Mon, May 25, 2026",
+    ]
+
+    tab.click("Retract Spring from 2022-05-30")
+    tab.click("For every year")
+    tab.type("Why?", "Wrong region")
+    tab.click("Retract it")
+    expect tab.is_visible("Retracted")
+    expect tab.texts(css(".history p, .history blockquote"))[2..] == [
+      "Admin retracted it for 2022",
+      "Moved for the Jubilee",
+      "Admin retracted it from 2027 onward",
+      "Abolished",
+      "Admin retracted it",
+      "Wrong region",
+    ]
+  })
+}

@@ -4,13 +4,23 @@ import editing { Draft }
 import icons { Icon }
 import widgets/dialog
 import widgets/toasts
+import ../../share/dates { Day, Year }
 import ../../share/details { Details }
+import ../../share/entry { Reason }
+import ../../share/yearly { Years }
 import ../../src/entries { ListedEntry, SeenEntry }
 import ../../src/review
 import ./entry_forms { EntryFields }
 import ./wording { entry_label, span_text }
 
 type Asking = nothing | correction | reason
+
+// How much of a yearly holiday a lead retracts.
+table Extent | title: Str {
+  one_year   | "For one year"
+  onward     | "From a year onward"
+  whole      | "For every year"
+}
 
 pub view EntryButtons(listed: ListedEntry, region_id: Text) {
   live entry = listed.entry
@@ -20,10 +30,17 @@ pub view EntryButtons(listed: ListedEntry, region_id: Text) {
 
   // It's set when the dialog opens, so that another lead's decision can't turn one into the other.
   var is_retracting = false
+  var extent = Extent.whole
 
   fn ask_why(is_retraction: Bool) {
     @is_retracting = is_retraction
+    @extent = if @entry.facts.yearly is none { :whole } else { :one_year }
     @asking = :reason
+  }
+
+  fn retract_years(year: Year, reason: Reason) {
+    years: Years = if @extent == :onward { :onward(year) } else { :only(year) }
+    await Server.review.retract_years(@decision.seen, years, reason)
   }
 
   action withdraw() {
@@ -68,11 +85,17 @@ pub view EntryButtons(listed: ListedEntry, region_id: Text) {
       <h2>"{verb} {@entry.facts.name}?"</h2>
       <p class="muted">
         "{span_text(@entry.facts)}. "
-        if @is_retracting { "It will stop counting in labels and comparisons at once." }
+        if @is_retracting {
+          what = if @extent == :whole { "It" } else { "What you retract" }
+          "{what} will stop counting in labels and comparisons at once."
+        }
       </p>
+      // allow(unchecked-edit): No field here starts from a saved value.
       <form
         on.submit={
-          if @is_retracting {
+          if @is_retracting and @extent != :whole {
+            await retract_years(form)
+          } else if @is_retracting {
             await Server.review.retract(@decision.seen, form)
           } else {
             await Server.review.reject(@decision.seen, form)
@@ -80,6 +103,9 @@ pub view EntryButtons(listed: ListedEntry, region_id: Text) {
           @asking = :nothing
         }
       >
+        if @is_retracting and @entry.facts.yearly is some(it) {
+          <ExtentFields given={it.dates(@entry.retracted_years)} extent={edit @extent}/>
+        }
         <label>"Why?" <textarea name="reason" rows="2" required autofocus></textarea></label>
         <footer>
           <button type="button" on.click={@asking = :nothing}>"Cancel"</button>
@@ -87,6 +113,27 @@ pub view EntryButtons(listed: ListedEntry, region_id: Text) {
         </footer>
       </form>
     </dialog.AlertDialog>
+  }
+}
+
+view ExtentFields(given: List<Day>, edit extent: Extent) {
+  <fieldset>
+    <legend class="sr-only">"Which years"</legend>
+    for choice in Extent.all {
+      <label>
+        <input type="radio" name="extent" checked={@extent == choice} on.change={@extent = choice}/>
+        {choice.title}
+      </label>
+    }
+  </fieldset>
+  if @extent != :whole {
+    <label>
+      "Year"
+      <select name="year" required>
+        <option value="">"Choose one"</option>
+        for date in given key date.year { <option value="{date.year}">"{date.year}"</option> }
+      </select>
+    </label>
   }
 }
 
