@@ -119,6 +119,8 @@ button.day:hover { filter: brightness(.94) }
 .answer h2 { margin: 0 auto 0 0; font-family: var(--font-heading); font-size: 1.3rem }
 .answer > section > * { margin-block: 0 }
 .matches, .left-out { flex: 1 1 29rem }
+@media (width >= 48rem) { .answer td { height: auto; padding-block: .35rem } }
+.left-out td::before { content: none }
 .spoiled { color: light-dark(#5a2d96, #dcc5fb); font-weight: 550 }
 .coming { --gap: .4rem; flex-basis: 100%; padding-top: .9rem; border-top: 1px solid var(--border) }
 .coming .tag { width: auto; padding: .25em .75em }

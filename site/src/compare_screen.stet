@@ -73,7 +73,6 @@ view CompareScreen(
     />
   </div>
   <Notices region={@region} found={@found}/>
-  if not @found.strips.is_empty() { <YearStrips strips={@found.strips} chosen={@chosen}/> }
   <div class="answer">
     <section class="matches">
       <header>
@@ -109,6 +108,7 @@ view CompareScreen(
       />
     </section>
   </div>
+  if not @found.strips.is_empty() { <YearStrips strips={@found.strips} chosen={@chosen}/> }
 }
 
 view DayPicker(chosen: Date, on.pick: Day) {

@@ -42,15 +42,19 @@ pub view DayTable(
     server_total: days.total,
   )
 
-  <data_table.Table table={@table} label={label} empty={empty} cards={has_reasons}>
-    view cell(row, field) {
-      match field {
-        "date" => "{day_text(row.date)}"
-        "offset" => <span class="muted">{offset_text(row.offset)}</span>
-        else => <span class.spoiled={row.verdict == :disrupted}>{row.reasons}</span>
+  if days.total == 0 {
+    <p class="muted">{empty}</p>
+  } else {
+    <data_table.Table table={@table} label={label} cards={has_reasons}>
+      view cell(row, field) {
+        match field {
+          "date" => "{day_text(row.date)}"
+          "offset" => <span class="muted">{offset_text(row.offset)}</span>
+          else => <span class.spoiled={row.verdict == :disrupted}>{row.reasons}</span>
+        }
       }
-    }
-  </data_table.Table>
+    </data_table.Table>
+  }
   if @table.page_count > 1 {
     <Pagination
       page={@table.page_number}

@@ -10,7 +10,7 @@ pub view YearStrips(strips: List<Strip>, chosen: Date) {
   <figure class="strips">
     <div
       role="img"
-      aria-label="The weeks around {locale.date(chosen, :month_and_day)} in past years. The tables below list the same days."
+      aria-label="The weeks around {locale.date(chosen, :month_and_day)} in past years. The tables above list the same days."
     >
       for strip in strips {
         <div class="strip">
