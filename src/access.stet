@@ -123,7 +123,7 @@ pub fn State.almanac(self, user: User, region_id: Str) -> Almanac {
     @regions.row(region_id)?.region.weekend == result.weekend
       and (every period in result.periods {
         any id: Text {
-          @entries.row(id) is some(saved) and counts_in(region_id, saved, period)
+          @entries.row(id) is some(saved) and counts_in(region_id, saved, result.weekend, period)
         }
       })
   }
@@ -133,14 +133,16 @@ pub fn State.almanac(self, user: User, region_id: Str) -> Almanac {
       if @entries.row(id) is some(saved)
           and saved.region_id == region_id
           and saved.status == :confirmed {
-        result.has_all_of(saved)
+        almanac.are_all_in(saved, result.periods)
       }
     }
   }
 
   claim if succeeds {
     every kind: Kind, date: time.Date {
-      result.records(kind, date.day_number()) == @has_confirmed(region_id, kind, date)
+      result.records(kind, date.day_number())
+        == (@has_confirmed(region_id, kind, date)
+          or (kind == :holiday and result.has_day_off(date.day_number())))
     }
   }
 
@@ -182,8 +184,10 @@ pub spec fn State.has_same_entries_but(self, earlier: State, id: Str) -> Bool {
   }
 }
 
-spec fn counts_in(region_id: Str, saved: Entry, period: Period) -> Bool {
-  saved.region_id == region_id and saved.status == :confirmed and almanac.is_from(saved, period)
+spec fn counts_in(region_id: Str, saved: Entry, weekend: Weekend, period: Period) -> Bool {
+  saved.region_id == region_id
+    and saved.status == :confirmed
+    and almanac.follows_from(saved, weekend, period)
 }
 
 pub spec fn State.has_confirmed(self, region_id: Str, kind: Kind, date: time.Date) -> Bool {

@@ -67,28 +67,81 @@ fn arranged(weekend: Weekend, take periods: List<Period>, take owed: List<Owed>)
 pub fn Almanac.new(weekend: Weekend, entries: [Entry]) -> Almanac {
   claim result.weekend == weekend
   claim every period in result.periods {
-    any saved in entries { saved.status == :confirmed and is_from(saved, period) }
+    any saved in entries {
+      saved.status == :confirmed and follows_from(saved, weekend, period)
+    }
   }
 
   claim every saved in entries {
-    if saved.status == :confirmed { result.has_all_of(saved) }
+    if saved.status == :confirmed { are_all_in(saved, result.periods) }
   }
 
   // The claims about labels are in terms of these two, so this ties them to what was entered.
   claim every kind: Kind, date: Date {
-    result.records(kind, date.day_number()) == any saved in entries { marks(saved, kind, date) }
+    is_entered = any saved in entries { marks(saved, kind, date) }
+    is_day_off = kind == :holiday and result.has_day_off(date.day_number())
+    result.records(kind, date.day_number()) == (is_entered or is_day_off)
   }
 
   claim every key: Text, date: Date {
-    result.records_holiday(key, date.day_number()) == any saved in entries {
+    is_entered = any saved in entries {
       marks(saved, :holiday, date) and name_key(saved.facts.name) == key
+    }
+
+    is_day_off = any it in result.periods {
+      it.is_day_off and it.first == date.day_number() and it.key == key
+    }
+
+    result.records_holiday(key, date.day_number()) == (is_entered or is_day_off)
+  }
+
+  // A day off is no use to anyone who wouldn't have worked that day.
+  claim every date: Date {
+    if result.has_day_off(date.day_number()) {
+      not is_off(weekend, date.day_number())
+        and not any saved in entries { marks(saved, :holiday, date) }
     }
   }
 
   confirmed = entries.filter(saved => saved.status == :confirmed)
-  var owed = List<Owed>()
-  for seniority, saved in confirmed { owed.append(owed_by(saved, seniority, weekend)) }
-  with_days_off(weekend, confirmed.flat_map(saved => periods_of(saved)), owed)
+  entered = periods_of_all(confirmed)
+  prove every date: Date {
+    every saved in entries {
+      if marks(saved, :holiday, date) {
+        any it in entered { it.kind == :holiday and it.first == date.day_number() }
+      }
+    }
+  }
+
+  prove every saved in entries {
+    if saved.status == :confirmed { confirmed.has(saved) and are_all_in(saved, entered) }
+  }
+
+  spec given = entered
+  made = with_days_off(weekend, entered, owed_by_all(confirmed, weekend))
+  prove every it in given { made.periods.has(it) }
+  made
+}
+
+fn periods_of_all(entries: [Entry]) -> List<Period> {
+  claim every period in result {
+    any saved in entries { is_from(saved, period) }
+  }
+
+  claim every saved in entries { are_all_in(saved, result) }
+
+  var periods = List<Period>()
+  for done, next in entries {
+    invariant every period in periods {
+      any saved in entries { is_from(saved, period) }
+    }
+
+    invariant every saved in entries[..done] { are_all_in(saved, periods) }
+
+    periods.append(periods_of(next))
+  }
+
+  periods
 }
 
 // Labels and comparisons are worked out from an Almanac alone, so an entry that leaves it as it was
@@ -221,21 +274,30 @@ pub spec fn marks(saved: Entry, kind: Kind, date: Date) -> Bool {
 }
 
 spec fn says(period: Period, facts: Facts, span: Span) -> Bool {
-  period.kind == facts.kind
+  not period.is_day_off
+    and period.kind == facts.kind
     and period.name == facts.name
     and period.key == name_key(facts.name)
     and period.first == span.first.day_number()
     and period.last == span.last.day_number()
 }
 
-pub spec fn is_from(saved: Entry, period: Period) -> Bool {
+pub spec fn follows_from(saved: Entry, weekend: Weekend, period: Period) -> Bool {
+  if period.is_day_off {
+    any owed: Owed { is_owed(saved, weekend, owed) and makes_up_for(period, owed) }
+  } else {
+    is_from(saved, period)
+  }
+}
+
+spec fn is_from(saved: Entry, period: Period) -> Bool {
   any span: Span { saved.gives(span) and says(period, saved.facts, span) }
 }
 
-pub spec fn Almanac.has_all_of(self, saved: Entry) -> Bool {
+pub spec fn are_all_in(saved: Entry, periods: [Period]) -> Bool {
   every span: Span {
     if saved.gives(span) {
-      any it in @periods { says(it, saved.facts, span) }
+      any it in periods { says(it, saved.facts, span) }
     }
   }
 }

@@ -1,7 +1,7 @@
 // What becomes of something that's entered or corrected, when open entries give its dates already.
 import calls
 import ../share/dates { Day, Year }
-import ../share/entry { Facts, Status, name_key }
+import ../share/entry { Facts, Span, Status, name_key }
 import ../share/yearly { Month, Yearly }
 
 // An open entry that gives the same thing on `date`.
@@ -13,32 +13,71 @@ pub data Settled { facts: Facts, joins: Twin? }
 // `twins` has one for each of its dates that's taken, earliest first. `still_out` has the years
 // that it left out before it was corrected.
 pub fn settle(typed: Facts, twins: [Twin], still_out: [Year]) -> Settled {
-  var yearly = typed.yearly else return Settled { facts: typed, joins: twins.first() }
-  singles = twins.filter(it => it.facts.yearly is none and it.status == :confirmed)
-  yearly.left_out =
-    still_out + singles.map(it => Year(it.date.year)).filter(year => not still_out.has(year))
+  proved require has_one_for_each_date(twins)
 
-  dates = yearly.dates([])
-  if dates.is_empty() { fail no_year_left(singles.first()) }
+  yearly = typed.yearly else return Settled { facts: typed, joins: twins.first() }
+  kept = leaving_out(yearly, twins, still_out)
+  Settled { facts: Facts { ..typed, yearly: kept }, joins: to_join(kept, twins) }
+}
 
-  facts = Facts { ..typed, yearly }
-  rest = twins.filter(it => dates.has(it.date))
-  if rest.first_where(it => it.facts.yearly is none) is some(waiting) {
-    fail calls.invalid(
-      "{named(waiting.facts)} is still waiting. A desk lead has to decide that entry first."
-    )
+fn Twin.is_confirmed_single(self) -> Bool { @facts.yearly is none and @status == :confirmed }
+
+fn leaving_out(typed: Yearly, twins: [Twin], still_out: [Year]) -> Yearly {
+  claim result == Yearly { ..typed, left_out: result.left_out }
+  claim every date: Day {
+    is_taken = any it in twins {
+      it.date.year == date.year and it.facts.yearly is none and it.status == :confirmed
+    }
+
+    result.gives([], date) == (typed.gives(still_out, date) and not is_taken)
   }
 
-  other = rest.first() else return Settled { facts, joins: none }
+  taken = twins.filter(it => it.is_confirmed_single()).map(it => Year(it.date.year))
+  Yearly {
+    ..typed,
+    left_out: typed.left_out + still_out + taken.filter(year => not still_out.has(year)),
+  }
+}
+
+// Returns none if it's to be an entry of its own.
+fn to_join(kept: Yearly, twins: [Twin]) -> Twin? {
+  proved require has_one_for_each_date(twins)
+  spec has_a_year = any date: Day { kept.gives([], date) }
+  spec may_join_each = every twin in twins {
+    if kept.gives([], twin.date) { may_join(kept, twin, twins) }
+  }
+
+  claim succeeds == (has_a_year and may_join_each)
+  claim if succeeds {
+    match result {
+      some(twin) => twins.has(twin) and kept.gives([], twin.date)
+      none => every twin in twins { not kept.gives([], twin.date) }
+    }
+  }
+
+  dates = kept.dates([])
+  if dates.is_empty() {
+    fail no_year_left(twins.first_where(it => it.is_confirmed_single()))
+  }
+
+  prove kept.gives([], dates[0])
+
+  rest = twins.filter(it => dates.has(it.date))
+  if rest.first_where(it => it.facts.yearly is none) is some(waiting) {
+    fail still_waiting(waiting)
+  }
+
+  other = rest.first() else return none
   if not dates.all(date => rest.any(it => it.date == date and it.id == other.id)) {
     fail shares_a_date(other, "but not all of these dates")
   }
 
-  if other.facts.yearly?.pattern.day_off() != yearly.pattern.day_off() {
+  if other.facts.yearly?.pattern.day_off() != kept.pattern.day_off() {
     fail shares_a_date(other, "with another choice of day off")
   }
 
-  Settled { facts, joins: other }
+  prove may_join(kept, other, twins)
+  other
 }
 
 // A year is left out for good, unless a correction gives it another name or date.
@@ -60,6 +99,10 @@ fn no_year_left(single: Twin?) -> calls.CallError {
   )
 }
 
+fn still_waiting(twin: Twin) -> calls.CallError {
+  calls.invalid("{named(twin.facts)} is still waiting. A desk lead has to decide that entry first.")
+}
+
 fn shares_a_date(twin: Twin, difference: Str) -> calls.CallError {
   calls.invalid("{named(twin.facts)} already gives {date_text(twin.date)}, {difference}.")
 }
@@ -70,3 +113,39 @@ fn named(facts: Facts) -> Text {
 }
 
 fn date_text(date: Day) -> Text { "{date.day} {Month.all[date.month - 1].title} {date.year}" }
+
+// ## What the claims mean
+
+// Whether the two differ only in the years that they leave out.
+pub spec fn is_as_typed(saved: Facts, typed: Facts) -> Bool {
+  saved.kind == typed.kind
+    and saved.name == typed.name
+    and saved.first == typed.first
+    and saved.last == typed.last
+    and saved.yearly?.pattern == typed.yearly?.pattern
+    and saved.yearly?.first_year == typed.yearly?.first_year
+    and saved.yearly?.last_year == typed.yearly?.last_year
+}
+
+pub spec fn has_same_day_off(one: Facts, other: Facts) -> Bool {
+  one.yearly is some(a) and other.yearly is some(b) and a.pattern.day_off() == b.pattern.day_off()
+}
+
+pub spec fn has_one_for_each_date(twins: [Twin]) -> Bool {
+  every one in twins {
+    every other in twins {
+      (one.date != other.date or one.id == other.id)
+        and (one.id != other.id or one.facts == other.facts)
+    }
+  }
+}
+
+spec fn may_join(kept: Yearly, twin: Twin, twins: [Twin]) -> Bool {
+  twin.facts.yearly is some(theirs)
+    and theirs.pattern.day_off() == kept.pattern.day_off()
+    and every date: Day {
+      if kept.gives([], date) {
+        any it in twins { it.date == date and it.id == twin.id }
+      }
+    }
+}

@@ -6,6 +6,7 @@ import ../share/details { Details }
 import ../share/entry { Action, Facts, Note, Reason, Status }
 import ../share/pasted
 import ./account
+import ./duplicates
 import ./state { State }
 
 pub type Outcome = state.Outcome
@@ -65,7 +66,10 @@ export mutation enter(
   details: Details,
   note: Note,
 ) -> Entered {
-  claim succeeds == (details.facts() returns _ and (old db).region_row(region_id) is not none)
+  claim succeeds
+    == (details.facts() returns typed
+      and (old db).region_row(region_id) is not none
+      and (old db).has_room_for(region_id, typed))
   claim if succeeds { db.has_entered(tx.user_id, region_id, details.facts()) }
 
   (id, outcome) = db.enter(edit tx, region_id, facts_of(details), note)
@@ -114,7 +118,8 @@ export mutation correct(
   claim if succeeds {
     (old db).entry_row(id) is some(was)
       and change.over(Details(was.facts)) returns typed
-      and db.entry_row(id)?.facts == typed.facts()
+      and db.entry_row(id) is some(now)
+      and duplicates.is_as_typed(now.facts, typed.facts())
   }
 
   claim db.has_same_entries_but(old db, id)

@@ -13,10 +13,10 @@ pub fn State.enter(
   facts: Facts,
   note: Note,
 ) -> (Text, Outcome) {
-  claim succeeds == (old @regions).has(region_id)
+  claim succeeds == ((old @regions).has(region_id) and (old self).has_room_for(region_id, facts))
   claim if succeeds {
     @entries.row(result.0) is some(saved)
-      and is_open_for(saved, region_id, facts)
+      and (old self).is_all_in(saved, region_id, facts)
       and saved.entered_by.has(tx.user_id)
       and @entries.differs_only_at(old @entries, result.0)
   }
@@ -27,7 +27,9 @@ pub fn State.enter(
 
   // If the same thing has been entered already, no entry is added.
   claim every id: Text {
-    if succeeds and (old @entries).row(id) is some(twin) and is_open_for(twin, region_id, facts) {
+    if succeeds
+        and (old @entries).row(id) is some(twin)
+        and (old self).is_partly_in(twin, region_id, facts) {
       (old @entries).row(result.0) is not none
     }
   }
@@ -38,13 +40,28 @@ pub fn State.enter(
     @entries.row(result.0) == (old @entries).row(result.0)
   }
 
-  claim if succeeds { @has_just_one(region_id, facts, result.0) }
+  claim every span: Span {
+    if succeeds and (old self).keeps(region_id, facts, span) {
+      @has_just_one(region_id, facts, span, result.0)
+    }
+  }
+
+  // A new entry says what was typed, and leaves out just the years that it has to.
+  claim if succeeds and result.1 == :added {
+    @entries.row(result.0) is some(saved)
+      and duplicates.is_as_typed(saved.facts, facts)
+      and every span: Span {
+        saved.gives(span) == (old self).keeps(region_id, facts, span)
+      }
+  }
+
+  claim if succeeds { @has_entered(tx.user_id, region_id, facts) }
   claim if succeeds {
     (result.1 == :added) == ((old @entries).row(result.0) is none)
   }
 
   if not @regions.has(region_id) { fail no_such_region() }
-  settled = duplicates.settle(facts, @twins(region_id, facts), [])
+  settled = @settle_new(region_id, facts)
   if settled.joins is some(joined) {
     twin = @entries.get(joined.id) else panic("it has just been found")
     return (copy joined.id, @merge_into(tx, joined.id, twin, note))
@@ -62,14 +79,113 @@ pub fn State.enter(
   (new_id, :added)
 }
 
-// Returns the open entry, if there is one, for each date or run of days that `facts` gives.
-fn State.twins(self, region_id: Str, facts: Facts) -> List<Twin> {
-  key = name_key(facts.name)
-  facts.spans([]).filter_map(span => @twin(region_id, facts.kind, key, span))
+fn State.settle_new(self, region_id: Str, facts: Facts) -> duplicates.Settled {
+  claim succeeds == @has_room_for(region_id, facts)
+  claim if succeeds { duplicates.is_as_typed(result.facts, facts) }
+  claim if succeeds {
+    every span: Span {
+      result.facts.gives([], span) == @keeps(region_id, facts, span)
+    }
+  }
+
+  claim if succeeds and result.joins is some(twin) {
+    @entries.row(twin.id) is some(saved)
+      and saved.status.is_open
+      and @is_all_in(saved, region_id, facts)
+  }
+
+  claim every id: Text, span: Span {
+    if succeeds
+        and @keeps(region_id, facts, span)
+        and @entries.row(id) is some(saved)
+        and is_open_for(saved, region_id, facts, span) {
+      result.joins?.id == id
+    }
+  }
+
+  found = @twins(region_id, facts)
+  prove every date: Day {
+    if facts.yearly is some(typed) {
+      is_taken = any it in found {
+        it.date.year == date.year and it.facts.yearly is none and it.status == :confirmed
+      }
+
+      @keeps(region_id, facts, Span { first: date, last: date })
+        == (typed.gives([], date) and not is_taken)
+    }
+  }
+
+  prove every twin in found {
+    if facts.yearly is not none and @entries.row(twin.id) is some(saved) {
+      has_each = every date: Day {
+        if @keeps(region_id, facts, Span { first: date, last: date }) {
+          any it in found { it.date == date and it.id == twin.id }
+        }
+      }
+
+      has_each == @is_all_in(saved, region_id, facts)
+    }
+  }
+
+  settled = duplicates.settle(facts, found, [])
+  prove every span: Span {
+    settled.facts.gives([], span) == @keeps(region_id, facts, span)
+  }
+
+  prove every twin in found {
+    if facts.yearly is not none
+        and @keeps(region_id, facts, Span { first: twin.date, last: twin.date }) {
+      @entries.row(twin.id) is some(saved)
+        and @is_all_in(saved, region_id, facts)
+        and duplicates.has_same_day_off(saved.facts, facts)
+    }
+  }
+
+  settled
 }
 
-fn State.twin(self, region_id: Str, kind: Kind, key: Str, span: Span) -> Twin? {
-  (id, saved) = try @entries.find(it => it.identity, identity(region_id, kind, key, span))
+// Returns the open entry, if there is one, for each date or run of days that `facts` gives.
+fn State.twins(self, region_id: Str, facts: Facts) -> List<Twin> {
+  claim every twin in result {
+    any span: Span {
+      facts.gives([], span) and @is_twin(twin, region_id, facts, span)
+    }
+  }
+
+  claim every span: Span {
+    if facts.gives([], span) { @is_listed(result, region_id, facts, span) }
+  }
+
+  claim duplicates.has_one_for_each_date(result)
+
+  (key, spans) = (name_key(facts.name), facts.spans([]))
+  var found = List<Twin>()
+  for done, next in spans {
+    invariant every twin in found {
+      any span: Span {
+        facts.gives([], span) and @is_twin(twin, region_id, facts, span)
+      }
+    }
+
+    invariant every span in spans[..done] { @is_listed(found, region_id, facts, span) }
+
+    if @twin(region_id, facts, key, next) is some(twin) { found.push(twin) }
+  }
+
+  found
+}
+
+// `key` is the name's, so that it's worked out only once.
+fn State.twin(self, region_id: Str, facts: Facts, key: Str, span: Span) -> Twin? {
+  proved require key == name_key(facts.name)
+  claim if result is some(twin) { @is_twin(twin, region_id, facts, span) }
+  claim every id: Text {
+    if @entries.row(id) is some(saved) and is_open_for(saved, region_id, facts, span) {
+      result?.id == id
+    }
+  }
+
+  (id, saved) = try @entries.find(it => it.identity, identity(region_id, facts.kind, key, span))
   Twin { date: span.first, id, facts: saved.facts, status: saved.status }
 }
 
@@ -81,6 +197,7 @@ pub fn State.enter_all(
   all: [Facts],
   note: Note,
 ) -> Int {
+  proved require all.all(facts => facts.yearly is none)
   claim if succeeds {
     every facts in all { @has_entered(tx.user_id, region_id, facts) }
   }
@@ -128,20 +245,33 @@ fn State.merge_into(
 pub fn State.correct(edit self, tx: saved_state.Tx, id: Str, facts: Facts) {
   claim if succeeds {
     @entries.row(id) is some(corrected)
-      and corrected.facts == facts
-      and ((old @entries).row(id)?.facts == facts or @has_just_one(corrected.region_id, facts, id))
+      and duplicates.is_as_typed(corrected.facts, facts)
+      and every span: Span {
+        if corrected.gives(span) { @has_just_one(corrected.region_id, facts, span, id) }
+      }
   }
 
   claim @entries.differs_only_at(old @entries, id)
 
   var saved = @entry_to(tx, id, :correct)
+  settled = @settle_correction(id, saved, facts)
+  if saved.facts == settled { return }
+
+  before = replace(edit saved.facts, settled)
+  @record(id, saved, event(tx, :corrected(before), ""))
+}
+
+// Returns what the entry is to say.
+fn State.settle_correction(self, id: Str, saved: Entry, facts: Facts) -> Facts {
+  claim if succeeds { duplicates.is_as_typed(result, facts) }
+  claim every span: Span {
+    if succeeds and result.gives([], span) { @has_just_one(saved.region_id, facts, span, id) }
+  }
+
   others = @twins(saved.region_id, facts).filter(it => it.id != id)
   settled = duplicates.settle(facts, others, duplicates.still_left_out(saved.facts, facts))
   if settled.joins is some(twin) { fail duplicates.would_repeat(twin) }
-  if saved.facts == settled.facts { return }
-
-  before = replace(edit saved.facts, settled.facts)
-  @record(id, saved, event(tx, :corrected(before), ""))
+  settled.facts
 }
 
 // Takes the caller's name off an entry, which goes on waiting if anyone else has entered it too.
@@ -177,17 +307,40 @@ pub fn State.retract(edit self, tx: saved_state.Tx, id: Str, reason: Reason) {
 
 // Takes some years from a yearly holiday, which is retracted if it has none left.
 pub fn State.retract_years(edit self, tx: saved_state.Tx, id: Str, years: Years, reason: Reason) {
+  claim if succeeds {
+    @entries.row(id) is some(after)
+      and after.status == if after.spans().is_empty() { Status.retracted } else { :confirmed }
+  }
+
   var saved = @entry_to(tx, id, :retract)
   repeating = saved.facts.yearly else fail calls.invalid("That isn't a yearly holiday.")
-  given = repeating.dates(saved.retracted_years)
-  lost = given.filter(date => years.has(date.year)).map(date => Year(date.year))
+  lost = years_to_lose(repeating, saved.retracted_years, years)
   if lost.is_empty() {
     fail calls.invalid("It has no date to retract then.", field: "year")
   }
 
+  spec before = saved
+  spec gone = repeating.pattern.date_in(lost[0])
+  prove before.gives(Span { first: gone, last: gone }) and years.has(gone.year)
   saved.retracted_years += lost
-  if saved.spans().is_empty() { saved.status = :retracted }
+  prove every span: Span {
+    saved.gives(span) == (before.gives(span) and not years.has(span.first.year))
+  }
+
+  left = saved.spans()
+  if left.is_empty() { saved.status = :retracted }
+  prove left.is_empty() or saved.gives(left[0])
   @record(id, saved, event(tx, :retracted_years(years), reason))
+}
+
+fn years_to_lose(repeating: Yearly, retracted: [Year], years: Years) -> List<Year> {
+  claim every year: Year {
+    result.has(year)
+      == (years.has(year) and repeating.gives(retracted, repeating.pattern.date_in(year)))
+  }
+
+  repeating.years()
+    .filter(year => years.has(year) and repeating.date_in(year, retracted) is not none)
 }
 
 fn State.record(edit self, id: Str, take changed: Entry, take happened: Event) {
@@ -202,19 +355,78 @@ fn event(tx: saved_state.Tx, step: Step, note: Note) -> Event {
 // ## What the claims mean
 
 // Whether no entry but `id` is open for this thing.
-spec fn State.has_just_one(self, region_id: Str, facts: Facts, id: Str) -> Bool {
+spec fn State.has_just_one(self, region_id: Str, facts: Facts, span: Span, id: Str) -> Bool {
   every other_id: Text {
-    if @entries.row(other_id) is some(other) and is_open_for(other, region_id, facts) {
+    if @entries.row(other_id) is some(other) and is_open_for(other, region_id, facts, span) {
       other_id == id
     }
   }
 }
 
-pub spec fn State.has_entered(self, user_id: Str, region_id: Str, facts: Facts) -> Bool {
-  any id: Text {
+spec fn State.is_twin(self, twin: Twin, region_id: Str, facts: Facts, span: Span) -> Bool {
+  @entries.row(twin.id) is some(saved)
+    and is_open_for(saved, region_id, facts, span)
+    and twin.date == span.first
+    and twin.facts == saved.facts
+    and twin.status == saved.status
+    and @has_just_one(region_id, facts, span, twin.id)
+}
+
+spec fn State.is_listed(self, listed: [Twin], region_id: Str, facts: Facts, span: Span) -> Bool {
+  every id: Text {
+    if @entries.row(id) is some(saved) and is_open_for(saved, region_id, facts, span) {
+      any twin in listed { twin.id == id and twin.date == span.first }
+    }
+  }
+}
+
+spec fn makes_way(facts: Facts, saved: Entry) -> Bool {
+  facts.yearly is not none and saved.facts.yearly is none and saved.status == :confirmed
+}
+
+// Whether this is one of its dates, and isn't to be left out.
+spec fn State.keeps(self, region_id: Str, facts: Facts, span: Span) -> Bool {
+  facts.gives([], span) and not any id: Text {
     @entries.row(id) is some(saved)
-      and is_open_for(saved, region_id, facts)
-      and saved.entered_by.has(user_id)
+      and is_open_for(saved, region_id, facts, span)
+      and makes_way(facts, saved)
+  }
+}
+
+spec fn State.is_all_in(self, saved: Entry, region_id: Str, facts: Facts) -> Bool {
+  every span: Span {
+    if @keeps(region_id, facts, span) { is_open_for(saved, region_id, facts, span) }
+  }
+}
+
+spec fn State.is_partly_in(self, saved: Entry, region_id: Str, facts: Facts) -> Bool {
+  any span: Span {
+    @keeps(region_id, facts, span) and is_open_for(saved, region_id, facts, span)
+  }
+}
+
+// A yearly holiday has to keep a year, and be able to join any entry that shares a date with it.
+pub spec fn State.has_room_for(self, region_id: Str, facts: Facts) -> Bool {
+  has_a_year = any span: Span { @keeps(region_id, facts, span) }
+  may_join_each = every id: Text {
+    if @entries.row(id) is some(saved) and @is_partly_in(saved, region_id, facts) {
+      @is_all_in(saved, region_id, facts) and duplicates.has_same_day_off(saved.facts, facts)
+    }
+  }
+
+  facts.yearly is none or (has_a_year and may_join_each)
+}
+
+// Whether each of its dates has an open entry, with this user's name on it unless it was left out.
+pub spec fn State.has_entered(self, user_id: Str, region_id: Str, facts: Facts) -> Bool {
+  every span: Span {
+    if facts.gives([], span) {
+      any id: Text {
+        @entries.row(id) is some(saved)
+          and is_open_for(saved, region_id, facts, span)
+          and (saved.entered_by.has(user_id) or makes_way(facts, saved))
+      }
+    }
   }
 }
 
@@ -226,12 +438,11 @@ spec fn has_said(row: Entry?, user_id: Str, note: Note) -> Bool {
       or any line in saved.history { line.user_id == user_id and line.note == note })
 }
 
-spec fn is_open_for(saved: Entry, region_id: Str, facts: Facts) -> Bool {
+spec fn is_open_for(saved: Entry, region_id: Str, facts: Facts, span: Span) -> Bool {
   saved.status is :waiting | :confirmed
     and saved.region_id == region_id
     and saved.facts.kind == facts.kind
-    and saved.facts.first == facts.first
-    and saved.facts.last == facts.last
+    and saved.gives(span)
     and name_key(saved.facts.name) == name_key(facts.name)
 }
 

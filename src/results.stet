@@ -49,7 +49,7 @@ fn answer(db: State, user: User, now: Moment, question: Question) -> Answer {
 
   claim if succeeds {
     every past in result.found.matches {
-      is_safe_to_offer(db, now, question, Date.from_day_number(past.day))
+      is_safe_to_offer(db, result.almanac, now, question, Date.from_day_number(past.day))
     }
   }
 
@@ -96,7 +96,9 @@ export query find(
   }
 
   claim if succeeds {
-    every row in result.matches.rows { is_safe_to_offer(db, now, question, row.date) }
+    every row in result.matches.rows {
+      is_safe_to_offer(db, asked.almanac, now, question, row.date)
+    }
   }
 
   claim if succeeds {
@@ -130,7 +132,7 @@ export query every_day(user: User, db: State, now: Now, question: Question) -> L
   claim if succeeds {
     every row in result {
       if row.verdict == :fit {
-        is_safe_to_offer(db, now, question, row.date)
+        is_safe_to_offer(db, answer(db, user, now, question).almanac, now, question, row.date)
       } else {
         not row.reasons.is_empty()
       }
@@ -277,12 +279,20 @@ spec fn is_drawn_from(strip: [DayRow?], found: Comparison) -> Bool {
 
 // What would spoil a forecast, in terms of the saved entries and not of labels: a day that isn't
 // over, one from before the records, a disrupted one, or a holiday in place of an ordinary day.
-spec fn is_safe_to_offer(db: State, now: Moment, question: Question, date: Date) -> Bool {
+// A day off is no entry, so those come from `almanac`.
+spec fn is_safe_to_offer(
+  db: State,
+  almanac: Almanac,
+  now: Moment,
+  question: Question,
+  date: Date,
+) -> Bool {
   id = question.region_id
   region = db.region_row(id) else return false
   region.records_begin <= date < regions.today_in(region, now)
     and not db.has_confirmed(id, :disruption, date)
     and if question.day is some(chosen) {
-      db.has_confirmed(id, :holiday, date) == db.has_confirmed(id, :holiday, chosen)
+      (db.has_confirmed(id, :holiday, date) or almanac.has_day_off(date.day_number()))
+        == (db.has_confirmed(id, :holiday, chosen) or almanac.has_day_off(chosen.day_number()))
     }
 }

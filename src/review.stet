@@ -68,6 +68,10 @@ export mutation confirm_all(user: User, edit db: State, edit tx: Tx, seen: Seen<
 
     invariant are_distinct(current[..done])
     invariant every id: Text {
+      is_only_confirmed((old db).entry_row(id), db.entry_row(id), tx.now)
+    }
+
+    invariant every id: Text {
       current[..done].any(it => it.id == id) or identical(db.entry_row(id), (old db).entry_row(id))
     }
 
@@ -149,6 +153,8 @@ export mutation retract_years(
 
   check_current(db, user, seen)
   db.retract_years(tx, seen.value.id, years, reason)
+  prove db.entry_row(id) is some(after)
+    and (after.spans().is_empty() or gives(db, id, after.spans()[0]))
 }
 
 // ## What the claims mean
@@ -167,6 +173,18 @@ spec fn is_in(years: Years, span: Span) -> Bool {
 // Whether a lead saw the entry with this status, and it's still just as they saw it.
 spec fn may_decide(db: State, rank: Int, shown: SeenEntry, status: Status) -> Bool {
   state.is_lead(rank) and shown.status == status and stands_as(db, shown, status)
+}
+
+// Whether all that has happened to an entry, if anything, is that it was confirmed at this time.
+spec fn is_only_confirmed(was: state.Entry?, now: state.Entry?, at: Moment) -> Bool {
+  if identical(was, now) { return true }
+  (some(before), some(after)) = (was, now) else return false
+  kept = before.history.size
+  before.status == :waiting
+    and after.status == :confirmed
+    and after.history.size == kept + 1
+    and after.history[kept].step == :confirmed
+    and after.history[kept].at == at
 }
 
 spec fn are_distinct(all: [SeenEntry]) -> Bool {

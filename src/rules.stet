@@ -152,6 +152,13 @@ fn has_happened(line: Event, was: Entry?, after: Entry) -> Bool {
 }
 
 fn has_lost_just(years: Years, before: Entry, after: Entry) -> Bool {
+  spec loses_one = any span: Span { before.gives(span) and years.has(span.first.year) }
+  spec keeps_the_rest = every span: Span {
+    if before.gives(span) { after.gives(span) != years.has(span.first.year) }
+  }
+
+  claim result == (after.retracted_years != before.retracted_years and loses_one and keeps_the_rest)
+
   (had, left) = (before.spans(), after.spans())
   after.retracted_years != before.retracted_years
     and had.any(span => years.has(span.first.year))

@@ -10,10 +10,10 @@ import server/backend { User }
 import server/members
 import server/saved_state
 import server/store
-import ../share/dates { Year }
+import ../share/dates { Day, Year }
 import ../share/entry { Action, Facts, Kind, Note, Reason, Span, Status, name_key }
-import ../share/region { Region }
-import ../share/yearly { Years }
+import ../share/region { Region, Weekend }
+import ../share/yearly { Yearly, Years }
 import ./almanac { Almanac, Period }
 import ./duplicates { Twin }
 import ./roles { Role }
@@ -90,11 +90,30 @@ pub EntryIndexes is store.Indexes<Text, Entry> {
     @region_and_status.add((saved.region_id, Text(saved.status.name)))
 
     // The store refuses any change that would leave two open entries for the same thing.
-    if not saved.status.is_open { return }
-    key = name_key(saved.facts.name)
-    for span in saved.spans() {
-      @identity.add_unique(identity(saved.region_id, saved.facts.kind, key, span))
+    if saved.status.is_open { add_identities(edit @identity, saved) }
+  }
+}
+
+fn add_identities(edit index: store.Index<Identity>, saved: Entry) {
+  claim every it: Identity {
+    index.has(it) == ((old index).has(it) or has_identity(saved, it))
+  }
+
+  key = name_key(saved.facts.name)
+  all = saved.spans().map(span => identity(saved.region_id, saved.facts.kind, key, span))
+  for done, next in all {
+    invariant every it: Identity {
+      index.has(it) == ((old index).has(it) or all[..done].has(it))
     }
+
+    index.add_unique(next)
+  }
+}
+
+spec fn has_identity(saved: Entry, it: Identity) -> Bool {
+  any span: Span {
+    saved.gives(span)
+      and it == identity(saved.region_id, saved.facts.kind, name_key(saved.facts.name), span)
   }
 }
 
