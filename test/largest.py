@@ -1,5 +1,5 @@
 #!/usr/bin/env python3
-"""Runs the built server with records from 1970, and with the largest list that can be pasted."""
+"""Runs the built server with records from 1970, the largest list that can be pasted, and many yearly holidays."""
 import datetime
 import json
 import os
@@ -9,6 +9,7 @@ import urllib.request
 
 URL = os.environ["URL"]
 EMAIL, PASSWORD = "admin@example.com", "a-long-password"
+MONTHS = "january february march april may june july august september october november december".split()
 cookie = ""
 
 
@@ -78,9 +79,35 @@ def check():
     assert call("results/find", question=question, matches={}, left_out={}) == found
 
 
+def check_yearly():
+    """Each of the first 12 days of each month gets a holiday for all 130 years, with the longest name."""
+    region = {"name": "South", "weekend": "saturday_and_sunday", "time_zone": "UTC", "records_begin": "1970-01-01"}
+    region_id = call("regions/add", region=region)
+    for month in range(1, 13):
+        for day in range(1, 13):
+            yearly = {"pattern": {"fixed": {"day": day, "month": MONTHS[month - 1], "day_off": "next"}}, "first_year": 1970}
+            details = {"name": "𠀋" * 76 + f"{month:02}{day:02}", "yearly": yearly}
+            last_id = call("entries/enter", region_id=region_id, details=details, note="")["id"]
+    confirm_everything()
+
+    rows = [{"name": details["name"], "first": f"{1970 + row % 130}-12-12"} for row in range(500)]
+    assert call("entries/enter_many", region_id=region_id, all=rows, note="𠀋" * 500) == 0
+    seen = call("entries/one", id=last_id)["listed"]["entry"]
+    call("review/retract_years", seen=seen, years={"only": 2000}, reason="Not that year")
+
+    days = call("results/every_day", question={"region_id": region_id, "day": "2023-12-12"})
+    feasts = [datetime.date(year, 12, 12) for year in range(2022, 1969, -1) if year != 2000]
+    assert [day["date"] for day in days if day["verdict"] == "fit"] == [str(it) for it in feasts if it.weekday() < 5]
+
+    # In December 2023, the 2nd and 3rd have no free day within a week, and the 9th and 10th do.
+    december = call("calendar/year", region_id=region_id, asked=2023)["months"][11]
+    assert [day["tags"][0]["text"].lstrip("𠀋") for day in december[12:15]] == ["1209 (observed)", "1210 (observed)", "Working day"]
+
+
 server = subprocess.Popen([os.environ["PROGRAM"]], env={**os.environ, "ADMIN_EMAIL": EMAIL, "ADMIN_PASSWORD": PASSWORD})
 try:
     check()
+    check_yearly()
 finally:
     server.terminate()
     server.wait()
