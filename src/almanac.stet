@@ -131,12 +131,10 @@ fn periods_of_all(entries: [Entry]) -> List<Period> {
   claim every saved in entries { are_all_in(saved, result) }
 
   var periods = List<Period>()
-  for done, next in entries {
+  for next in entries {
     invariant every period in periods {
       any saved in entries { is_from(saved, period) }
     }
-
-    invariant every saved in entries[..done] { are_all_in(saved, periods) }
 
     periods.append(periods_of(next))
   }

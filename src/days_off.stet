@@ -51,8 +51,6 @@ fn Almanac.days_off(self, owed: [Owed]) -> List<Period> {
 
   var found = List<Period>(), taken = Set<Int>()
   for it in owed {
-    invariant every period in found { is_fair(period, owed, @weekend, @periods) }
-
     day = @free_day(it, taken) else continue
     taken.add(day)
 

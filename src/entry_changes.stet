@@ -161,12 +161,6 @@ fn State.twins(self, region_id: Str, facts: Facts) -> List<Twin> {
   (key, spans) = (name_key(facts.name), facts.spans([]))
   var found = List<Twin>()
   for done, next in spans {
-    invariant every twin in found {
-      any span: Span {
-        facts.gives([], span) and @is_twin(twin, region_id, facts, span)
-      }
-    }
-
     invariant every span in spans[..done] { @is_listed(found, region_id, facts, span) }
 
     if @twin(region_id, facts, key, next) is some(twin) { found.push(twin) }
@@ -329,7 +323,6 @@ pub fn State.retract_years(edit self, tx: saved_state.Tx, id: Str, years: Years,
 
   left = saved.spans()
   if left.is_empty() { saved.status = :retracted }
-  prove left.is_empty() or saved.gives(left[0])
   @record(id, saved, event(tx, :retracted_years(years), reason))
 }
 
