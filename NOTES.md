@@ -1,16 +1,17 @@
 # Notes
 
 ## Open questions
-The ticket for yearly holidays leaves these open. Each says what the app does until the owner decides.
+The ticket for "Confirm it now" leaves these open. Each says what the app does until the owner decides.
 
-- **Can a correction bring back a year that was left out?** Only if it changes the holiday's name, or its date in that year, since the single entry was then about something else. Otherwise the year stays out, even if that entry has been retracted.
-- **Does a single "Christmas Day (observed)" join the yearly Christmas Day?** No, since a day off is no entry, and can move. It's an entry of its own, and stays put if the weekend changes.
+- **Should "Confirm it now" confirm a waiting yearly holiday of which the lead typed only a part?** No. Christmas Day 2027 joins a waiting Christmas Day for 2022 to 2099, and the ticket would confirm that entry. But what a lead confirms is what they saw. So if it has a date or a choice of day off that they didn't type, their name goes on it, it goes on waiting, and the message sends them to Review. Each row of a list is judged by itself.
+- **Should the first year also be filled in when a correction makes a single holiday yearly?** No, only in Add an entry.
 
 ## Rules that must always hold
 Who may see and do what:
 - Only people who have been invited to the desk see anything. All of them see every region and entry.
 - An analyst can enter a holiday, a school break or a disruption. While it waits, they can take their name off it, and can correct it if nobody else has entered it too.
 - Only a desk lead adds or changes a region, and confirms, rejects or retracts an entry. A lead can correct any entry that's waiting, and invite or disable analysts.
+- Only a lead confirms as they enter. If anyone else asks to, it's refused.
 - An admin can do all that a lead can, and gives out roles.
 
 Entries:
@@ -18,11 +19,13 @@ Entries:
 - Two analysts who enter the same holiday for the same date and region get one entry, with both their names on it. A yearly holiday that can't join the other entry leaves that year out, or is refused.
 - Nobody enters, withdraws or decides anything in someone else's name.
 - What a lead confirms is what they saw, and it never changes afterward. It can only be retracted: whole or, if it's yearly, for one year or from a year onward.
+- A refusal enters nothing and confirms nothing.
 - No entry is ever deleted, and its history is only added to. One that's rejected, withdrawn or retracted stays that way, and so does a retracted year. With no year left, a yearly holiday is retracted.
 - All that happens to an entry is in its history, and each line truly says what happened and when. A rejection or a retraction has a reason.
 
 Results:
 - An entry that isn't confirmed never affects a label, a comparison or where a day off lands, and nor does another region's.
+- An entry that's confirmed as it's entered gives the same labels and comparisons as if it had been confirmed in Review.
 - A confirmed yearly holiday gives exactly the labels and comparisons that its dates and days off would give as confirmed single holidays.
 - Every date has a label, and none shows one twice. A working day between a holiday and a weekend is a bridge day.
 - A comparison day is in the past, has exactly the chosen day's labels, and has no confirmed disruption.
@@ -40,9 +43,17 @@ Decided by the owner:
 - There's no limit to what one analyst may enter. The calendar and the list of entries download all of a region's, and stop loading somewhere between 200,000 and 350,000. Thousands of different notes on waiting entries would do the same to the review screen.
 - The first day on record is fit to compare, even if nobody has entered the day before it.
 - A new build doesn't start on saved entries that it counts as duplicates. README.md says what to do.
+- A correction brings back a year that was left out only if it changes the holiday's name, or its date in that year. Otherwise the year stays out, even if the single entry has been retracted.
+- A single "Christmas Day (observed)" doesn't join the yearly Christmas Day. It's an entry of its own, and stays put if the weekend changes.
+
+Confirming as you enter:
+- Leads and admins have "Confirm it now" in Add an entry and in Paste a list, and not in a correction. It's unticked each time the form opens.
+- With it ticked, what they enter is confirmed in the same step, and the history has both lines. So is a waiting entry that it joins, whether a colleague's or their own, apart from the first open question's. One that's confirmed already isn't confirmed again.
+- The message says where the entry now stands. For a list it says how many entries were new, and how many this list confirmed, which includes any that were waiting.
+- A lead who is made an analyst after ticking the box is refused. The box stays until they untick it.
 
 Yearly holidays:
-- A yearly holiday is one entry, with a name, a pattern, and a first and a last year from 1970 to 2099. A blank last year is 2099. It can't be pasted.
+- A yearly holiday is one entry, with a name, a pattern, and a first and a last year from 1970 to 2099. A blank last year is 2099. In Add an entry, the first year starts as the one in which the region's records begin. It can't be pasted.
 - Its pattern is a fixed date other than 29 February, the first to fourth or last given weekday of a month, or 0 to 70 days before or after Western or Orthodox Easter Sunday, as dated in our calendar.
 - A fixed date may give a day off whenever it falls on the region's weekend: the next free day, or the nearest, which is the later on a tie. That's a holiday named like "Christmas Day (observed)", and the real date keeps its labels.
 - A free day is within seven days, and isn't a weekend day, another's day off, or a holiday with any name but this day off's. If none is free, there's no day off. Earlier dates choose first, and then the entries that were entered first.
@@ -62,7 +73,7 @@ The rest:
 - A disruption isn't a label. If the chosen day has one, the screen says so, and it's still compared with undisrupted days.
 - A holiday is one day, so a longer one takes an entry for each day. Dates run from 1970 to 2099.
 - School breaks and disruptions are merged as holidays are, if their names and both their dates agree.
-- Entering something that was rejected or retracted makes a new entry, which waits for a lead.
+- Entering something that was rejected or retracted makes a new entry, which has to be confirmed afresh.
 - Entering something that's already confirmed adds your name and note to it, and it stays confirmed. Entering something again with a note that you've already put on it adds nothing.
 - A pasted list has up to 500 rows, with dates like 2027-05-06. If any row is wrong, none is entered. Its separator is its first tab, comma, semicolon or bar.
 - The coming odd days are the next six within a year. Whatever lasts several days is listed once, on the first of them that's still to come.
