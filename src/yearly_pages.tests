@@ -5,6 +5,7 @@ import ../share/details { Details }
 import ../share/yearly { fixed, from_easter, nth_weekday }
 import ./entries { every_year, holiday, seen_now, send_entry }
 import ./main { play }
+import ./regions { add_region }
 import ./review { add_confirmed }
 import ./yearly_holidays { new_desk }
 
@@ -72,6 +73,38 @@ fn begin_yearly(tab: BrowserTab, name: Str, first_year: Str) {
   tab.type("Name", name)
   tab.type("First year", first_year)
   tab.type("Pattern", "A fixed date")
+}
+
+test "a new yearly holiday starts in the year that the records begin" with scenarios, test_tabs {
+  play(() => {
+    (ann, lead, north) = new_desk()
+    (region_id, year) = if each(true, false) {
+      (north, 2022)
+    } else {
+      (add_region(lead, "South"), 2024)
+    }
+
+    tab = ann.open_tab("/regions/{region_id}/calendar")
+    tab.click("Add an entry")
+    expect not tab.is_checked("It comes every year")
+    tab.click("It comes every year")
+    expect tab.value("First year") == "{year}"
+    tab.type("Pattern", "A weekday of a month")
+    expect tab.count(css(".preview li")) == 2100 - year
+
+    tab.type("Name", "Feast")
+    tab.type("First year", "2030")
+    for _ in 0..2 { tab.click("It comes every year") }
+    tab.click("Enter it")
+    expect ann.send(Server.entries.list(region_id)).map(it => Details(it.entry.facts))
+      == [every_year("Feast", nth_weekday(:first, :monday, :january), 2030)]
+
+    tab.click("Wed, Jan 6, 2027: Working day")
+    tab.click(css(".day-sheet button", text: "Add an entry"))
+    expect tab.value("Date") == "2027-01-06"
+    tab.click("It comes every year")
+    expect tab.value("First year") == "{year}"
+  })
 }
 
 test "an analyst enters a fixed date, after mistakes that are explained" with scenarios, test_tabs {

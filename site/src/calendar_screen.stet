@@ -6,7 +6,7 @@ import widgets/dialog
 import ../../share/dates { first_year, last_year }
 import ../../src/calendar { TaggedDay }
 import ../../src/entries { SeenEntry }
-import ../../src/regions
+import ../../src/regions { RegionPage }
 import ./entry_forms { NewEntryButton }
 import ./layout { Shell }
 import ./month { Legend, Month }
@@ -21,7 +21,7 @@ view CalendarScreen(id: Text, year: Int? = none) at "/regions/{id}/calendar" in 
   live waiting = @open_entries.filter(it => it.status == :waiting).map(it => it.facts)
   var opened: Date? = none
 
-  <RegionHeader page={@page} current={:calendar}><NewEntryButton region_id={id}/></RegionHeader>
+  <RegionHeader page={@page} current={:calendar}><NewEntryButton page={@page}/></RegionHeader>
   <div class="row year-bar">
     <YearLink id={id} year={@shown.year - 1}><Icon name={icons.chevron_left}/></YearLink>
     <h2>"{@shown.year}"</h2>
@@ -36,7 +36,7 @@ view CalendarScreen(id: Text, year: Int? = none) at "/regions/{id}/calendar" in 
   if @opened is some(date)
       and @shown.months[date.month - 1].first_where(it => it.date == date) is some(day) {
     <DaySheet
-      region_id={id}
+      page={@page}
       day={day}
       entries={@open_entries.filter(it => it.facts.covers(date, it.retracted_years))}
       on.close={@opened = none}
@@ -52,7 +52,7 @@ view YearLink(id: Text, year: Int, children: view()) {
   }
 }
 
-view DaySheet(region_id: Text, day: TaggedDay, entries: List<SeenEntry>, on.close) {
+view DaySheet(page: RegionPage, day: TaggedDay, entries: List<SeenEntry>, on.close) {
   live title = locale.date(day.date, :full)
   live is_day_off = day.tags.any(tag => tag.kind == :holiday)
     and not entries.any(it => it.status == :confirmed and it.facts.kind == :holiday)
@@ -89,10 +89,10 @@ view DaySheet(region_id: Text, day: TaggedDay, entries: List<SeenEntry>, on.clos
         }
       </ul>
       <div class="row">
-        <a class="button primary" href="/regions/{region_id}?day={day.date}">
+        <a class="button primary" href="/regions/{page.id}?day={day.date}">
           "Find comparison days"
         </a>
-        <NewEntryButton region_id={region_id} first={day.date}/>
+        <NewEntryButton page={page} first={day.date}/>
       </div>
     </div>
   </dialog.Sheet>

@@ -11,6 +11,7 @@ import ../../share/details { Details }
 import ../../share/entry { EntryName, Facts, Kind, rough_key }
 import ../../share/yearly { Yearly }
 import ../../src/entries { Outcome, SeenEntry }
+import ../../src/regions { RegionPage }
 import ./layout { Field }
 import ./wording { yearly_text }
 import ./yearly_dates { YearlyDates }
@@ -23,33 +24,35 @@ table outcome_text(outcome: Outcome) -> Str {
   :already_confirmed => "That's in the almanac already, and has been confirmed."
 }
 
-pub view NewEntryButton(region_id: Text, first: Date? = none) {
+pub view NewEntryButton(page: RegionPage, first: Date? = none) {
   var is_open = false
 
   <button on.click={@is_open = true}><Icon name={icons.plus}/>"Add an entry"</button>
   if @is_open {
-    <NewEntryDialog region_id={region_id} first={first} on.close={@is_open = false}/>
+    <NewEntryDialog page={page} first={first} on.close={@is_open = false}/>
   }
 }
 
-view NewEntryDialog(region_id: Text, first: Date?, on.close) {
+view NewEntryDialog(page: RegionPage, first: Date?, on.close) {
   var draft = Draft<Details>.blank().preset((edit new) => {
     if first is some(date) and Day.of(date) is some(day) { new.first.set(day) }
+    new.yearly.first_year.set(page.region.records_begin.year)
+    new.yearly.switch(false)  // Setting a part of it has switched it on.
   })
 
   <dialog.AlertDialog aria-label="Add an entry" on.close={on.close()}>
     <h2>"Add an entry"</h2>
     <form
       edits={edit @draft}
-      key={region_id}
+      key={page.id}
       on.submit={
-        entered = await Server.entries.enter(region_id, form)
+        entered = await Server.entries.enter(page.id, form)
         form.reset()
         toasts.show(outcome_text(entered.outcome), kind: :success)
         on.close()
       }
     >
-      <EntryFields region_id={region_id} draft={edit @draft}/>
+      <EntryFields region_id={page.id} draft={edit @draft}/>
       <label>
         "Source or note (optional)"
         <textarea
