@@ -3,7 +3,7 @@ import text_search
 import time
 import unicode
 import ./dates { Day, Year }
-import ./yearly { Yearly }
+import ./yearly { DayOff, Yearly }
 
 pub table Kind | title: Str {
   holiday      | "Holiday"
@@ -54,6 +54,8 @@ pub spec fn Facts.gives(self, retracted: [Year], span: Span) -> Bool {
     some(it) => span.first == span.last and it.gives(retracted, span.first)
   }
 }
+
+pub fn Facts.day_off(self) -> DayOff { @yearly?.pattern.day_off() else :no }
 
 pub fn Facts.covers(self, date: time.Date, retracted: [Year]) -> Bool {
   if @yearly is some(it) {

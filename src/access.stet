@@ -75,6 +75,13 @@ pub fn allowed_actions(user: User, saved: Entry) -> List<Action> {
   Action.all.filter(action => refusal(user.id, user.role, saved, action) is none)
 }
 
+// This comes before anything is entered, and refuses them even if there'd be nothing to confirm.
+pub fn check_may_confirm_now(tx: saved_state.Tx) {
+  if not is_lead(tx.role) {
+    fail calls.forbidden("Only a desk lead can confirm an entry, so nothing was entered.")
+  }
+}
+
 // Returns the entry if the change's author may do `action` to it. Otherwise it says why not.
 fn State.entry_to(self, tx: saved_state.Tx, id: Str, action: Action) -> Entry {
   saved = @entries.get(id) else fail no_such_entry()

@@ -25,7 +25,7 @@ pub data EntryPage {
   history: List<HistoryLine>,
 }
 
-pub data Entered { id: Text, outcome: Outcome }
+pub data Entered { id: Text, outcome: Outcome, is_newly_confirmed: Bool = false }
 
 pub fn as_seen(id: Str, saved: state.Entry) -> SeenEntry {
   SeenEntry { id, facts: saved.facts, status: saved.status, retracted_years: saved.retracted_years }
@@ -65,15 +65,19 @@ export mutation enter(
   region_id: Text,
   details: Details,
   note: Note,
+  confirm_now: Bool = false,
 ) -> Entered {
   claim succeeds
-    == (details.facts() returns typed
+    == ((not confirm_now or state.is_lead(old tx.role))
+      and details.facts() returns typed
       and (old db).region_row(region_id) is not none
       and (old db).has_room_for(region_id, typed))
   claim if succeeds { db.has_entered(tx.user_id, region_id, details.facts()) }
 
-  (id, outcome) = db.enter(edit tx, region_id, facts_of(details), note)
-  Entered { id, outcome }
+  if confirm_now { state.check_may_confirm_now(tx) }
+  facts = facts_of(details)
+  (id, outcome) = db.enter(edit tx, region_id, facts, note)
+  Entered { id, outcome, is_newly_confirmed: confirm_now and db.confirm_typed(tx, id, facts) }
 }
 
 // Enters all of them, or none if any is wrong. Returns how many weren't there already.

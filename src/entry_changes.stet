@@ -289,6 +289,20 @@ pub fn State.confirm(edit self, tx: saved_state.Tx, id: Str) {
   @record(id, Entry { ..saved, status: :confirmed }, event(tx, :confirmed, ""))
 }
 
+// Confirms the entry that `typed` has just made or joined, and returns whether it did. A lead
+// confirms only what they saw, so a yearly holiday that gives more than they typed goes on waiting.
+pub fn State.confirm_typed(edit self, tx: saved_state.Tx, id: Str, typed: Facts) -> Bool {
+  saved = @entries.get(id) else panic("it has just been entered")
+  if saved.status != :waiting or gives_more(saved, typed) { return false }
+  @confirm(tx, id)
+  true
+}
+
+fn gives_more(saved: Entry, typed: Facts) -> Bool {
+  seen = typed.spans([])
+  saved.facts.day_off() != typed.day_off() or saved.spans().any(span => not seen.has(span))
+}
+
 pub fn State.reject(edit self, tx: saved_state.Tx, id: Str, reason: Reason) {
   saved = @entry_to(tx, id, :reject)
   @record(id, Entry { ..saved, status: :rejected }, event(tx, :rejected, reason))

@@ -17,8 +17,14 @@ import ./review
 import ./routes
 import ./state { database }
 
-// These take only an id. The mutations that may call them each claim that the lead saw the entry.
-claim never uses state.State.confirm except [review.confirm, review.confirm_all]
+// These take any id. The mutations that may call them each claim that the lead saw the entry.
+claim never uses state.State.confirm except [
+  review.confirm,
+  review.confirm_all,
+  state.State.confirm_typed,
+]
+
+claim never uses state.State.confirm_typed except [entries.enter]
 claim never uses state.State.reject except [review.reject]
 claim never uses state.State.retract except [review.retract]
 claim never uses state.State.retract_years except [review.retract_years]

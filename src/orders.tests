@@ -24,10 +24,11 @@ table Guess | day: Str {
   third     | "2027-05-03"
 }
 
-// All but `look` and `enter` act on the newest entry, as it was when that person last looked.
+// All but the first three act on the newest entry, as it was when that person last looked.
 type Deed =
   | look
   | enter(Guess)
+  | enter_and_confirm(Guess)
   | correct(Guess)
   | withdraw
   | confirm
@@ -55,6 +56,15 @@ fn PlainDesk.look(edit self, who: Person) {
 fn PlainDesk.enter(edit self, who: Person, guess: Guess) {
   place = @open_for(guess) else return @all.push(PlainEntry { guess, names: [who] })
   if not @all[place].names.has(who) { @all[place].names.push(who) }
+}
+
+// Returns whether it's accepted.
+fn PlainDesk.enter_and_confirm(edit self, who: Person, guess: Guess) -> Bool {
+  if who is :ann | :bo { return false }
+  @enter(who, guess)
+  place = @open_for(guess) else panic("it has just been entered")
+  @all[place].status = :confirmed
+  true
 }
 
 // Returns whether it's accepted.
@@ -100,6 +110,15 @@ fn Desk.step(edit self, who: Person, deed: Deed) {
     entered = entries.enter(edit @db, edit tx, "north", guess.details(), "")
     if entered.outcome == :added { @ids.push(entered.id) }
     @plain.enter(who, guess)
+  } else if deed is :enter_and_confirm(guess) {
+    entered = some(
+      entries.enter(edit @db, edit tx, "north", guess.details(), "", confirm_now: true)
+    ) catch _ {
+      none
+    }
+
+    if entered is some(it) and it.outcome == :added { @ids.push(it.id) }
+    expect (entered is not none) == @plain.enter_and_confirm(who, guess)
   } else if copy @plain.screens.get(who) is some(screen) {
     seen = SeenEntry {
       id: @ids[screen.place],
@@ -134,7 +153,7 @@ fn send(edit db: State, edit tx: saved_state.Tx, deed: Deed, shown: SeenEntry) -
       :confirm_all => review.confirm_all(user, edit db, edit tx, Seen.of([shown]))
       :reject => review.reject(user, edit db, edit tx, seen, "Wrong date")
       :retract => review.retract(user, edit db, edit tx, seen, "Abolished")
-      :look | :enter(_) => panic("those need no screen")
+      :look | :enter(_) | :enter_and_confirm(_) => panic("those need no screen")
     }
   } catch _ {
     return false
@@ -165,7 +184,7 @@ test "seven calls about one entry agree with the plain version in every order" {
     (:ann, :withdraw),
     (:bo, :enter(:first)),
     (:bo, :enter(:third)),
-    (:lea, each(Deed.confirm, :confirm_all)),
+    (:lea, each(Deed.confirm, :confirm_all, :enter_and_confirm(:first))),
     (:leo, :reject),
     (:lea, :look),
   ]

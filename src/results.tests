@@ -25,11 +25,11 @@ pub fn add_sample_region(lead: TestClient) -> Text {
   north
 }
 
-fn all_rows(client: TestClient, region_id: Str, day: Str) -> List<DayRow> {
+pub fn all_rows(client: TestClient, region_id: Str, day: Str) -> List<DayRow> {
   client.send(Server.results.every_day(Question { region_id, day: date(day) }))
 }
 
-fn fit_dates(client: TestClient, region_id: Str, day: Str) -> List<Text> {
+pub fn fit_dates(client: TestClient, region_id: Str, day: Str) -> List<Text> {
   all_rows(client, region_id, day).filter(it => it.verdict == :fit).map(it => "{it.date}")
 }
 

@@ -100,6 +100,7 @@ fn is_signed(was: Entry?, now: Entry?, user_id: Str) -> Bool {
 // An entry's status is none before it's added.
 table may_move(was: Status?, now: Status?, by_lead: Bool) -> Bool {
   none             | some(:waiting)                      | _    => true
+  none             | some(:confirmed)                    | true => true
   some(:waiting)   | some(:waiting) or some(:withdrawn)  | _    => true
   some(:waiting)   | some(:confirmed) or some(:rejected) | true => true
   some(:confirmed) | some(:confirmed)                    | _    => true
@@ -168,7 +169,7 @@ fn has_lost_just(years: Years, before: Entry, after: Entry) -> Bool {
 fn has_line_for_each_change(was: Entry?, now: Entry?) -> Bool {
   after = now else return true
   steps = new_lines(was, now).map(line => line.step)
-  before = was else return steps.first() == Step.entered
+  before = was else return steps.first() == Step.entered and steps.has(step_to(after.status))
   retracts_years = steps.any(step => step is :retracted_years(_))
   has_run_out = retracts_years and after.status == :retracted and after.spans().is_empty()
   (after.status == before.status or steps.has(step_to(after.status)) or has_run_out)

@@ -122,6 +122,14 @@ const decisions: List<(Text, Status, Step)> = [
   ("confirmed", :retracted, :retracted),
 ]
 
+fn decided_at_once(user_id: Str, status: Status, step: Step) -> Entry {
+  Entry {
+    ..entry_by(user_id, "May Day"),
+    status,
+    history: [event_by(user_id), event_by(user_id, step)],
+  }
+}
+
 test "only a lead decides an entry, and a closed one stays so" {
   rule = "only a lead decides an entry, and a closed one stays so"
   for (id, status, step) in decisions {
@@ -139,7 +147,11 @@ test "only a lead decides an entry, and a closed one stays so" {
     expect if id == "confirmed" { confirming is none } else { confirming == rule }
   }
 
-  expect broken_by_adding("lea", Entry { ..entry_by("lea", "May Day"), status: :confirmed }) == rule
+  for (_, status, step) in decisions {
+    expect broken_by_adding("ann", decided_at_once("ann", status, step)) == rule
+    by_lead = broken_by_adding("lea", decided_at_once("lea", status, step))
+    expect if status == :confirmed { by_lead is none } else { by_lead == rule }
+  }
 }
 
 test "only a waiting entry is corrected, by its author or a lead" {
@@ -193,6 +205,7 @@ test "each new line of a history says what happened, and when" {
   expect broken_by_step("ann", "waiting", :withdrew, _ => {}) == rule
   expect broken_by_step("ann", "waiting", correction_of("shared"), rename) == rule
   expect broken_by_adding("bo", Entry { ..entry_by("bo", "May Day"), entered_by: [] }) == rule
+  expect broken_by_adding("lea", decided_at_once("lea", :waiting, :confirmed)) == rule
   expect broken_by_step("ann", "waiting", :entered_again, it => { it.history[1].at -= 1h }) == rule
 }
 
@@ -215,6 +228,7 @@ test "all that happens to an entry is in its history" {
 
   unannounced = Entry { ..entry_by("bo", "May Day"), history: [event_by("bo", :entered_again)] }
   expect broken_by_adding("bo", unannounced) == rule
+  expect broken_by_adding("lea", Entry { ..entry_by("lea", "May Day"), status: :confirmed }) == rule
 }
 
 test "rejecting or retracting an entry takes a reason" {
