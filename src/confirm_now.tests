@@ -1,9 +1,13 @@
 // Leads who confirm as they enter.
+import calls { Edit }
 import server/scenarios { TestClient, kill, start }
 import ../share/details { Details }
 import ../share/yearly { fixed }
 import ./account { signed_in }
-import ./entries { Entered, disruption, every_year, holiday, school_break, seen_now, send_entry }
+import ./entries {
+  Entered, Tally, disruption, every_year, holiday, race, race_rounds, school_break, seen_now,
+  send_entry,
+}
 import ./main { play }
 import ./people { invited }
 import ./regions { add_region, date }
@@ -158,5 +162,114 @@ test "what's refused unticked is refused ticked, and confirms nothing" with scen
     expect send_ticked(lead, north, school_break("Summer", "2027-09-01", "2027-08-01")) fails e
       and e.message == "The last day can't be before the first."
     expect ann.send(Server.entries.list(north)) == before
+  })
+}
+
+// ## Lists
+
+fn paste_ticked(lead: TestClient, region_id: Str, rows: List<Details>) -> Tally {
+  lead.send(Server.entries.enter_many(region_id, rows, "", confirm_now: true))
+}
+
+test "a list confirms what's new or waiting, once each, and nothing that it doesn't have"
+    with scenarios {
+  play(() => {
+    (ann, lead, north) = new_desk()
+    (epiphany, may_day) = (holiday("Epiphany", "2028-01-06"), holiday("May Day", "2027-05-01"))
+    _ = add_confirmed(lead, north, may_day)
+    for details in [
+      copy epiphany,
+      holiday("Epiphany", "2029-01-06"),
+      every_year("Christmas Day", fixed(25, :december)),
+    ] {
+      _ = send_entry(ann, north, details)
+    }
+
+    rows: List<Details> = [
+      storm(),
+      epiphany,
+      may_day,
+      storm(),
+      holiday("Christmas Day", "2027-12-25"),
+    ]
+    expect paste_ticked(lead, north, rows) == Tally { added: 1, confirmed: 2, rows_waiting: 1 }
+    expect paste_ticked(lead, north, rows) == Tally { rows_waiting: 1 }
+    expect ann.send(Server.entries.list(north)).map(it => history_of(ann, it.entry.id).join(", "))
+      == [
+        "Admin entered, Admin confirmed",
+        "ann entered, Admin entered_again, Admin confirmed",
+        "ann entered",
+        "ann entered, Admin entered_again",
+        "Admin entered, Admin confirmed",
+      ]
+  })
+}
+
+test "a list that's refused enters nothing and confirms nothing" with scenarios {
+  play(() => {
+    (ann, lead, north) = new_desk()
+    may_day = holiday("May Day", "2027-05-01")
+    _ = send_entry(ann, north, may_day)
+    before = ann.send(Server.entries.list(north))
+    for wrong in [holiday("?", "2027-05-02"), every_year("Feast", fixed(2, :may))] {
+      expect paste_ticked(lead, north, [may_day, storm(), wrong]) fails e and e.kind is :invalid
+    }
+
+    expect paste_ticked(lead, north, List.filled(501, may_day)) fails e
+      and e.message == "Enter up to 500 rows at a time."
+    for size in [0, 1] {
+      expect paste_ticked(ann, north, List.filled(size, storm())) fails e
+        and e.message == not_a_lead
+    }
+
+    expect ann.send(Server.entries.list(north)) == before
+  })
+}
+
+test "a crash never leaves a list entered but not confirmed" with scenarios {
+  set_time_limit(2m)
+  play(() => {
+    lead = signed_in("admin")
+    north = add_region(lead, "North")
+    same_call = lead.with_header("idempotency-key", "first-ticked-list")
+    pasting = Server.entries.enter_many(
+      north,
+      [storm(), holiday("May Day", "2027-05-01")],
+      "",
+      confirm_now: true,
+    )
+    _ = simulate(() => same_call.post_call(pasting))
+    statuses = lead.send(Server.entries.list(north)).map(it => it.entry.status)
+    expect statuses is [] | [:confirmed, :confirmed]
+    expect same_call.send(pasting) == Tally { added: 2, confirmed: 2 }
+  })
+}
+
+test "two leads who race a correction confirm just the date that they typed, once" with scenarios {
+  set_time_limit(2m)
+  play(() => {
+    ((ann, admin, north), (lea, _)) = (new_desk(), invited("lea", :lead))
+    simulate(only: [], () => {
+      for round in 0..race_rounds {
+        (first, third) =
+          (holiday("May Day", "{2027 + round}-05-01"), holiday("May Day", "{2027 + round}-05-03"))
+        id = send_entry(ann, north, first).id
+        racers = [
+          lea.new_call(Server.entries.enter(north, first, "", confirm_now: true)),
+          admin.new_call(Server.entries.enter_many(north, [first], "", confirm_now: true)),
+          ann.new_call(Server.entries.correct(id, Edit.of(first, third))),
+        ]
+
+        have_won = race(3, i => racers[i].send().status() < 300)
+        expect have_won == [true, true, seen_now(ann, id).value.status == :waiting]
+      }
+
+      confirmed = ann.send(Server.entries.list(north)).filter(it => it.entry.status == :confirmed)
+      expect confirmed.size == race_rounds
+      for it in confirmed {
+        expect it.entry.facts.first.day == 1
+        expect history_of(ann, it.entry.id).count(line => line.ends_with("confirmed")) == 1
+      }
+    })
   })
 }

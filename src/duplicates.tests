@@ -20,7 +20,7 @@ test "a holiday joins a yearly one that has all its dates, and is refused if it 
     expect send_entry(joined("bo"), north, every_year("labour day", may_day, 2025, 2030))
       == Entered { id, outcome: :merged }
     expect joined("cy")
-        .send(Server.entries.enter_many(north, [holiday("LABOUR DAY", "2027-05-01")], ""))
+        .send(Server.entries.enter_many(north, [holiday("LABOUR DAY", "2027-05-01")], "")).added
       == 0
     expect send_entry(ann, north, every_year("Labour Day", first_monday, 2023, 2023)).id == id
 

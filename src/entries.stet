@@ -10,6 +10,7 @@ import ./duplicates
 import ./state { State }
 
 pub type Outcome = state.Outcome
+pub type Tally = state.Tally
 
 // An entry as someone saw it. A decision passes this back, and is refused if it's out of date.
 pub data SeenEntry { key id: Text, facts: Facts, status: Status, retracted_years: List<Year> = [] }
@@ -80,16 +81,18 @@ export mutation enter(
   Entered { id, outcome, is_newly_confirmed: confirm_now and db.confirm_typed(tx, id, facts) }
 }
 
-// Enters all of them, or none if any is wrong. Returns how many weren't there already.
+// Enters all of them, or none if any is wrong.
 export mutation enter_many(
   edit db: State,
   edit tx: Tx,
   region_id: Text,
   all: List<Details>,
   note: Note,
-) -> Int {
+  confirm_now: Bool = false,
+) -> Tally {
   claim succeeds
-    == (all.size <= 500
+    == ((not confirm_now or state.is_lead(old tx.role))
+      and all.size <= 500
       and (every details in all { details.yearly is none and details.facts() returns _ })
       and (all.is_empty() or (old db).region_row(region_id) is not none))
   claim if succeeds {
@@ -98,6 +101,7 @@ export mutation enter_many(
     }
   }
 
+  if confirm_now { state.check_may_confirm_now(tx) }
   if all.size > pasted.most_rows { fail calls.invalid(pasted.too_many()) }
   if all.any(details => details.yearly is not none) {
     fail calls.invalid("Enter each yearly holiday by itself.")
@@ -108,7 +112,7 @@ export mutation enter_many(
     if details.facts() returns facts { checked[i] == facts }
   }
 
-  db.enter_all(edit tx, region_id, checked, note)
+  db.enter_all(edit tx, region_id, checked, note, confirm_now)
 }
 
 export mutation correct(

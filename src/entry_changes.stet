@@ -4,6 +4,9 @@ part of state
 // What became of something that was entered.
 pub type Outcome = added | merged | already_yours | already_confirmed
 
+// How many entries a list added and confirmed, and how many of its rows are in one that's waiting.
+pub data Tally { added: Int = 0, confirmed: Int = 0, rows_waiting: Int = 0 }
+
 // Adds an entry, unless the region has an open one for the same thing. The caller's name then goes
 // on that one. Returns the entry's id.
 pub fn State.enter(
@@ -183,14 +186,14 @@ fn State.twin(self, region_id: Str, facts: Facts, key: Str, span: Span) -> Twin?
   Twin { date: span.first, id, facts: saved.facts, status: saved.status }
 }
 
-// Returns how many of them weren't there already.
 pub fn State.enter_all(
   edit self,
   edit tx: saved_state.Tx,
   region_id: Str,
   all: [Facts],
   note: Note,
-) -> Int {
+  confirm_now: Bool,
+) -> Tally {
   proved require all.all(facts => facts.yearly is none)
   claim if succeeds {
     every facts in all { @has_entered(tx.user_id, region_id, facts) }
@@ -198,7 +201,7 @@ pub fn State.enter_all(
 
   claim succeeds == (all.is_empty() or (old @regions).has(region_id))
 
-  var added = 0
+  var tally = Tally {}
   for done, facts in all {
     invariant every earlier in all[..done] { @has_entered(tx.user_id, region_id, earlier) }
     invariant identical(@regions, old @regions) and (done == 0 or @regions.has(region_id))
@@ -206,11 +209,16 @@ pub fn State.enter_all(
       is_only_entered((old @entries).row(id), @entries.row(id), tx.user_id, tx.now)
     }
 
-    (_, outcome) = @enter(edit tx, region_id, facts, note)
-    if outcome == :added { added += 1 }
+    (id, outcome) = @enter(edit tx, region_id, facts, note)
+    if outcome == :added { tally.added += 1 }
+    if confirm_now and @confirm_typed(tx, id, facts) {
+      tally.confirmed += 1
+    } else if outcome != :already_confirmed {
+      tally.rows_waiting += 1
+    }
   }
 
-  added
+  tally
 }
 
 fn State.merge_into(

@@ -9,7 +9,7 @@ import ./main { play }
 import ./review
 import ./yearly_holidays { new_desk }
 
-const sample: [u8] = embed "../sample/entries.csv"
+pub const sample: [u8] = embed "../sample/entries.csv"
 
 fn comparing_in_sample(day: Str) -> BrowserTab {
   (ann, lead, north) = new_desk()

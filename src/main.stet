@@ -24,7 +24,7 @@ claim never uses state.State.confirm except [
   state.State.confirm_typed,
 ]
 
-claim never uses state.State.confirm_typed except [entries.enter]
+claim never uses state.State.confirm_typed except [entries.enter, entries.enter_many]
 claim never uses state.State.reject except [review.reject]
 claim never uses state.State.retract except [review.retract]
 claim never uses state.State.retract_years except [review.retract_years]

@@ -74,7 +74,7 @@ def check():
         {"kind": "disruption", "name": "𠀋" * 77 + f"{number:03}", "first": "1970-01-01", "last": "2099-12-31"}
         for number in range(500)
     ]
-    assert call("entries/enter_many", region_id=region_id, all=longest, note="𠀋" * 500) == 500
+    assert call("entries/enter_many", region_id=region_id, all=longest, note="𠀋" * 500)["added"] == 500
     assert call("review/queue")["total"] == 500
     assert call("results/find", question=question, matches={}, left_out={}) == found
 
@@ -91,7 +91,7 @@ def check_yearly():
     confirm_everything()
 
     rows = [{"name": details["name"], "first": f"{1970 + row % 130}-12-12"} for row in range(500)]
-    assert call("entries/enter_many", region_id=region_id, all=rows, note="𠀋" * 500) == 0
+    assert call("entries/enter_many", region_id=region_id, all=rows, note="𠀋" * 500)["added"] == 0
     seen = call("entries/one", id=last_id)["listed"]["entry"]
     call("review/retract_years", seen=seen, years={"only": 2000}, reason="Not that year")
 

@@ -30,9 +30,9 @@ view PasteScreen(id: Text) at "/regions/{id}/paste" in Shell {
     skip if running
 
     count = @rows.entries.size
-    added = await Server.entries.enter_many(id, @rows.entries.map(it => Details(it)), note)
+    tally = await Server.entries.enter_many(id, @rows.entries.map(it => Details(it)), note)
     @text = ""
-    toasts.show(outcome_text(added, count - added), kind: :success, duration: 10s)
+    toasts.show(outcome_text(tally.added, count - tally.added), kind: :success, duration: 10s)
     router.push("/regions/{id}/entries")
   }
 
