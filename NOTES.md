@@ -47,7 +47,7 @@ Decided by the owner:
 - A single "Christmas Day (observed)" doesn't join the yearly Christmas Day. It's an entry of its own, and stays put if the weekend changes.
 
 Confirming as you enter:
-- Leads and admins have "Confirm it now" in Add an entry and in Paste a list, and not in a correction. It's unticked each time the form opens.
+- Leads and admins have "Confirm it now" in Add an entry and in Paste a list, and not in a correction. It's unticked each time the form opens, even after Back or a reload. Rows that were left unsent with it ticked are then quoted in a notice, and not put back.
 - With it ticked, what they enter is confirmed in the same step, and the history has both lines. So is a waiting entry that it joins, whether a colleague's or their own, apart from the first open question's. One that's confirmed already isn't confirmed again.
 - The message says where the entry now stands. For a list it says how many entries were new, and how many this list confirmed, which includes any that were waiting.
 - A lead who is made an analyst after ticking the box is refused. The box stays until they untick it.

@@ -2,12 +2,14 @@
 import calls { Edit }
 import server/scenarios { TestClient, kill, start }
 import ../share/details { Details }
+import ../share/pasted
 import ../share/yearly { fixed }
 import ./account { signed_in }
 import ./entries {
   Entered, Tally, disruption, every_year, holiday, race, race_rounds, school_break, seen_now,
   send_entry,
 }
+import ./layout { sample }
 import ./main { play }
 import ./people { invited }
 import ./regions { add_region, date }
@@ -202,6 +204,19 @@ test "a list confirms what's new or waiting, once each, and nothing that it does
         "ann entered, Admin entered_again",
         "Admin entered, Admin confirmed",
       ]
+  })
+}
+
+test "the sample is confirmed in one step, and no history grows when it's pasted again"
+    with scenarios {
+  play(() => {
+    (_, lead, north) = new_desk()
+    rows = pasted.read(sample.utf8_lossy()).entries.map(it => Details(it))
+    expect paste_ticked(lead, north, rows) == Tally { added: 107, confirmed: 107 }
+    expect paste_ticked(lead, north, rows) == Tally {}
+    for it in lead.send(Server.entries.list(north)) {
+      expect history_of(lead, it.entry.id) == ["Admin entered", "Admin confirmed"]
+    }
   })
 }
 

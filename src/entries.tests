@@ -217,7 +217,7 @@ test "a note is kept once, however often its row is pasted" with scenarios {
 
 // ## Through the page
 
-fn fill_in_holiday(tab: BrowserTab, name: Str, day: Str) {
+pub fn fill_in_holiday(tab: BrowserTab, name: Str, day: Str) {
   tab.click("Add an entry")
   tab.type("Date", day)
   tab.type("Name", name)

@@ -18,6 +18,7 @@ pub data RegionPage {
   changed_by: Text,
   changed_at: Moment,
   may_change: Bool,
+  may_confirm: Bool,
 }
 
 // The date in the region, which may be neither the server's nor the reader's.
@@ -41,6 +42,7 @@ export query one(user: User, db: State, now: Now, id: Text) -> RegionPage {
     changed_by: account.name_of(db, saved.changed_by),
     changed_at: saved.changed_at,
     may_change: state.is_lead(user.role),
+    may_confirm: state.is_lead(user.role),
   }
 }
 

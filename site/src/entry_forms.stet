@@ -10,18 +10,31 @@ import ../../share/dates { Day }
 import ../../share/details { Details }
 import ../../share/entry { EntryName, Facts, Kind, rough_key }
 import ../../share/yearly { Yearly }
-import ../../src/entries { Outcome, SeenEntry }
+import ../../src/entries { Entered, Outcome, SeenEntry }
 import ../../src/regions { RegionPage }
 import ./layout { Field }
 import ./wording { yearly_text }
 import ./yearly_dates { YearlyDates }
 import ./yearly_fields { YearlyFields }
 
-table outcome_text(outcome: Outcome) -> Str {
-  :added             => "Entered. It will count once a desk lead confirms it."
-  :merged            => "A colleague had entered that already, so your name is now on the same entry."
-  :already_yours     => "You've entered that already, and it's still waiting for a desk lead."
-  :already_confirmed => "That's in the almanac already, and has been confirmed."
+table outcome_text(outcome: Outcome, was_ticked: Bool, is_newly_confirmed: Bool) -> Str {
+  :already_confirmed | _     | _     => "That's in the almanac already, and has been confirmed."
+  :added             | _     | true  => "Entered and confirmed. It counts from now on."
+  :merged            | _     | true  => "A colleague had entered that already. Your name is now on the same entry, and it's confirmed."
+  :already_yours     | _     | true  => "You'd entered that already, and now it's confirmed."
+  _                  | true  | false => "That's part of a yearly holiday that gives more than you typed. Your name is on it, but it's still waiting in Review."
+  :added             | false | false => "Entered. It will count once a desk lead confirms it."
+  :merged            | false | false => "A colleague had entered that already, so your name is now on the same entry."
+  :already_yours     | false | false => "You've entered that already, and it's still waiting for a desk lead."
+}
+
+fn show_outcome(entered: Entered, was_ticked: Bool) {
+  text = outcome_text(entered.outcome, was_ticked, entered.is_newly_confirmed)
+  if was_ticked and not entered.is_newly_confirmed and entered.outcome != :already_confirmed {
+    toasts.show(text, kind: :warning, duration: 10s)
+  } else {
+    toasts.show(text, kind: :success)
+  }
 }
 
 pub view NewEntryButton(page: RegionPage, first: Date? = none) {
@@ -40,15 +53,17 @@ view NewEntryDialog(page: RegionPage, first: Date?, on.close) {
     new.yearly.switch(false)  // Setting a part of it has switched it on.
   })
 
+  var confirm_now = false
+
   <dialog.AlertDialog aria-label="Add an entry" on.close={on.close()}>
     <h2>"Add an entry"</h2>
     <form
       edits={edit @draft}
       key={page.id}
       on.submit={
-        entered = await Server.entries.enter(page.id, form)
+        entered = await Server.entries.enter(page.id, form, confirm_now: @confirm_now)
+        show_outcome(entered, @confirm_now)
         form.reset()
-        toasts.show(outcome_text(entered.outcome), kind: :success)
         on.close()
       }
     >
@@ -61,12 +76,23 @@ view NewEntryDialog(page: RegionPage, first: Date?, on.close) {
           placeholder="What will help the lead to check it?"
         ></textarea>
       </label>
+      <ConfirmNowBox may_confirm={page.may_confirm} is_ticked={edit @confirm_now}/>
       <footer>
         <button type="button" on.click={on.close()}>"Cancel"</button>
         <button class="primary">"Enter it"</button>
       </footer>
     </form>
   </dialog.AlertDialog>
+}
+
+// A lead who is demoted after ticking it keeps it, so that they can untick it once they're refused.
+pub view ConfirmNowBox(may_confirm: Bool, edit is_ticked: Bool) {
+  // Stet puts back what an unsent form held, as after a reload. A new key keeps the tick from that.
+  var opening = Random.below(1 << 50)
+
+  if may_confirm or @is_ticked {
+    <label><input type="checkbox" key={@opening} checked={edit @is_ticked}/>"Confirm it now"</label>
+  }
 }
 
 // `own_id` is the entry that's being corrected, if there is one.

@@ -7,8 +7,9 @@ import widgets/toasts
 import ../../share/details { Details }
 import ../../share/entry { Facts, Kind, Note }
 import ../../share/pasted
-import ../../src/entries
+import ../../src/entries { Tally }
 import ../../src/regions
+import ./entry_forms { ConfirmNowBox }
 import ./layout { Field, Shell }
 import ./region_header { RegionHeader }
 import ./wording { KindBadge, day_text }
@@ -24,15 +25,27 @@ const most_problems_shown = 8
 view PasteScreen(id: Text) at "/regions/{id}/paste" in Shell {
   live region = await Server.regions.one(id)
   var text = ""
+  var confirm_now = false
   live rows = pasted.read(@text)
 
   action send(note: Note) {
     skip if running
 
-    count = @rows.entries.size
-    tally = await Server.entries.enter_many(id, @rows.entries.map(it => Details(it)), note)
+    (count, was_ticked) = (@rows.entries.size, @confirm_now)
+    tally = await Server.entries.enter_many(
+      id,
+      @rows.entries.map(it => Details(it)),
+      note,
+      confirm_now: was_ticked,
+    )
     @text = ""
-    toasts.show(outcome_text(tally.added, count - tally.added), kind: :success, duration: 10s)
+    message = if was_ticked {
+      confirmed_text(tally)
+    } else {
+      outcome_text(tally.added, count - tally.added)
+    }
+
+    toasts.show(message, kind: :success, duration: 10s)
     router.push("/regions/{id}/entries")
   }
 
@@ -48,6 +61,7 @@ view PasteScreen(id: Text) at "/regions/{id}/paste" in Shell {
     if not @rows.problems.is_empty() { <Problems problems={@rows.problems}/> }
     if not @rows.entries.is_empty() { <Preview entries={@rows.entries}/> }
     <Field label="Source or note (optional)" name="note"/>
+    <ConfirmNowBox may_confirm={@region.may_confirm} is_ticked={edit @confirm_now}/>
     <footer>
       <button type="button" on.click={router.push("/regions/{id}/entries")}>"Cancel"</button>
       <button class="primary" disabled={@rows.entries.is_empty() or not @rows.problems.is_empty()}>
@@ -64,6 +78,12 @@ fn outcome_text(added: Int, known: Int) -> Text {
   } else {
     "{waiting} {known.with_noun("row was", "rows were")} there already."
   }
+}
+
+fn confirmed_text(tally: Tally) -> Text {
+  counts = "{tally.added.with_noun("entry was", "entries were")} new, and {tally.confirmed.with_noun("was", "were")} confirmed."
+  if tally.rows_waiting == 0 { return counts }
+  "{counts} {tally.rows_waiting.with_noun("row is", "rows are each")} only part of a yearly holiday, which is still waiting in Review."
 }
 
 view Problems(problems: List<Text>) {
