@@ -21,7 +21,7 @@ view CalendarScreen(id: Text, year: Int? = none) at "/regions/{id}/calendar" in 
   live waiting = @open_entries.filter(it => it.status == :waiting).map(it => it.facts)
   var opened: Date? = none
 
-  <RegionHeader page={@page} current={:calendar}><NewEntryButton page={@page}/></RegionHeader>
+  <RegionHeader page={@page} current={:calendar}><NewEntryButton shown={@page}/></RegionHeader>
   <div class="row year-bar">
     <YearLink id={id} year={@shown.year - 1}><Icon name={icons.chevron_left}/></YearLink>
     <h2>"{@shown.year}"</h2>
@@ -92,7 +92,7 @@ view DaySheet(page: RegionPage, day: TaggedDay, entries: List<SeenEntry>, on.clo
         <a class="button primary" href="/regions/{page.id}?day={day.date}">
           "Find comparison days"
         </a>
-        <NewEntryButton page={page} first={day.date}/>
+        <NewEntryButton shown={page} first={day.date}/>
       </div>
     </div>
   </dialog.Sheet>

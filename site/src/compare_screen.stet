@@ -38,7 +38,7 @@ view CompareScreen(
 
   fn start_over() { (@page, @left_page) = (1, 1) }
 
-  <RegionHeader page={@region} current={:compare}><NewEntryButton page={@region}/></RegionHeader>
+  <RegionHeader page={@region} current={:compare}><NewEntryButton shown={@region}/></RegionHeader>
   <div class="card question">
     <DayPicker
       chosen={@chosen}

@@ -97,7 +97,7 @@ view EntriesScreen(
     <a class="button ghost" href="/regions/{id}/paste">
       <Icon name={icons.clipboard_paste}/>"Paste a list"
     </a>
-    <NewEntryButton page={@region}/>
+    <NewEntryButton shown={@region}/>
   </RegionHeader>
   <DataTable table={@table} label="Entries" empty="Nothing has been entered for this region yet.">
     view cell(row, field) {

@@ -1,6 +1,7 @@
 // The form that enters a holiday, a school break or a disruption.
 import editing { Draft }
 import icons { Icon }
+import page
 import text_search
 import time { Date }
 import widgets/combobox
@@ -37,19 +38,19 @@ fn show_outcome(entered: Entered, was_ticked: Bool) {
   }
 }
 
-pub view NewEntryButton(page: RegionPage, first: Date? = none) {
+pub view NewEntryButton(shown: RegionPage, first: Date? = none) {
   var is_open = false
 
   <button on.click={@is_open = true}><Icon name={icons.plus}/>"Add an entry"</button>
   if @is_open {
-    <NewEntryDialog page={page} first={first} on.close={@is_open = false}/>
+    <NewEntryDialog shown={shown} first={first} on.close={@is_open = false}/>
   }
 }
 
-view NewEntryDialog(page: RegionPage, first: Date?, on.close) {
+view NewEntryDialog(shown: RegionPage, first: Date?, on.close) {
   var draft = Draft<Details>.blank().preset((edit new) => {
     if first is some(date) and Day.of(date) is some(day) { new.first.set(day) }
-    new.yearly.first_year.set(page.region.records_begin.year)
+    new.yearly.first_year.set(shown.region.records_begin.year)
     new.yearly.switch(false)  // Setting a part of it has switched it on.
   })
 
@@ -59,15 +60,15 @@ view NewEntryDialog(page: RegionPage, first: Date?, on.close) {
     <h2>"Add an entry"</h2>
     <form
       edits={edit @draft}
-      key={page.id}
+      key={shown.id}
       on.submit={
-        entered = await Server.entries.enter(page.id, form, confirm_now: @confirm_now)
+        entered = await Server.entries.enter(shown.id, form, confirm_now: @confirm_now)
         show_outcome(entered, @confirm_now)
         form.reset()
         on.close()
       }
     >
-      <EntryFields region_id={page.id} draft={edit @draft}/>
+      <EntryFields region_id={shown.id} draft={edit @draft}/>
       <label>
         "Source or note (optional)"
         <textarea
@@ -76,7 +77,7 @@ view NewEntryDialog(page: RegionPage, first: Date?, on.close) {
           placeholder="What will help the lead to check it?"
         ></textarea>
       </label>
-      <ConfirmNowBox may_confirm={page.may_confirm} is_ticked={edit @confirm_now}/>
+      <ConfirmNowBox may_confirm={shown.may_confirm} is_ticked={edit @confirm_now}/>
       <footer>
         <button type="button" on.click={on.close()}>"Cancel"</button>
         <button class="primary">"Enter it"</button>
@@ -88,7 +89,7 @@ view NewEntryDialog(page: RegionPage, first: Date?, on.close) {
 // A lead who is demoted after ticking it keeps it, so that they can untick it once they're refused.
 pub view ConfirmNowBox(may_confirm: Bool, edit is_ticked: Bool) {
   // Stet puts back what an unsent form held, as after a reload. A new key keeps the tick from that.
-  var opening = Random.below(1 << 50)
+  var opening = page.uuid()
 
   if may_confirm or @is_ticked {
     <label><input type="checkbox" key={@opening} checked={edit @is_ticked}/>"Confirm it now"</label>
