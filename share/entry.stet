@@ -55,7 +55,11 @@ pub spec fn Facts.gives(self, retracted: [Year], span: Span) -> Bool {
   }
 }
 
-pub fn Facts.day_off(self) -> DayOff { @yearly?.pattern.day_off() else :no }
+pub fn Facts.day_off(self) -> DayOff {
+  claim result == if @yearly?.pattern is some(:fixed(it)) { it.day_off } else { DayOff.no }
+
+  @yearly?.pattern.day_off() else :no
+}
 
 pub fn Facts.covers(self, date: time.Date, retracted: [Year]) -> Bool {
   if @yearly is some(it) {

@@ -74,6 +74,20 @@ export mutation enter(
       and (old db).region_row(region_id) is not none
       and (old db).has_room_for(region_id, typed))
   claim if succeeds { db.has_entered(tx.user_id, region_id, details.facts()) }
+  claim if succeeds { db.has_same_entries_but(old db, result.id) } else { identical(db, old db) }
+  claim if succeeds {
+    result.is_newly_confirmed == db.has_newly_confirmed(old db, result.id)
+  }
+
+  claim if succeeds and result.outcome == :added { result.is_newly_confirmed == confirm_now }
+
+  // A lead confirms all that they typed, and never an entry that gives more than that.
+  claim if succeeds {
+    result.is_newly_confirmed
+      == (confirm_now
+        and (old db).entry_row(result.id)?.status != Status.confirmed
+        and db.gives_only(result.id, region_id, details.facts()))
+  }
 
   if confirm_now { state.check_may_confirm_now(tx) }
   facts = facts_of(details)
@@ -98,6 +112,21 @@ export mutation enter_many(
   claim if succeeds {
     every details in all {
       if details.facts() returns facts { db.has_entered(tx.user_id, region_id, facts) }
+    }
+  }
+
+  claim if succeeds and confirm_now {
+    every details in all {
+      if details.facts() returns facts { db.has_confirmed_row(region_id, facts) }
+    }
+  }
+
+  // Nothing is confirmed that the lead didn't ask for, or didn't see.
+  claim every id: Text {
+    if succeeds and db.has_newly_confirmed(old db, id) {
+      confirm_now and any details in all {
+        if details.facts() returns facts { db.gives_only(id, region_id, facts) }
+      }
     }
   }
 

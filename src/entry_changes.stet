@@ -28,6 +28,12 @@ pub fn State.enter(
     is_only_entered((old @entries).row(result.0), @entries.row(result.0), tx.user_id, tx.now)
   }
 
+  claim if succeeds {
+    @entries.row(result.0) is some(saved)
+      and saved.status.is_open
+      and is_named_as(saved, region_id, facts)
+  }
+
   // If the same thing has been entered already, no entry is added.
   claim every id: Text {
     if succeeds
@@ -195,27 +201,86 @@ pub fn State.enter_all(
   confirm_now: Bool,
 ) -> Tally {
   proved require all.all(facts => facts.yearly is none)
+  proved require if confirm_now { is_lead(tx.role) }
   claim if succeeds {
     every facts in all { @has_entered(tx.user_id, region_id, facts) }
   }
 
   claim succeeds == (all.is_empty() or (old @regions).has(region_id))
+  claim if succeeds and confirm_now {
+    every facts in all { @has_confirmed_row(region_id, facts) }
+  }
+
+  claim every id: Text {
+    if succeeds and @has_newly_confirmed(old self, id) {
+      confirm_now and any facts in all { @gives_only(id, region_id, facts) }
+    }
+  }
+
+  // It does nothing else, and the histories say what it did.
+  claim identical(@regions, old @regions) and identical(@names, old @names)
+  claim every id: Text {
+    (was, now) = ((old @entries).row(id), @entries.row(id))
+    if succeeds and not identical(was, now) {
+      now?.region_id == region_id
+        and has_line_for_each_change(was, now)
+        and (is_only_entered(was, now, tx.user_id, tx.now)
+          or (confirm_now and is_entered_and_confirmed(was, now, tx.user_id, tx.now)))
+    }
+  }
 
   var tally = Tally {}
   for done, facts in all {
     invariant every earlier in all[..done] { @has_entered(tx.user_id, region_id, earlier) }
+    invariant tx.role == old tx.role
     invariant identical(@regions, old @regions) and (done == 0 or @regions.has(region_id))
     invariant every id: Text {
       is_only_entered((old @entries).row(id), @entries.row(id), tx.user_id, tx.now)
+        or (confirm_now
+          and has_said(@entries.row(id), tx.user_id, note)
+          and is_entered_and_confirmed(
+            (old @entries).row(id),
+            @entries.row(id),
+            tx.user_id,
+            tx.now,
+          ))
+    }
+
+    invariant every id: Text {
+      identical((old @entries).row(id), @entries.row(id))
+        or @entries.row(id)?.region_id == region_id
+    }
+
+    invariant if confirm_now {
+      every earlier in all[..done] { @has_confirmed_row(region_id, earlier) }
+    }
+
+    invariant every id: Text {
+      if @has_newly_confirmed(old self, id) {
+        any typed in all { @gives_only(id, region_id, typed) }
+      }
     }
 
     (id, outcome) = @enter(edit tx, region_id, facts, note)
+    spec entered = @entries.row(id)
+    prove entered is some(saved)
+      and is_open_for(saved, region_id, facts, Span { first: facts.first, last: facts.last })
+    prove if entered?.status == Status.waiting {
+      is_only_entered((old @entries).row(id), entered, tx.user_id, tx.now)
+    }
+
     if outcome == :added { tally.added += 1 }
     if confirm_now and @confirm_typed(tx, id, facts) {
       tally.confirmed += 1
     } else if outcome != :already_confirmed {
       tally.rows_waiting += 1
     }
+  }
+
+  prove every id: Text {
+    has_line_for_each_change((old @entries).row(id), @entries.row(id))
+  } by {
+    entering_is_recorded((old @entries).row(id), @entries.row(id), tx.user_id, tx.now)
   }
 
   tally
@@ -300,6 +365,16 @@ pub fn State.confirm(edit self, tx: saved_state.Tx, id: Str) {
 // Confirms the entry that `typed` has just made or joined, and returns whether it did. A lead
 // confirms only what they saw, so a yearly holiday that gives more than they typed goes on waiting.
 pub fn State.confirm_typed(edit self, tx: saved_state.Tx, id: Str, typed: Facts) -> Bool {
+  proved require is_lead(tx.role)
+  claim @entries.differs_only_at(old @entries, id)
+  claim succeeds
+    and (old @entries).row(id) is some(was)
+    and result == (was.status == :waiting and is_within(was, typed))
+  claim if succeeds and (old @entries).row(id) is some(was) {
+    @entries.row(id) is some(now)
+      and if result { is_confirmation(was, now, tx.user_id, tx.now) } else { identical(now, was) }
+  }
+
   saved = @entries.get(id) else panic("it has just been entered")
   if saved.status != :waiting or gives_more(saved, typed) { return false }
   @confirm(tx, id)
@@ -307,6 +382,8 @@ pub fn State.confirm_typed(edit self, tx: saved_state.Tx, id: Str, typed: Facts)
 }
 
 fn gives_more(saved: Entry, typed: Facts) -> Bool {
+  claim result != is_within(saved, typed)
+
   seen = typed.spans([])
   saved.facts.day_off() != typed.day_off() or saved.spans().any(span => not seen.has(span))
 }
@@ -445,6 +522,39 @@ pub spec fn State.has_entered(self, user_id: Str, region_id: Str, facts: Facts) 
   }
 }
 
+pub spec fn State.has_newly_confirmed(self, earlier: State, id: Str) -> Bool {
+  @entry_row(id)?.status == Status.confirmed and earlier.entry_row(id)?.status != Status.confirmed
+}
+
+// Whether someone who typed this has seen all that the entry gives.
+pub spec fn State.gives_only(self, id: Str, region_id: Str, typed: Facts) -> Bool {
+  @entries.row(id) is some(saved)
+    and is_named_as(saved, region_id, typed)
+    and is_within(saved, typed)
+}
+
+spec fn is_named_as(saved: Entry, region_id: Str, typed: Facts) -> Bool {
+  saved.region_id == region_id
+    and saved.facts.kind == typed.kind
+    and name_key(saved.facts.name) == name_key(typed.name)
+}
+
+spec fn is_within(saved: Entry, typed: Facts) -> Bool {
+  saved.facts.day_off() == typed.day_off() and every span: Span {
+    if saved.gives(span) { typed.gives([], span) }
+  }
+}
+
+// Whether the row's entry is confirmed, unless that's a yearly holiday which gives more.
+pub spec fn State.has_confirmed_row(self, region_id: Str, row: Facts) -> Bool {
+  any id: Text {
+    @entries.row(id) is some(saved)
+      and is_open_for(saved, region_id, row, Span { first: row.first, last: row.last })
+      and (saved.status == :confirmed
+        or (saved.facts.yearly is not none and not is_within(saved, row)))
+  }
+}
+
 // Whether the entry has this user's name on it, and this note of theirs unless it's blank.
 spec fn has_said(row: Entry?, user_id: Str, note: Note) -> Bool {
   saved = row else return false
@@ -461,6 +571,17 @@ spec fn is_open_for(saved: Entry, region_id: Str, facts: Facts, span: Span) -> B
     and name_key(saved.facts.name) == name_key(facts.name)
 }
 
+// Whether all that has changed is its status, and one line of history that says so.
+spec fn is_confirmation(was: Entry, now: Entry, user_id: Str, at: Moment) -> Bool {
+  kept = was.history.size
+  identical(now, Entry { ..was, status: :confirmed, history: now.history })
+    and now.history.size == kept + 1
+    and now.history[..kept] == was.history[..]
+    and now.history[kept].step == :confirmed
+    and now.history[kept].user_id == user_id
+    and now.history[kept].at == at
+}
+
 // Whether all that has happened to an entry, if anything, is that this user has entered it. That
 // changes neither what an existing one says nor where it stands.
 spec fn is_only_entered(was: Entry?, now: Entry?, user_id: Str, at: Moment) -> Bool {
@@ -474,12 +595,62 @@ spec fn is_only_entered(was: Entry?, now: Entry?, user_id: Str, at: Moment) -> B
       and line.step == if i == 0 and was is none { Step.entered } else { :entered_again }
   }
 
-  has_their_lines and after.status.is_open and after.entered_by.has(user_id) and match was {
-    none => after.status == :waiting and after.retracted_years.is_empty()
-    some(before) => after.facts == before.facts
-      and after.retracted_years == before.retracted_years
-      and after.region_id == before.region_id
-      and after.status == before.status
-      and before.entered_by.all(id => after.entered_by.has(id))
+  is_signed(was, now, user_id)
+    and has_their_lines
+    and after.status.is_open
+    and after.entered_by.has(user_id)
+    and match was {
+      none => after.status == :waiting and after.retracted_years.is_empty()
+      some(before) => after.facts == before.facts
+        and after.retracted_years == before.retracted_years
+        and after.region_id == before.region_id
+        and after.status == before.status
+        and before.entered_by.all(id => after.entered_by.has(id))
+    }
+}
+
+// Likewise, but it was new or waiting, and they've then confirmed it.
+spec fn is_entered_and_confirmed(was: Entry?, now: Entry?, user_id: Str, at: Moment) -> Bool {
+  after = now else return false
+  (kept, last) = (was?.history.size else 0, after.history.size - 1)
+  has_their_lines = every i in kept..=last {
+    line = after.history[i]
+    line.at == at
+      and line.step
+        == if i == last {
+          Step.confirmed
+        } else if i == 0 and was is none {
+          :entered
+        } else {
+          :entered_again
+        }
+  }
+
+  is_signed(was, now, user_id)
+    and has_their_lines
+    and after.status == :confirmed
+    and after.entered_by.has(user_id)
+    and match was {
+      none => last > 0 and after.retracted_years.is_empty()
+      some(before) => before.status == :waiting
+        and after.facts == before.facts
+        and after.retracted_years == before.retracted_years
+        and after.region_id == before.region_id
+        and (last > kept or after.entered_by == before.entered_by)
+    }
+}
+
+proof fn entering_is_recorded(was: Entry?, now: Entry?, user_id: Str, at: Moment) {
+  claim if is_only_entered(was, now, user_id, at)
+      or is_entered_and_confirmed(was, now, user_id, at) {
+    has_line_for_each_change(was, now)
+  }
+
+  steps = new_lines(was, now).map(line => line.step)
+  if is_entered_and_confirmed(was, now, user_id, at) {
+    prove steps[steps.size - 1] == :confirmed
+    prove steps.size == 1 or steps[0] == if was is none { Step.entered } else { :entered_again }
+  } else if is_only_entered(was, now, user_id, at) and not identical(was, now) {
+    prove steps[0] == if was is none { Step.entered } else { :entered_again }
   }
 }
