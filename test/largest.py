@@ -104,10 +104,29 @@ def check_yearly():
     assert [day["tags"][0]["text"].lstrip("𠀋") for day in december[12:15]] == ["1209 (observed)", "1210 (observed)", "Working day"]
 
 
+def check_confirm_now():
+    """The longest list is confirmed at once. So is a whole yearly holiday, but not by one of its dates."""
+    region = {"name": "East", "weekend": "saturday_and_sunday", "time_zone": "UTC", "records_begin": "1970-01-01"}
+    region_id = call("regions/add", region=region)
+    ticked = {"region_id": region_id, "note": "𠀋" * 500, "confirm_now": True}
+    names = ["𠀋" * 77 + f"{number:03}" for number in range(500)]
+    longest = [{"kind": "disruption", "name": name, "first": "1970-01-01", "last": "2099-12-31"} for name in names]
+    assert call("entries/enter_many", all=longest, **ticked) == {"added": 500, "confirmed": 500, "rows_waiting": 0}
+
+    yearly = {"pattern": {"fixed": {"day": 1, "month": "may", "day_off": "no"}}, "first_year": 1970}
+    for name in names:
+        call("entries/enter", region_id=region_id, details={"name": name, "yearly": yearly}, note="")
+    rows = [{"name": name, "first": "2099-05-01"} for name in names]
+    assert call("entries/enter_many", all=rows, **ticked) == {"added": 0, "confirmed": 0, "rows_waiting": 500}
+    assert call("entries/enter", details={"name": names[0], "yearly": yearly}, **ticked)["is_newly_confirmed"]
+    assert call("review/waiting_count") == 499
+
+
 server = subprocess.Popen([os.environ["PROGRAM"]], env={**os.environ, "ADMIN_EMAIL": EMAIL, "ADMIN_PASSWORD": PASSWORD})
 try:
     check()
     check_yearly()
+    check_confirm_now()
 finally:
     server.terminate()
     server.wait()
