@@ -4,6 +4,8 @@ An energy desk's shared almanac of holidays, school breaks and one-time disrupti
 
 A holiday that comes every year is entered once, as a fixed date, a weekday of a month or a count of days from Easter: tick "It comes every year" in Add an entry. A fixed date can also give a day off when it falls on the weekend.
 
+A lead can skip Review by ticking "Confirm it now", in Add an entry or Paste a list.
+
 NOTES.md has the rules, and the questions that are still open.
 
 ## Starting it
@@ -11,7 +13,7 @@ NOTES.md has the rules, and the questions that are still open.
 
 Open http://127.0.0.1:8080 and sign in. Add a region, and invite the desk from People. `stet run` prints each invitation's link instead of mailing it. Admins give out roles, and can demote or disable each other.
 
-To try it with some data, add a region whose records begin on 2022-01-01, put sample/entries.csv into Entries → Paste a list, and confirm the rows in Review. They're Bavaria's holidays, with made-up school breaks and disruptions.
+To try it with some data, add a region whose records begin on 2022-01-01, put sample/entries.csv into Entries → Paste a list, and tick "Confirm it now". They're Bavaria's holidays, with made-up school breaks and disruptions.
 
 The checks are `stet prove --thorough` and `stet test --thorough --scripts`, which need Node 22.15 or later, Python 3 and Chromium.
 
@@ -27,14 +29,15 @@ The checks are `stet prove --thorough` and `stet test --thorough --scripts`, whi
 | A day off is within seven days of a weekend date of a confirmed holiday that asks for one, and would otherwise be a working day. Given the days that are taken, the next or nearest free one is chosen (src/days_off.stet). | That each such date gets its turn, who chooses first, the day off's name, and that no date shows a label twice. src/almanac.tests compares the labels and comparisons of generated yearly holidays with those of single ones that a plain version works out. |
 | A yearly holiday leaves out exactly the years that confirmed single entries have. It's accepted exactly when it keeps a year, and any open entry that shares a date with it is a yearly one with all its dates and the same day off, which it then joins (src/entry_changes.stet). | The words of a refusal, and which entry it names. |
 | Any other entry that makes sense is accepted, and so is a list of up to 500 of those. Afterward the region has an open entry for each date, with your name on it unless it was left out. Entering keeps your note, and saying the same again leaves the entry as it was. Neither entering nor correcting makes a second open entry for the same thing on the same date (src/entry_changes.stet). | Which spellings are one name is tested, on every character in Unicode and on generated names (share/entry.tests, which lists the few exceptions). So are reading pasted text, and that the note in a request is the one that's entered. The store also refuses a duplicate at run time, whatever made it. |
-| A lead's confirmation, rejection or retraction is accepted exactly when the entry has the right status and still says what they saw, and it changes no other entry. The same goes for confirming several, and for retracting years, if it has a date in them. That takes away just those years, and retracts the entry exactly when none is left (src/review.stet). The compiler lets no other route call the functions that decide. | That the page sends what it showed, and that a refused batch saves nothing. |
+| A lead's confirmation, rejection or retraction is accepted exactly when the entry has the right status and still says what they saw, and it changes no other entry. The same goes for confirming several, and for retracting years, if it has a date in them. That takes away just those years, and retracts the entry exactly when none is left (src/review.stet). The compiler lets no other route call the functions that decide, apart from "Confirm it now". | That the page sends what it showed, and that a refused batch saves nothing. |
+| "Confirm it now" is refused unless a lead or an admin asks, and otherwise changes nothing about what's accepted. Afterward the entry for what they typed, or for each row, is confirmed, unless it was waiting with a date or a choice of day off that they didn't type. Nothing else is confirmed, and nothing at all without the tick (src/entries.stet). What's proved above about labels and comparisons holds however an entry was confirmed. | A list's counts, the messages, who sees the box, and that a refused list saves nothing. src/confirm_now.tests also compares a region that's confirmed this way with one that went through Review. |
 | A withdrawal is accepted exactly when the entry is waiting, has your name on it and still says what you saw. A correction that's accepted saves what was typed, apart from the years that it leaves out. Neither changes another entry (src/entries.stet). | Which years a correction leaves out, that a good one is accepted, and that one from an out-of-date form is refused. |
 | No mutation lets anyone but a lead or an admin change a region, or confirm, reject or retract an entry. None deletes an entry, reopens a closed one, brings back a retracted year, changes what a confirmed one says, rewrites its history, or acts on it in someone else's name (src/rules.stet). | That strangers and people who have left see nothing, and who may invite, disable or give roles. That only a lead sets someone else's name is checked at run time, on every change. |
 | Each change to an entry has a line in its history, each new line says what happened and when, and a rejection or a retraction has a reason. | These are rules about changes, so they say nothing of lines that an earlier build saved. |
 
 The proofs are about calls that return, and take Stet's store at its word. Nothing about the page is proved. Its tests read back the lists, counts and pictures, and others lose replies and crash the server.
 
-The store makes one change at a time, so a race can only choose their order. src/orders.tests compares all 5,040 orders of seven calls about one entry with a plain version. Three tests also run about a hundred races each on the simulated server, and a fourth races yearly holidays. stet calls those partly tested, since it can vary the server's own tasks in only a few ways before its time is up.
+The store makes one change at a time, so a race can only choose their order. src/orders.tests compares all 5,040 orders of seven calls about one entry with a plain version. Three tests also run about a hundred races each on the simulated server, a fourth races yearly holidays, and a fifth races leads who confirm as they enter. stet calls those partly tested, since it can vary the server's own tasks in only a few ways before its time is up.
 
 ## Finding your way
 - src/ is the server. Start with state.stet for the data, rules.stet and access.stet for who may do what, duplicates.stet for what joins what, and almanac.stet, days_off.stet and comparison.stet for the labels and the search.
