@@ -6,7 +6,7 @@ A holiday that comes every year is entered once, as a fixed date, a weekday of a
 
 A lead can skip Review by ticking "Confirm it now", in Add an entry or Paste a list.
 
-NOTES.md has the rules, and the questions that are still open.
+NOTES.md has the rules, and the questions that are still open. REVIEWS.md has the bugs that a review found.
 
 ## Starting it
     ADMIN_EMAIL=you@example.com ADMIN_PASSWORD=a-long-password stet run
@@ -18,26 +18,38 @@ To try it with some data, add a region whose records begin on 2022-01-01, put sa
 The checks are `stet prove --thorough` and `stet test --thorough --scripts`, which need Node 22.15 or later, Python 3 and Chromium.
 
 ## What's proved, and what's only tested
-| Proved | Where that stops, and what's only tested |
+These limits apply to every row below.
+- **Nothing about the page is proved,** including how it reads pasted rows, and that it sends what it showed. Its tests read back the lists, counts and pictures, and others lose replies and crash the server.
+- **Which spellings count as one name is only tested** (share/entry.tests). That decides both which holidays match and which entries are duplicates. REVIEWS.md has names that it wrongly takes for one.
+- **The wording** of labels, reasons, refusals and messages is only tested.
+- The proofs are about calls that return, and they trust Stet's store.
+
+### Comparisons and labels
+| Proved | Only tested |
 |-|-|
-| Every comparison day is in the past, has exactly the chosen day's labels and has no confirmed disruption. Every day that's searched is listed once: offered, or left out with all the objections that are true of it and no others (src/comparison.stet). | Working out today's date in the region is tested, at midnight in four zones. |
-| Both lists come nearest in the year first, and the more recent of two equally near days first. Nearness is the number of days to the closest anniversary, across New Year and leap years too. | The whole search is also compared with a plain version. |
-| What the server sends for a comparison or its download is that answer, for the region and day that were asked about, with the right counts. Each day that's left out has a reason. A page is an unbroken run of its list, and each day in the picture of past years is one of the answer's, at its right distance (src/results.stet). | The words of each reason, which run of the list a page number gives, which years and days the picture has, and the notices above it. |
-| Every date has a label, and is a working day, a weekend day, a bridge day, a holiday or in a school break exactly when the region's weekend, confirmed entries and days off make it one (src/almanac.stet). Any year from 1970 to 2099 can be asked for, and its calendar has every date. It and the coming odd days have each day's labels and disruptions, and no others. | The words for each label, which days are listed as coming up, and the review screen's cautions and foreseen bridge days. |
-| Those labels and comparisons come from the region's almanac, which has the kind, name and dates of all of its confirmed entries, and otherwise only their days off. A yearly holiday's dates count there just as single ones do. So an unconfirmed entry, or another region's, can't affect them, or where a day off lands. The compiler lets only the list of entries and the review screen go through all of a region's entries. | That a pile of unconfirmed entries can't make a result run out of memory (src/backlog.tests). A query that's added later needs a claim of its own. |
-| A yearly holiday gives its pattern's date in each of its years that isn't left out or retracted, and no other. That's the fixed date, the right weekday of the month, or the right number of days from a Sunday between 22 March and 9 May (share/yearly.stet). | That this Sunday is Easter is tested against Meeus's methods, for both churches and all 130 years. |
-| A day off is within seven days of a weekend date of a confirmed holiday that asks for one, and would otherwise be a working day. Given the days that are taken, the next or nearest free one is chosen (src/days_off.stet). | That each such date gets its turn, who chooses first, the day off's name, and that no date shows a label twice. src/almanac.tests compares the labels and comparisons of generated yearly holidays with those of single ones that a plain version works out. |
-| A yearly holiday leaves out exactly the years that confirmed single entries have. It's accepted exactly when it keeps a year, and any open entry that shares a date with it is a yearly one with all its dates and the same day off, which it then joins (src/entry_changes.stet). | The words of a refusal, and which entry it names. |
-| Any other entry that makes sense is accepted, and so is a list of up to 500 of those. Afterward the region has an open entry for each date, with your name on it unless it was left out. Entering keeps your note, and saying the same again leaves the entry as it was. Neither entering nor correcting makes a second open entry for the same thing on the same date (src/entry_changes.stet). | Which spellings are one name is tested, on every character in Unicode and on generated names (share/entry.tests, which lists the few exceptions). So are reading pasted text, and that the note in a request is the one that's entered. The store also refuses a duplicate at run time, whatever made it. |
-| A lead's confirmation, rejection or retraction is accepted exactly when the entry has the right status and still says what they saw, and it changes no other entry. The same goes for confirming several, and for retracting years, if it has a date in them. That takes away just those years, and retracts the entry exactly when none is left (src/review.stet). The compiler lets no other route call the functions that decide, apart from "Confirm it now". | That the page sends what it showed, and that a refused batch saves nothing. |
-| "Confirm it now" is refused unless a lead or an admin asks, and otherwise changes nothing about what's accepted. Afterward the entry for what they typed, or for each row, is confirmed, unless it was waiting with a date or a choice of day off that they didn't type. Nothing else is confirmed, and nothing at all without the tick (src/entries.stet). What's proved above about labels and comparisons holds however an entry was confirmed. | A list's counts, the messages, who sees the box, and that a refused list saves nothing. src/confirm_now.tests also compares a region that's confirmed this way with one that went through Review. |
-| A withdrawal is accepted exactly when the entry is waiting, has your name on it and still says what you saw. A correction that's accepted saves what was typed, apart from the years that it leaves out. Neither changes another entry (src/entries.stet). | Which years a correction leaves out, that a good one is accepted, and that one from an out-of-date form is refused. |
-| No mutation lets anyone but a lead or an admin change a region, or confirm, reject or retract an entry. None deletes an entry, reopens a closed one, brings back a retracted year, changes what a confirmed one says, rewrites its history, or acts on it in someone else's name (src/rules.stet). | That strangers and people who have left see nothing, and who may invite, disable or give roles. That only a lead sets someone else's name is checked at run time, on every change. |
-| Each change to an entry has a line in its history, each new line says what happened and when, and a rejection or a retraction has a reason. | These are rules about changes, so they say nothing of lines that an earlier build saved. |
+| Every comparison day is in the past, has exactly the chosen day's labels and has no confirmed disruption. Every day that's searched is listed once: offered, or left out for its true reasons (src/comparison.stet). | Working out today's date in the region, which is tried at midnight in four zones. |
+| Both lists come nearest in the year first, across New Year and leap years too. Of two equally near days, the more recent comes first. | The whole search is also compared with a plain version. |
+| The server sends that answer, with the right counts, for the region and day that were asked about. The download has all of it, and each page has an unbroken run of it. Each day in the picture of past years is one of the answer's, at its right distance (src/results.stet). | Which days a page number gives, which years and days the picture has, and the notices above the lists. |
+| Every date has a label. It's a working day, a weekend day, a bridge day, a holiday or in a school break exactly when the region's weekend, confirmed entries and days off make it one (src/almanac.stet). | That no date shows a label twice. The review screen's cautions, and the bridge days that it foresees. |
+| The calendar has every date of any year from 1970 to 2099. Each day there, or among the coming odd days, has its own labels and disruptions and no others (src/calendar.stet). | Which days are listed as coming up. |
+| Labels and comparisons use all of the region's confirmed entries, single or yearly, however they were confirmed. An unconfirmed entry, or another region's, can't affect them (src/access.stet). A query that's added later needs a claim of its own. | That a pile of unconfirmed entries can't make a result run out of memory (src/backlog.tests). |
+| A yearly holiday gives one date in each of its years that isn't left out or retracted, and no others. That's the fixed date, the right weekday of the month, or the right number of days from a Sunday between 22 March and 9 May (share/yearly.stet). | That this Sunday is Easter, which is compared with Meeus's methods for both churches and all 130 years. |
+| Any day off would otherwise be a working day. It's within seven days of a confirmed holiday that falls on the weekend and asks for one. The search for a free day finds the next or the nearest, given the days that are taken (src/days_off.stet). | That a day off is given whenever one is due, on the day that was found and under the right name. That two holidays never share one, and which chooses first. src/almanac.tests compares these with a plain version. |
 
-The proofs are about calls that return, and take Stet's store at its word. Nothing about the page is proved. Its tests read back the lists, counts and pictures, and others lose replies and crash the server.
+### Entries
+| Proved | Only tested |
+|-|-|
+| A single entry with a name and valid dates is always accepted, and so is a list of up to 500. Afterward the region has a waiting or confirmed entry for each, with your name on it (src/entries.stet). | |
+| Neither entering nor correcting makes a second waiting or confirmed entry for the same thing on the same date. The store also checks that on every change. Entering keeps your note, and saying the same again changes nothing (src/entry_changes.stet). | That the note in a request is the one that's passed on to be saved. |
+| A new yearly holiday leaves out exactly the years in which a confirmed single entry has its name and date. It joins a yearly one of its name that has all its remaining dates and the same choice of day off. It's refused if no year is left, or if it repeats a waiting or confirmed entry in any other way. Otherwise it's accepted. | Which entry a refusal names. |
+| A lead can confirm, reject or retract an entry exactly when it has the right status and still says what they saw. No other entry changes. The same goes for confirming several at once (src/review.stet). | That a refused batch saves nothing. |
+| Retracting years from a yearly holiday takes away just those years. The entry itself is retracted exactly when none is left. | |
+| Only a lead or an admin can use "Confirm it now". It confirms the entry for what they typed, or for each row, unless that's a waiting yearly holiday with a date or a choice of day off that they didn't type. It confirms nothing else, and entering without it confirms nothing (src/entries.stet). | A list's counts, and that a refused list saves nothing. src/confirm_now.tests also compares a region that's confirmed this way with one that went through Review. |
+| You can withdraw exactly when the entry is waiting, has your name on it and still says what you saw. A correction that's accepted saves what was typed, apart from any years that it leaves out. Neither changes another entry. | Which years a correction leaves out, that a good one is accepted, and that one from an out-of-date form is refused. |
+| Only a lead or an admin can change a region, or confirm, reject or retract an entry. Nobody can delete an entry, reopen a closed one, bring back a retracted year, change what a confirmed one says, rewrite its history, or act on it in someone else's name (src/rules.stet). | That strangers and people who have left see nothing, and who may invite, disable or give roles. That only a lead sets someone else's name is checked on every change. |
+| Each change that this build makes to an entry adds a line to its history, which says what happened and when. A rejection or a retraction has a reason. | |
 
-The store makes one change at a time, so a race can only choose their order. src/orders.tests compares all 5,040 orders of seven calls about one entry with a plain version. Three tests also run about a hundred races each on the simulated server, a fourth races yearly holidays, and a fifth races leads who confirm as they enter. stet calls those partly tested, since it can vary the server's own tasks in only a few ways before its time is up.
+What happens when people act at the same time is tested. The store makes one change at a time, so a race can only choose their order, and src/orders.tests compares all 5,040 orders of seven calls about one entry with a plain version. Five more tests run races on the simulated server. stet calls those partly tested, since it has time to try only a few orders of the server's own tasks.
 
 ## Finding your way
 - src/ is the server. Start with state.stet for the data, rules.stet and access.stet for who may do what, duplicates.stet for what joins what, and almanac.stet, days_off.stet and comparison.stet for the labels and the search.
