@@ -46,3 +46,39 @@ The app does each of these as its notes or its code intend, but each was tried a
 - **Should one yearly holiday silence the notice about an empty year?** With only the sample, comparing 15 June 2028 warns that no holiday has been confirmed for 2028. After that yearly Christmas Day it doesn't, though the day is Corpus Christi and is still shown as a working day.
 - **Should "Confirm it now" give Review's cautions?** With a yearly "Christmas Day" confirmed, a lead pasted `holiday,Christmas,2028-12-25` with the box ticked. Nothing pointed out the other name, and that day was left with no comparison days. NOTES.md relies on the form and Review to point it out, and this way passes neither.
 - **Should the download mention waiting disruptions?** With a storm on 14 April 2026 waiting, the download for 14 April 2027 begins with that day, marked as fit. You've decided this already, and it's listed only because the file gives no hint.
+
+## 9 January 2027, a second review, at 613e954
+This looked where the first didn't, and found three bugs, all in choosing the day on the Compare screen. None loses data. The code hasn't changed since the first review, so its four still stand.
+
+### What was tried
+- The built server in Chromium, with real keys and clicks and a delayed network: half-typed dates, double clicks, Review's list moving under the pointer, Back between regions, a second account in one browser, far time zones, the download, and a paste of 20,000 rows.
+- Data from two earlier builds (f949870 and 515461e) opened with the same entries, histories, comparisons and people. Going back was refused, and so were names that have become duplicates, as README.md says. A log that was cut short or damaged was refused, and so was a second server on the same folder.
+- Invitations and resets through a local mail relay, with bad addresses among good ones, and an outage followed by `kill -9`. Inviting, deleting and disabling people of each rank.
+- With 200,000 waiting entries, the server gave the list, Review and a comparison in 0.2 s each. With 50,000 in a region, typing three letters of a name took 6 s. A comparison ran out of memory with 500 confirmed disruptions that each last all 130 years. No desk would have either.
+- Not tried: a relay with TLS or a login, out/backup, and any browser but Chromium.
+
+### Bugs, worst first
+Each starts on Compare for 14 April 2027, in US English, in a region that has the sample confirmed.
+
+**1. On a slow connection, typing a date compares a different day.**
+- Input: delay replies by 200 ms, as in Chromium's network throttling. Click the month in "Day to compare", and type `10032028` with 150 ms between the keys.
+- Right answer: the comparison for Tuesday 3 October 2028, which is what was typed. The same keys give that with no delay.
+- What it did: the field changed while it was being typed in, and ended as 10/31/0028. The screen gave the comparison days for Sunday 31 October 2027, with no message. After Tab, the field read 10/31/2027, as if that had been typed. The heading does name the day that was compared.
+- It went wrong whenever the delay was longer than the gap between keys, with delays from 150 to 500 ms. Sometimes it kept the day and lost only the year, giving 3 October 2027.
+
+**2. On a slow connection, "The day after" loses presses.**
+- Input: delay replies by 300 ms, and press "The day after" seven times, 200 ms apart.
+- Right answer: 21 April 2027, as it is with no delay.
+- What it did: it stopped at 18 April.
+
+**3. A good date is shown with "Choose a date from 1970 to 2099."**
+- Input: with no delay, type `12252127` in "Day to compare", and leave the field. Then press "May 7 · Bridge day" under Coming up.
+- Right answer: 7 May 2027 with no complaint.
+- What it did: it compared 7 May 2027, and kept that message in red under the field.
+
+### For the owner to decide
+The app does each of these as its notes or its code intend, but each was tried and could hurt an analyst. The region's weekend is Saturday and Sunday.
+
+- **Should a lead be told when an entry would move a day off?** Confirm a yearly Christmas Day with the next free day off. Then enter that day off by hand under another name, as "Christmas Day (substitute day)" on 2027-12-27. Once that's confirmed, Tuesday the 28th becomes "Christmas Day (observed)", though people work then. The form didn't say that the 27th was a holiday already, and Review said only that the name is new.
+- **Should a single holiday be lost with the yearly one that it joined?** Ann enters Liberation Day for every 5 May, which is wrong, and Bo enters it for 2025 alone, which is right. Nothing records which date Bo typed. When Ann withdraws, Review shows "5 May, 2022 to 2099" as "Entered by bo". When a lead rejects that, Bo's holiday goes too, and 5 May 2025 is offered as a working day.
+- **Should a pasted row be refused if its name is a date?** `disruption, 2024-01-24, 2024-01-29` lacks its name, but is accepted as one day, 29 January, named "2024-01-24". The 24th was then offered as a comparison day. Only the preview shows it.
