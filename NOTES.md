@@ -31,6 +31,7 @@ Results:
 - A comparison day is in the past, has exactly the chosen day's labels, and has no confirmed disruption.
 - Comparison days come nearest in the year first.
 - Every past day that's searched is either offered, or left out with its reasons.
+- Once the replies are in, the day compared is the last valid one that was chosen, however late they were.
 
 ## Other rules that a user would notice
 Decided by the owner:
@@ -69,6 +70,7 @@ The rest:
 - Each region has its own weekend and time zone. A day is past once it has ended there. Changing the weekend relabels all of the region's dates.
 - Each region says when its records begin. Earlier days are never searched, since a holiday that nobody entered would pass for a working day.
 - Nearness is counted in days from the chosen day's closest anniversary, across New Year too. The anniversary of 29 February is the 28th in other years. Of two days that are equally near, the more recent comes first.
+- "Day to compare" shows a choice at once, and the heading and the lists follow when their reply comes. The arrows step from the last valid day in the field, and a list's arrows from the last page that was asked for. A link changes the field only when its screen has come.
 - If the chosen day has already passed, it's compared with the days before it.
 - A disruption isn't a label. If the chosen day has one, the screen says so, and it's still compared with undisrupted days.
 - A holiday is one day, so a longer one takes an entry for each day. Dates run from 1970 to 2099.

@@ -64,8 +64,29 @@ test "every press of the day before or after counts, without waiting for its rep
   })
 }
 
+test "every press of a list's Next counts too" with scenarios, test_tabs {
+  play(() => {
+    tab = comparing_14_april()
+    (list, query) = each((".matches", "page=4"), (".left-out", "left_page=4"))
+    for _ in 0..3 {
+      delay_next_comparison(tab, 1s)
+      tab.click(css("{list} nav button:last-child"))
+      wait(200ms)
+    }
+
+    expect settled(tab).2 == "day=2027-04-14&{query}"
+    expect tab.texts(css("{list} nav [aria-current]")) == ["4"]
+
+    // A page that's past either end stands for the one at that end.
+    tab.visit(tab.address().replace("page=4", "page=999"))
+    expect tab.attribute(css("{list} nav button:nth-last-child(2)"), "aria-current") == "page"
+    tab.visit(tab.address().replace("page=999", "page=-1"))
+    expect tab.texts(css("{list} nav [aria-current]")) == ["1"]
+  })
+}
+
 // ## Any choices, and any delays
-// Starting a server is most of a run's work, so each run draws many rounds from its seed.
+// Starting a server is most of a run's work, so there are few runs, and each draws many rounds.
 
 // Some replies come before the next step, and others are overtaken by later ones.
 fn any_delay(edit rng: Rng) -> Duration { 10ms * (1 + rng.below(150)) }
@@ -84,12 +105,12 @@ fn is_comparing(tab: BrowserTab, day: Date) -> Bool {
 
 type Move = day_after | day_before | type_day | then_too_late | coming_up | link | narrow
 
-test "the day compared is the last valid one chosen, however late each reply is" (seed: u64)
+test "the day compared is the last valid one chosen, however late each reply is"
     with scenarios, test_tabs {
   set_time_limit(2m)
   play(() => {
     tab = comparing_14_april()
-    var rng = random.new(seed), last_valid = date("2027-04-14")
+    var rng = random.new(each(0, 1, 2)), last_valid = date("2027-04-14")
     for _ in 0..20 {
       for _ in 0..=rng.below(4) {
         (move, typed) = (Move.all[rng.below(Move.all.size)], any_day(edit rng))
@@ -129,12 +150,11 @@ test "the day compared is the last valid one chosen, however late each reply is"
   })
 }
 
-test "any date can be typed a key at a time, however late each reply is" (seed: u64)
-    with scenarios, test_tabs {
+test "any date can be typed a key at a time, however late each reply is" with scenarios, test_tabs {
   set_time_limit(2m)
   play(() => {
     tab = comparing_14_april()
-    var rng = random.new(seed)
+    var rng = random.new(each(0, 1, 2))
     for _ in 0..3 {
       day = any_day(edit rng)
       keys = "{day.month.zero_pad(2)}{day.day.zero_pad(2)}{day.year}"

@@ -36,12 +36,15 @@ view CompareScreen(
   live coming = await Server.calendar.coming(id)
   live chosen = @found.chosen.date
 
+  // `chosen` comes with a reply, so it's behind while one is on its way.
+  live asked = @day else @chosen
+
   fn start_over() { (@page, @left_page) = (1, 1) }
 
   <RegionHeader page={@region} current={:compare}><NewEntryButton shown={@region}/></RegionHeader>
   <div class="card question">
     <DayPicker
-      chosen={@chosen}
+      asked={@asked}
       on.pick={
         @day = value
         start_over()
@@ -86,6 +89,7 @@ view CompareScreen(
       <DayTable
         label="comparison days"
         days={@found.matches}
+        page={@page}
         empty="No undisrupted day on record has exactly these labels."
         on.turn={@page = value}
       />
@@ -102,6 +106,7 @@ view CompareScreen(
       <DayTable
         label="days left out"
         days={@found.left_out}
+        page={@left_page}
         has_reasons={true}
         empty="No day was left out for that."
         on.turn={@left_page = value}
@@ -111,7 +116,7 @@ view CompareScreen(
   if not @found.strips.is_empty() { <YearStrips strips={@found.strips} chosen={@chosen}/> }
 }
 
-view DayPicker(chosen: Date, on.pick: Day) {
+view DayPicker(asked: Date, on.pick: Day) {
   // A year that's half typed is out of range too, so the last answer stays until it's whole.
   var is_out_of_range = false
 
@@ -121,7 +126,7 @@ view DayPicker(chosen: Date, on.pick: Day) {
   }
 
   fn step(days: Int) {
-    if chosen.plus_days(days) is some(date) { pick(date) }
+    if asked.plus_days(days) is some(date) { pick(date) }
   }
 
   <div>
@@ -129,7 +134,7 @@ view DayPicker(chosen: Date, on.pick: Day) {
       <button class="icon" aria-label="The day before" on.click={step(-1)}>
         <Icon name={icons.chevron_left}/>
       </button>
-      <input type="date" aria-label="Day to compare" value={chosen} on.change={pick(value)}/>
+      <input type="date" aria-label="Day to compare" value={asked} on.change={pick(value)}/>
       <button class="icon" aria-label="The day after" on.click={step(1)}>
         <Icon name={icons.chevron_right}/>
       </button>

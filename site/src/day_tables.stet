@@ -1,7 +1,7 @@
 // The two lists in a comparison. The server sends each a page at a time, nearest in the year first.
 import fields
 import time { Date }
-import extra/data_table { ServerPage }
+import extra/data_table { Query, ServerPage }
 import extra/data_table/pagination { Pagination }
 import ../../src/results { DayRow, Verdict }
 import ./wording { day_text, offset_text }
@@ -27,9 +27,11 @@ fn columns(has_reasons: Bool) -> List<data_table.Column> {
   all
 }
 
+// `page` is the last one that was asked for, which `days` may not have caught up with.
 pub view DayTable(
   label: Str,
   days: ServerPage<DayRow>,
+  page: Int,
   empty: Str,
   has_reasons: Bool = false,
   on.turn: Int,
@@ -38,7 +40,7 @@ pub view DayTable(
     days.rows.map(day => Row(day)),
     row => "{row.date}",
     columns(has_reasons),
-    days.query,
+    Query { ..days.query, page },
     server_total: days.total,
   )
 
