@@ -24,6 +24,45 @@ test "rows from a spreadsheet may have commas and quotation marks in their names
     == ["holiday King, Jr. Day 2027-01-18 2027-01-18"]
 }
 
+test "a quotation that doesn't close on its own line refuses the list" {
+  cases: List<(Int, List<Text>)> = [
+    (
+      2,
+      [
+        `disruption, Rail strike, 2024-01-10`,
+        `disruption, ", 2024-01-24`,
+        `disruption, ", 2024-03-07`,
+      ],
+    ),
+    (
+      1,
+      [
+        `disruption, "Ciaran, 2023-11-02`,
+        `disruption, Strike, 2023-11-16`,
+        `disruption, Snowfall 12", 2023-12-02`,
+      ],
+    ),
+    (3, [`Kind, Name, First day`, "", `disruption, "Rail`, `strike", 2024-01-10`]),
+  ]
+  line_break = each("\n", "\r\n", "\r")
+  for (line, rows) in cases {
+    expect summary(rows.join(line_break)) == ["Line {line} has a quotation mark out of place."]
+  }
+}
+
+test "quotation marks that stay on their line are read" {
+  rows = [
+    `disruption, Snowfall 12", 2023-12-02`,
+    `disruption, "Strike, rail", 2023-11-16`,
+    `disruption, "Storm ""Ciaran""", 2023-11-02`,
+  ]
+  expect summary(rows.join(each("\n", "\r\n", "\r"))) == [
+    `disruption Snowfall 12" 2023-12-02 2023-12-02`,
+    `disruption Strike, rail 2023-11-16 2023-11-16`,
+    `disruption Storm "Ciaran" 2023-11-02 2023-11-02`,
+  ]
+}
+
 table Piece | text: Str {
   word      | "Día"
   long_word | "Donaudampfschifffahrt"

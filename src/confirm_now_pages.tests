@@ -145,6 +145,22 @@ test "a ticked list with an impossible date is refused" with scenarios, test_tab
   })
 }
 
+test "a ticked list with ditto marks is refused" with scenarios, test_tabs {
+  play(() => {
+    (_, lead, north) = new_desk()
+    tab = lead.open_tab("/regions/{north}/entries")
+    fill_in_list(
+      tab,
+      "disruption, Rail strike, 2024-01-10\ndisruption, \", 2024-01-24\ndisruption, \", 2024-03-07",
+    )
+    tab.click(box)
+    expect tab.texts(css(".paste .alert li")) == ["Line 2 has a quotation mark out of place."]
+    expect tab.is_disabled("Enter 0 rows")
+    tab.press_in("Source or note (optional)", "enter")
+    expect lead.send(Server.entries.list(north)).is_empty()
+  })
+}
+
 test "an analyst has no box, and nor has a correction" with scenarios, test_tabs {
   play(() => {
     (ann, lead, north) = new_desk()
