@@ -115,6 +115,36 @@ test "any good rows are read back as they were written" (
   expect read(text) == Pasted { entries: written }
 }
 
+// Rows with quotation marks in each place, and with one separator or two between their cells.
+fn odd_lines() -> List<Text> {
+  names = [`Storm`, `"`, `""`, `"Storm`, `Storm"`, `"Storm"`, `"Storm""`, `"Big" storm`, `"a, b"`]
+  var lines: List<Text> = ["", ",,", `"`, `Storm",2024-01-24`]
+  for gap in [",", ", ", ";", "\t", ",\t", "\t,"] {
+    for name in names { lines.push("disruption{gap}{name}{gap}2024-01-24") }
+  }
+
+  lines
+}
+
+test "an accepted list enters each of its rows as that line alone would be read" {
+  var accepted = 0
+  for first in odd_lines() {
+    for last in odd_lines() {
+      for middle in ["", "holiday,Fair,2027-05-01", "holiday\tFair\t2027-05-01"] {
+        lines: List<Text> = [first, middle, last]
+        whole = read(lines.join("\n"))
+        if not whole.problems.is_empty() { continue }
+        alone = lines.map(line => read(line))
+        expect alone.all(it => it.problems.is_empty())
+        expect whole.entries == alone.flat_map(it => it.entries)
+        accepted += 1
+      }
+    }
+  }
+
+  expect accepted > 100
+}
+
 test "a row that can't be read is quoted, with what's wrong" {
   for (row, problem) in [
     ("party,Fair,2027-05-01", "The kind has to be holiday, school break or disruption."),
