@@ -20,6 +20,7 @@ Entries:
 - Nobody enters, withdraws or decides anything in someone else's name.
 - What a lead confirms is what they saw, and it never changes afterward. It can only be retracted: whole or, if it's yearly, for one year or from a year onward.
 - A refusal enters nothing and confirms nothing.
+- An accepted list enters each of its rows as that line alone would be read. Otherwise nothing is entered.
 - No entry is ever deleted, and its history is only added to. One that's rejected, withdrawn or retracted stays that way, and so does a retracted year. With no year left, a yearly holiday is retracted.
 - All that happens to an entry is in its history, and each line truly says what happened and when. A rejection or a retraction has a reason.
 
@@ -77,7 +78,8 @@ The rest:
 - School breaks and disruptions are merged as holidays are, if their names and both their dates agree.
 - Entering something that was rejected or retracted makes a new entry, which has to be confirmed afresh.
 - Entering something that's already confirmed adds your name and note to it, and it stays confirmed. Entering something again with a note that you've already put on it adds nothing.
-- A pasted list has up to 500 rows, with dates like 2027-05-06. If any row is wrong, none is entered. Its separator is its first tab, comma, semicolon or bar.
+- A pasted list has up to 500 rows, with dates like 2027-05-06. If any row is wrong, none is entered. Its separator is its first tab, comma, semicolon or bar, which has to be each row's first too.
+- A pasted row is one line. A quotation that doesn't close on its own line refuses the list, with the number of the first such line. A quotation mark inside a cell, as in `Snowfall 12"`, opens no quotation.
 - The coming odd days are the next six within a year. Whatever lasts several days is listed once, on the first of them that's still to come.
 - The download is UTF-8 with a byte-order mark, which Excel needs.
 - The review screen shows the oldest 50 entries that are waiting. A lead can confirm those together, and none is confirmed if any has changed meanwhile.

@@ -8,6 +8,9 @@ A lead can skip Review by ticking "Confirm it now", in Add an entry or Paste a l
 
 NOTES.md has the rules, and the questions that are still open. REVIEWS.md has the bugs that a review found.
 
+## Known limits
+- A pasted row is one line, so a list is refused if a spreadsheet's cell has a line break in it.
+
 ## Starting it
     ADMIN_EMAIL=you@example.com ADMIN_PASSWORD=a-long-password stet run
 

@@ -14,25 +14,34 @@ pub data Pasted { entries: List<Facts> = [], problems: List<Text> = [] }
 
 pub fn read(text: Str) -> Pasted {
   separator = separator_in(text)
-  leniency = csv.Leniency { quotes: :allow_stray, trim_around_quotes: true }
-  rows = csv.rows(csv.repair(text, separator, leniency), separator) catch e {
-    return Pasted { problems: ["Line {e.line} has a quotation mark out of place."] }
-  }
+  var pasted = Pasted {}, is_first = true
+  for index, line in text.replace("\r\n", "\n").replace("\r", "\n").lines() {
+    if line.is_empty() { continue }
+    cells = cells_in(line, separator) catch _ {
+      return Pasted { problems: ["Line {index + 1} has a quotation mark out of place."] }
+    }
 
-  var pasted = Pasted {}
-  for index, cells in rows {
-    is_heading = index == 0 and rough_key(cells.first() else "") == "kind"
+    is_heading = is_first and rough_key(cells.first() else "") == "kind"
+    is_first = false
     if is_heading or cells.all(cell => cell.is_blank()) { continue }
     facts = read_row(cells.map(cell => Text(unicode.trim(cell)))) catch mistake {
-      pasted.problems.push("“{cells.join(", ").first_bytes(80)}”: {mistake.message}")
+      pasted.problems.push(problem(cells, mistake.message))
       continue
     }
 
-    pasted.entries.push(facts)
+    if separator_in(line) == separator {
+      pasted.entries.push(facts)
+    } else {
+      pasted.problems.push(problem(cells, "Use the same separator in every row."))
+    }
   }
 
   if pasted.entries.size > most_rows { pasted.problems.push(too_many()) }
   pasted
+}
+
+fn problem(cells: [Text], message: Str) -> Text {
+  "“{cells.join(", ").first_bytes(80)}”: {message}"
 }
 
 pub fn too_many() -> Text { "Enter up to {most_rows} rows at a time." }
@@ -41,6 +50,12 @@ pub fn too_many() -> Text { "Enter up to {most_rows} rows at a time." }
 fn separator_in(text: Str) -> csv.Separator {
   first = text.trim().bytes.first_where(byte => byte is '\t' | ',' | ';' | '|') else return ','
   csv.Separator.of(first) else panic("each of those can separate cells")
+}
+
+// A row is one line, so that a stray quotation mark can't swallow the rows after it.
+fn cells_in(line: Str, separator: csv.Separator) -> List<Text> fails csv.ParseError {
+  leniency = csv.Leniency { quotes: :allow_stray, trim_around_quotes: true }
+  csv.rows(csv.repair(line, separator, leniency), separator).first() else []
 }
 
 fn read_row(cells: [Text]) -> Facts fails Mistake {

@@ -161,6 +161,11 @@ test "a row that can't be read is quoted, with what's wrong" {
   expect summary(`holiday,"Fair,2027-05-01`) == ["Line 1 has a quotation mark out of place."]
 }
 
+test "a row whose own separator isn't the list's is refused" {
+  expect read("holiday\tFair\t2027-05-01\nholiday,\tFeast,\t2027-05-02").problems
+    == ["“holiday,, Feast,, 2027-05-02”: Use the same separator in every row."]
+}
+
 test "there's a limit to how many rows are pasted at once" {
   row = "holiday,Fair,2027-05-01\n"
   expect read(row.repeat(500)).problems.is_empty()
