@@ -1,6 +1,6 @@
 // `name_key` decides both which entries merge and which holidays match. These tests hold it to
 // NOTES.md: names are the same if they differ only in capitals, accents, spaces, punctuation,
-// invisible characters or the shapes of their letters.
+// invisible characters or the shapes of their letters. Symbols count.
 
 // The keys are written out, so that this also notices if a later Stet folds text differently.
 test name_key {
@@ -104,6 +104,27 @@ test "every letter and digit counts" {
     0xFE72, 0xFE74, 0xFE76, 0xFE77, 0xFE78, 0xFE79, 0xFE7A, 0xFE7B, 0xFE7C, 0xFE7D, 0xFE7E, 0xFE7F,
   ]
   expect dropped == (apostrophes + korean_blanks + arabic_accents).sorted()
+}
+
+fn is_symbol(char: Char) -> Bool { unicode.category(char).label[0] == 'S' }
+
+test "every symbol counts, unless people type it for punctuation or an accent" {
+  set_time_limit(2m)
+  dropped = codes_where(char => {
+    is_accent = unicode.nfkd("{char}").starts_with(" ")  // It's written over a space, as ¨ is.
+    is_symbol(char) and not is_accent and name_key("a{char}b") == "ab"
+  })
+
+  backticks: List<Int> = [0x60, 0x1FEF, 0xFF40]
+  minus_signs: List<Int> = [0x2052, 0x207B, 0x208B, 0x2212]
+  fraction_slash: List<Int> = [0x2044]
+  expect dropped == (backticks + minus_signs + fraction_slash).sorted()
+}
+
+test "no two symbols are taken for each other, at any width" {
+  symbols = "+<>=$~^|±×÷°€£≠≤≥".chars.list()
+  expect Set.of(symbols.map(it => name_key("Eid {it}1"))).size == symbols.size
+  expect name_key("＋＜＞＝＄～＾｜") == "+<>=$~^|" and rough_key("＋＜＞＝＄～＾｜") == "+<>=$~^|"
 }
 
 test "no two letters or digits of an alphabet are taken for each other" {
