@@ -15,7 +15,7 @@ Who may see and do what:
 - An admin can do all that a lead can, and gives out roles.
 
 Entries:
-- No two open entries in a region give the same holiday on the same date. An entry is open while it's waiting or confirmed.
+- No two open entries in a region give the same holiday on the same date, however its name is spelled. An entry is open while it's waiting or confirmed.
 - Two analysts who enter the same holiday for the same date and region get one entry, with both their names on it. A yearly holiday that can't join the other entry leaves that year out, or is refused.
 - Nobody enters, withdraws or decides anything in someone else's name.
 - What a lead confirms is what they saw, and it never changes afterward. It can only be retracted: whole or, if it's yearly, for one year or from a year onward.
@@ -38,7 +38,7 @@ Results:
 Decided by the owner:
 - The day of the week isn't a label. An analyst can narrow a search to one day of the week.
 - A holiday's label has its name, so Good Friday only matches Good Friday. Every school break has the same label, whatever it's called.
-- Two names are the same when they differ only in capitals, accents, spaces, punctuation, invisible characters, or the width or shape of their letters. The marks of Indian, Thai and Japanese letters count, and so do symbols such as ° and emoji. "Christmas" and "Christmas Day" stay two entries, and the form and the review screen point out the other one. If a lead confirms both, that day matches no year that has only one.
+- Two names are the same when they differ only in capitals, accents, spaces, punctuation, invisible characters, or the width or shape of their letters. The marks of Indian, Thai and Japanese letters count, and so do symbols, such as °, emoji and `+ < > = $ ~ ^ |`, at any width. A minus sign (−) is ignored as a hyphen is, and a backtick as an apostrophe is. "Christmas" and "Christmas Day" stay two entries, and the form and the review screen point out the other one. If a lead confirms both, that day matches no year that has only one.
 - A day whose disruption is still waiting is offered. The comparison screen says how many of the region's entries are waiting, but not on which days, and the download doesn't say at all.
 - A bridge is one day, with a holiday on one side and a weekend day on the other. A day between two midweek holidays isn't one.
 - A desk lead may confirm their own entry.
@@ -74,6 +74,7 @@ The rest:
 - "Day to compare" shows a choice at once, and the heading and the lists follow when their reply comes. The arrows step from the last valid day in the field, and a list's arrows from the last page that was asked for. A link changes the field only when its screen has come.
 - If the chosen day has already passed, it's compared with the days before it.
 - A disruption isn't a label. If the chosen day has one, the screen says so, and it's still compared with undisrupted days.
+- `+ < > = $ ~ ^ |` don't make a name by themselves, and are ignored in a pasted row's kind. An entry that two names had joined stays one, even if they're now told apart.
 - A holiday is one day, so a longer one takes an entry for each day. Dates run from 1970 to 2099.
 - School breaks and disruptions are merged as holidays are, if their names and both their dates agree.
 - Entering something that was rejected or retracted makes a new entry, which has to be confirmed afresh.

@@ -10,6 +10,7 @@ NOTES.md has the rules, and the questions that are still open. REVIEWS.md has th
 
 ## Known limits
 - A pasted row is one line, so a list is refused if a spreadsheet's cell has a line break in it.
+- A minus sign can't be told from a hyphen, and both are ignored in a name. So "Eid -1" and "Eid 1" are one name, though "Eid +1" is another. Use words, such as "Eve of Eid", if you need both.
 
 ## Starting it
     ADMIN_EMAIL=you@example.com ADMIN_PASSWORD=a-long-password stet run
@@ -23,7 +24,7 @@ The checks are `stet prove --thorough` and `stet test --thorough --scripts`, whi
 ## What's proved, and what's only tested
 These limits apply to every row below.
 - **Nothing about the page is proved,** including how it reads pasted rows, and that it sends what it showed. Its tests read back the lists, counts and pictures, and others lose replies and crash the server.
-- **Which spellings count as one name is only tested** (share/entry.tests). That decides both which holidays match and which entries are duplicates. REVIEWS.md has names that it wrongly takes for one.
+- **Which spellings count as one name is only tested** (share/entry.tests). That decides both which holidays match and which entries are duplicates.
 - **The wording** of labels, reasons, refusals and messages is only tested.
 - The proofs are about calls that return, and they trust Stet's store.
 

@@ -42,7 +42,7 @@ pub fn Details.facts(self) -> Facts fails Mistake {
   }
 
   spec has_name =
-    EntryName.of(unicode.trim(@name)) is some(it) and not entry.rough_key(it).is_empty()
+    EntryName.of(unicode.trim(@name)) is some(it) and not entry.words_key(it).is_empty()
   claim succeeds == (has_dates and has_name)
   claim if succeeds { result.kind == @kind and result.name == unicode.trim(@name) }
   claim if succeeds {
@@ -97,7 +97,7 @@ pub fn Repeat.checked(self) -> Yearly? {
 
 fn Details.trimmed_name(self) -> EntryName fails Mistake {
   name = EntryName.of(unicode.trim(@name)) else fail unnamed()
-  if entry.rough_key(name).is_empty() { fail unnamed() }
+  if entry.words_key(name).is_empty() { fail unnamed() }
   name
 }
 

@@ -77,21 +77,31 @@ pub fn name_key(name: Str) -> Text {
 
 // The page uses this for its hints, since `name_key` would add large tables to its download. It
 // tells apart a few more names, such as Korean typed in syllables and letter by letter.
-pub fn rough_key(name: Str) -> Text {
-  var key = ""
-  for char in text_search.fold(name).chars {
-    if not is_ignored(char) { key.push_char(char) }
+pub fn rough_key(name: Str) -> Text { without(text_search.fold(name), is_ignored) }
+
+// Leaves out signs too. They tell names apart, but they're no name by themselves.
+pub fn words_key(text: Str) -> Text { without(rough_key(text), is_sign) }
+
+fn without(text: Str, is_dropped: fn(Char) -> Bool) -> Text {
+  var kept = ""
+  for char in text.chars {
+    if not is_dropped(char) { kept.push_char(char) }
   }
 
-  key
+  kept
 }
+
+// These are ASCII's symbols, apart from the backtick, which people type for an apostrophe.
+fn is_sign(char: Char) -> Bool { char is '+' | '<' | '>' | '=' | '$' | '~' | '^' | '|' }
 
 // The first and last code of each run of punctuation, in every script.
 const punctuation: List<Int> = unicode.category_ranges("P") else panic("that's a category")
 
 fn is_ignored(char: Char) -> Bool {
   // The first 160 codes are ASCII and the control characters.
-  if char < '\u{A0}' { return char is not 'a'..='z' | 'A'..='Z' | '0'..='9' }
+  if char < '\u{A0}' {
+    return not (char is 'a'..='z' | 'A'..='Z' | '0'..='9' or is_sign(char))
+  }
 
   char.is_space()
     or unicode.is_default_ignorable(char)

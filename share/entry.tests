@@ -180,3 +180,39 @@ test "two names are the same just when their words are" (one: List<Typed>, other
   expect (key == name_key(other.map(it => it.spelled()).join("")))
     == (words == other.map(it => it.word))
 }
+
+// ## Saved entries
+
+// What `name_key` gave for the pieces below, before ASCII's symbols counted.
+fn earlier_key(name: Str) -> Text {
+  earlier_pass(unicode.name_key(unicode.nfkc(earlier_pass(unicode.nfc(name)))))
+}
+
+fn earlier_pass(name: Str) -> Text {
+  var key = ""
+  for char in text_search.fold(name).chars {
+    if char is 'a'..='z' or char >= '\u{A0}' { key.push_char(char) }
+  }
+
+  key
+}
+
+// The server wouldn't start if two had become duplicates. A symbol that's kept could join the mark
+// after it, as = and a stroke make ≠, or keep apart two characters that used to join.
+test "names that were different before symbols counted still are" {
+  pieces = "a =<+＝⁼≠≮⩵−\u{338}\u{301}か\u{3099}\u{FF9E}\u{1100}\u{1161}가".chars.list()
+  var first_named = Map<Text, Text>(), merged = List<Text>()
+  for first in pieces {
+    for second in pieces {
+      for third in pieces {
+        name = "{first}{second}{third}"
+        other = first_named.get_or_insert(name_key(name), name)
+        if earlier_key(other) != earlier_key(name) { merged.push(name) }
+      }
+    }
+  }
+
+  // A raised sign between the halves of a letter is now one name with a plain sign there, as it
+  // should have been.
+  expect merged == ["か⁼\u{3099}", "か⁼\u{FF9E}", "\u{1100}⁼\u{1161}"]
+}

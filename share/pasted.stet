@@ -4,7 +4,7 @@ import time { Date }
 import unicode
 import ./dates { Day }
 import ./details { Details, Mistake }
-import ./entry { EntryName, Facts, Kind, rough_key }
+import ./entry { EntryName, Facts, Kind, words_key }
 
 // They're saved in one change, which mustn't keep the rest of the desk waiting.
 pub const most_rows = 500
@@ -21,7 +21,7 @@ pub fn read(text: Str) -> Pasted {
       return Pasted { problems: ["Line {index + 1} has a quotation mark out of place."] }
     }
 
-    is_heading = is_first and rough_key(cells.first() else "") == "kind"
+    is_heading = is_first and words_key(cells.first() else "") == "kind"
     is_first = false
     if is_heading or cells.all(cell => cell.is_blank()) { continue }
     facts = read_row(cells.map(cell => Text(unicode.trim(cell)))) catch mistake {
@@ -63,7 +63,7 @@ fn read_row(cells: [Text]) -> Facts fails Mistake {
     fail mistake("row", "A row has a kind, a name, a first day and perhaps a last day.")
   }
 
-  kind = Kind.all.first_where(it => rough_key(it.title) == rough_key(cells[0]))
+  kind = Kind.all.first_where(it => words_key(it.title) == words_key(cells[0]))
     else fail mistake("kind", "The kind has to be holiday, school break or disruption.")
   name = EntryName.of(cells[1]) else fail mistake("name", "Give it a name of up to 80 characters.")
   first = read_day(cells[2], "first")

@@ -150,6 +150,7 @@ test "a row that can't be read is quoted, with what's wrong" {
     ("party,Fair,2027-05-01", "The kind has to be holiday, school break or disruption."),
     ("holiday,Fair", "A row has a kind, a name, a first day and perhaps a last day."),
     ("holiday,,2027-05-01", "Give it a name of up to 80 characters."),
+    ("holiday,^,2027-05-01", "Give it a name with a word in it."),
     ("holiday,Fair,05/06/2027", "Write dates like 2027-05-06."),
     ("holiday,Fair,2027-02-29", "Write dates like 2027-05-06."),
     ("holiday,Fair,1969-12-31", "Use a date from 1970 to 2099."),
@@ -164,6 +165,11 @@ test "a row that can't be read is quoted, with what's wrong" {
 test "a row whose own separator isn't the list's is refused" {
   expect read("holiday\tFair\t2027-05-01\nholiday,\tFeast,\t2027-05-02").problems
     == ["“holiday,, Feast,, 2027-05-02”: Use the same separator in every row."]
+}
+
+test "rows that are quoted from an email are read" {
+  expect summary("> Kind,Name,First day\n> holiday,Eid +1,2027-05-18")
+    == ["holiday Eid +1 2027-05-18 2027-05-18"]
 }
 
 test "there's a limit to how many rows are pasted at once" {
