@@ -162,6 +162,15 @@ test "a row that can't be read is quoted, with what's wrong" {
   expect summary(`holiday,"Fair,2027-05-01`) == ["Line 1 has a quotation mark out of place."]
 }
 
+const no_name = "Its name is missing. Put one between the kind and the first day."
+
+test "a row whose whole name is a date is refused, but a name may have one in it" {
+  expect read("holiday, Epiphany, 2028-01-06\ndisruption, 2024-01-24, 2024-01-29").problems
+    == ["“disruption,  2024-01-24,  2024-01-29”: {no_name}"]
+  expect summary("disruption, Storm 2024-01-24, 2024-01-24")
+    == ["disruption Storm 2024-01-24 2024-01-24 2024-01-24"]
+}
+
 test "a row whose own separator isn't the list's is refused" {
   expect read("holiday\tFair\t2027-05-01\nholiday,\tFeast,\t2027-05-02").problems
     == ["“holiday,, Feast,, 2027-05-02”: Use the same separator in every row."]

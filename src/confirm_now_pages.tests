@@ -161,6 +161,23 @@ test "a ticked list with ditto marks is refused" with scenarios, test_tabs {
   })
 }
 
+test "a ticked list with a row that lacks its name is refused, though Add an entry takes any name"
+    with scenarios, test_tabs {
+  play(() => {
+    (_, lead, north) = new_desk()
+    tab = lead.open_tab("/regions/{north}/entries")
+    fill_in_list(tab, "holiday, Epiphany, 2028-01-06\ndisruption, 2024-01-24, 2024-01-29")
+    tab.click(box)
+    expect tab.texts(css(".paste .alert li")) == [
+      "“disruption, 2024-01-24, 2024-01-29”: Its name is missing. Put one between the kind and the first day.",
+    ]
+    expect tab.is_disabled("Enter 1 row")
+    tab.press_in("Source or note (optional)", "enter")
+    expect lead.send(Server.entries.list(north)).is_empty()
+    expect send_entry(lead, north, holiday("2024-01-24", "2024-01-29")).outcome == :added
+  })
+}
+
 test "an analyst has no box, and nor has a correction" with scenarios, test_tabs {
   play(() => {
     (ann, lead, north) = new_desk()
