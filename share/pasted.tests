@@ -171,6 +171,26 @@ test "a row whose whole name is a date is refused, but a name may have one in it
     == ["disruption Storm 2024-01-24 2024-01-24 2024-01-24"]
 }
 
+// The first day may be mistyped too, and so be out of range or not exist.
+test "any row that has lost its name's cell is refused for that" (
+  kind: Kind,
+  year: u16,
+  month: u8,
+  day: u8,
+  has_last: Bool,
+  blank_cells: u8,
+  source: Source,
+  padding: Padding,
+) {
+  first = "{(year % 10_000).zero_pad(4)}-{(month % 14).zero_pad(2)}-{(day % 33).zero_pad(2)}"
+  var cells: List<Text> = [kind.title, first]
+  if has_last { cells.push("2099-12-31") }
+  cells.grow_by(Int(blank_cells % 3), "")
+  pasted = read(cells.map(cell => source.cell(cell, padding)).join(source.separator))
+  expect pasted.entries.is_empty() and pasted.problems.size == 1
+  expect pasted.problems[0].ends_with(no_name)
+}
+
 test "a row whose own separator isn't the list's is refused" {
   expect read("holiday\tFair\t2027-05-01\nholiday,\tFeast,\t2027-05-02").problems
     == ["“holiday,, Feast,, 2027-05-02”: Use the same separator in every row."]
