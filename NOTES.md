@@ -81,6 +81,7 @@ The rest:
 - Entering something that's already confirmed adds your name and note to it, and it stays confirmed. Entering something again with a note that you've already put on it adds nothing.
 - A pasted list has up to 500 rows, with dates like 2027-05-06. If any row is wrong, none is entered. Its separator is its first tab, comma, semicolon or bar, which has to be each row's first too.
 - A pasted row is one line. A quotation that doesn't close on its own line refuses the list, with the number of the first such line. A quotation mark inside a cell, as in `Snowfall 12"`, opens no quotation.
+- A pasted row of any kind is refused for its missing name if its whole name is a date like 2027-05-06. A name may contain a date, and in Add an entry it may be one.
 - The coming odd days are the next six within a year. Whatever lasts several days is listed once, on the first of them that's still to come.
 - The download is UTF-8 with a byte-order mark, which Excel needs.
 - The review screen shows the oldest 50 entries that are waiting. A lead can confirm those together, and none is confirmed if any has changed meanwhile.

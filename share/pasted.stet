@@ -59,16 +59,29 @@ fn cells_in(line: Str, separator: csv.Separator) -> List<Text> fails csv.ParseEr
 }
 
 fn read_row(cells: [Text]) -> Facts fails Mistake {
+  if cells is [title, second, ..] and kind_named(title) is not none and has_date_form(second) {
+    fail mistake("name", "Its name is missing. Put one between the kind and the first day.")
+  }
+
   if cells.size < 3 or cells[min(4, cells.size)..].any(cell => not cell.is_blank()) {
     fail mistake("row", "A row has a kind, a name, a first day and perhaps a last day.")
   }
 
-  kind = Kind.all.first_where(it => words_key(it.title) == words_key(cells[0]))
+  kind = kind_named(cells[0])
     else fail mistake("kind", "The kind has to be holiday, school break or disruption.")
   name = EntryName.of(cells[1]) else fail mistake("name", "Give it a name of up to 80 characters.")
   first = read_day(cells[2], "first")
   last = if cells.size > 3 and not cells[3].is_blank() { read_day(cells[3], "last") } else { first }
   Details { kind, name, first, last }.facts()
+}
+
+fn kind_named(cell: Str) -> Kind? {
+  Kind.all.first_where(it => words_key(it.title) == words_key(cell))
+}
+
+// This is true of a mistyped date too, such as 2027-02-30, which is no more a name than a good one.
+fn has_date_form(cell: Str) -> Bool {
+  cell.bytes.map(byte => if byte.is_digit() { u8('0') } else { byte }) == "0000-00-00".bytes
 }
 
 // Only one form is read, since 05/06/2027 is a different day in different regions.

@@ -148,6 +148,7 @@ test "an accepted list enters each of its rows as that line alone would be read"
 test "a row that can't be read is quoted, with what's wrong" {
   for (row, problem) in [
     ("party,Fair,2027-05-01", "The kind has to be holiday, school break or disruption."),
+    ("Fair,2027-05-01,2027-05-02", "The kind has to be holiday, school break or disruption."),
     ("holiday,Fair", "A row has a kind, a name, a first day and perhaps a last day."),
     ("holiday,,2027-05-01", "Give it a name of up to 80 characters."),
     ("holiday,^,2027-05-01", "Give it a name with a word in it."),
@@ -167,8 +168,8 @@ const no_name = "Its name is missing. Put one between the kind and the first day
 test "a row whose whole name is a date is refused, but a name may have one in it" {
   expect read("holiday, Epiphany, 2028-01-06\ndisruption, 2024-01-24, 2024-01-29").problems
     == ["“disruption,  2024-01-24,  2024-01-29”: {no_name}"]
-  expect summary("disruption, Storm 2024-01-24, 2024-01-24")
-    == ["disruption Storm 2024-01-24 2024-01-24 2024-01-24"]
+  name = each("Storm 2024-01-24", "2024-01-24 storm", "2024-01-245", "20240124", "9-11")
+  expect summary("disruption, {name}, 2024-01-24") == ["disruption {name} 2024-01-24 2024-01-24"]
 }
 
 // The first day may be mistyped too, and so be out of range or not exist.
