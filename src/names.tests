@@ -1,7 +1,9 @@
 // Which names are one, from entering them to the comparison that they give.
+import test_tabs { css }
 import server/scenarios
+import ../share/yearly { DayOff, fixed }
 import ./account { joined }
-import ./entries { disruption, holiday, seen_now, send_entry }
+import ./entries { disruption, every_year, holiday, seen_now, send_entry }
 import ./main { play }
 import ./regions { date }
 import ./results { all_rows, fit_dates }
@@ -38,5 +40,24 @@ test "on one date, a symbol makes a second entry, but a minus sign or a backtick
     }
 
     expect ann.send(Server.entries.list(north)).size == 4
+  })
+}
+
+test "Review doesn't call a name new if a yearly holiday gives it to its days off"
+    with scenarios, test_tabs {
+  play(() => {
+    ((ann, lead, north), day_off) = (new_desk(), each(DayOff.next, :no))
+    _ = add_confirmed(lead, north, every_year("Christmas Day", fixed(25, :december, day_off), 2023))
+    _ = send_entry(ann, north, holiday("Christmas Day (observed)", "2022-12-26"))
+    tab = lead.open_tab("/review")
+    cautions = tab.texts(css(".queue .hint.warning"))
+    if day_off == :no {
+      expect cautions
+        == ["No confirmed holiday here has this name, so it won't match another year's."]
+    } else {
+      expect cautions == []
+      tab.click("Confirm Christmas Day (observed) 2022-12-26")
+      expect fit_dates(ann, north, "2027-12-27") == ["2022-12-26"]
+    }
   })
 }
