@@ -1,6 +1,6 @@
 import ../share/details { Details }
 import ../share/yearly { fixed, from_easter }
-import ./almanac { entry_of }
+import ./almanac { Almanac, entry_of }
 import ./entries { disruption, every_year, holiday, school_break }
 import ./regions { date }
 
@@ -64,4 +64,29 @@ test "a retracted year counts as turned down, and no longer overlaps" {
   expect about("own", entry_of(holiday("May Day", "2027-05-01"), :waiting), others)
     == [:turned_down]
   expect about("own", entry_of(holiday("May Day", "2027-05-03"), :waiting), others).is_empty()
+}
+
+// This asks the almanac, which gives the labels that comparisons go by.
+test "a name is called new just when no day in the almanac has it" {
+  names = [
+    "Noel",
+    "Noel (observed)",
+    "NOËL observed",
+    "Noel (observed) (observed)",
+    "Yule (observed)",
+  ]
+  (own, theirs, status) = (names[each(0..5)], names[each(0..2)], Status.all[each(0..5)])
+  other = each(
+    holiday(theirs, "2027-12-25"),
+    disruption(theirs, "2027-12-25", "2027-12-25"),
+    every_year(theirs, from_easter(0), 2023),
+    every_year(theirs, fixed(25, :december, :no), 2023),
+    every_year(theirs, fixed(25, :december, :next), 2023),
+    every_year(theirs, fixed(25, :december, :nearest), 2023),
+  )
+
+  others: List<(Details, Status)> = [(holiday("Fair", "2027-05-01"), :confirmed), (other, status)]
+  almanac = Almanac(:saturday_and_sunday, others.map(it => entry_of(it.0, it.1)))
+  is_in_use = almanac.periods.any(it => it.kind == :holiday and it.key == name_key(own))
+  expect cautions_for(holiday(own, "2022-12-26"), others).has(:new_name) == not is_in_use
 }
