@@ -85,4 +85,5 @@ The rest:
 - The coming odd days are the next six within a year. Whatever lasts several days is listed once, on the first of them that's still to come.
 - The download is UTF-8 with a byte-order mark, which Excel needs.
 - The review screen shows the oldest 50 entries that are waiting. A lead can confirm those together, and none is confirmed if any has changed meanwhile.
+- Review cautions that a holiday's name is new if the region has confirmed holidays, and none has that name. It isn't new if a confirmed yearly holiday there asks for days off and would call them that, whether or not one ever falls due.
 - No two regions have the same name, ignoring capitals, extra spaces and invisible characters. A region can be renamed, but not removed.

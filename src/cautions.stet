@@ -1,13 +1,14 @@
 // What a lead should know before confirming an entry. None of it stops them.
 import time { Date }
 import ../share/entry { Kind, Span, Status, name_key }
+import ./almanac { day_off_name }
 import ./state { Entry }
 
 pub type Caution =
   | overlaps(name: Text)  // An open entry of the same kind shares a day with it.
   | also_on(day: Date)    // The same holiday is on another date that year.
   | turned_down           // The same thing was rejected or retracted before.
-  | new_name              // No confirmed holiday has this name, which may be a misspelling.
+  | new_name              // No confirmed holiday or day off has its name. Is it misspelled?
 
 // Another of the region's entries. Its key and dates are worked out once for the whole queue.
 pub data Other {
@@ -15,6 +16,7 @@ pub data Other {
   kind: Kind,
   name: Text,
   key: Text,
+  day_off_key: Text?,  // It's none unless the entry asks for days off.
   status: Status,
   open: List<Span>,
   turned_down: List<Span>,
@@ -28,7 +30,13 @@ pub fn Other.new(id: Str, saved: Entry) -> Other {
   })
 
   key = name_key(facts.name)
-  Other { id, kind: facts.kind, name: facts.name, key, status, open, turned_down }
+  day_off_key: Text? = if facts.day_off() == :no {
+    none
+  } else {
+    name_key(day_off_name(facts.name))
+  }
+
+  Other { id, kind: facts.kind, name: facts.name, key, day_off_key, status, open, turned_down }
 }
 
 // A long entry can overlap hundreds of others, and a few make the point.
@@ -47,7 +55,7 @@ pub fn about(id: Str, saved: Entry, others: [Other]) -> List<Caution> {
 
     if other.status == :confirmed {
       has_confirmed = true
-      if other.key == own.key { is_known = true }
+      if other.key == own.key or other.day_off_key == own.key { is_known = true }
     }
   }
 

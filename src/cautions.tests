@@ -90,3 +90,8 @@ test "a name is called new just when no day in the almanac has it" {
   is_in_use = almanac.periods.any(it => it.kind == :holiday and it.key == name_key(own))
   expect cautions_for(holiday(own, "2022-12-26"), others).has(:new_name) == not is_in_use
 }
+
+test "a day off's name isn't new, even if the holiday never falls on a weekend in its years" {
+  one_wednesday = every_year("Noel", fixed(25, :december, :next), 2024, 2024)
+  expect cautions_for(holiday("Noel (observed)", "2022-12-26"), [(one_wednesday, :confirmed)]) == []
+}

@@ -6,13 +6,15 @@ part of almanac
 // entries that are older than its own.
 data Owed { day: DayNumber, choice: DayOff, name: Text, key: Text, seniority: Int }
 
+pub fn day_off_name(holiday: Str) -> Text { "{holiday} (observed)" }
+
 fn owed_by(saved: Entry, seniority: Int, weekend: Weekend) -> List<Owed> {
   claim every it in result { is_owed(saved, weekend, it) }
 
   choice = saved.facts.yearly?.pattern.day_off() else :no
   if choice == :no { return [] }
 
-  name = "{saved.facts.name} (observed)"
+  name = day_off_name(saved.facts.name)
   key = name_key(name)
   days = saved.spans().map(span => span.first.day_number()).filter(day => is_weekend(weekend, day))
   days.map(day => Owed { day, choice, name, key, seniority })
