@@ -1,10 +1,10 @@
 # Notes
 
 ## Open questions
-The ticket for "Confirm it now" leaves these open. Each says what the app does until the owner decides.
+Each says what the app does until the owner decides.
 
-- **Should "Confirm it now" confirm a waiting yearly holiday of which the lead typed only a part?** No. Christmas Day 2027 joins a waiting Christmas Day for 2022 to 2099, and the ticket would confirm that entry. But what a lead confirms is what they saw. So if it has a date or a choice of day off that they didn't type, their name goes on it, it goes on waiting, and the message sends them to Review. Each row of a list is judged by itself.
-- **Should the first year also be filled in when a correction makes a single holiday yearly?** No, only in Add an entry.
+- **Is a pasted row's name missing if it's a date that doesn't exist, such as 2024-02-30?** Yes. Anything of that form is refused, since the row would lose its days in the same way.
+- **Can `+ < > = $ ~ ^ |` be a whole name, now that they count in one?** No, it's refused for having no word in it. So ^ or = can't slip in as a ditto mark.
 
 ## Rules that must always hold
 Who may see and do what:
@@ -47,10 +47,17 @@ Decided by the owner:
 - A new build doesn't start on saved entries that it counts as duplicates. README.md says what to do.
 - A correction brings back a year that was left out only if it changes the holiday's name, or its date in that year. Otherwise the year stays out, even if the single entry has been retracted.
 - A single "Christmas Day (observed)" doesn't join the yearly Christmas Day. It's an entry of its own, and stays put if the weekend changes.
+- "Confirm it now" doesn't confirm a waiting yearly holiday that has a date or a choice of day off that the lead didn't type. Their name goes on it, it goes on waiting, and the message sends them to Review. Each row of a list is judged by itself.
+- The first year is filled in only in Add an entry, and not when a correction makes a single holiday yearly.
+- "Confirm it now" doesn't give Review's cautions.
+- A year that's left out of a yearly holiday gets no day off from it, and the form doesn't say so.
+- The notice that a year has no confirmed holiday goes once it has any, even a single date of a yearly one.
+- Nobody is told when an entry would move a day off, as one on that date under another name does.
+- A single holiday that joins a yearly one is rejected or retracted with it, and nothing records which date was typed.
 
 Confirming as you enter:
 - Leads and admins have "Confirm it now" in Add an entry and in Paste a list, and not in a correction. It's unticked each time the form opens, even after Back or a reload. Rows that were left unsent with it ticked are then quoted in a notice, and not put back.
-- With it ticked, what they enter is confirmed in the same step, and the history has both lines. So is a waiting entry that it joins, whether a colleague's or their own, apart from the first open question's. One that's confirmed already isn't confirmed again.
+- With it ticked, what they enter is confirmed in the same step, and the history has both lines. So is a waiting entry that it joins, whether a colleague's or their own, unless it's a yearly holiday of which they typed only a part. One that's confirmed already isn't confirmed again.
 - The message says where the entry now stands. For a list it says how many entries were new, and how many this list confirmed, which includes any that were waiting.
 - A lead who is made an analyst after ticking the box is refused. The box stays until they untick it.
 
@@ -74,7 +81,7 @@ The rest:
 - "Day to compare" shows a choice at once, and the heading and the lists follow when their reply comes. The arrows step from the last valid day in the field, and a list's arrows from the last page that was asked for. A link changes the field only when its screen has come.
 - If the chosen day has already passed, it's compared with the days before it.
 - A disruption isn't a label. If the chosen day has one, the screen says so, and it's still compared with undisrupted days.
-- `+ < > = $ ~ ^ |` don't make a name by themselves, and are ignored in a pasted row's kind. An entry that two names had joined stays one, even if they're now told apart.
+- `+ < > = $ ~ ^ |` are ignored in a pasted row's kind. A saved entry is never split, even if it was entered under two names that are now told apart.
 - A holiday is one day, so a longer one takes an entry for each day. Dates run from 1970 to 2099.
 - School breaks and disruptions are merged as holidays are, if their names and both their dates agree.
 - Entering something that was rejected or retracted makes a new entry, which has to be confirmed afresh.

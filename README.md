@@ -6,11 +6,14 @@ A holiday that comes every year is entered once, as a fixed date, a weekday of a
 
 A lead can skip Review by ticking "Confirm it now", in Add an entry or Paste a list.
 
-NOTES.md has the rules, and the questions that are still open. REVIEWS.md has the bugs that a review found.
+NOTES.md has the rules, and the questions that are still open. REVIEWS.md has what each review tried and found.
 
 ## Known limits
 - A pasted row is one line, so a list is refused if a spreadsheet's cell has a line break in it.
 - A minus sign can't be told from a hyphen, and both are ignored in a name. So "Eid -1" and "Eid 1" are one name, though "Eid +1" is another. Use words, such as "Eve of Eid", if you need both.
+- If a colleague makes an entry yearly, or single, while you're correcting its date or pattern, "Keep mine" or "Use theirs" can leave a form that's refused with "Only a holiday can be yearly". Untick "It comes every year" to get out of it. Nothing is lost.
+- On Compare, "Choose a date from 1970 to 2099." stays under a good day that's chosen from Coming up or by a link. The right day is compared, and the message goes when you next type a good date or press an arrow.
+- The Name field is slow in a region with 50,000 entries, and a comparison runs out of memory with 500 confirmed disruptions that each last all 130 years.
 
 ## Starting it
     ADMIN_EMAIL=you@example.com ADMIN_PASSWORD=a-long-password stet run
@@ -23,7 +26,7 @@ The checks are `stet prove --thorough` and `stet test --thorough --scripts`, whi
 
 ## What's proved, and what's only tested
 These limits apply to every row below.
-- **Nothing about the page is proved,** including how it reads pasted rows, and that it sends what it showed. Its tests read back the lists, counts and pictures, and others lose replies and crash the server.
+- **Nothing about the page is proved,** including how it reads pasted rows, and that it sends what it showed. Its tests read back the lists, counts and pictures, and others lose replies and crash the server. src/choosing_day.tests chooses days while replies are late, and share/pasted.tests compares whole lists with their lines read alone.
 - **Which spellings count as one name is only tested** (share/entry.tests). That decides both which holidays match and which entries are duplicates.
 - **The wording** of labels, reasons, refusals and messages is only tested.
 - The proofs are about calls that return, and they trust Stet's store.

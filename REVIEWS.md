@@ -1,5 +1,7 @@
 # Reviews
 
+Each review is as it was written. The first one's bug 4 and the second one's bug 3 are among README.md's known limits, and the other bugs are fixed. The owner has decided all of their questions, and NOTES.md has the answers.
+
 ## 9 January 2027, at e798af1
 This found four bugs. The first two can give an analyst a wrong comparison day, though both take unusual text.
 
