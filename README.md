@@ -6,7 +6,7 @@ A holiday that comes every year is entered once, as a fixed date, a weekday of a
 
 A lead can skip Review by ticking "Confirm it now", in Add an entry or Paste a list.
 
-NOTES.md has the rules, and the questions that are still open. REVIEWS.md has what each review tried and found.
+NOTES.md has the rules.
 
 ## Known limits
 - A pasted row is one line, so a list is refused if a spreadsheet's cell has a line break in it.
@@ -14,6 +14,7 @@ NOTES.md has the rules, and the questions that are still open. REVIEWS.md has wh
 - If a colleague makes an entry yearly, or single, while you're correcting its date or pattern, "Keep mine" or "Use theirs" can leave a form that's refused with "Only a holiday can be yearly". Untick "It comes every year" to get out of it. Nothing is lost.
 - On Compare, "Choose a date from 1970 to 2099." stays under a good day that's chosen from Coming up or by a link. The right day is compared, and the message goes when you next type a good date or press an arrow.
 - The Name field is slow in a region with 50,000 entries, and a comparison runs out of memory with 500 confirmed disruptions that each last all 130 years.
+- The calendar and the list of entries download all of a region's entries, and stop loading somewhere between 200,000 and 350,000. Thousands of different notes on waiting entries would do the same to Review.
 
 ## Starting it
     ADMIN_EMAIL=you@example.com ADMIN_PASSWORD=a-long-password stet run
