@@ -3,10 +3,10 @@ import server/access_test { Customer }
 import server/scenarios { anonymous }
 import server/two_worlds
 import ../share/yearly { fixed }
-import ./account { joined, signed_in }
+import ./account { signed_in }
 import ./entries { every_year, holiday, seen_now, send_entry }
 import ./main { play }
-import ./people { invited }
+import ./people { id_of, invited }
 import ./regions { add_region, region_named }
 import ./review { add_confirmed }
 import ./calendar
@@ -23,7 +23,7 @@ test "each route refuses those whose role doesn't allow it" with scenarios {
 test "only leads can tell what a member's email address is" with scenarios {
   set_time_limit(5m)
   two_worlds.run(play, worlds => {
-    (admin, (bo, _)) = (signed_in("admin"), invited("bo"))
+    (admin, bo) = (signed_in("admin"), invited("bo"))
     _ = worlds.secretly_either(
       owner: admin,
       outsiders: [bo, anonymous()],
@@ -53,9 +53,9 @@ const only_for_the_desk = """
 // This is called twice on one server. If the test can't make an export work, it prints a line to
 // add here.
 fn set_up_users(name: Str) -> Customer {
-  (analyst, admin) = (joined(name), signed_in("admin"))
-  ((lead, _), (leaver, leaver_id)) = (invited("lead-{name}", :lead), invited("left-{name}", :lead))
-  admin.send(Server.people.set_disabled(leaver_id, true))
+  (analyst, admin) = (invited(name), signed_in("admin"))
+  (lead, leaver) = (invited("lead-{name}", :lead), invited("left-{name}", :lead))
+  admin.send(Server.people.set_disabled(id_of(admin, "left-{name}"), true))
   region_id = add_region(lead, name)
   (before, after) = (region_named(name), region_named("{name} coast"))
   _ = lead.send(Server.regions.update(region_id, Edit.of(before, after)))

@@ -2,16 +2,17 @@ import test_tabs { css }
 import server/scenarios { becomes_true }
 import ../share/details { Details }
 import ../share/entry { Kind }
-import ./account { joined, signed_in }
+import ./account { signed_in }
 import ./entries { disruption, holiday, school_break, seen_now, send_entry }
 import ./main { play }
+import ./people { invited }
 import ./regions { add_region, date }
 import ./review { add_confirmed }
 
 test "the calendar marks what's confirmed, and only outlines what's waiting"
     with scenarios, test_tabs {
   play(() => {
-    (ann, lead) = (joined("ann"), signed_in("admin"))
+    (ann, lead) = (invited("ann"), signed_in("admin"))
     (north, south) = (add_region(lead, "North"), add_region(lead, "South"))
     _ = add_confirmed(lead, north, holiday("Ascension Day", "2027-05-06"))
     _ = add_confirmed(lead, north, school_break("Whitsun", "2027-05-30", "2027-06-02"))
@@ -47,7 +48,7 @@ test "the calendar marks what's confirmed, and only outlines what's waiting"
 test "an analyst enters a holiday from its day, whose label waits for a lead"
     with scenarios, test_tabs {
   play(() => {
-    (ann, lead) = (joined("ann"), signed_in("admin"))
+    (ann, lead) = (invited("ann"), signed_in("admin"))
     north = add_region(lead, "North")
     tab = ann.open_tab("/regions/{north}/calendar?year=2026")
     tab.click("Thu, May 14, 2026: Working day")
@@ -67,7 +68,7 @@ test "an analyst enters a holiday from its day, whose label waits for a lead"
 test "the desk lists each region's coming odd days, which lead to their comparisons"
     with scenarios, test_tabs {
   play(() => {
-    (ann, lead) = (joined("ann"), signed_in("admin"))
+    (ann, lead) = (invited("ann"), signed_in("admin"))
     (north, _) = (add_region(lead, "North"), add_region(lead, "South"))
     _ = add_confirmed(lead, north, holiday("Today's holiday", "2027-03-01"))
     _ = add_confirmed(lead, north, school_break("Spring", "2027-05-03", "2027-05-14"))

@@ -32,7 +32,7 @@ fn storm() -> Details { disruption("Storm", "2026-04-14", "2026-04-14") }
 
 test "a storm that's confirmed as it's entered counts at once, and after a restart" with scenarios {
   play(() => {
-    ((_, _, north), (lea, _)) = (new_desk(), invited("lea", each(:lead, :admin)))
+    ((_, _, north), lea) = (new_desk(), invited("lea", each(:lead, :admin)))
     entered = send_ticked(lea, north, storm())
     expect entered.outcome == :added and entered.is_newly_confirmed
     if each(false, true) {
@@ -50,7 +50,7 @@ test "a storm that's confirmed as it's entered counts at once, and after a resta
 
 test "a lead's storm waits if they don't ask, until they enter it again and do" with scenarios {
   play(() => {
-    ((_, _, north), (lea, _)) = (new_desk(), invited("lea", :lead))
+    ((_, _, north), lea) = (new_desk(), invited("lea", :lead))
     id = send_entry(lea, north, storm()).id
     expect lea.send(Server.review.waiting_count()) == 1
     expect fit_dates(lea, north, "2027-04-14")[0] == "2026-04-14"
@@ -63,7 +63,7 @@ test "a lead's storm waits if they don't ask, until they enter it again and do" 
 
 test "a colleague's waiting entry is joined and confirmed, and only once" with scenarios {
   play(() => {
-    ((ann, admin, north), (lea, _)) = (new_desk(), invited("lea", :lead))
+    ((ann, admin, north), lea) = (new_desk(), invited("lea", :lead))
     epiphany = holiday("Epiphany", "2028-01-06")
     id = send_entry(ann, north, epiphany).id
     expect send_ticked(lea, north, epiphany)
@@ -263,7 +263,7 @@ test "a crash never leaves a list entered but not confirmed" with scenarios {
 test "two leads who race a correction confirm just the date that they typed, once" with scenarios {
   set_time_limit(2m)
   play(() => {
-    ((ann, admin, north), (lea, _)) = (new_desk(), invited("lea", :lead))
+    ((ann, admin, north), lea) = (new_desk(), invited("lea", :lead))
     simulate(only: [], () => {
       for round in 0..race_rounds {
         (first, third) =

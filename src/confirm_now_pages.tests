@@ -6,7 +6,7 @@ import ./confirm_now { not_a_lead }
 import ./entries { every_year, fill_in_holiday, holiday, school_break, send_entry }
 import ./layout { sample }
 import ./main { play }
-import ./people { invited }
+import ./people { id_of, invited }
 import ./review
 import ./yearly_holidays { labels_on, new_desk }
 
@@ -15,7 +15,7 @@ const box = "Confirm it now"
 test "a lead enters a storm, which is confirmed only if they tick the box"
     with scenarios, test_tabs {
   play(() => {
-    ((_, _, north), (lea, _)) = (new_desk(), invited("lea", :lead))
+    ((_, _, north), lea) = (new_desk(), invited("lea", :lead))
     tab = lea.open_tab("/regions/{north}?day=2027-04-14")
     tab.click("Add an entry")
     tab.click(css("dialog input[value=disruption]"))
@@ -46,7 +46,7 @@ test "a lead enters a storm, which is confirmed only if they tick the box"
 test "a yearly holiday that's entered with the box ticked gives its day off at once"
     with scenarios, test_tabs {
   play(() => {
-    ((ann, _, north), (lea, _)) = (new_desk(), invited("lea", :lead))
+    ((ann, _, north), lea) = (new_desk(), invited("lea", :lead))
     tab = lea.open_tab("/regions/{north}/entries")
     tab.click("Add an entry")
     tab.click("It comes every year")
@@ -95,7 +95,7 @@ fn fill_in_list(tab: BrowserTab, rows: Str) {
 test "a lead pastes the sample with the box ticked, twice" with scenarios, test_tabs {
   set_time_limit(2m)
   play(() => {
-    ((ann, _, north), (lea, _)) = (new_desk(), invited("lea", :lead))
+    ((ann, _, north), lea) = (new_desk(), invited("lea", :lead))
     hers = send_entry(ann, north, school_break("Autumn break", "2027-11-02", "2027-11-05")).id
     tab = lea.open_tab("/regions/{north}/entries")
     for count in [107, 0] {
@@ -195,7 +195,7 @@ test "an analyst has no box, and nor has a correction" with scenarios, test_tabs
 test "a lead who is demoted after ticking the box is refused, until they untick it"
     with scenarios, test_tabs {
   play(() => {
-    ((_, admin, north), (lea, lea_id)) = (new_desk(), invited("lea", :lead))
+    ((_, admin, north), lea) = (new_desk(), invited("lea", :lead))
     tab = lea.open_tab("/regions/{north}/entries")
     button = each("Enter it", "Enter 1 row")
     if button == "Enter it" {
@@ -205,7 +205,7 @@ test "a lead who is demoted after ticking the box is refused, until they untick 
     }
 
     tab.click(box)
-    admin.send(Server.people.set_role(lea_id, :analyst))
+    admin.send(Server.people.set_role(id_of(admin, "lea"), :analyst))
     wait(each(0s, 1m))  // The page has heard of it within a minute.
     tab.click(button)
     expect tab.is_visible(not_a_lead) and admin.send(Server.entries.list(north)).is_empty()

@@ -1,7 +1,7 @@
 import calls { Edit }
 import server/scenarios { TestClient }
 import ../share/yearly { fixed, nth_weekday }
-import ./account { joined }
+import ./people { invited }
 import ./entries { Entered, every_year, holiday, race, seen_now, send_entry }
 import ./main { play }
 import ./review { add_confirmed }
@@ -17,9 +17,9 @@ test "a holiday joins a yearly one that has all its dates, and is refused if it 
     (ann, _, north) = new_desk()
     (may_day, first_monday) = (fixed(1, :may), nth_weekday(:first, :monday, :may))
     id = send_entry(ann, north, every_year("Labour Day", may_day)).id
-    expect send_entry(joined("bo"), north, every_year("labour day", may_day, 2025, 2030))
+    expect send_entry(invited("bo"), north, every_year("labour day", may_day, 2025, 2030))
       == Entered { id, outcome: :merged }
-    expect joined("cy")
+    expect invited("cy")
         .send(Server.entries.enter_many(north, [holiday("LABOUR DAY", "2027-05-01")], "")).added
       == 0
     expect send_entry(ann, north, every_year("Labour Day", first_monday, 2023, 2023)).id == id
@@ -115,7 +115,7 @@ test "of three overlapping holidays that are entered at once, just one makes an 
   set_time_limit(2m)
   play(() => {
     (ann, lead, north) = new_desk()
-    people = [copy ann, lead, joined("bo")]
+    people = [copy ann, lead, invited("bo")]
     typed = [
       every_year("Labour Day", fixed(1, :may)),
       every_year("Labour Day", nth_weekday(:first, :monday, :may)),

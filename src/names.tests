@@ -2,7 +2,7 @@
 import test_tabs { css }
 import server/scenarios
 import ../share/yearly { DayOff, fixed }
-import ./account { joined }
+import ./people { invited }
 import ./entries { disruption, every_year, holiday, seen_now, send_entry }
 import ./main { play }
 import ./regions { date }
@@ -30,7 +30,7 @@ test "the days before and after a feast are two holidays" with scenarios {
 test "on one date, a symbol makes a second entry, but a minus sign or a backtick doesn't"
     with scenarios {
   play(() => {
-    ((ann, _, north), bo, day) = (new_desk(), joined("bo"), "2026-04-14")
+    ((ann, _, north), bo, day) = (new_desk(), invited("bo"), "2026-04-14")
     for (hers, his, is_one) in [
       (disruption("Storm <5°", day, day), disruption("Storm >5°", day, day), false),
       (holiday("Eid -1", day), holiday("Eid −1", day), true),

@@ -6,15 +6,15 @@ import ./people
 import ./reset
 import ./roles { Role }
 
-// Returns someone whom the admin has invited, and their account's id.
-pub fn invited(name: Str, role: Role = :analyst) -> (TestClient, Text) {
+// Returns someone whom the admin has invited, and who has chosen a password and signed in.
+pub fn invited(name: Str, role: Role = :analyst) -> TestClient {
   (admin, since) = (signed_in("admin"), checkpoint())
   admin.send(Server.people.invite(name, "{name}@example.com", role))
   anonymous().send(Server.reset.set_password(mailed_code(name, since), "a-password"))
-  (signed_in(name), id_of(admin, name))
+  signed_in(name)
 }
 
-fn id_of(staff: TestClient, name: Str) -> Text {
+pub fn id_of(staff: TestClient, name: Str) -> Text {
   everyone = staff.send(Server.people.list())
   copy (everyone.first_where(it => it.email == "{name}@example.com") else panic("not listed")).id
 }
@@ -41,7 +41,7 @@ test "an admin invites someone as a lead, demotes them, and disables them"
 
 test "a lead invites an analyst and disables them, but can't promote them" with scenarios {
   play(() => {
-    ((lea, _), since) = (invited("lea", :lead), checkpoint())
+    (lea, since) = (invited("lea", :lead), checkpoint())
     lea.send(Server.people.invite("ann", "ann@example.com", :analyst))
     anonymous().send(Server.reset.set_password(mailed_code("ann", since), "a-password"))
     (ann, ann_id) = (signed_in("ann"), id_of(lea, "ann"))
@@ -55,7 +55,7 @@ test "a lead invites an analyst and disables them, but can't promote them" with 
 
 test "a lead can't give a role, or change their equals or an admin" with scenarios {
   play(() => {
-    ((ann, _), _) = (invited("ann", :lead), invited("bo", :lead))
+    (ann, _) = (invited("ann", :lead), invited("bo", :lead))
     inviting = Server.people.invite("cy", "cy@example.com", :lead)
     expect ann.send(inviting) fails e and e.kind is :forbidden
     for person in ann.send(Server.people.list()) {
@@ -66,7 +66,8 @@ test "a lead can't give a role, or change their equals or an admin" with scenari
 
 test "an admin can disable another, even the first, but not themselves" with scenarios {
   play(() => {
-    ((ann, ann_id), first) = (invited("ann", :admin), signed_in("admin"))
+    (ann, first) = (invited("ann", :admin), signed_in("admin"))
+    ann_id = id_of(ann, "ann")
     ann.send(Server.people.set_disabled(id_of(ann, "admin"), true))
     expect first.send(Server.people.list()) fails e and e.kind is :signed_out
     expect ann.send(Server.people.set_disabled(ann_id, true)) fails e and e.kind is :forbidden

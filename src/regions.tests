@@ -2,7 +2,7 @@ import test_tabs { css }
 import time
 import server/saved_state
 import server/scenarios { TestClient, anonymous }
-import ./account { joined, signed_in }
+import ./account { signed_in }
 import ./main { play }
 import ./people { invited }
 import ./roles { Role }
@@ -20,7 +20,7 @@ pub fn add_region(lead: TestClient, name: Str) -> Text {
 
 test "a region needs a lead, a name of its own and a real time zone" with scenarios {
   play(() => {
-    (lead, ann) = (signed_in("admin"), joined("ann"))
+    (lead, ann) = (signed_in("admin"), invited("ann"))
     _ = add_region(lead, " Bavaria ")
     expect add_region(ann, "Saxony") fails e
       and e.message == "Only a desk lead can set up a region."
@@ -82,7 +82,7 @@ test "the desk lists its regions by name" with scenarios, test_tabs {
 
 test "a lead adds a region by the form" with scenarios, test_tabs {
   play(() => {
-    tab = invited("lea", :lead).0.open_tab("/")
+    tab = invited("lea", :lead).open_tab("/")
     tab.click("Add a region")
     tab.type("Name", "Riyadh")
     tab.type("Weekend", "friday_and_saturday")
@@ -100,7 +100,7 @@ test "a lead adds a region by the form" with scenarios, test_tabs {
 
 test "a lead changes a region, and an analyst can't" with scenarios, test_tabs {
   play(() => {
-    (ann, (lea, _)) = (joined("ann"), invited("lea", :lead))
+    (ann, lea) = (invited("ann"), invited("lea", :lead))
     id = add_region(lea, "North")
     expect not ann.open_tab("/").is_visible("Add a region")
     expect not ann.open_tab("/regions/{id}/settings").is_visible("Save")

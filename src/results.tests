@@ -1,8 +1,9 @@
 import test_tabs { BrowserTab, css }
 import server/scenarios { TestClient, anonymous, becomes_true, wait }
-import ./account { joined, signed_in }
+import ./account { signed_in }
 import ./entries { disruption, holiday, school_break, seen_now, send_entry }
 import ./main { play }
+import ./people { invited }
 import ./regions { add_region, date }
 import ./review { add_confirmed }
 
@@ -36,7 +37,7 @@ pub fn fit_dates(client: TestClient, region_id: Str, day: Str) -> List<Text> {
 test "a bridge day gets the undisrupted bridge days, and every other day has a reason"
     with scenarios {
   play(() => {
-    (ann, north) = (joined("ann"), add_sample_region(signed_in("admin")))
+    (ann, north) = (invited("ann"), add_sample_region(signed_in("admin")))
     expect fit_dates(ann, north, "2027-05-07") == ["2024-05-10", "2025-05-02", "2024-10-04"]
 
     rows = all_rows(ann, north, "2027-05-07")
@@ -71,7 +72,7 @@ test "a reason says which of the two days has the label" with scenarios {
 test "results change only when a lead confirms or retracts one of the region's entries"
     with scenarios {
   play(() => {
-    (ann, lead) = (joined("ann"), signed_in("admin"))
+    (ann, lead) = (invited("ann"), signed_in("admin"))
     north = add_sample_region(lead)
     finding = Server.results.find(
       Question { region_id: north, day: date("2027-05-07") },
@@ -102,7 +103,7 @@ test "results change only when a lead confirms or retracts one of the region's e
 
 test "spellings that merge on one date also match across the years" with scenarios {
   play(() => {
-    (ann, lead) = (joined("ann"), signed_in("admin"))
+    (ann, lead) = (invited("ann"), signed_in("admin"))
     north = add_region(lead, "North")
     _ = add_confirmed(lead, north, holiday("DIA DE REYES", "2025-01-06"))
     _ = add_confirmed(lead, north, holiday("Día de Reyes 2", "2026-01-06"))
@@ -159,7 +160,7 @@ fn rows_in(tab: BrowserTab, list: Str, columns: Int) -> List<Text> {
 test "an analyst picks a bridge day, and reads its matches and what was left out"
     with scenarios, test_tabs {
   play(() => {
-    tab = joined("ann").open_tab("/regions/{add_sample_region(signed_in("admin"))}")
+    tab = invited("ann").open_tab("/regions/{add_sample_region(signed_in("admin"))}")
     expect tab.value("Day to compare") == "2027-03-02"
     tab.type("Day to compare", "2027-05-07")
     expect tab.texts(css(".chosen h2, .chosen .tag"))
@@ -211,7 +212,7 @@ test "an ordinary day's matches come in pages, and narrow to its weekday"
     with scenarios, test_tabs {
   play(() => {
     north = add_sample_region(signed_in("admin"))
-    tab = joined("ann").open_tab("/regions/{north}?day=2027-07-14")
+    tab = invited("ann").open_tab("/regions/{north}?day=2027-07-14")
     tab.click(css(".matches nav button", text: "2"))
 
     // The first ten are 14 July in 2026 and 2025, four days next to it, and four that are two off.
@@ -229,7 +230,7 @@ test "an ordinary day's matches come in pages, and narrow to its weekday"
 
 test "the screen says what might mislead, and follows a lead's decision" with scenarios, test_tabs {
   play(() => {
-    (ann, lead) = (joined("ann"), signed_in("admin"))
+    (ann, lead) = (invited("ann"), signed_in("admin"))
     north = add_sample_region(lead)
     id = send_entry(ann, north, disruption("Flood", "2024-05-10", "2024-05-10")).id
     tab = ann.open_tab("/regions/{north}?day=2026-05-15")
@@ -261,7 +262,7 @@ test "the picture puts each day in its year and place, across New Year too"
     with scenarios, test_tabs {
   play(() => {
     north = add_sample_region(signed_in("admin"))
-    tab = joined("ann").open_tab("/regions/{north}")
+    tab = invited("ann").open_tab("/regions/{north}")
     tab.click("May 7 · Bridge day")
     expect tab.texts(css(".strip small")) == ["2026", "2025", "2024"]
     expect tab.count(css(".strip i")) == 3 * 57 and tab.count(css(".strip .fit")) == 2

@@ -2,10 +2,10 @@ import calls { Edit }
 import test_tabs { css }
 import server/scenarios { TestClient, becomes_true, wait }
 import ../share/details { Details }
-import ./account { joined, signed_in }
+import ./account { signed_in }
 import ./entries { holiday, race, race_rounds, seen_now, send_entry }
 import ./main { play }
-import ./people { invited }
+import ./people { id_of, invited }
 import ./regions { add_region }
 
 // Has a lead enter something and confirm it, and returns its id.
@@ -17,7 +17,7 @@ pub fn add_confirmed(lead: TestClient, region_id: Str, details: Details) -> Text
 
 test "only a lead confirms, rejects or retracts" with scenarios {
   play(() => {
-    (ann, (lea, _)) = (joined("ann"), invited("lea", :lead))
+    (ann, lea) = (invited("ann"), invited("lea", :lead))
     north = add_region(lea, "North")
     id = send_entry(ann, north, holiday("May Day", "2027-05-01")).id
     (waiting, refusal) = (seen_now(ann, id), "Only a desk lead can decide that.")
@@ -39,7 +39,7 @@ test "only a lead confirms, rejects or retracts" with scenarios {
 
 test "a lead confirms only what they saw, and it can't change afterward" with scenarios {
   play(() => {
-    (ann, lead) = (joined("ann"), signed_in("admin"))
+    (ann, lead) = (invited("ann"), signed_in("admin"))
     north = add_region(lead, "North")
     (first, second) = (holiday("May Day", "2027-05-01"), holiday("May Day", "2027-05-03"))
     id = send_entry(ann, north, first).id
@@ -56,7 +56,7 @@ test "a lead confirms only what they saw, and it can't change afterward" with sc
 
     expect ann.send(Server.entries.withdraw(seen_now(ann, id))) fails e
       and e.message == "That entry has already been confirmed."
-    expect send_entry(joined("bo"), north, second).outcome == :already_confirmed
+    expect send_entry(invited("bo"), north, second).outcome == :already_confirmed
     expect seen_now(ann, id).value.status == :confirmed
   })
 }
@@ -65,7 +65,7 @@ test "of a confirmation, a rejection and a withdrawal at once, just one is made"
   set_time_limit(2m)
   rounds = each(1, race_rounds)
   play(() => {
-    (ann, admin, (lea, _)) = (joined("ann"), signed_in("admin"), invited("lea", :lead))
+    (ann, admin, lea) = (invited("ann"), signed_in("admin"), invited("lea", :lead))
     north = add_region(lea, "North")
     simulate(only: [], () => {
       for round in 0..rounds {
@@ -89,7 +89,7 @@ test "of a confirmation, a rejection and a withdrawal at once, just one is made"
 test "a confirmation that races a correction never confirms the corrected date" with scenarios {
   set_time_limit(2m)
   play(() => {
-    (ann, lead) = (joined("ann"), signed_in("admin"))
+    (ann, lead) = (invited("ann"), signed_in("admin"))
     north = add_region(lead, "North")
     simulate(only: [], () => {
       var endings = Set<Status>()
@@ -121,7 +121,7 @@ test "a confirmation that races a correction never confirms the corrected date" 
 
 test "confirming several takes only those that were shown, and all of them or none" with scenarios {
   play(() => {
-    (ann, lead) = (joined("ann"), signed_in("admin"))
+    (ann, lead) = (invited("ann"), signed_in("admin"))
     north = add_region(lead, "North")
     for year in 1970..2022 {
       _ = send_entry(ann, north, holiday("May Day", "{year}-05-01"))
@@ -159,10 +159,10 @@ test "a confirmation is saved once, even if the server crashes or its disk fails
 
 test "a lead who has been demoted can't confirm from a screen that's still open" with scenarios {
   play(() => {
-    ((lea, lea_id), admin) = (invited("lea", :lead), signed_in("admin"))
+    (lea, admin) = (invited("lea", :lead), signed_in("admin"))
     id = send_entry(lea, add_region(lea, "North"), holiday("May Day", "2027-05-01")).id
     seen = seen_now(lea, id)
-    admin.send(Server.people.set_role(lea_id, :analyst))
+    admin.send(Server.people.set_role(id_of(admin, "lea"), :analyst))
     expect lea.send(Server.review.confirm(seen)) fails e
       and e.message == "Only a desk lead can decide that."
   })
@@ -173,7 +173,7 @@ test "a lead who has been demoted can't confirm from a screen that's still open"
 test "a lead works through the queue, which says what each entry would do"
     with scenarios, test_tabs {
   play(() => {
-    (ann, bo, lead) = (joined("ann"), joined("bo"), signed_in("admin"))
+    (ann, bo, lead) = (invited("ann"), invited("bo"), signed_in("admin"))
     (north, south) = (add_region(lead, "North"), add_region(lead, "South"))
     for analyst in [copy ann, bo] {
       _ = send_entry(analyst, north, holiday("Ascension", "2027-05-06"))
@@ -209,13 +209,13 @@ test "a lead works through the queue, which says what each entry would do"
 test "an entry's screen has the buttons for each person, and its history"
     with scenarios, test_tabs {
   play(() => {
-    (ann, (lea, _)) = (joined("ann"), invited("lea", :lead))
+    (ann, lea) = (invited("ann"), invited("lea", :lead))
     north = add_region(lea, "North")
     _ = ann.send(Server.entries.enter(north, holiday("May Day", "2027-05-02"), "From the gazette"))
     tab = ann.open_tab("/regions/{north}/entries")
     tab.click("May Day")
     expect tab.texts(css(".entry-buttons button")) == ["Correct", "Withdraw"]
-    expect joined("bo").open_tab(tab.address()).count(css(".entry-buttons button")) == 0
+    expect invited("bo").open_tab(tab.address()).count(css(".entry-buttons button")) == 0
     tab.click("Correct May Day 2027-05-02")
     tab.type("Date", "2027-05-01")
     tab.click("Save")
@@ -241,7 +241,7 @@ test "an entry's screen has the buttons for each person, and its history"
 test "a lead whose screen is behind is told that the entry was withdrawn"
     with scenarios, test_tabs {
   play(() => {
-    (ann, lead) = (joined("ann"), signed_in("admin"))
+    (ann, lead) = (invited("ann"), signed_in("admin"))
     id = send_entry(ann, add_region(lead, "North"), holiday("May Day", "2027-05-01")).id
     (tab, office) = (ann.open_tab("/entries/{id}"), lead.open_tab("/entries/{id}"))
     office.set_network(:late_request(5s))

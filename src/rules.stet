@@ -1,5 +1,5 @@
-// The rules about saved data. They run after every change, whichever mutation, job or sign-up made
-// it, and nothing is saved if one is broken. state.tests breaks each of them on purpose.
+// The rules about saved data. They run after every change, whichever mutation or job made it, and
+// nothing is saved if one is broken. state.tests breaks each of them on purpose.
 part of state
 
 pub State is saved_state.Stored {

@@ -5,10 +5,11 @@ import server/scenarios { TestClient, kill, start }
 import ../share/details { Details }
 import ../share/region { Region }
 import ../share/yearly { fixed, from_easter, nth_weekday }
-import ./account { joined, signed_in }
+import ./account { signed_in }
 import ./calendar
 import ./entries { Entered, every_year, holiday, seen_now, send_entry }
 import ./main { play }
+import ./people { invited }
 import ./regions { date, region_named }
 import ./results { Question }
 import ./review { add_confirmed }
@@ -21,7 +22,7 @@ fn north_from_2022() -> Region {
 pub fn new_desk() -> (TestClient, TestClient, Text) {
   lead = signed_in("admin")
   north = lead.send(Server.regions.add(north_from_2022()))
-  (joined("ann"), lead, north)
+  (invited("ann"), lead, north)
 }
 
 pub fn labels_on(client: TestClient, region_id: Str, day: Str) -> Text {
