@@ -1,3 +1,5 @@
+import ./examples { sample }
+
 fn summary(text: Str) -> List<Text> {
   pasted = read(text)
   pasted.entries.map(it => "{it.kind.name} {it.name} {it.first} {it.last}") + pasted.problems
@@ -209,8 +211,6 @@ test "there's a limit to how many rows are pasted at once" {
 }
 
 test "any text can be pasted" (text: Text) { _ = read(text) }
-
-const sample: [u8] = embed "../sample/entries.csv"
 
 test "the sample that README.md mentions can be pasted" {
   pasted = read(sample.utf8_lossy())

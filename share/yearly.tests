@@ -1,14 +1,4 @@
-pub fn fixed(day: Int, month: Month, day_off: DayOff = :no) -> Pattern {
-  :fixed(FixedDate { day, month, day_off })
-}
-
-pub fn nth_weekday(nth: Nth, weekday: Weekday, month: Month) -> Pattern {
-  :weekday(NthWeekday { nth, weekday, month })
-}
-
-pub fn from_easter(days: Int, church: Church = :western) -> Pattern {
-  :easter(FromEaster { days: days.abs(), side: if days < 0 { :before } else { :after }, church })
-}
+import ./examples { fixed, from_easter, nth_weekday }
 
 test "each pattern gives the dates that a printed calendar has" {
   expect "{fixed(25, :december).date_in(2027)}" == "2027-12-25"

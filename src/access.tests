@@ -2,14 +2,13 @@ import calls { Edit, Seen }
 import server/access_test { Customer }
 import server/scenarios { anonymous }
 import server/two_worlds
-import ../share/yearly { fixed }
-import ./account { signed_in }
-import ./entries { every_year, holiday, seen_now, send_entry }
-import ./main { play }
-import ./people { id_of, invited }
-import ./regions { add_region, region_named }
-import ./review { add_confirmed }
+import ../share/examples { every_year, fixed, holiday, region_named }
 import ./calendar
+import ./helpers { add_confirmed, add_region, id_of, invited, seen_now, send_entry, signed_in }
+import ./main { play }
+import ./people
+import ./regions
+import ./review
 
 // The whole desk shares the almanac, so this tests the roles, and people who have left. It finds
 // each export by itself.

@@ -1,20 +1,10 @@
 import ../share/details { Details }
 import ../share/entry { Status }
-import ../share/yearly { Month, fixed }
-import ./comparison { Search, compare, plain_is_weekend, shifted }
-import ./entries { disruption, every_year, holiday, school_break }
-import ./regions { date }
+import ../share/examples { date, disruption, every_year, fixed, holiday, school_break, shifted }
+import ../share/yearly { Month }
+import ./comparison { Search, compare }
+import ./helpers { almanac_of, entry_of, plain_is_weekend }
 import ./tagging { tagged }
-
-pub fn entry_of(details: Details, status: Status = :confirmed) -> Entry {
-  Entry { region_id: "north", facts: details.facts(), status, entered_by: [], history: [] }
-}
-
-pub fn almanac_of(all: [Details], weekend: Weekend = :saturday_and_sunday) -> Almanac {
-  Almanac(weekend, all.map(details => entry_of(details)))
-}
-
-fn labels_on(almanac: Almanac, day: Str) -> List<Label> { almanac.labels(date(day).day_number()) }
 
 // The bridge days in May 2027, which begins on a Saturday.
 fn bridges(holidays: [Int], weekend: Weekend = :saturday_and_sunday) -> List<Int> {
@@ -45,7 +35,7 @@ test "bridge days follow the region's own weekend" {
 
 test "a bridge reaches across New Year" {
   almanac = almanac_of([holiday("New Year's Day", "2030-01-01")])
-  expect labels_on(almanac, "2029-12-31") == [:working_day, :bridge_day]
+  expect almanac.labels(date("2029-12-31").day_number()) == [:working_day, :bridge_day]
 }
 
 fn foreseen(confirmed: [Details], waiting: Details) -> List<Date> {
@@ -76,17 +66,18 @@ test "a day has every label that applies, and a disruption isn't one" {
     disruption("Storm", "2027-05-04", "2027-05-04"),
   ])
 
-  expect labels_on(almanac, "2027-05-01")
+  expect almanac.labels(date("2027-05-01").day_number())
     == [:holiday("mayday"), :holiday("saintjoseph"), :weekend, :school_break]
-  expect labels_on(almanac, each("2027-04-30", "2027-05-03")) == [:working_day, :school_break]
-  expect labels_on(almanac, each("2027-04-29", "2027-05-04")) == [:working_day]
+  expect almanac.labels(date(each("2027-04-30", "2027-05-03")).day_number())
+    == [:working_day, :school_break]
+  expect almanac.labels(date(each("2027-04-29", "2027-05-04")).day_number()) == [:working_day]
 }
 
 test "an entry that isn't confirmed gives no label" {
   status: Status = each(:waiting, :rejected, :withdrawn, :retracted)
   almanac =
     Almanac(:saturday_and_sunday, [entry_of(holiday("Ascension Day", "2027-05-06"), status)])
-  expect labels_on(almanac, each("2027-05-06", "2027-05-07")) == [:working_day]
+  expect almanac.labels(date(each("2027-05-06", "2027-05-07")).day_number()) == [:working_day]
 }
 
 // ## Days off

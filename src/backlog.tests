@@ -5,9 +5,10 @@ import extra/data_table { Query }
 import server/backend
 import server/saved_state
 import ../share/entry { Status }
+import ../share/examples { date, holiday }
 import ./calendar
-import ./entries { holiday }
-import ./regions { date }
+import ./entries
+import ./regions
 import ./results { Question }
 import ./review
 import ./roles { Role }

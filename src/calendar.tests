@@ -2,12 +2,10 @@ import test_tabs { css }
 import server/scenarios { becomes_true }
 import ../share/details { Details }
 import ../share/entry { Kind }
-import ./account { signed_in }
-import ./entries { disruption, holiday, school_break, seen_now, send_entry }
+import ../share/examples { date, disruption, holiday, school_break }
+import ./entries
+import ./helpers { add_confirmed, add_region, invited, seen_now, send_entry, signed_in }
 import ./main { play }
-import ./people { invited }
-import ./regions { add_region, date }
-import ./review { add_confirmed }
 
 test "the calendar marks what's confirmed, and only outlines what's waiting"
     with scenarios, test_tabs {

@@ -1,8 +1,7 @@
 import ../share/details { Details }
-import ../share/yearly { fixed, from_easter }
-import ./almanac { Almanac, entry_of }
-import ./entries { disruption, every_year, holiday, school_break }
-import ./regions { date }
+import ../share/examples { date, disruption, every_year, fixed, from_easter, holiday, school_break }
+import ./almanac { Almanac }
+import ./helpers { entry_of }
 
 fn cautions_for(details: Details, others: [(Details, Status)]) -> List<Caution> {
   saved = entry_of(details, :waiting)

@@ -3,12 +3,10 @@ import random { Rng }
 import test_tabs { BrowserTab, css }
 import time { Date }
 import server/scenarios { wait }
+import ../share/examples { date, holiday }
 import ../share/yearly { Month }
-import ./entries { holiday }
+import ./helpers { add_confirmed, new_desk }
 import ./main { play }
-import ./regions { date }
-import ./review { add_confirmed }
-import ./yearly_holidays { new_desk }
 
 const field = "Day to compare"
 

@@ -1,9 +1,8 @@
 import ../share/details { Details }
 import ../share/entry { Kind, Status }
+import ../share/examples { date, disruption, holiday, shifted }
 import ../share/region { Weekend }
-import ./almanac { almanac_of, entry_of }
-import ./entries { disruption, holiday }
-import ./regions { date }
+import ./helpers { almanac_of, entry_of, plain_is_weekend }
 
 fn search_for(chosen: Str, from: Str, today: Str) -> Search {
   (records_begin, now) = (date(from).day_number(), date(today).day_number())
@@ -71,8 +70,6 @@ type Length = Int where 0 <= it <= 5
 type Name = feast | fast
 data Drawn { kind: Kind, name: Name, year: Year, nudge: Nudge, length: Length, is_waiting: Bool }
 
-pub fn shifted(day: Date, days: Int) -> Date { day.plus_days(days) else panic("that's in range") }
-
 fn Drawn.details(self) -> Details {
   first = shifted(date("{@year}-01-01"), @nudge)
   last = if @kind == :holiday { first } else { shifted(first, @length) }
@@ -84,10 +81,6 @@ fn plain_names(confirmed: [Details], kind: Kind, day: Date) -> List<Text> {
     it => it.kind == kind and it.first is some(first) and first <= day <= (it.last else first)
   )
   Set.of(found.map(it => Text(it.name))).into_list().sorted()
-}
-
-pub fn plain_is_weekend(weekend: Weekend, day: Date) -> Bool {
-  weekend.title.contains(["Mon", "Tue", "Wed", "Thu", "Fri", "Sat", "Sun"][day.weekday() - 1])
 }
 
 fn plain_labels(

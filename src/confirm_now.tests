@@ -2,21 +2,16 @@
 import calls { Edit }
 import server/scenarios { TestClient, kill, start }
 import ../share/details { Details }
+import ../share/examples { date, disruption, every_year, fixed, holiday, sample, school_break }
 import ../share/pasted
-import ../share/yearly { fixed }
-import ./account { signed_in }
-import ./entries {
-  Entered, Tally, disruption, every_year, holiday, race, race_rounds, school_break, seen_now,
-  send_entry,
-}
-import ./layout { sample }
-import ./main { play }
-import ./people { invited }
-import ./regions { add_region, date }
-import ./results { all_rows, fit_dates }
-import ./review { add_confirmed }
-import ./yearly_holidays { labels_on, new_desk }
 import ./calendar
+import ./entries { Entered, Tally }
+import ./helpers {
+  add_confirmed, add_region, all_rows, fit_dates, invited, labels_on, new_desk, race, race_rounds,
+  seen_now, send_entry, signed_in,
+}
+import ./main { play }
+import ./review
 
 pub const not_a_lead = "Only a desk lead can confirm an entry, so nothing was entered."
 

@@ -1,14 +1,13 @@
 // The box "Confirm it now", in Add an entry and in Paste a list.
-import test_tabs { BrowserTab, css }
+import test_tabs { css }
 import server/scenarios { becomes_true, wait }
-import ../share/yearly { fixed }
+import ../share/examples { every_year, fixed, holiday, sample, school_break }
 import ./confirm_now { not_a_lead }
-import ./entries { every_year, fill_in_holiday, holiday, school_break, send_entry }
-import ./layout { sample }
+import ./entries
+import ./helpers { fill_in_holiday, fill_in_list, id_of, invited, labels_on, new_desk, send_entry }
 import ./main { play }
-import ./people { id_of, invited }
+import ./people
 import ./review
-import ./yearly_holidays { labels_on, new_desk }
 
 const box = "Confirm it now"
 
@@ -85,11 +84,6 @@ test "the message says where an entry that was there already now stands" with sc
 
     expect tab.texts(css("tbody .status")) == ["Confirmed", "Confirmed", "Waiting"]
   })
-}
-
-fn fill_in_list(tab: BrowserTab, rows: Str) {
-  tab.click("Paste a list")
-  tab.paste(css("textarea"), rows)
 }
 
 test "a lead pastes the sample with the box ticked, twice" with scenarios, test_tabs {

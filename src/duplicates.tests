@@ -1,11 +1,10 @@
 import calls { Edit }
 import server/scenarios { TestClient }
-import ../share/yearly { fixed, nth_weekday }
-import ./people { invited }
-import ./entries { Entered, every_year, holiday, race, seen_now, send_entry }
+import ../share/examples { every_year, fixed, holiday, nth_weekday }
+import ./entries { Entered }
+import ./helpers { add_confirmed, invited, labels_on, new_desk, race, seen_now, send_entry }
 import ./main { play }
-import ./review { add_confirmed }
-import ./yearly_holidays { labels_on, new_desk }
+import ./review
 
 fn left_out(client: TestClient, id: Str) -> List<Year> {
   seen_now(client, id).value.facts.yearly?.left_out else panic("that isn't yearly")

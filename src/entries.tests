@@ -1,59 +1,12 @@
-import sim
-import tasks
-import test_tabs { BrowserTab, css }
-import server/scenarios { TestClient, anonymous, becomes_true, kill, start, wait }
-import ../share/dates { Year }
-import ../share/details { Repeat }
+import test_tabs { css }
+import server/scenarios { anonymous, becomes_true, kill, start, wait }
 import ../share/entry { Kind }
-import ../share/yearly { Pattern }
-import ./account { signed_in }
+import ../share/examples { date, disruption, holiday, school_break }
+import ./helpers {
+  add_region, fill_in_holiday, invited, race, race_rounds, seen_now, send_entry, signed_in,
+}
 import ./main { play }
-import ./people { invited }
-import ./regions { add_region, date }
 import ./review
-
-pub fn holiday(name: Str, day: Str) -> Details {
-  Details { kind: :holiday, name, first: date(day) }
-}
-
-pub fn every_year(
-  name: Str,
-  pattern: Pattern,
-  first_year: Year = 2022,
-  last_year: Year? = none,
-) -> Details {
-  Details { name, yearly: Repeat { pattern, first_year, last_year } }
-}
-
-pub fn school_break(name: Str, first: Str, last: Str) -> Details {
-  Details { kind: :school_break, name, first: date(first), last: date(last) }
-}
-
-pub fn disruption(name: Str, first: Str, last: Str) -> Details {
-  Details { kind: :disruption, name, first: date(first), last: date(last) }
-}
-
-pub fn send_entry(analyst: TestClient, region_id: Str, details: Details) -> Entered {
-  analyst.send(Server.entries.enter(region_id, details, ""))
-}
-
-pub fn seen_now(client: TestClient, id: Str) -> Seen<SeenEntry> {
-  Seen.of(client.send(Server.entries.one(id)).listed.entry)
-}
-
-// Starting a server is most of a run's work, so stet makes few runs, and each holds this many
-// races. The tests also try a single race, for which it varies the order of the server's tasks
-// more.
-pub const race_rounds = 24
-
-// Makes `count` calls at once, any of which may have a slight head start.
-pub fn race<T: Owned>(count: Int, call: concurrent fn(Int) -> T) -> List<T> {
-  delays = List.filled_by(count, _ => 1ms * Random.below(3))
-  tasks.map_index(count, i => {
-    sim.sleep(delays[i])
-    call(i)
-  })
-}
 
 test "two analysts who enter the same holiday get one entry, however they type it" with scenarios {
   play(() => {
@@ -217,12 +170,6 @@ test "a note is kept once, however often its row is pasted" with scenarios {
 }
 
 // ## Through the page
-
-pub fn fill_in_holiday(tab: BrowserTab, name: Str, day: Str) {
-  tab.click("Add an entry")
-  tab.type("Date", day)
-  tab.type("Name", name)
-}
 
 test "an analyst enters a school break, after a mistake that's explained"
     with scenarios, test_tabs {

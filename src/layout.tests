@@ -3,13 +3,12 @@ import calls { Seen }
 import test_tabs { BrowserTab, css }
 import server/scenarios
 import ../share/details { Details }
+import ../share/examples { sample }
 import ../share/pasted
 import ./entries
+import ./helpers { new_desk }
 import ./main { play }
 import ./review
-import ./yearly_holidays { new_desk }
-
-pub const sample: [u8] = embed "../sample/entries.csv"
 
 fn comparing_in_sample(day: Str) -> BrowserTab {
   (ann, lead, north) = new_desk()

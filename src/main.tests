@@ -1,6 +1,6 @@
 // Scenes run the real main on a simulated network, disk and clock.
 import server/scenarios
-import ./people { invited }  // so that stet eval has it
+import ./helpers { invited, new_desk }  // so that stet eval has them
 
 // Starts the server and runs a scene. A scene begins on Monday 1 March 2027, at 09:00 UTC.
 pub fn play(scene: fn()) {

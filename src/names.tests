@@ -1,14 +1,12 @@
 // Which names are one, from entering them to the comparison that they give.
 import test_tabs { css }
 import server/scenarios
-import ../share/yearly { DayOff, fixed }
-import ./people { invited }
-import ./entries { disruption, every_year, holiday, seen_now, send_entry }
+import ../share/examples { date, disruption, every_year, fixed, holiday }
+import ../share/yearly { DayOff }
+import ./entries
+import ./helpers { add_confirmed, all_rows, fit_dates, invited, new_desk, seen_now, send_entry }
 import ./main { play }
-import ./regions { date }
-import ./results { all_rows, fit_dates }
-import ./review { add_confirmed }
-import ./yearly_holidays { new_desk }
+import ./review
 
 test "the days before and after a feast are two holidays" with scenarios {
   play(() => {

@@ -6,7 +6,8 @@ import server/backend
 import server/saved_state
 import ../share/details { Details }
 import ../share/entry { Status }
-import ./entries { SeenEntry, holiday }
+import ../share/examples { holiday }
+import ./entries { SeenEntry }
 import ./review
 import ./roles { Role }
 import ./state { State, with_two_regions }

@@ -1,22 +1,12 @@
 import test_tabs { css }
 import time
 import server/saved_state
-import server/scenarios { TestClient, anonymous }
-import ./account { signed_in }
+import server/scenarios { anonymous }
+import ../share/examples { date, region_named }
+import ./helpers { add_region, invited, signed_in }
 import ./main { play }
-import ./people { invited }
 import ./roles { Role }
 import ./state { with_two_regions }
-
-pub fn date(text: Str) -> time.Date { time.Date.parse(text) else panic("that isn't a date") }
-
-pub fn region_named(name: Str) -> Region {
-  Region { name, time_zone: "Europe/Berlin", records_begin: date("2024-01-01") }
-}
-
-pub fn add_region(lead: TestClient, name: Str) -> Text {
-  lead.send(Server.regions.add(region_named(name)))
-}
 
 test "a region needs a lead, a name of its own and a real time zone" with scenarios {
   play(() => {

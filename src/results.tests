@@ -1,14 +1,15 @@
 import test_tabs { BrowserTab, css }
 import server/scenarios { TestClient, anonymous, becomes_true, wait }
-import ./account { signed_in }
-import ./entries { disruption, holiday, school_break, seen_now, send_entry }
+import ../share/examples { date, disruption, holiday, school_break }
+import ./entries
+import ./helpers {
+  add_confirmed, add_region, all_rows, fit_dates, invited, seen_now, send_entry, signed_in,
+}
 import ./main { play }
-import ./people { invited }
-import ./regions { add_region, date }
-import ./review { add_confirmed }
+import ./review
 
 // A region whose records begin in 2024, and whose Ascension Days each make a bridge of the Friday.
-pub fn add_sample_region(lead: TestClient) -> Text {
+fn add_sample_region(lead: TestClient) -> Text {
   north = add_region(lead, "North")
   for details in [
     holiday("Ascension Day", "2024-05-09"),
@@ -24,14 +25,6 @@ pub fn add_sample_region(lead: TestClient) -> Text {
   }
 
   north
-}
-
-pub fn all_rows(client: TestClient, region_id: Str, day: Str) -> List<DayRow> {
-  client.send(Server.results.every_day(Question { region_id, day: date(day) }))
-}
-
-pub fn fit_dates(client: TestClient, region_id: Str, day: Str) -> List<Text> {
-  all_rows(client, region_id, day).filter(it => it.verdict == :fit).map(it => "{it.date}")
 }
 
 test "a bridge day gets the undisrupted bridge days, and every other day has a reason"

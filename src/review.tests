@@ -1,19 +1,11 @@
 import calls { Edit }
 import test_tabs { css }
-import server/scenarios { TestClient, becomes_true, wait }
+import server/scenarios { becomes_true, wait }
 import ../share/details { Details }
-import ./account { signed_in }
-import ./entries { holiday, race, race_rounds, seen_now, send_entry }
+import ../share/examples { holiday }
+import ./helpers { add_region, id_of, invited, race, race_rounds, seen_now, send_entry, signed_in }
 import ./main { play }
-import ./people { id_of, invited }
-import ./regions { add_region }
-
-// Has a lead enter something and confirm it, and returns its id.
-pub fn add_confirmed(lead: TestClient, region_id: Str, details: Details) -> Text {
-  id = send_entry(lead, region_id, details).id
-  lead.send(Server.review.confirm(seen_now(lead, id)))
-  id
-}
+import ./people
 
 test "only a lead confirms, rejects or retracts" with scenarios {
   play(() => {

@@ -1,8 +1,6 @@
 // These tests break each rule in rules.stet on purpose. The mutations never do, so nothing else
 // would notice if a rule were weakened or removed.
-import ../share/yearly { fixed }
-import ./entries { every_year, holiday }
-import ./regions { region_named }
+import ../share/examples { every_year, fixed, holiday, region_named }
 
 fn saved_region(name: Str) -> SavedRegion {
   SavedRegion { region: region_named(name), changed_by: "lea", changed_at: Moment.epoch() }

@@ -3,33 +3,15 @@ import calls { Edit }
 import extra/data_table { Query }
 import server/scenarios { TestClient, kill, start }
 import ../share/details { Details }
+import ../share/examples { date, every_year, fixed, from_easter, holiday, nth_weekday }
 import ../share/region { Region }
-import ../share/yearly { fixed, from_easter, nth_weekday }
-import ./account { signed_in }
 import ./calendar
-import ./entries { Entered, every_year, holiday, seen_now, send_entry }
+import ./entries { Entered }
+import ./helpers { add_confirmed, labels_on, new_desk, seen_now, send_entry }
 import ./main { play }
-import ./people { invited }
-import ./regions { date, region_named }
+import ./regions
 import ./results { Question }
-import ./review { add_confirmed }
-
-fn north_from_2022() -> Region {
-  Region { ..region_named("North"), records_begin: date("2022-01-01") }
-}
-
-// Returns an analyst, a lead and the id of an empty region.
-pub fn new_desk() -> (TestClient, TestClient, Text) {
-  lead = signed_in("admin")
-  north = lead.send(Server.regions.add(north_from_2022()))
-  (invited("ann"), lead, north)
-}
-
-pub fn labels_on(client: TestClient, region_id: Str, day: Str) -> Text {
-  wanted = date(day)
-  months = client.send(Server.calendar.year(region_id, wanted.year)).months
-  months[wanted.month - 1][wanted.day - 1].tags.map(it => it.text).join(", ")
-}
+import ./review
 
 test "a yearly holiday counts in every year, once it's confirmed" with scenarios {
   play(() => {
@@ -125,8 +107,9 @@ test "the nearest day off may be in the year before, and follows the weekend" wi
       expect labels_on(ann, north, day) == "New Year's Day (observed)"
     }
 
-    changed = Region { ..north_from_2022(), weekend: :friday_and_saturday }
-    _ = lead.send(Server.regions.update(north, Edit.of(north_from_2022(), changed)))
+    was = lead.send(Server.regions.one(north)).region
+    changed = Region { ..was, weekend: :friday_and_saturday }
+    _ = lead.send(Server.regions.update(north, Edit.of(was, changed)))
     expect labels_on(ann, north, "2028-01-02") == "New Year's Day (observed)"
     expect labels_on(ann, north, "2027-12-31") == "Weekend"
     expect labels_on(ann, north, "2023-01-02") == "Working day"

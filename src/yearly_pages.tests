@@ -2,12 +2,11 @@
 import test_tabs { BrowserTab, css }
 import server/scenarios
 import ../share/details { Details }
-import ../share/yearly { fixed, from_easter, nth_weekday }
-import ./entries { every_year, holiday, seen_now, send_entry }
+import ../share/examples { every_year, fixed, from_easter, holiday, nth_weekday }
+import ./entries
+import ./helpers { add_confirmed, add_region, new_desk, seen_now, send_entry }
 import ./main { play }
-import ./regions { add_region }
-import ./review { add_confirmed }
-import ./yearly_holidays { new_desk }
+import ./review
 
 test "the review screen has a yearly holiday's pattern, dates and bridge days"
     with scenarios, test_tabs {
