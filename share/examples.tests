@@ -9,8 +9,10 @@ pub fn date(text: Str) -> Date { Date.parse(text) else panic("that isn't a date"
 
 pub fn shifted(day: Date, days: Int) -> Date { day.plus_days(days) else panic("that's in range") }
 
-pub fn region_named(name: Str) -> Region {
-  Region { name, time_zone: "Europe/Berlin", records_begin: date("2024-01-01") }
+// Its weekend is Saturday and Sunday. A comparison searches back to `records_begin`, so a test
+// passes another date only if its answer depends on that.
+pub fn region_named(name: Str, records_begin: Str = "2022-01-01") -> Region {
+  Region { name, time_zone: "Europe/Berlin", records_begin: date(records_begin) }
 }
 
 // ## Entries, as someone types them

@@ -4,14 +4,14 @@ import ../share/details { Details }
 import ../share/entry { Kind }
 import ../share/examples { date, disruption, holiday, school_break }
 import ./entries
-import ./helpers { add_confirmed, add_region, invited, seen_now, send_entry, signed_in }
+import ./helpers { add_confirmed, add_region, new_desk, seen_now, send_entry }
 import ./main { play }
 
 test "the calendar marks what's confirmed, and only outlines what's waiting"
     with scenarios, test_tabs {
   play(() => {
-    (ann, lead) = (invited("ann"), signed_in("admin"))
-    (north, south) = (add_region(lead, "North"), add_region(lead, "South"))
+    (ann, lead, north) = new_desk()
+    south = add_region(lead, "South")
     _ = add_confirmed(lead, north, holiday("Ascension Day", "2027-05-06"))
     _ = add_confirmed(lead, north, school_break("Whitsun", "2027-05-30", "2027-06-02"))
     _ = add_confirmed(lead, north, disruption("Strike", "2027-02-09", "2027-02-11"))
@@ -46,8 +46,7 @@ test "the calendar marks what's confirmed, and only outlines what's waiting"
 test "an analyst enters a holiday from its day, whose label waits for a lead"
     with scenarios, test_tabs {
   play(() => {
-    (ann, lead) = (invited("ann"), signed_in("admin"))
-    north = add_region(lead, "North")
+    (ann, lead, north) = new_desk()
     tab = ann.open_tab("/regions/{north}/calendar?year=2026")
     tab.click("Thu, May 14, 2026: Working day")
     tab.click(css("dialog button", text: "Add an entry"))
@@ -66,8 +65,8 @@ test "an analyst enters a holiday from its day, whose label waits for a lead"
 test "the desk lists each region's coming odd days, which lead to their comparisons"
     with scenarios, test_tabs {
   play(() => {
-    (ann, lead) = (invited("ann"), signed_in("admin"))
-    (north, _) = (add_region(lead, "North"), add_region(lead, "South"))
+    (ann, lead, north) = new_desk()
+    _ = add_region(lead, "South")
     _ = add_confirmed(lead, north, holiday("Today's holiday", "2027-03-01"))
     _ = add_confirmed(lead, north, school_break("Spring", "2027-05-03", "2027-05-14"))
     _ = add_confirmed(lead, north, holiday("Ascension Day", "2027-05-06"))
@@ -87,8 +86,7 @@ test "the desk lists each region's coming odd days, which lead to their comparis
 
 test "only the next six odd days are listed" with scenarios {
   play(() => {
-    lead = signed_in("admin")
-    north = add_region(lead, "North")
+    (_, lead, north) = new_desk()
     mondays = ["04-05", "04-12", "04-19", "04-26", "05-03", "05-10", "05-17"].map(it => "2027-{it}")
     for monday in mondays.reversed() { _ = add_confirmed(lead, north, holiday("Feast", monday)) }
     expect lead.send(Server.calendar.coming(north)).map(it => "{it.date}") == mondays[..6]
@@ -98,8 +96,8 @@ test "only the next six odd days are listed" with scenarios {
 test "what began today is still coming, and a strike in a school break is named"
     with scenarios, test_tabs {
   play(() => {
-    lead = signed_in("admin")
-    (north, south) = (add_region(lead, "North"), add_region(lead, "South"))
+    (_, lead, north) = new_desk()
+    south = add_region(lead, "South")
     _ = add_confirmed(lead, north, school_break("Spring", "2027-05-03", "2027-05-14"))
     _ = add_confirmed(lead, north, disruption("Strike", "2027-05-11", "2027-05-11"))
     for day in ["2027-03-01", "2027-03-02"] { _ = add_confirmed(lead, south, holiday("Eid", day)) }
@@ -123,8 +121,7 @@ test "each odd thing on the calendar's coming days is on a button, and nothing e
 ) with scenarios, test_tabs {
   set_time_limit(2m)
   play(() => {
-    lead = signed_in("admin")
-    north = add_region(lead, "North")
+    (_, lead, north) = new_desk()
     for number, (kind, start, length) in all {
       (name, first) = (Text("Thing {number}"), Text("2027-03-0{1 + start}"))
       last = if kind == :holiday { copy first } else { "2027-03-0{1 + start + length}" }

@@ -8,7 +8,7 @@ import ./calendar
 import ./entries { Entered, Tally }
 import ./helpers {
   add_confirmed, add_region, all_rows, fit_dates, invited, labels_on, new_desk, race, race_rounds,
-  seen_now, send_entry, signed_in,
+  seen_now, send_entry,
 }
 import ./main { play }
 import ./review
@@ -109,8 +109,8 @@ test "a lead who types a yearly holiday's only date doesn't confirm its day off"
 test "each kind of entry gives the labels and comparisons that it would through Review"
     with scenarios {
   play(() => {
-    lead = signed_in("admin")
-    (north, south) = (add_region(lead, "North"), add_region(lead, "South"))
+    (_, lead, north) = new_desk()
+    south = add_region(lead, "South")
     for details in [
       storm(),
       school_break("Winter", "2025-12-22", "2026-01-05"),
@@ -239,8 +239,7 @@ test "a list that's refused enters nothing and confirms nothing" with scenarios 
 test "a crash never leaves a list entered but not confirmed" with scenarios {
   set_time_limit(2m)
   play(() => {
-    lead = signed_in("admin")
-    north = add_region(lead, "North")
+    (_, lead, north) = new_desk()
     same_call = lead.with_header("idempotency-key", "first-ticked-list")
     pasting = Server.entries.enter_many(
       north,

@@ -3,14 +3,14 @@ import server/scenarios { anonymous, becomes_true, kill, start, wait }
 import ../share/entry { Kind }
 import ../share/examples { date, disruption, holiday, school_break }
 import ./helpers {
-  add_region, fill_in_holiday, invited, race, race_rounds, seen_now, send_entry, signed_in,
+  add_region, fill_in_holiday, invited, new_desk, race, race_rounds, seen_now, send_entry,
 }
 import ./main { play }
 import ./review
 
 test "two analysts who enter the same holiday get one entry, however they type it" with scenarios {
   play(() => {
-    (ann, bo, north) = (invited("ann"), invited("bo"), add_region(signed_in("admin"), "North"))
+    ((ann, _, north), bo) = (new_desk(), invited("bo"))
     first = send_entry(ann, north, holiday("New Year's Day", "2028-01-01"))
     second = send_entry(bo, north, holiday(" new years  day", "2028-01-01"))
     third = send_entry(ann, north, holiday("NEW YEAR’S DAY", "2028-01-01"))
@@ -24,7 +24,7 @@ test "two analysts who enter the same holiday get one entry, however they type i
 
 test "a name that's copied from a PDF or a chat joins the one that was typed" with scenarios {
   play(() => {
-    (ann, bo, north) = (invited("ann"), invited("bo"), add_region(signed_in("admin"), "North"))
+    ((ann, _, north), bo) = (new_desk(), invited("bo"))
     for (typed, copied) in [
       ("عيد", "\u{FECB}\u{FEF4}\u{FEAA}"),  // A PDF has each letter's joined shape.
       ("ガ", "\u{FF76}\u{FF9E}"),           // Half-width kana.
@@ -42,8 +42,8 @@ test "a name that's copied from a PDF or a chat joins the one that was typed" wi
 
 test "another name, date, kind or region makes another entry" with scenarios {
   play(() => {
-    lead = signed_in("admin")
-    (north, south) = (add_region(lead, "North"), add_region(lead, "South"))
+    (_, lead, north) = new_desk()
+    south = add_region(lead, "South")
     expect send_entry(lead, south, holiday("May Day", "2027-05-01")).outcome == :added
     for details in [
       holiday("May Day", "2027-05-01"),
@@ -63,8 +63,8 @@ test "four analysts who enter a holiday at the same moment get one entry" with s
   set_time_limit(2m)
   rounds = each(1, race_rounds)
   play(() => {
-    north = add_region(signed_in("admin"), "North")
-    analysts = ["ann", "bo", "cy", "di"].map(name => invited(name))
+    (ann, _, north) = new_desk()
+    analysts = [ann, invited("bo"), invited("cy"), invited("di")]
     simulate(only: [], () => {
       for round in 0..rounds {
         may_day = holiday("May Day", "{2027 + round}-05-01")
@@ -81,7 +81,7 @@ test "four analysts who enter a holiday at the same moment get one entry" with s
 
 test "an entry outlasts a restart, and a twin that's entered afterward joins it" with scenarios {
   play(() => {
-    (ann, bo, north) = (invited("ann"), invited("bo"), add_region(signed_in("admin"), "North"))
+    ((ann, _, north), bo) = (new_desk(), invited("bo"))
     id = send_entry(ann, north, holiday("May Day", "2027-05-01")).id
     kill()
     start([])
@@ -92,7 +92,7 @@ test "an entry outlasts a restart, and a twin that's entered afterward joins it"
 
 test "an entry that makes no sense is refused, and so is a stranger's" with scenarios {
   play(() => {
-    (ann, north) = (invited("ann"), add_region(signed_in("admin"), "North"))
+    (ann, _, north) = new_desk()
     may_day = holiday("May Day", "2027-05-01")
     expect send_entry(ann, north, school_break("Summer", "2027-09-01", "2027-08-01")) fails e
       and e.message == "The last day can't be before the first."
@@ -108,7 +108,7 @@ test "an entry that makes no sense is refused, and so is a stranger's" with scen
 
 test "an entry waits until everyone who entered it has withdrawn" with scenarios {
   play(() => {
-    (ann, bo, north) = (invited("ann"), invited("bo"), add_region(signed_in("admin"), "North"))
+    ((ann, _, north), bo) = (new_desk(), invited("bo"))
     may_day = holiday("May Day", "2027-05-01")
     id = send_entry(ann, north, may_day).id
     withdrawing = Server.entries.withdraw(seen_now(ann, id))
@@ -125,8 +125,7 @@ test "an entry waits until everyone who entered it has withdrawn" with scenarios
 
 test "an analyst corrects only what's theirs alone, and never into a duplicate" with scenarios {
   play(() => {
-    (ann, bo, lead) = (invited("ann"), invited("bo"), signed_in("admin"))
-    north = add_region(lead, "North")
+    ((ann, lead, north), bo) = (new_desk(), invited("bo"))
     (may_day, typo) = (holiday("May Day", "2027-05-01"), holiday("May Dy", "2027-05-01"))
     (_, id) = (send_entry(bo, north, may_day), send_entry(ann, north, typo).id)
     expect ann.send(Server.entries.correct(id, Edit.of(typo, may_day))) fails e
@@ -146,7 +145,7 @@ test "an analyst corrects only what's theirs alone, and never into a duplicate" 
 
 test "a list with a mistake in it, or one that's too long, enters nothing" with scenarios {
   play(() => {
-    (ann, north) = (invited("ann"), add_region(signed_in("admin"), "North"))
+    (ann, _, north) = new_desk()
     (good, bad) = (holiday("May Day", "2027-05-01"), holiday("?", "2027-05-02"))
     expect ann.send(Server.entries.enter_many(north, [good, bad], "")) fails e
       and e.kind is :invalid
@@ -158,7 +157,7 @@ test "a list with a mistake in it, or one that's too long, enters nothing" with 
 
 test "a note is kept once, however often its row is pasted" with scenarios {
   play(() => {
-    (ann, north) = (invited("ann"), add_region(signed_in("admin"), "North"))
+    (ann, _, north) = new_desk()
     rows = List.filled(3, holiday("May Day", "2027-05-01"))
     for note in ["From the gazette", "From the gazette", "Page 12"] {
       _ = ann.send(Server.entries.enter_many(north, rows, note))
@@ -174,8 +173,8 @@ test "a note is kept once, however often its row is pasted" with scenarios {
 test "an analyst enters a school break, after a mistake that's explained"
     with scenarios, test_tabs {
   play(() => {
-    north = add_region(signed_in("admin"), "North")
-    tab = invited("ann").open_tab("/regions/{north}/entries")
+    (ann, _, north) = new_desk()
+    tab = ann.open_tab("/regions/{north}/entries")
     expect tab.is_visible("Nothing has been entered for this region yet.")
     fill_in_holiday(tab, "May Day", "2027-05-01")
     tab.click("Enter it")
@@ -198,7 +197,7 @@ test "an analyst enters a school break, after a mistake that's explained"
 
 test "a break keeps its last day when its kind passes through Holiday" with scenarios, test_tabs {
   play(() => {
-    (ann, north) = (invited("ann"), add_region(signed_in("admin"), "North"))
+    (ann, _, north) = new_desk()
     id = send_entry(ann, north, disruption("Summer", "2027-08-02", "2027-09-13")).id
     tab = ann.open_tab("/entries/{id}")
     tab.click("Correct Summer 2027-08-02")
@@ -216,7 +215,7 @@ test "whichever kinds are tried on the way, what was typed is saved under the la
     each(:holiday, :disruption), each(:holiday, :school_break), each(:holiday, :disruption),
   ]
   play(() => {
-    (ann, north) = (invited("ann"), add_region(signed_in("admin"), "North"))
+    (ann, _, north) = new_desk()
     tab = ann.open_tab("/regions/{north}/entries")
     fill_in_holiday(tab, "Summer", "2027-08-02")
     tab.click(css("dialog input[value=school_break]"))
@@ -232,9 +231,9 @@ test "whichever kinds are tried on the way, what was typed is saved under the la
 
 test "the form points out a holiday that's there under another name" with scenarios, test_tabs {
   play(() => {
-    north = add_region(signed_in("admin"), "North")
+    (ann, _, north) = new_desk()
     tab = invited("bo").open_tab("/regions/{north}/entries")
-    _ = send_entry(invited("ann"), north, holiday("Christmas Day", "2027-12-25"))
+    _ = send_entry(ann, north, holiday("Christmas Day", "2027-12-25"))
     fill_in_holiday(tab, "Xmas", "2027-12-25")
     tab.click("I mean Christmas Day")
     tab.click("Enter it")
@@ -245,7 +244,7 @@ test "the form points out a holiday that's there under another name" with scenar
 
 test "an entry is made once, whatever the network does" with scenarios, test_tabs {
   play(() => {
-    (ann, north) = (invited("ann"), add_region(signed_in("admin"), "North"))
+    (ann, _, north) = new_desk()
     tab = ann.open_tab("/regions/{north}/entries")
     fill_in_holiday(tab, "May Day", "2027-05-01")
     tab.set_network(each(:lost_request(1), :lost_reply(1), :repeat(5s)))
@@ -259,9 +258,9 @@ test "an entry is made once, whatever the network does" with scenarios, test_tab
 test "an analyst pastes a list, and what's there already isn't entered twice"
     with scenarios, test_tabs {
   play(() => {
-    north = add_region(signed_in("admin"), "North")
+    (ann, _, north) = new_desk()
     _ = send_entry(invited("bo"), north, holiday("May Day", "2027-05-01"))
-    tab = invited("ann").open_tab("/regions/{north}/entries")
+    tab = ann.open_tab("/regions/{north}/entries")
     tab.click("Paste a list")
     rows = "holiday,may day,2027-05-01\ndisruption,Flood,2024-06-01,2024-06-05\n"
     tab.type(css("textarea"), "{rows}holiday,Unity Day,3 October")

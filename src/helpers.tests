@@ -11,7 +11,7 @@ import server/scenarios {
 import ../share/details { Details }
 import ../share/entry { Status }
 import ../share/examples { date, region_named }
-import ../share/region { Region, Weekend }
+import ../share/region { Weekend }
 import ./account
 import ./almanac { Almanac }
 import ./calendar
@@ -57,15 +57,11 @@ pub fn mailed_code(name: Str, since: Checkpoint) -> Text {
 
 // ## A desk and its entries
 
-// Returns an analyst, a lead and the id of an empty region.
-pub fn new_desk() -> (TestClient, TestClient, Text) {
+// Returns the analyst ann, the admin as her lead, and the id of an empty region called North. A
+// scene starts with this, unless it's about setting up people or regions.
+pub fn new_desk(records_begin: Str = "2022-01-01") -> (TestClient, TestClient, Text) {
   lead = signed_in("admin")
-  north = lead.send(Server.regions.add(Region {
-    ..region_named("North"),
-    records_begin: date("2022-01-01"),
-  }))
-
-  (invited("ann"), lead, north)
+  (invited("ann"), lead, lead.send(Server.regions.add(region_named("North", records_begin))))
 }
 
 pub fn add_region(lead: TestClient, name: Str) -> Text {

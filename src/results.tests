@@ -2,15 +2,14 @@ import test_tabs { BrowserTab, css }
 import server/scenarios { TestClient, anonymous, becomes_true, wait }
 import ../share/examples { date, disruption, holiday, school_break }
 import ./entries
-import ./helpers {
-  add_confirmed, add_region, all_rows, fit_dates, invited, seen_now, send_entry, signed_in,
-}
+import ./helpers { add_confirmed, add_region, all_rows, fit_dates, new_desk, seen_now, send_entry }
 import ./main { play }
 import ./review
 
-// A region whose records begin in 2024, and whose Ascension Days each make a bridge of the Friday.
-fn add_sample_region(lead: TestClient) -> Text {
-  north = add_region(lead, "North")
+// Each of its Ascension Days makes a bridge of the Friday. Its records begin with the first of
+// them, in 2024, and the counts and the pictures below depend on that.
+fn desk_with_bridges() -> (TestClient, TestClient, Text) {
+  (ann, lead, north) = new_desk(records_begin: "2024-01-01")
   for details in [
     holiday("Ascension Day", "2024-05-09"),
     holiday("Ascension Day", "2025-05-29"),
@@ -24,13 +23,13 @@ fn add_sample_region(lead: TestClient) -> Text {
     _ = add_confirmed(lead, north, details)
   }
 
-  north
+  (ann, lead, north)
 }
 
 test "a bridge day gets the undisrupted bridge days, and every other day has a reason"
     with scenarios {
   play(() => {
-    (ann, north) = (invited("ann"), add_sample_region(signed_in("admin")))
+    (ann, _, north) = desk_with_bridges()
     expect fit_dates(ann, north, "2027-05-07") == ["2024-05-10", "2025-05-02", "2024-10-04"]
 
     rows = all_rows(ann, north, "2027-05-07")
@@ -51,8 +50,7 @@ test "a bridge day gets the undisrupted bridge days, and every other day has a r
 
 test "a reason says which of the two days has the label" with scenarios {
   play(() => {
-    lead = signed_in("admin")
-    north = add_sample_region(lead)
+    (_, lead, north) = desk_with_bridges()
     _ = add_confirmed(lead, north, school_break("Summer", "2027-08-02", "2027-09-13"))
     reasons =
       Map.of(all_rows(lead, north, "2027-08-07"), it => ("{it.date}", it.reasons.join("; ")))
@@ -65,8 +63,7 @@ test "a reason says which of the two days has the label" with scenarios {
 test "results change only when a lead confirms or retracts one of the region's entries"
     with scenarios {
   play(() => {
-    (ann, lead) = (invited("ann"), signed_in("admin"))
-    north = add_sample_region(lead)
+    (ann, lead, north) = desk_with_bridges()
     finding = Server.results.find(
       Question { region_id: north, day: date("2027-05-07") },
       Query {},
@@ -96,8 +93,7 @@ test "results change only when a lead confirms or retracts one of the region's e
 
 test "spellings that merge on one date also match across the years" with scenarios {
   play(() => {
-    (ann, lead) = (invited("ann"), signed_in("admin"))
-    north = add_region(lead, "North")
+    (ann, lead, north) = new_desk()
     _ = add_confirmed(lead, north, holiday("DIA DE REYES", "2025-01-06"))
     _ = add_confirmed(lead, north, holiday("Día de Reyes 2", "2026-01-06"))
     id = add_confirmed(lead, north, holiday("¡Día de Reyes!", "2028-01-06"))
@@ -108,8 +104,7 @@ test "spellings that merge on one date also match across the years" with scenari
 
 test "a day is offered once it has ended in the region, and not before" with scenarios {
   play(() => {
-    lead = signed_in("admin")
-    north = add_region(lead, "North")
+    (_, lead, north) = new_desk()
     wait(13h)  // It's 23:00 on 1 March in Berlin.
     expect not fit_dates(lead, north, "2027-03-03").has("2027-03-01")
     wait(90m)  // It's still 1 March in UTC.
@@ -120,13 +115,8 @@ test "a day is offered once it has ended in the region, and not before" with sce
 // The claims say that a page is a run of the list, and not which run.
 test "the pages of each list have the download's days, each once and in its order" with scenarios {
   play(() => {
-    lead = signed_in("admin")
-    question = Question {
-      region_id: add_sample_region(lead),
-      day: date("2027-05-08"),
-      same_weekday: true,
-    }
-
+    (_, lead, north) = desk_with_bridges()
+    question = Question { region_id: north, day: date("2027-05-08"), same_weekday: true }
     all = lead.send(Server.results.every_day(question))
     (fit, unfit) = (all.filter(it => it.verdict == :fit), all.filter(it => it.verdict != :fit))
     expect fit.size == 163 and unfit.map(it => "{it.date}") == ["2026-05-16", "2025-05-31"]
@@ -153,7 +143,8 @@ fn rows_in(tab: BrowserTab, list: Str, columns: Int) -> List<Text> {
 test "an analyst picks a bridge day, and reads its matches and what was left out"
     with scenarios, test_tabs {
   play(() => {
-    tab = invited("ann").open_tab("/regions/{add_sample_region(signed_in("admin"))}")
+    (ann, _, north) = desk_with_bridges()
+    tab = ann.open_tab("/regions/{north}")
     expect tab.value("Day to compare") == "2027-03-02"
     tab.type("Day to compare", "2027-05-07")
     expect tab.texts(css(".chosen h2, .chosen .tag"))
@@ -191,8 +182,7 @@ test "an analyst picks a bridge day, and reads its matches and what was left out
 
 test "the download tells Excel that it's in UTF-8" with scenarios, test_tabs {
   play(() => {
-    lead = signed_in("admin")
-    north = add_region(lead, "North")
+    (_, lead, north) = new_desk()
     _ = add_confirmed(lead, north, holiday("Mariä Himmelfahrt", "2025-08-15"))
     tab = lead.open_tab("/regions/{north}")
     tab.click("Download every day as CSV")
@@ -204,8 +194,8 @@ test "the download tells Excel that it's in UTF-8" with scenarios, test_tabs {
 test "an ordinary day's matches come in pages, and narrow to its weekday"
     with scenarios, test_tabs {
   play(() => {
-    north = add_sample_region(signed_in("admin"))
-    tab = invited("ann").open_tab("/regions/{north}?day=2027-07-14")
+    (ann, _, north) = desk_with_bridges()
+    tab = ann.open_tab("/regions/{north}?day=2027-07-14")
     tab.click(css(".matches nav button", text: "2"))
 
     // The first ten are 14 July in 2026 and 2025, four days next to it, and four that are two off.
@@ -223,8 +213,7 @@ test "an ordinary day's matches come in pages, and narrow to its weekday"
 
 test "the screen says what might mislead, and follows a lead's decision" with scenarios, test_tabs {
   play(() => {
-    (ann, lead) = (invited("ann"), signed_in("admin"))
-    north = add_sample_region(lead)
+    (ann, lead, north) = desk_with_bridges()
     id = send_entry(ann, north, disruption("Flood", "2024-05-10", "2024-05-10")).id
     tab = ann.open_tab("/regions/{north}?day=2026-05-15")
     expect tab.is_visible("3 comparison days")
@@ -254,8 +243,8 @@ test "the screen says what might mislead, and follows a lead's decision" with sc
 test "the picture puts each day in its year and place, across New Year too"
     with scenarios, test_tabs {
   play(() => {
-    north = add_sample_region(signed_in("admin"))
-    tab = invited("ann").open_tab("/regions/{north}")
+    (ann, _, north) = desk_with_bridges()
+    tab = ann.open_tab("/regions/{north}")
     tab.click("May 7 · Bridge day")
     expect tab.texts(css(".strip small")) == ["2026", "2025", "2024"]
     expect tab.count(css(".strip i")) == 3 * 57 and tab.count(css(".strip .fit")) == 2

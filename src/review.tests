@@ -3,14 +3,13 @@ import test_tabs { css }
 import server/scenarios { becomes_true, wait }
 import ../share/details { Details }
 import ../share/examples { holiday }
-import ./helpers { add_region, id_of, invited, race, race_rounds, seen_now, send_entry, signed_in }
+import ./helpers { add_region, id_of, invited, new_desk, race, race_rounds, seen_now, send_entry }
 import ./main { play }
 import ./people
 
 test "only a lead confirms, rejects or retracts" with scenarios {
   play(() => {
-    (ann, lea) = (invited("ann"), invited("lea", :lead))
-    north = add_region(lea, "North")
+    ((ann, _, north), lea) = (new_desk(), invited("lea", :lead))
     id = send_entry(ann, north, holiday("May Day", "2027-05-01")).id
     (waiting, refusal) = (seen_now(ann, id), "Only a desk lead can decide that.")
     expect ann.send(Server.entries.list(north))[0].actions == [:correct, :withdraw]
@@ -31,8 +30,7 @@ test "only a lead confirms, rejects or retracts" with scenarios {
 
 test "a lead confirms only what they saw, and it can't change afterward" with scenarios {
   play(() => {
-    (ann, lead) = (invited("ann"), signed_in("admin"))
-    north = add_region(lead, "North")
+    (ann, lead, north) = new_desk()
     (first, second) = (holiday("May Day", "2027-05-01"), holiday("May Day", "2027-05-03"))
     id = send_entry(ann, north, first).id
     stale = seen_now(lead, id)
@@ -57,8 +55,7 @@ test "of a confirmation, a rejection and a withdrawal at once, just one is made"
   set_time_limit(2m)
   rounds = each(1, race_rounds)
   play(() => {
-    (ann, admin, lea) = (invited("ann"), signed_in("admin"), invited("lea", :lead))
-    north = add_region(lea, "North")
+    ((ann, admin, north), lea) = (new_desk(), invited("lea", :lead))
     simulate(only: [], () => {
       for round in 0..rounds {
         id = send_entry(ann, north, holiday("May Day", "{2027 + round}-05-01")).id
@@ -81,8 +78,7 @@ test "of a confirmation, a rejection and a withdrawal at once, just one is made"
 test "a confirmation that races a correction never confirms the corrected date" with scenarios {
   set_time_limit(2m)
   play(() => {
-    (ann, lead) = (invited("ann"), signed_in("admin"))
-    north = add_region(lead, "North")
+    (ann, lead, north) = new_desk()
     simulate(only: [], () => {
       var endings = Set<Status>()
       for round in 0..race_rounds {
@@ -113,8 +109,7 @@ test "a confirmation that races a correction never confirms the corrected date" 
 
 test "confirming several takes only those that were shown, and all of them or none" with scenarios {
   play(() => {
-    (ann, lead) = (invited("ann"), signed_in("admin"))
-    north = add_region(lead, "North")
+    (ann, lead, north) = new_desk()
     for year in 1970..2022 {
       _ = send_entry(ann, north, holiday("May Day", "{year}-05-01"))
     }
@@ -137,8 +132,8 @@ test "confirming several takes only those that were shown, and all of them or no
 test "a confirmation is saved once, even if the server crashes or its disk fails" with scenarios {
   set_time_limit(2m)
   play(() => {
-    lead = signed_in("admin")
-    id = send_entry(lead, add_region(lead, "North"), holiday("May Day", "2027-05-01")).id
+    (_, lead, north) = new_desk()
+    id = send_entry(lead, north, holiday("May Day", "2027-05-01")).id
     same_call = lead.with_header("idempotency-key", "first-confirmation")
     confirming = Server.review.confirm(seen_now(lead, id))
     _ = simulate(() => same_call.post_call(confirming))
@@ -151,8 +146,8 @@ test "a confirmation is saved once, even if the server crashes or its disk fails
 
 test "a lead who has been demoted can't confirm from a screen that's still open" with scenarios {
   play(() => {
-    (lea, admin) = (invited("lea", :lead), signed_in("admin"))
-    id = send_entry(lea, add_region(lea, "North"), holiday("May Day", "2027-05-01")).id
+    ((_, admin, north), lea) = (new_desk(), invited("lea", :lead))
+    id = send_entry(lea, north, holiday("May Day", "2027-05-01")).id
     seen = seen_now(lea, id)
     admin.send(Server.people.set_role(id_of(admin, "lea"), :analyst))
     expect lea.send(Server.review.confirm(seen)) fails e
@@ -165,8 +160,8 @@ test "a lead who has been demoted can't confirm from a screen that's still open"
 test "a lead works through the queue, which says what each entry would do"
     with scenarios, test_tabs {
   play(() => {
-    (ann, bo, lead) = (invited("ann"), invited("bo"), signed_in("admin"))
-    (north, south) = (add_region(lead, "North"), add_region(lead, "South"))
+    ((ann, lead, north), bo) = (new_desk(), invited("bo"))
+    south = add_region(lead, "South")
     for analyst in [copy ann, bo] {
       _ = send_entry(analyst, north, holiday("Ascension", "2027-05-06"))
     }
@@ -201,8 +196,7 @@ test "a lead works through the queue, which says what each entry would do"
 test "an entry's screen has the buttons for each person, and its history"
     with scenarios, test_tabs {
   play(() => {
-    (ann, lea) = (invited("ann"), invited("lea", :lead))
-    north = add_region(lea, "North")
+    ((ann, _, north), lea) = (new_desk(), invited("lea", :lead))
     _ = ann.send(Server.entries.enter(north, holiday("May Day", "2027-05-02"), "From the gazette"))
     tab = ann.open_tab("/regions/{north}/entries")
     tab.click("May Day")
@@ -233,8 +227,8 @@ test "an entry's screen has the buttons for each person, and its history"
 test "a lead whose screen is behind is told that the entry was withdrawn"
     with scenarios, test_tabs {
   play(() => {
-    (ann, lead) = (invited("ann"), signed_in("admin"))
-    id = send_entry(ann, add_region(lead, "North"), holiday("May Day", "2027-05-01")).id
+    (ann, lead, north) = new_desk()
+    id = send_entry(ann, north, holiday("May Day", "2027-05-01")).id
     (tab, office) = (ann.open_tab("/entries/{id}"), lead.open_tab("/entries/{id}"))
     office.set_network(:late_request(5s))
     office.click("Confirm May Day 2027-05-01")

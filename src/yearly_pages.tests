@@ -4,7 +4,7 @@ import server/scenarios
 import ../share/details { Details }
 import ../share/examples { every_year, fixed, from_easter, holiday, nth_weekday }
 import ./entries
-import ./helpers { add_confirmed, add_region, new_desk, seen_now, send_entry }
+import ./helpers { add_confirmed, new_desk, seen_now, send_entry }
 import ./main { play }
 import ./review
 
@@ -76,14 +76,9 @@ fn begin_yearly(tab: BrowserTab, name: Str, first_year: Str) {
 
 test "a new yearly holiday starts in the year that the records begin" with scenarios, test_tabs {
   play(() => {
-    (ann, lead, north) = new_desk()
-    (region_id, year) = if each(true, false) {
-      (north, 2022)
-    } else {
-      (add_region(lead, "South"), 2024)
-    }
-
-    tab = ann.open_tab("/regions/{region_id}/calendar")
+    year = each(2022, 2024)
+    (ann, _, north) = new_desk(records_begin: "{year}-01-01")
+    tab = ann.open_tab("/regions/{north}/calendar")
     tab.click("Add an entry")
     expect not tab.is_checked("It comes every year")
     tab.click("It comes every year")
@@ -95,7 +90,7 @@ test "a new yearly holiday starts in the year that the records begin" with scena
     tab.type("First year", "2030")
     for _ in 0..2 { tab.click("It comes every year") }
     tab.click("Enter it")
-    expect ann.send(Server.entries.list(region_id)).map(it => Details(it.entry.facts))
+    expect ann.send(Server.entries.list(north)).map(it => Details(it.entry.facts))
       == [every_year("Feast", nth_weekday(:first, :monday, :january), 2030)]
 
     tab.click("Wed, Jan 6, 2027: Working day")
