@@ -20,7 +20,7 @@ test name_key {
   "元旦\u{FF08}\u{FF12}\u{FF09}" => "元旦2"
 }
 
-test "pairs that used to make two entries are one name" {
+test "a middle dot, a letter typed in parts or a rare capital makes no other name" {
   expect name_key("ゴールデン・ウィーク") == name_key("ゴールデンウィーク")
   expect name_key("설날") == name_key(unicode.nfd("설날"))
   expect name_key("こどもの日") == name_key(unicode.nfd("こどもの日"))

@@ -101,7 +101,7 @@ test "a tie goes to the later day, and there's no day off beyond seven days" {
   expect days_off_among([10, 11, 12, 13, 14, 15, 17, 18, 19, 20, 21, 22], :nearest).is_empty()
 }
 
-// ## A plain version, written from the ticket
+// ## A plain version, written from the rules for days off in NOTES.md
 // Its holidays crowd around New Year, so that they often want the same day off.
 
 table Name       | text: Str {

@@ -1,7 +1,11 @@
+import test_tabs { css }
+import server/scenarios
 import ../share/details { Details }
 import ../share/examples { date, disruption, every_year, fixed, from_easter, holiday, school_break }
+import ../share/yearly { DayOff }
 import ./almanac { Almanac }
-import ./helpers { entry_of }
+import ./helpers { add_confirmed, entry_of, fit_dates, new_desk, send_entry }
+import ./main { play }
 
 fn cautions_for(details: Details, others: [(Details, Status)]) -> List<Caution> {
   saved = entry_of(details, :waiting)
@@ -93,4 +97,25 @@ test "a name is called new just when no day in the almanac has it" {
 test "a day off's name isn't new, even if the holiday never falls on a weekend in its years" {
   one_wednesday = every_year("Noel", fixed(25, :december, :next), 2024, 2024)
   expect cautions_for(holiday("Noel (observed)", "2022-12-26"), [(one_wednesday, :confirmed)]) == []
+}
+
+// ## Through the page
+
+test "Review doesn't call a name new if a yearly holiday gives it to its days off"
+    with scenarios, test_tabs {
+  play(() => {
+    ((ann, lead, north), day_off) = (new_desk(), each(DayOff.next, :no))
+    _ = add_confirmed(lead, north, every_year("Christmas Day", fixed(25, :december, day_off), 2023))
+    _ = send_entry(ann, north, holiday("Christmas Day (observed)", "2022-12-26"))
+    tab = lead.open_tab("/review")
+    cautions = tab.texts(css(".queue .hint.warning"))
+    if day_off == :no {
+      expect cautions
+        == ["No confirmed holiday here has this name, so it won't match another year's."]
+    } else {
+      expect cautions == []
+      tab.click("Confirm Christmas Day (observed) 2022-12-26")
+      expect fit_dates(ann, north, "2027-12-27") == ["2022-12-26"]
+    }
+  })
 }

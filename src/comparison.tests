@@ -61,7 +61,7 @@ test "only days before both today and the chosen day are searched" {
   expect too_soon == Comparison { matches: [], left_out: [] }
 }
 
-// ## A plain version, written from the brief
+// ## A plain version, written from SPEC.md
 // Its entries crowd into the four weeks around each of three New Years, so that they often meet.
 
 type Year = Int where 2024 <= it <= 2026

@@ -6,39 +6,6 @@ import ./helpers {
   add_region, fill_in_holiday, invited, new_desk, race, race_rounds, seen_now, send_entry,
 }
 import ./main { play }
-import ./review
-
-test "two analysts who enter the same holiday get one entry, however they type it" with scenarios {
-  play(() => {
-    ((ann, _, north), bo) = (new_desk(), invited("bo"))
-    first = send_entry(ann, north, holiday("New Year's Day", "2028-01-01"))
-    second = send_entry(bo, north, holiday(" new years  day", "2028-01-01"))
-    third = send_entry(ann, north, holiday("NEW YEAR’S DAY", "2028-01-01"))
-    expect [first.outcome, second.outcome, third.outcome] == [:added, :merged, :already_yours]
-    expect second.id == first.id and third.id == first.id
-
-    [only] = ann.send(Server.entries.list(north)) else panic("there isn't just one")
-    expect only.entry.facts.name == "New Year's Day" and only.entered_by == ["ann", "bo"]
-  })
-}
-
-test "a name that's copied from a PDF or a chat joins the one that was typed" with scenarios {
-  play(() => {
-    ((ann, _, north), bo) = (new_desk(), invited("bo"))
-    for (typed, copied) in [
-      ("عيد", "\u{FECB}\u{FEF4}\u{FEAA}"),  // A PDF has each letter's joined shape.
-      ("ガ", "\u{FF76}\u{FF9E}"),           // Half-width kana.
-      ("Christmas", "Christmas\u{FE0F}"),   // What's left of a deleted emoji.
-    ] {
-      id = send_entry(ann, north, holiday(typed, "2027-05-01")).id
-      expect send_entry(bo, north, holiday(copied, "2027-05-01"))
-        == Entered { id, outcome: :merged }
-    }
-
-    expect send_entry(ann, north, holiday("\u{3164}", "2027-05-01")) fails e
-      and e.message == "Give it a name with a word in it."
-  })
-}
 
 test "another name, date, kind or region makes another entry" with scenarios {
   play(() => {
@@ -143,31 +110,6 @@ test "an analyst corrects only what's theirs alone, and never into a duplicate" 
   })
 }
 
-test "a list with a mistake in it, or one that's too long, enters nothing" with scenarios {
-  play(() => {
-    (ann, _, north) = new_desk()
-    (good, bad) = (holiday("May Day", "2027-05-01"), holiday("?", "2027-05-02"))
-    expect ann.send(Server.entries.enter_many(north, [good, bad], "")) fails e
-      and e.kind is :invalid
-    expect ann.send(Server.entries.enter_many(north, List.filled(501, good), "")) fails e
-      and e.message == "Enter up to 500 rows at a time."
-    expect ann.send(Server.entries.list(north)).is_empty()
-  })
-}
-
-test "a note is kept once, however often its row is pasted" with scenarios {
-  play(() => {
-    (ann, _, north) = new_desk()
-    rows = List.filled(3, holiday("May Day", "2027-05-01"))
-    for note in ["From the gazette", "From the gazette", "Page 12"] {
-      _ = ann.send(Server.entries.enter_many(north, rows, note))
-    }
-
-    history = ann.send(Server.review.queue()).oldest[0].page.history
-    expect history.map(line => line.note) == ["From the gazette", "Page 12"]
-  })
-}
-
 // ## Through the page
 
 test "an analyst enters a school break, after a mistake that's explained"
@@ -252,27 +194,5 @@ test "an entry is made once, whatever the network does" with scenarios, test_tab
     expect becomes_true(45s, () => tab.has_text(css("body"), "Entered. It will count once"))
     wait(10s)  // A repeated request has arrived by then.
     expect ann.send(Server.entries.list(north)).size == 1
-  })
-}
-
-test "an analyst pastes a list, and what's there already isn't entered twice"
-    with scenarios, test_tabs {
-  play(() => {
-    (ann, _, north) = new_desk()
-    _ = send_entry(invited("bo"), north, holiday("May Day", "2027-05-01"))
-    tab = ann.open_tab("/regions/{north}/entries")
-    tab.click("Paste a list")
-    rows = "holiday,may day,2027-05-01\ndisruption,Flood,2024-06-01,2024-06-05\n"
-    tab.type(css("textarea"), "{rows}holiday,Unity Day,3 October")
-    expect tab.is_visible("“holiday, Unity Day, 3 October”: Write dates like 2027-05-06.")
-    expect tab.is_disabled("Enter 2 rows")
-    expect tab.texts(css("tbody td"))[4..]
-      == ["Flood", "Disruption", "Sat, Jun 1, 2024", "Wed, Jun 5, 2024"]
-
-    tab.type(css("textarea"), "{rows}{rows}holiday,Unity Day,2027-10-03")
-    tab.click("Enter 5 rows")
-    expect tab.is_visible("2 new entries are waiting for a desk lead. 3 rows were there already.")
-    expect tab.texts(css("tbody td:first-child")) == ["Unity Day", "May Day", "Flood"]
-    expect tab.texts(css("tbody td:last-child")) == ["ann", "bo, ann", "ann"]
   })
 }

@@ -46,14 +46,3 @@ test "on a phone, a day that's left out has just its date and its reason"
     expect reason.x - outer.x < 8.0 and reason.y - outer.y < 8.0
   })
 }
-
-test "a list with no days has its message, and no headings" with scenarios, test_tabs {
-  play(() => {
-    (ann, _, north) = new_desk()
-    tab = ann.open_tab("/regions/{north}?day=2022-01-03")
-    expect tab.is_visible("No undisrupted day on record has exactly these labels.")
-    expect tab.count(css(".matches th")) == 0 and tab.count(css(".left-out th")) == 3
-    tab.click("Only disrupted 0")
-    expect tab.is_visible("No day was left out for that.") and tab.count(css("th")) == 0
-  })
-}

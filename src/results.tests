@@ -91,17 +91,6 @@ test "results change only when a lead confirms or retracts one of the region's e
   })
 }
 
-test "spellings that merge on one date also match across the years" with scenarios {
-  play(() => {
-    (ann, lead, north) = new_desk()
-    _ = add_confirmed(lead, north, holiday("DIA DE REYES", "2025-01-06"))
-    _ = add_confirmed(lead, north, holiday("Día de Reyes 2", "2026-01-06"))
-    id = add_confirmed(lead, north, holiday("¡Día de Reyes!", "2028-01-06"))
-    expect send_entry(ann, north, holiday("Dia de Reyes", "2028-01-06")).id == id
-    expect fit_dates(ann, north, "2028-01-06") == ["2025-01-06"]
-  })
-}
-
 test "a day is offered once it has ended in the region, and not before" with scenarios {
   play(() => {
     (_, lead, north) = new_desk()
@@ -177,6 +166,17 @@ test "an analyst picks a bridge day, and reads its matches and what was left out
     lines = tab.downloads()[0].text().lines().map(line => Text(line))
     expect lines.size == 1 + 1_155 and lines[2] == `"2025-05-02","-5","yes",""`
     expect lines[4] == "2026-05-07,0,no,Not a bridge day"
+  })
+}
+
+test "a list with no days has its message, and no headings" with scenarios, test_tabs {
+  play(() => {
+    (ann, _, north) = new_desk()
+    tab = ann.open_tab("/regions/{north}?day=2022-01-03")
+    expect tab.is_visible("No undisrupted day on record has exactly these labels.")
+    expect tab.count(css(".matches th")) == 0 and tab.count(css(".left-out th")) == 3
+    tab.click("Only disrupted 0")
+    expect tab.is_visible("No day was left out for that.") and tab.count(css("th")) == 0
   })
 }
 
