@@ -2,10 +2,11 @@ import test_tabs { css }
 import server/scenarios { becomes_true }
 import ../share/details { Details }
 import ../share/entry { Kind }
-import ../share/examples { date, disruption, holiday, school_break }
+import ../share/examples { date, disruption, every_year, fixed, from_easter, holiday, school_break }
 import ./entries
 import ./helpers { add_confirmed, add_region, new_desk, seen_now, send_entry }
 import ./main { play }
+import ./review
 
 test "the calendar marks what's confirmed, and only outlines what's waiting"
     with scenarios, test_tabs {
@@ -40,6 +41,34 @@ test "the calendar marks what's confirmed, and only outlines what's waiting"
     tab.click("Close")
     tab.click("Show 2028")
     expect tab.count(css("button.day")) == 366 and tab.count(css(".named-days li")) == 0
+  })
+}
+
+test "the calendar has each year's date and day off, and outlines one that waits"
+    with scenarios, test_tabs {
+  play(() => {
+    (ann, lead, north) = new_desk()
+    _ = add_confirmed(lead, north, every_year("Christmas Day", fixed(25, :december, :next)))
+    _ = send_entry(ann, north, every_year("Ascension Day", from_easter(39)))
+    gone = add_confirmed(lead, north, every_year("Epiphany", fixed(6, :january)))
+    lead.send(Server.review.retract_years(seen_now(lead, gone), :only(2027), "Not this year"))
+
+    tab = ann.open_tab("/regions/{north}/calendar")
+    expect tab.texts(css(".named-days li")) == ["25 Christmas Day", "27 Christmas Day (observed)"]
+    expect tab.name_of(css("button.has-waiting"))
+      == "Thu, May 6, 2027: Working day (an entry is waiting)"
+    tab.click("Wed, Jan 6, 2027: Working day")
+    expect tab.is_visible("Nothing has been entered for this day.")
+    tab.click("Close")
+    tab.click("Mon, Dec 27, 2027: Christmas Day (observed)")
+    expect tab.texts(css("dialog p"))
+      == ["It's the day off for a yearly holiday that falls on the weekend."]
+    tab.click("Close")
+    tab.click("Sat, Dec 25, 2027: Christmas Day, Weekend")
+    expect tab.texts(css("dialog p, dialog li a, dialog li small")) == [
+      "Christmas Day",
+      "25 December, 2022 to 2099, with the next free day off when it falls on the weekend",
+    ]
   })
 }
 

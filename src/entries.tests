@@ -1,10 +1,6 @@
-import test_tabs { css }
-import server/scenarios { anonymous, becomes_true, kill, start, wait }
-import ../share/entry { Kind }
+import server/scenarios { anonymous, kill, start }
 import ../share/examples { date, disruption, holiday, school_break }
-import ./helpers {
-  add_region, fill_in_holiday, invited, new_desk, race, race_rounds, seen_now, send_entry,
-}
+import ./helpers { add_region, invited, new_desk, race, race_rounds, seen_now, send_entry }
 import ./main { play }
 
 test "another name, date, kind or region makes another entry" with scenarios {
@@ -107,92 +103,5 @@ test "an analyst corrects only what's theirs alone, and never into a duplicate" 
     correcting = Server.entries.correct(id, Edit.of(labour_day, typo))
     expect ann.send(correcting) fails e and e.kind is :forbidden
     expect lead.send(correcting) == typo
-  })
-}
-
-// ## Through the page
-
-test "an analyst enters a school break, after a mistake that's explained"
-    with scenarios, test_tabs {
-  play(() => {
-    (ann, _, north) = new_desk()
-    tab = ann.open_tab("/regions/{north}/entries")
-    expect tab.is_visible("Nothing has been entered for this region yet.")
-    fill_in_holiday(tab, "May Day", "2027-05-01")
-    tab.click("Enter it")
-
-    tab.click("Add an entry")
-    tab.click("School break")
-    tab.type("First day", "2027-08-02")
-    tab.type("Last day (optional)", "2026-09-13")
-    tab.type("Name", "Summer")
-    tab.click("Enter it")
-    expect tab.is_visible("The last day can't be before the first.")
-    tab.type("Last day (optional)", "2027-09-13")
-    tab.click("Enter it")
-    expect tab.texts(css("tbody td")).chunks(6).map(row => row.join(" | ")) == [
-      "Summer | School break | Mon, Aug 2, 2027 | 43 | Waiting | ann",
-      "May Day | Holiday | Sat, May 1, 2027 | 1 | Waiting | ann",
-    ]
-  })
-}
-
-test "a break keeps its last day when its kind passes through Holiday" with scenarios, test_tabs {
-  play(() => {
-    (ann, _, north) = new_desk()
-    id = send_entry(ann, north, disruption("Summer", "2027-08-02", "2027-09-13")).id
-    tab = ann.open_tab("/entries/{id}")
-    tab.click("Correct Summer 2027-08-02")
-    for kind in ["holiday", "school_break"] { tab.click(css("input[value={kind}]")) }
-    tab.click("Save")
-    expect Details(seen_now(ann, id).value.facts)
-      == school_break("Summer", "2027-08-02", "2027-09-13")
-  })
-}
-
-test "whichever kinds are tried on the way, what was typed is saved under the last"
-    with scenarios, test_tabs {
-  set_time_limit(2m)
-  kinds: List<Kind> = [
-    each(:holiday, :disruption), each(:holiday, :school_break), each(:holiday, :disruption),
-  ]
-  play(() => {
-    (ann, _, north) = new_desk()
-    tab = ann.open_tab("/regions/{north}/entries")
-    fill_in_holiday(tab, "Summer", "2027-08-02")
-    tab.click(css("dialog input[value=school_break]"))
-    tab.type("Last day (optional)", "2027-09-13")
-    for kind in kinds { tab.click(css("dialog input[value={kind.name}]")) }
-    tab.click("Enter it")
-
-    last = date(if kinds[2] == :holiday { "2027-08-02" } else { "2027-09-13" })
-    expect ann.send(Server.entries.list(north)).map(it => it.entry.facts)
-      == [Facts { kind: kinds[2], name: "Summer", first: date("2027-08-02"), last }]
-  })
-}
-
-test "the form points out a holiday that's there under another name" with scenarios, test_tabs {
-  play(() => {
-    (ann, _, north) = new_desk()
-    tab = invited("bo").open_tab("/regions/{north}/entries")
-    _ = send_entry(ann, north, holiday("Christmas Day", "2027-12-25"))
-    fill_in_holiday(tab, "Xmas", "2027-12-25")
-    tab.click("I mean Christmas Day")
-    tab.click("Enter it")
-    expect tab.has_text(css("body"), "A colleague had entered that already")
-    expect tab.count(css("tbody tr")) == 1 and tab.is_visible("ann, bo")
-  })
-}
-
-test "an entry is made once, whatever the network does" with scenarios, test_tabs {
-  play(() => {
-    (ann, _, north) = new_desk()
-    tab = ann.open_tab("/regions/{north}/entries")
-    fill_in_holiday(tab, "May Day", "2027-05-01")
-    tab.set_network(each(:lost_request(1), :lost_reply(1), :repeat(5s)))
-    tab.click("Enter it")
-    expect becomes_true(45s, () => tab.has_text(css("body"), "Entered. It will count once"))
-    wait(10s)  // A repeated request has arrived by then.
-    expect ann.send(Server.entries.list(north)).size == 1
   })
 }

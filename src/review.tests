@@ -2,8 +2,10 @@ import calls { Edit }
 import test_tabs { css }
 import server/scenarios { becomes_true, wait }
 import ../share/details { Details }
-import ../share/examples { holiday }
-import ./helpers { add_region, id_of, invited, new_desk, race, race_rounds, seen_now, send_entry }
+import ../share/examples { every_year, from_easter, holiday }
+import ./helpers {
+  add_confirmed, add_region, id_of, invited, new_desk, race, race_rounds, seen_now, send_entry,
+}
 import ./main { play }
 import ./people
 
@@ -190,6 +192,33 @@ test "a lead works through the queue, which says what each entry would do"
     expect tab.is_visible("2 entries have been confirmed.")
     expect ann.send(Server.entries.list(south)).map(it => it.entry.status)
       == [:confirmed, :rejected]
+  })
+}
+
+test "the review screen has a yearly holiday's pattern, dates and bridge days"
+    with scenarios, test_tabs {
+  play(() => {
+    (ann, lead, north) = new_desk()
+    for day in ["2022-05-26", "2023-05-18", "2024-05-09"] {
+      _ = add_confirmed(lead, north, holiday("Ascension Day", day))
+    }
+
+    _ = send_entry(ann, north, every_year("Ascension Day", from_easter(39)))
+    tab = lead.open_tab("/review")
+    expect tab.texts(css(".queue p")) == [
+      "North · 39 days after Western Easter, 2022 to 2099",
+      "It leaves out 2022, 2023, and 2024, which had been entered singly.",
+      "This makes 75 bridge days, from Fri, May 30, 2025 to Fri, May 22, 2099.",
+    ]
+    shown = tab.texts(css(".yearly-dates li"))
+    expect shown.size == 75 and shown[..2] == ["Thu, May 29, 2025", "Thu, May 14, 2026"]
+
+    tab.click("Confirm Ascension Day from 2022-05-26")
+    tab.visit("/regions/{north}/entries")
+    expect tab.count(css("tbody tr")) == 4
+    expect tab.texts(css("tbody .pattern")) == ["39 days after Western Easter, 2025 to 2099"]
+    expect tab.texts(css("tbody td"))[1..6]
+      == ["Holiday", "Thu, May 29, 2025", "1", "Confirmed", "ann"]
   })
 }
 

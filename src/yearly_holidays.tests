@@ -1,15 +1,13 @@
-// Yearly holidays, from entering them to the labels that they give.
-import calls { Edit }
+// Entering and retracting yearly holidays. duplicates.tests has what they join or leave out, and
+// days_off.tests has their days off.
+import test_tabs { css }
 import extra/data_table { Query }
 import server/scenarios { TestClient, kill, start }
 import ../share/details { Details }
 import ../share/examples { date, every_year, fixed, from_easter, holiday, nth_weekday }
-import ../share/region { Region }
-import ./calendar
 import ./entries { Entered }
 import ./helpers { add_confirmed, labels_on, new_desk, seen_now, send_entry }
 import ./main { play }
-import ./regions
 import ./results { Question }
 import ./review
 
@@ -72,58 +70,6 @@ test "a pattern or a year that's out of range is refused" with scenarios {
         `{"region_id":"` + north + `","note":"","details":{"name":"Feast","yearly":` + repeat + "}}"
       expect ann.post("/_calls/entries/enter", body).status() == status
     }
-  })
-}
-
-// ## Days off
-
-test "a day off makes way for a holiday that's confirmed, and not for one that waits"
-    with scenarios {
-  play(() => {
-    (ann, lead, north) = new_desk()
-    _ = add_confirmed(lead, north, every_year("Christmas Day", fixed(25, :december, :next)))
-    boxing_day = send_entry(ann, north, every_year("Boxing Day", fixed(26, :december, :next))).id
-    expect labels_on(ann, north, "2022-12-26") == "Christmas Day (observed)"
-    expect labels_on(ann, north, "2022-12-27") == "Working day"
-
-    lead.send(Server.review.confirm(seen_now(lead, boxing_day)))
-    expect labels_on(ann, north, "2022-12-26") == "Boxing Day"
-    expect labels_on(ann, north, "2022-12-27") == "Christmas Day (observed)"
-    expect labels_on(ann, north, "2027-12-25") == "Christmas Day, Weekend"
-    expect labels_on(ann, north, "2027-12-27") == "Christmas Day (observed)"
-    expect labels_on(ann, north, "2027-12-28") == "Boxing Day (observed)"
-
-    before = ann.send(Server.calendar.year(north, 2027))
-    _ = add_confirmed(lead, north, holiday("Christmas Day (observed)", "2027-12-27"))
-    expect ann.send(Server.calendar.year(north, 2027)) == before
-  })
-}
-
-test "the nearest day off may be in the year before, and follows the weekend" with scenarios {
-  play(() => {
-    (ann, lead, north) = new_desk()
-    _ = add_confirmed(lead, north, every_year("New Year's Day", fixed(1, :january, :nearest)))
-    for day in ["2027-12-31", "2023-01-02"] {
-      expect labels_on(ann, north, day) == "New Year's Day (observed)"
-    }
-
-    was = lead.send(Server.regions.one(north)).region
-    changed = Region { ..was, weekend: :friday_and_saturday }
-    _ = lead.send(Server.regions.update(north, Edit.of(was, changed)))
-    expect labels_on(ann, north, "2028-01-02") == "New Year's Day (observed)"
-    expect labels_on(ann, north, "2027-12-31") == "Weekend"
-    expect labels_on(ann, north, "2023-01-02") == "Working day"
-  })
-}
-
-test "of two holidays on one date, the one that was entered first chooses first" with scenarios {
-  play(() => {
-    (ann, lead, north) = new_desk()
-    older = send_entry(ann, north, every_year("Workers' Day", fixed(1, :may, :next))).id
-    _ = add_confirmed(lead, north, every_year("Constitution Day", fixed(1, :may, :next)))
-    lead.send(Server.review.confirm(seen_now(lead, older)))
-    expect labels_on(ann, north, "2027-05-03") == "Workers' Day (observed)"
-    expect labels_on(ann, north, "2027-05-04") == "Constitution Day (observed)"
   })
 }
 
@@ -200,5 +146,49 @@ test "a year that's gone gives no day off, and the last to go takes the entry wi
 
     expect seen_now(ann, id).value.status == :retracted
       and labels_on(ann, north, "2023-12-25") == "Working day"
+  })
+}
+
+// ## Through the page
+
+test "a lead retracts a year, then the later ones, and then the rest" with scenarios, test_tabs {
+  play(() => {
+    (_, lead, north) = new_desk()
+    id = add_confirmed(lead, north, every_year("Spring", nth_weekday(:last, :monday, :may)))
+    tab = lead.open_tab("/entries/{id}")
+    tab.click("Retract Spring from 2022-05-30")
+    tab.type("Year", "2022")
+    tab.click("Retract it")
+    expect seen_now(lead, id).value.retracted_years.is_empty()  // It has no reason yet.
+    tab.type("Why?", "Moved for the Jubilee")
+    tab.click("Retract it")
+
+    tab.click("Retract Spring from 2022-05-30")
+    expect tab.texts(css("dialog option"))[..2] == ["Choose one", "2023"]
+    tab.click("From a year onward")
+    tab.type("Year", "2027")
+    tab.type("Why?", "Abolished")
+    tab.click("Retract it")
+    expect tab.texts(css(".yearly-dates p, .yearly-dates li")) == [
+      "It has been retracted for 2022 and 2027 to 2099.",
+      "Mon, May 29, 2023",
+      "Mon, May 27, 2024",
+      "Mon, May 26, 2025",
+      "Mon, May 25, 2026",
+    ]
+
+    tab.click("Retract Spring from 2022-05-30")
+    tab.click("For every year")
+    tab.type("Why?", "Wrong region")
+    tab.click("Retract it")
+    expect tab.is_visible("Retracted")
+    expect tab.texts(css(".history p, .history blockquote"))[2..] == [
+      "Admin retracted it for 2022",
+      "Moved for the Jubilee",
+      "Admin retracted it from 2027 onward",
+      "Abolished",
+      "Admin retracted it",
+      "Wrong region",
+    ]
   })
 }

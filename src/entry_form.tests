@@ -1,69 +1,99 @@
-// Yearly holidays, through the page.
+// The form in Add an entry and in Correct.
 import test_tabs { BrowserTab, css }
-import server/scenarios
+import server/scenarios { becomes_true, wait }
 import ../share/details { Details }
-import ../share/examples { every_year, fixed, from_easter, holiday, nth_weekday }
+import ../share/entry { Facts, Kind }
+import ../share/examples { date, disruption, every_year, fixed, holiday, nth_weekday, school_break }
 import ./entries
-import ./helpers { add_confirmed, new_desk, seen_now, send_entry }
+import ./helpers { add_confirmed, fill_in_holiday, invited, new_desk, seen_now, send_entry }
 import ./main { play }
-import ./review
 
-test "the review screen has a yearly holiday's pattern, dates and bridge days"
+test "an analyst enters a school break, after a mistake that's explained"
     with scenarios, test_tabs {
   play(() => {
-    (ann, lead, north) = new_desk()
-    for day in ["2022-05-26", "2023-05-18", "2024-05-09"] {
-      _ = add_confirmed(lead, north, holiday("Ascension Day", day))
-    }
+    (ann, _, north) = new_desk()
+    tab = ann.open_tab("/regions/{north}/entries")
+    expect tab.is_visible("Nothing has been entered for this region yet.")
+    fill_in_holiday(tab, "May Day", "2027-05-01")
+    tab.click("Enter it")
 
-    _ = send_entry(ann, north, every_year("Ascension Day", from_easter(39)))
-    tab = lead.open_tab("/review")
-    expect tab.texts(css(".queue p")) == [
-      "North · 39 days after Western Easter, 2022 to 2099",
-      "It leaves out 2022, 2023, and 2024, which had been entered singly.",
-      "This makes 75 bridge days, from Fri, May 30, 2025 to Fri, May 22, 2099.",
-    ]
-    shown = tab.texts(css(".yearly-dates li"))
-    expect shown.size == 75 and shown[..2] == ["Thu, May 29, 2025", "Thu, May 14, 2026"]
-
-    tab.click("Confirm Ascension Day from 2022-05-26")
-    tab.visit("/regions/{north}/entries")
-    expect tab.count(css("tbody tr")) == 4
-    expect tab.texts(css("tbody .pattern")) == ["39 days after Western Easter, 2025 to 2099"]
-    expect tab.texts(css("tbody td"))[1..6]
-      == ["Holiday", "Thu, May 29, 2025", "1", "Confirmed", "ann"]
-  })
-}
-
-test "the calendar has each year's date and day off, and outlines one that waits"
-    with scenarios, test_tabs {
-  play(() => {
-    (ann, lead, north) = new_desk()
-    _ = add_confirmed(lead, north, every_year("Christmas Day", fixed(25, :december, :next)))
-    _ = send_entry(ann, north, every_year("Ascension Day", from_easter(39)))
-    gone = add_confirmed(lead, north, every_year("Epiphany", fixed(6, :january)))
-    lead.send(Server.review.retract_years(seen_now(lead, gone), :only(2027), "Not this year"))
-
-    tab = ann.open_tab("/regions/{north}/calendar")
-    expect tab.texts(css(".named-days li")) == ["25 Christmas Day", "27 Christmas Day (observed)"]
-    expect tab.name_of(css("button.has-waiting"))
-      == "Thu, May 6, 2027: Working day (an entry is waiting)"
-    tab.click("Wed, Jan 6, 2027: Working day")
-    expect tab.is_visible("Nothing has been entered for this day.")
-    tab.click("Close")
-    tab.click("Mon, Dec 27, 2027: Christmas Day (observed)")
-    expect tab.texts(css("dialog p"))
-      == ["It's the day off for a yearly holiday that falls on the weekend."]
-    tab.click("Close")
-    tab.click("Sat, Dec 25, 2027: Christmas Day, Weekend")
-    expect tab.texts(css("dialog p, dialog li a, dialog li small")) == [
-      "Christmas Day",
-      "25 December, 2022 to 2099, with the next free day off when it falls on the weekend",
+    tab.click("Add an entry")
+    tab.click("School break")
+    tab.type("First day", "2027-08-02")
+    tab.type("Last day (optional)", "2026-09-13")
+    tab.type("Name", "Summer")
+    tab.click("Enter it")
+    expect tab.is_visible("The last day can't be before the first.")
+    tab.type("Last day (optional)", "2027-09-13")
+    tab.click("Enter it")
+    expect tab.texts(css("tbody td")).chunks(6).map(row => row.join(" | ")) == [
+      "Summer | School break | Mon, Aug 2, 2027 | 43 | Waiting | ann",
+      "May Day | Holiday | Sat, May 1, 2027 | 1 | Waiting | ann",
     ]
   })
 }
 
-// ## The form
+test "a break keeps its last day when its kind passes through Holiday" with scenarios, test_tabs {
+  play(() => {
+    (ann, _, north) = new_desk()
+    id = send_entry(ann, north, disruption("Summer", "2027-08-02", "2027-09-13")).id
+    tab = ann.open_tab("/entries/{id}")
+    tab.click("Correct Summer 2027-08-02")
+    for kind in ["holiday", "school_break"] { tab.click(css("input[value={kind}]")) }
+    tab.click("Save")
+    expect Details(seen_now(ann, id).value.facts)
+      == school_break("Summer", "2027-08-02", "2027-09-13")
+  })
+}
+
+test "whichever kinds are tried on the way, what was typed is saved under the last"
+    with scenarios, test_tabs {
+  set_time_limit(2m)
+  kinds: List<Kind> = [
+    each(:holiday, :disruption), each(:holiday, :school_break), each(:holiday, :disruption),
+  ]
+  play(() => {
+    (ann, _, north) = new_desk()
+    tab = ann.open_tab("/regions/{north}/entries")
+    fill_in_holiday(tab, "Summer", "2027-08-02")
+    tab.click(css("dialog input[value=school_break]"))
+    tab.type("Last day (optional)", "2027-09-13")
+    for kind in kinds { tab.click(css("dialog input[value={kind.name}]")) }
+    tab.click("Enter it")
+
+    last = date(if kinds[2] == :holiday { "2027-08-02" } else { "2027-09-13" })
+    expect ann.send(Server.entries.list(north)).map(it => it.entry.facts)
+      == [Facts { kind: kinds[2], name: "Summer", first: date("2027-08-02"), last }]
+  })
+}
+
+test "the form points out a holiday that's there under another name" with scenarios, test_tabs {
+  play(() => {
+    (ann, _, north) = new_desk()
+    tab = invited("bo").open_tab("/regions/{north}/entries")
+    _ = send_entry(ann, north, holiday("Christmas Day", "2027-12-25"))
+    fill_in_holiday(tab, "Xmas", "2027-12-25")
+    tab.click("I mean Christmas Day")
+    tab.click("Enter it")
+    expect tab.has_text(css("body"), "A colleague had entered that already")
+    expect tab.count(css("tbody tr")) == 1 and tab.is_visible("ann, bo")
+  })
+}
+
+test "an entry is made once, whatever the network does" with scenarios, test_tabs {
+  play(() => {
+    (ann, _, north) = new_desk()
+    tab = ann.open_tab("/regions/{north}/entries")
+    fill_in_holiday(tab, "May Day", "2027-05-01")
+    tab.set_network(each(:lost_request(1), :lost_reply(1), :repeat(5s)))
+    tab.click("Enter it")
+    expect becomes_true(45s, () => tab.has_text(css("body"), "Entered. It will count once"))
+    wait(10s)  // A repeated request has arrived by then.
+    expect ann.send(Server.entries.list(north)).size == 1
+  })
+}
+
+// ## Yearly holidays
 
 fn begin_yearly(tab: BrowserTab, name: Str, first_year: Str) {
   tab.click("Add an entry")
@@ -200,49 +230,5 @@ test "the form points out a yearly holiday under another name, and single ones t
     tab.type("Day", "25")
     tab.type("Month", "December")
     expect tab.texts(css(".alert span")) == ["Noel is already on one of those dates."]
-  })
-}
-
-// ## Retracting
-
-test "a lead retracts a year, then the later ones, and then the rest" with scenarios, test_tabs {
-  play(() => {
-    (_, lead, north) = new_desk()
-    id = add_confirmed(lead, north, every_year("Spring", nth_weekday(:last, :monday, :may)))
-    tab = lead.open_tab("/entries/{id}")
-    tab.click("Retract Spring from 2022-05-30")
-    tab.type("Year", "2022")
-    tab.click("Retract it")
-    expect seen_now(lead, id).value.retracted_years.is_empty()  // It has no reason yet.
-    tab.type("Why?", "Moved for the Jubilee")
-    tab.click("Retract it")
-
-    tab.click("Retract Spring from 2022-05-30")
-    expect tab.texts(css("dialog option"))[..2] == ["Choose one", "2023"]
-    tab.click("From a year onward")
-    tab.type("Year", "2027")
-    tab.type("Why?", "Abolished")
-    tab.click("Retract it")
-    expect tab.texts(css(".yearly-dates p, .yearly-dates li")) == [
-      "It has been retracted for 2022 and 2027 to 2099.",
-      "Mon, May 29, 2023",
-      "Mon, May 27, 2024",
-      "Mon, May 26, 2025",
-      "Mon, May 25, 2026",
-    ]
-
-    tab.click("Retract Spring from 2022-05-30")
-    tab.click("For every year")
-    tab.type("Why?", "Wrong region")
-    tab.click("Retract it")
-    expect tab.is_visible("Retracted")
-    expect tab.texts(css(".history p, .history blockquote"))[2..] == [
-      "Admin retracted it for 2022",
-      "Moved for the Jubilee",
-      "Admin retracted it from 2027 onward",
-      "Abolished",
-      "Admin retracted it",
-      "Wrong region",
-    ]
   })
 }
