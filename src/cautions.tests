@@ -4,8 +4,9 @@ import ../share/details { Details }
 import ../share/examples { date, disruption, every_year, fixed, from_easter, holiday, school_break }
 import ../share/yearly { DayOff }
 import ./almanac { Almanac }
-import ./helpers { add_confirmed, entry_of, fit_dates, new_desk, send_entry }
+import ./helpers { add_confirmed, entry_of, fit_dates, new_desk, seen_now, send_entry }
 import ./main { play }
+import ./review
 
 fn cautions_for(details: Details, others: [(Details, Status)]) -> List<Caution> {
   saved = entry_of(details, :waiting)
@@ -117,5 +118,32 @@ test "Review doesn't call a name new if a yearly holiday gives it to its days of
       tab.click("Confirm Christmas Day (observed) 2022-12-26")
       expect fit_dates(ann, north, "2027-12-27") == ["2022-12-26"]
     }
+  })
+}
+
+test "a lead who confirms several is told how many have a caution" with scenarios, test_tabs {
+  play(() => {
+    (ann, lead, north) = new_desk()
+    for name in ["May Day", "Labour Day"] {
+      _ = send_entry(ann, north, holiday(name, "2027-05-01"))
+    }
+
+    tab = lead.open_tab("/review")
+    tab.click("Confirm these 2")
+    expect tab.texts(css("dialog p")) == ["There's a caution on 2 of them."]
+  })
+}
+
+test "a yearly holiday's cautions speak of its dates" with scenarios, test_tabs {
+  play(() => {
+    (ann, lead, north) = new_desk()
+    _ = add_confirmed(lead, north, holiday("Epiphany", "2027-01-06"))
+    single = send_entry(ann, north, holiday("May Day", "2027-05-01")).id
+    lead.send(Server.review.reject(seen_now(lead, single), "Not in this region"))
+    _ = send_entry(ann, north, every_year("May Day", fixed(1, :may)))
+    expect lead.open_tab("/review").texts(css(".queue .hint.warning")) == [
+      "A lead has turned down this holiday on one of its dates before.",
+      "No confirmed holiday here has this name, so it will match only its own dates.",
+    ]
   })
 }

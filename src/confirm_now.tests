@@ -358,6 +358,7 @@ test "the message says where an entry that was there already now stands" with sc
       tab.click(box)
       tab.click("Enter it")
       expect tab.has_text(css("body"), message)
+      expect tab.count(css("[data-kind=warning]")) == if name == "Christmas Day" { 1 } else { 0 }
     }
 
     expect tab.texts(css("tbody .status")) == ["Confirmed", "Confirmed", "Waiting"]
@@ -400,6 +401,21 @@ test "a list's message counts what's new, confirmed and left waiting, even if a 
       () => tab.is_visible(
         "1 entry was new, and 2 were confirmed. 1 row is only part of a yearly holiday, which is still waiting in Review."
       ),
+    )
+  })
+}
+
+test "a list's message counts each row that's part of one waiting yearly holiday"
+    with scenarios, test_tabs {
+  play(() => {
+    (ann, lead, north) = new_desk()
+    _ = send_entry(ann, north, every_year("Noel", fixed(25, :december)))
+    tab = lead.open_tab("/regions/{north}/entries")
+    fill_in_list(tab, "holiday,Noel,2027-12-25\nholiday,Noel,2028-12-25")
+    tab.click(box)
+    tab.click("Enter 2 rows")
+    expect tab.is_visible(
+      "0 entries were new, and 0 were confirmed. 2 rows are each only part of a yearly holiday, which is still waiting in Review."
     )
   })
 }

@@ -7,6 +7,7 @@ import ../share/examples { date, disruption, every_year, fixed, holiday, nth_wee
 import ./entries
 import ./helpers { add_confirmed, fill_in_holiday, invited, new_desk, seen_now, send_entry }
 import ./main { play }
+import ./review
 
 test "an analyst enters a school break, after a mistake that's explained"
     with scenarios, test_tabs {
@@ -67,6 +68,27 @@ test "whichever kinds are tried on the way, what was typed is saved under the la
   })
 }
 
+test "Name offers each open name of the same kind once, in order" with scenarios, test_tabs {
+  play(() => {
+    (ann, lead, north) = new_desk()
+    for details in [
+      holiday("Christmas Eve", "2027-12-24"),
+      holiday("Christmas Day", "2026-12-25"),
+      holiday("Christmas Day", "2027-12-25"),
+      school_break("Christmas break", "2027-12-23", "2028-01-05"),
+    ] {
+      _ = send_entry(ann, north, details)
+    }
+
+    market = send_entry(ann, north, holiday("Christmas Market", "2027-12-04")).id
+    lead.send(Server.review.reject(seen_now(lead, market), "People work then"))
+    tab = ann.open_tab("/regions/{north}/entries")
+    tab.click("Add an entry")
+    tab.type("Name", "christ")
+    expect tab.texts(css("[role=option]")) == ["Christmas Day", "Christmas Eve"]
+  })
+}
+
 test "the form points out a holiday that's there under another name" with scenarios, test_tabs {
   play(() => {
     (ann, _, north) = new_desk()
@@ -77,6 +99,30 @@ test "the form points out a holiday that's there under another name" with scenar
     tab.click("Enter it")
     expect tab.has_text(css("body"), "A colleague had entered that already")
     expect tab.count(css("tbody tr")) == 1 and tab.is_visible("ann, bo")
+  })
+}
+
+test "an analyst who enters a holiday twice is told so, and it waits for a colleague if she withdraws"
+    with scenarios, test_tabs {
+  play(() => {
+    (ann, _, north) = new_desk()
+    tab = ann.open_tab("/regions/{north}/entries")
+    for message in [
+      "Entered. It will count once a desk lead confirms it.",
+      "You've entered that already, and it's still waiting for a desk lead.",
+    ] {
+      fill_in_holiday(tab, "May Day", "2027-05-01")
+      tab.press("tab")  // This closes the list of names.
+      tab.click("Enter it")
+      expect tab.is_visible(message)
+    }
+
+    id = send_entry(invited("bo"), north, holiday("May Day", "2027-05-01")).id
+    tab.visit("/entries/{id}")
+    tab.click("Withdraw May Day 2027-05-01")
+    tab.click(css("dialog button", text: "Withdraw"))
+    expect tab.texts(css(".standing .status")) == ["Waiting"]
+    expect tab.texts(css(".history p")) == ["ann entered it", "bo entered it too", "ann withdrew"]
   })
 }
 
@@ -204,6 +250,32 @@ test "an analyst enters a weekday of a month, and corrects it to count from East
     tab.type("Date", "2027-04-30")
     tab.click("Save")
     expect tab.texts(css("hgroup p, .yearly-dates")) == ["Fri, Apr 30, 2027"]
+  })
+}
+
+test "a correction's preview leaves a year out for as long as its date is the same"
+    with scenarios, test_tabs {
+  play(() => {
+    (ann, lead, north) = new_desk()
+    single = add_confirmed(lead, north, holiday("Epiphany", "2023-01-06"))
+    id = send_entry(ann, north, every_year("Epiphany", fixed(6, :january), 2022, 2025)).id
+    lead.send(Server.review.retract(seen_now(lead, single), "Not that year"))
+    tab = ann.open_tab("/entries/{id}")
+    tab.click("Correct Epiphany from 2022-01-06")
+    preview = css(".preview .yearly-dates p, .preview li")
+    at_first = tab.texts(preview)
+    expect at_first == [
+      "It leaves out 2023, which had been entered singly.",
+      "Thu, Jan 6, 2022",
+      "Sat, Jan 6, 2024",
+      "Mon, Jan 6, 2025",
+    ]
+
+    tab.type("Day", "7")
+    expect tab.texts(preview)
+      == ["Fri, Jan 7, 2022", "Sat, Jan 7, 2023", "Sun, Jan 7, 2024", "Tue, Jan 7, 2025"]
+    tab.type("Day", "6")
+    expect tab.texts(preview) == at_first
   })
 }
 

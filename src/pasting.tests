@@ -57,6 +57,33 @@ test "an analyst pastes a list, and what's there already isn't entered twice"
   })
 }
 
+test "the message counts one new entry, and then one row that was there already"
+    with scenarios, test_tabs {
+  play(() => {
+    (ann, _, north) = new_desk()
+    tab = ann.open_tab("/regions/{north}/entries")
+    for message in [
+      "1 new entry is waiting for a desk lead.",
+      "0 new entries are waiting for a desk lead. 1 row was there already.",
+    ] {
+      fill_in_list(tab, "holiday,Epiphany,2028-01-06")
+      tab.click("Enter 1 row")
+      expect tab.is_visible(message)
+    }
+  })
+}
+
+test "the first eight problems are listed, and the rest are counted" with scenarios, test_tabs {
+  play(() => {
+    (ann, _, north) = new_desk()
+    tab = ann.open_tab("/regions/{north}/entries")
+    fill_in_list(tab, List.filled_by(10, i => "holiday,Day {i + 1},soon").join("\n"))
+    first_eight =
+      List.filled_by(8, i => "“holiday, Day {i + 1}, soon”: Write dates like 2027-05-06.")
+    expect tab.texts(css(".paste .alert li")) == first_eight + ["And 2 more."]
+  })
+}
+
 test "a ticked list with an impossible date is refused" with scenarios, test_tabs {
   play(() => {
     (_, lead, north) = new_desk()

@@ -262,3 +262,11 @@ test "the picture puts each day in its year and place, across New Year too"
       == "Sun, Dec 6, 2026: On a weekend"
   })
 }
+
+test "the picture has only the last ten years" with scenarios, test_tabs {
+  play(() => {
+    (ann, _, north) = new_desk(records_begin: "2010-01-01")
+    tab = ann.open_tab("/regions/{north}?day=2027-04-14")
+    expect tab.texts(css(".strip small")) == List.filled_by(10, ago => "{2026 - ago}")
+  })
+}

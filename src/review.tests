@@ -195,6 +195,22 @@ test "a lead works through the queue, which says what each entry would do"
   })
 }
 
+test "the review screen has the oldest 50, and says what confirming them does"
+    with scenarios, test_tabs {
+  set_time_limit(2m)
+  play(() => {
+    (ann, lead, north) = new_desk()
+    for year in 1970..=2021 {
+      _ = send_entry(ann, north, holiday("May Day", "{year}-05-01"))
+    }
+
+    tab = lead.open_tab("/review")
+    expect tab.is_visible("These are the oldest 50 of 52. The rest follow as they're decided.")
+    tab.click("Confirm these 50")
+    expect tab.texts(css("dialog p")) == ["They'll count in labels and comparisons at once."]
+  })
+}
+
 test "the review screen has a yearly holiday's pattern, dates and bridge days"
     with scenarios, test_tabs {
   play(() => {
