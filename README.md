@@ -28,7 +28,7 @@ The checks are `stet prove --thorough` and `stet test --thorough --scripts`, whi
 ## What's proved, and what's only tested
 These limits apply to every row below.
 - **Nothing about the page is proved,** including how it reads pasted rows, and that it sends what it showed. Its tests read back the lists, counts and pictures, and others lose replies and crash the server. src/choosing_day.tests chooses days while replies are late, and share/pasted.tests compares whole lists with their lines read alone.
-- **Which spellings count as one name is only tested** (share/entry.tests). That decides both which holidays match and which entries are duplicates.
+- **Which spellings count as one name is only tested** (share/name_keys.tests). That decides both which holidays match and which entries are duplicates.
 - **The wording** of labels, reasons, refusals and messages is only tested.
 - The proofs are about calls that return, and they trust Stet's store.
 

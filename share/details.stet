@@ -2,6 +2,7 @@
 import unicode
 import ./dates { Day, Year }
 import ./entry { EntryName, Facts, Kind }
+import ./name_keys { words_key }
 import ./yearly { Pattern, Yearly }
 
 // `last` is left blank for a single day. A yearly holiday has `yearly` in place of both dates.
@@ -41,8 +42,7 @@ pub fn Details.facts(self) -> Facts fails Mistake {
     else => false
   }
 
-  spec has_name =
-    EntryName.of(unicode.trim(@name)) is some(it) and not entry.words_key(it).is_empty()
+  spec has_name = EntryName.of(unicode.trim(@name)) is some(it) and not words_key(it).is_empty()
   claim succeeds == (has_dates and has_name)
   claim if succeeds { result.kind == @kind and result.name == unicode.trim(@name) }
   claim if succeeds {
@@ -97,7 +97,7 @@ pub fn Repeat.checked(self) -> Yearly? {
 
 fn Details.trimmed_name(self) -> EntryName fails Mistake {
   name = EntryName.of(unicode.trim(@name)) else fail unnamed()
-  if entry.words_key(name).is_empty() { fail unnamed() }
+  if words_key(name).is_empty() { fail unnamed() }
   name
 }
 

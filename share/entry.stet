@@ -1,7 +1,5 @@
 // What an entry in the almanac says, and where it stands.
-import text_search
 import time
-import unicode
 import ./dates { Day, Year }
 import ./yearly { DayOff, Yearly }
 
@@ -68,55 +66,3 @@ pub fn Facts.covers(self, date: time.Date, retracted: [Year]) -> Bool {
     @first <= date <= @last
   }
 }
-
-// Two names mean the same thing if their keys are equal, however they were typed.
-pub fn name_key(name: Str) -> Text {
-  rough = rough_key(unicode.nfc(name))
-  if rough.is_ascii() { rough } else { rough_key(unicode.name_key(unicode.nfkc(rough))) }
-}
-
-// The page uses this for its hints, since `name_key` would add large tables to its download. It
-// tells apart a few more names, such as Korean typed in syllables and letter by letter.
-pub fn rough_key(name: Str) -> Text { without(text_search.fold(name), is_ignored) }
-
-// Leaves out signs too. They tell names apart, but they're no name by themselves.
-pub fn words_key(text: Str) -> Text { without(rough_key(text), is_sign) }
-
-fn without(text: Str, is_dropped: fn(Char) -> Bool) -> Text {
-  var kept = ""
-  for char in text.chars {
-    if not is_dropped(char) { kept.push_char(char) }
-  }
-
-  kept
-}
-
-// These are ASCII's symbols, apart from the backtick, which people type for an apostrophe.
-fn is_sign(char: Char) -> Bool { char is '+' | '<' | '>' | '=' | '$' | '~' | '^' | '|' }
-
-// The first and last code of each run of punctuation, in every script.
-const punctuation: List<Int> = unicode.category_ranges("P") else panic("that's a category")
-
-fn is_ignored(char: Char) -> Bool {
-  // The first 160 codes are ASCII and the control characters.
-  if char < '\u{A0}' {
-    return not (char is 'a'..='z' | 'A'..='Z' | '0'..='9' or is_sign(char))
-  }
-
-  char.is_space()
-    or unicode.is_default_ignorable(char)
-    or char is '´' | 'ʼ' | '\u{2000}'..='\u{206F}'
-    or is_punctuation(Int(char))
-}
-
-fn is_punctuation(code: Int) -> Bool {
-  // An odd number of smaller codes means that a run has begun and not ended.
-  smaller = punctuation.partition_point(it => it < code)
-  smaller % 2 == 1 or punctuation.get(smaller) == code
-}
-
-expect name_key(" New  Year’s Day") == name_key("new years-day.")
-expect name_key("Mariä Himmelfahrt") == name_key("MARIA HIMMELFAHRT")
-expect name_key("Eid day 1") != name_key("Eid day 2")
-expect name_key("春节") != name_key("中秋节")
-expect name_key("?!").is_empty()

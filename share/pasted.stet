@@ -4,7 +4,8 @@ import time { Date }
 import unicode
 import ./dates { Day }
 import ./details { Details, Mistake }
-import ./entry { EntryName, Facts, Kind, words_key }
+import ./entry { EntryName, Facts, Kind }
+import ./name_keys { words_key }
 
 // They're saved in one change, which mustn't keep the rest of the desk waiting.
 pub const most_rows = 500

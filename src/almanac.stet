@@ -3,7 +3,8 @@
 part days_off
 
 import time { Date, DayNumber }
-import ../share/entry { Facts, Kind, Span, name_key }
+import ../share/entry { Facts, Kind, Span }
+import ../share/name_keys { name_key }
 import ../share/region { Weekend }
 import ../share/yearly { DayOff }
 import ./state { Entry }

@@ -1,6 +1,7 @@
 // What a lead should know before confirming an entry. None of it stops them.
 import time { Date }
-import ../share/entry { Kind, Span, Status, name_key }
+import ../share/entry { Kind, Span, Status }
+import ../share/name_keys { name_key }
 import ./almanac { day_off_name }
 import ./state { Entry }
 

@@ -1,7 +1,8 @@
 // What becomes of something that's entered or corrected, when open entries give its dates already.
 import calls
 import ../share/dates { Day, Year }
-import ../share/entry { Facts, Span, Status, name_key }
+import ../share/entry { Facts, Span, Status }
+import ../share/name_keys { name_key }
 import ../share/yearly { Month, Yearly }
 
 // An open entry that gives the same thing on `date`.

@@ -1,5 +1,5 @@
-// Which names are one, from entering them to the comparison that they give. share/entry.tests tries
-// the keys themselves, on every character.
+// Which names are one, from entering them to the comparison that they give. share/name_keys.tests
+// tries the keys themselves, on every character.
 import server/scenarios
 import ../share/examples { date, disruption, holiday }
 import ./entries { Entered }

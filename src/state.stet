@@ -5,13 +5,13 @@ part access, entry_changes, rules
 
 import calls
 import time
-import unicode
 import server/backend { User }
 import server/members
 import server/saved_state
 import server/store
 import ../share/dates { Day, Year }
-import ../share/entry { Action, Facts, Kind, Note, Reason, Span, Status, name_key }
+import ../share/entry { Action, Facts, Kind, Note, Reason, Span, Status }
+import ../share/name_keys { name_key, region_key }
 import ../share/region { Region, Weekend }
 import ../share/yearly { Yearly, Years }
 import ./almanac { Almanac, Period }
@@ -24,16 +24,6 @@ pub type UserName = Text
 
 // A lead may set all that's in `region`, and nothing else.
 pub data SavedRegion { region: Region, changed_by: Text, changed_at: Moment }
-
-// Names that look alike have the same key. Punctuation counts, as in "Zone 1-2" and "Zone 12".
-fn region_key(name: Str) -> Text {
-  var visible = ""
-  for char in name.chars {
-    if not unicode.is_default_ignorable(char) { visible.push_char(char) }
-  }
-
-  unicode.name_key(unicode.words(visible).join(" "))
-}
 
 pub data RegionIndexes { name: store.Index<Text> }
 

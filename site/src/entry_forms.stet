@@ -9,7 +9,8 @@ import widgets/dialog
 import widgets/toasts
 import ../../share/dates { Day }
 import ../../share/details { Details }
-import ../../share/entry { EntryName, Facts, Kind, rough_key }
+import ../../share/entry { EntryName, Facts, Kind }
+import ../../share/name_keys { hint_key }
 import ../../share/yearly { Yearly }
 import ../../src/entries { Entered, Outcome, SeenEntry }
 import ../../src/regions { RegionPage }
@@ -218,8 +219,8 @@ pub view EntryFields(region_id: Text, edit draft: Draft<Details>, own_id: Text =
 
 // Foresees the years that the server will leave out. `own` is what's being corrected.
 fn leaving_out(take typed: Yearly, name: Str, others: [SeenEntry], own: Facts?) -> Yearly {
-  key = rough_key(name)
-  if own is some(was) and was.yearly is some(before) and rough_key(was.name) == key {
+  key = hint_key(name)
+  if own is some(was) and was.yearly is some(before) and hint_key(was.name) == key {
     typed.left_out = before.left_out_under(typed.pattern)
   }
 
@@ -228,7 +229,7 @@ fn leaving_out(take typed: Yearly, name: Str, others: [SeenEntry], own: Facts?) 
     if other.status == :confirmed
         and facts.yearly is none
         and typed.date_in(year, []) == facts.first
-        and rough_key(facts.name) == key {
+        and hint_key(facts.name) == key {
       typed.left_out.push(year)
     }
   }
@@ -241,14 +242,14 @@ fn other_names_on(typed_dates: [Day], others: [SeenEntry], typed: Str) -> List<E
   sharing = others.filter(it => {
     it.facts.kind == :holiday
       and typed_dates.any(date => it.facts.covers(date, it.retracted_years))
-      and rough_key(it.facts.name) != rough_key(typed)
+      and hint_key(it.facts.name) != hint_key(typed)
   })
 
-  Map.of(sharing, it => (rough_key(it.facts.name), it.facts.name)).values()
+  Map.of(sharing, it => (hint_key(it.facts.name), it.facts.name)).values()
 }
 
 // Offers each name that the region has used once, if it has what's been typed.
 fn known_names(others: [SeenEntry], typed: Str) -> List<Text> {
   matching = others.filter(it => text_search.contains(it.facts.name, typed))
-  Map.of(matching, it => (rough_key(it.facts.name), Text(it.facts.name))).values().sorted()
+  Map.of(matching, it => (hint_key(it.facts.name), Text(it.facts.name))).values().sorted()
 }

@@ -124,7 +124,7 @@ test "every symbol counts, unless people type it for punctuation or an accent" {
 test "no two symbols are taken for each other, at any width" {
   symbols = "+<>=$~^|±×÷°€£≠≤≥".chars.list()
   expect Set.of(symbols.map(it => name_key("Eid {it}1"))).size == symbols.size
-  expect name_key("＋＜＞＝＄～＾｜") == "+<>=$~^|" and rough_key("＋＜＞＝＄～＾｜") == "+<>=$~^|"
+  expect name_key("＋＜＞＝＄～＾｜") == "+<>=$~^|" and hint_key("＋＜＞＝＄～＾｜") == "+<>=$~^|"
 }
 
 test "no two letters or digits of an alphabet are taken for each other" {
@@ -183,7 +183,8 @@ test "two names are the same just when their words are" (one: List<Typed>, other
 
 // ## Saved entries
 
-// What `name_key` gave for the pieces below, before ASCII's symbols counted.
+// Entries may have been saved by a build whose `name_key` ignored ASCII's symbols, such as + and <.
+// This is what that gave for the pieces below.
 fn earlier_key(name: Str) -> Text {
   earlier_pass(unicode.name_key(unicode.nfkc(earlier_pass(unicode.nfc(name)))))
 }
@@ -199,7 +200,7 @@ fn earlier_pass(name: Str) -> Text {
 
 // The server wouldn't start if two had become duplicates. A symbol that's kept could join the mark
 // after it, as = and a stroke make ≠, or keep apart two characters that used to join.
-test "names that were different before symbols counted still are" {
+test "counting symbols merges no names that were told apart without them" {
   pieces = "a =<+＝⁼≠≮⩵−\u{338}\u{301}か\u{3099}\u{FF9E}\u{1100}\u{1161}가".chars.list()
   var first_named = Map<Text, Text>(), merged = List<Text>()
   for first in pieces {
@@ -212,7 +213,7 @@ test "names that were different before symbols counted still are" {
     }
   }
 
-  // A raised sign between the halves of a letter is now one name with a plain sign there, as it
-  // should have been.
+  // A raised sign between the halves of a letter is one name with a plain sign there, as it
+  // should be.
   expect merged == ["か⁼\u{3099}", "か⁼\u{FF9E}", "\u{1100}⁼\u{1161}"]
 }
