@@ -29,27 +29,32 @@ pub type Reason = Text
 pub type Action = correct | withdraw | reject | confirm | retract
 
 // Both dates are included. A holiday is a single day, so two entries for it can't partly overlap.
-// A yearly one has its pattern's date in its first year here, and `spans` has the dates that it
-// gives.
+//
+// For a yearly holiday, `first` and `last` are just its pattern's date in its first year. That year
+// may have been left out or retracted, so it may not give that date. Ask `spans` or `covers`.
 pub data Facts { kind: Kind, name: EntryName, first: Day, last: Day, yearly: Yearly? = none }
   where first <= last
     and (kind != :holiday or first == last)
     and (yearly is none or kind == :holiday)
 
+// A run of days, which includes both of these.
 pub data Span { first: Day, last: Day }
 
-// `retracted` has the years that a lead has taken from a yearly holiday.
+pub fn Span.one_day(date: Day) -> Span { Span { first: date, last: date } }
+
+// Returns its one run of days, or each date of a yearly holiday. Here and below, `retracted` has
+// the years that a lead has taken from a yearly one. Only one that has been confirmed can have any.
 pub fn Facts.spans(self, retracted: [Year]) -> List<Span> {
-  claim every span: Span { result.has(span) == @gives(retracted, span) }
+  claim every span: Span { result.has(span) == @gives(span, retracted) }
 
   repeating = @yearly else return [Span { first: @first, last: @last }]
-  repeating.dates(retracted).map(date => Span { first: date, last: date })
+  repeating.dates(retracted).map(date => Span.one_day(date))
 }
 
-pub spec fn Facts.gives(self, retracted: [Year], span: Span) -> Bool {
+pub spec fn Facts.gives(self, span: Span, retracted: [Year]) -> Bool {
   match @yearly {
     none => span.first == @first and span.last == @last
-    some(it) => span.first == span.last and it.gives(retracted, span.first)
+    some(it) => span.first == span.last and it.gives(span.first, retracted)
   }
 }
 

@@ -63,10 +63,11 @@ pub fn Years.has(self, year: Int) -> Bool {
   }
 }
 
-// Returns none for a year in which it gives no date.
+// Returns none for a year in which it gives no date. Here and below, `retracted` has the years that
+// a lead has taken from it.
 pub fn Yearly.date_in(self, year: Int, retracted: [Year]) -> Day? {
   claim every date: Date {
-    (result == date) == (date.year == year and @gives(retracted, date))
+    (result == date) == (date.year == year and @gives(date, retracted))
   }
 
   if not (@first_year <= year <= @last_year) or @left_out.has(year) or retracted.has(year) {
@@ -77,7 +78,7 @@ pub fn Yearly.date_in(self, year: Int, retracted: [Year]) -> Day? {
 }
 
 pub fn Yearly.dates(self, retracted: [Year]) -> List<Day> {
-  claim every date: Day { result.has(date) == @gives(retracted, date) }
+  claim every date: Day { result.has(date) == @gives(date, retracted) }
 
   @years().filter_map(year => @date_in(year, retracted))
 }
@@ -167,7 +168,7 @@ fn easter_sunday(church: Church, year: Year) -> Date {
 
 // ## What the claims mean
 
-pub spec fn Yearly.gives(self, retracted: [Year], date: Date) -> Bool {
+pub spec fn Yearly.gives(self, date: Date, retracted: [Year]) -> Bool {
   @first_year <= date.year <= @last_year
     and not @left_out.has(date.year)
     and not retracted.has(date.year)

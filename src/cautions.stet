@@ -26,7 +26,7 @@ pub data Other {
 pub fn Other.new(id: Str, saved: Entry) -> Other {
   (facts, status) = (saved.facts, saved.status)
   open: List<Span> = if status.is_open { saved.spans() } else { [] }
-  turned_down = facts.spans([]).filter(span => {
+  turned_down = facts.spans(retracted: []).filter(span => {
     status is :rejected | :retracted or saved.retracted_years.has(span.first.year)
   })
 

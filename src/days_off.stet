@@ -11,7 +11,7 @@ pub fn day_off_name(holiday: Str) -> Text { "{holiday} (observed)" }
 fn owed_by(saved: Entry, seniority: Int, weekend: Weekend) -> List<Owed> {
   claim every it in result { is_owed(saved, weekend, it) }
 
-  choice = saved.facts.yearly?.pattern.day_off() else :no
+  choice = saved.facts.day_off()
   if choice == :no { return [] }
 
   name = day_off_name(saved.facts.name)

@@ -30,7 +30,7 @@ fn leaving_out(typed: Yearly, twins: [Twin], still_out: [Year]) -> Yearly {
       it.date.year == date.year and it.facts.yearly is none and it.status == :confirmed
     }
 
-    result.gives([], date) == (typed.gives(still_out, date) and not is_taken)
+    result.gives(date, retracted: []) == (typed.gives(date, still_out) and not is_taken)
   }
 
   taken = twins.filter(it => it.is_confirmed_single()).map(it => Year(it.date.year))
@@ -43,25 +43,25 @@ fn leaving_out(typed: Yearly, twins: [Twin], still_out: [Year]) -> Yearly {
 // Returns none if it's to be an entry of its own.
 fn to_join(kept: Yearly, twins: [Twin]) -> Twin? {
   proved require has_one_for_each_date(twins)
-  spec has_a_year = any date: Day { kept.gives([], date) }
+  spec has_a_year = any date: Day { kept.gives(date, retracted: []) }
   spec may_join_each = every twin in twins {
-    if kept.gives([], twin.date) { may_join(kept, twin, twins) }
+    if kept.gives(twin.date, retracted: []) { may_join(kept, twin, twins) }
   }
 
   claim succeeds == (has_a_year and may_join_each)
   claim if succeeds {
     match result {
-      some(twin) => twins.has(twin) and kept.gives([], twin.date)
-      none => every twin in twins { not kept.gives([], twin.date) }
+      some(twin) => twins.has(twin) and kept.gives(twin.date, retracted: [])
+      none => every twin in twins { not kept.gives(twin.date, retracted: []) }
     }
   }
 
-  dates = kept.dates([])
+  dates = kept.dates(retracted: [])
   if dates.is_empty() {
     fail no_year_left(twins.first_where(it => it.is_confirmed_single()))
   }
 
-  prove kept.gives([], dates[0])
+  prove kept.gives(dates[0], retracted: [])
 
   rest = twins.filter(it => dates.has(it.date))
   if rest.first_where(it => it.facts.yearly is none) is some(waiting) {
@@ -73,7 +73,7 @@ fn to_join(kept: Yearly, twins: [Twin]) -> Twin? {
     fail shares_a_date(other, "but not all of these dates")
   }
 
-  if other.facts.yearly?.pattern.day_off() != kept.pattern.day_off() {
+  if other.facts.day_off() != kept.pattern.day_off() {
     fail shares_a_date(other, "with another choice of day off")
   }
 
@@ -145,7 +145,7 @@ spec fn may_join(kept: Yearly, twin: Twin, twins: [Twin]) -> Bool {
   twin.facts.yearly is some(theirs)
     and theirs.pattern.day_off() == kept.pattern.day_off()
     and every date: Day {
-      if kept.gives([], date) {
+      if kept.gives(date, retracted: []) {
         any it in twins { it.date == date and it.id == twin.id }
       }
     }

@@ -93,7 +93,7 @@ fn State.settle_new(self, region_id: Str, facts: Facts) -> duplicates.Settled {
   claim if succeeds { duplicates.is_as_typed(result.facts, facts) }
   claim if succeeds {
     every span: Span {
-      result.facts.gives([], span) == @keeps(region_id, facts, span)
+      result.facts.gives(span, retracted: []) == @keeps(region_id, facts, span)
     }
   }
 
@@ -119,15 +119,15 @@ fn State.settle_new(self, region_id: Str, facts: Facts) -> duplicates.Settled {
         it.date.year == date.year and it.facts.yearly is none and it.status == :confirmed
       }
 
-      @keeps(region_id, facts, Span { first: date, last: date })
-        == (typed.gives([], date) and not is_taken)
+      @keeps(region_id, facts, Span.one_day(date))
+        == (typed.gives(date, retracted: []) and not is_taken)
     }
   }
 
   prove every twin in found {
     if facts.yearly is not none and @entries.row(twin.id) is some(saved) {
       has_each = every date: Day {
-        if @keeps(region_id, facts, Span { first: date, last: date }) {
+        if @keeps(region_id, facts, Span.one_day(date)) {
           any it in found { it.date == date and it.id == twin.id }
         }
       }
@@ -136,14 +136,13 @@ fn State.settle_new(self, region_id: Str, facts: Facts) -> duplicates.Settled {
     }
   }
 
-  settled = duplicates.settle(facts, found, [])
+  settled = duplicates.settle(facts, found, still_out: [])
   prove every span: Span {
-    settled.facts.gives([], span) == @keeps(region_id, facts, span)
+    settled.facts.gives(span, retracted: []) == @keeps(region_id, facts, span)
   }
 
   prove every twin in found {
-    if facts.yearly is not none
-        and @keeps(region_id, facts, Span { first: twin.date, last: twin.date }) {
+    if facts.yearly is not none and @keeps(region_id, facts, Span.one_day(twin.date)) {
       @entries.row(twin.id) is some(saved)
         and @is_all_in(saved, region_id, facts)
         and duplicates.has_same_day_off(saved.facts, facts)
@@ -157,17 +156,17 @@ fn State.settle_new(self, region_id: Str, facts: Facts) -> duplicates.Settled {
 fn State.twins(self, region_id: Str, facts: Facts) -> List<Twin> {
   claim every twin in result {
     any span: Span {
-      facts.gives([], span) and @is_twin(twin, region_id, facts, span)
+      facts.gives(span, retracted: []) and @is_twin(twin, region_id, facts, span)
     }
   }
 
   claim every span: Span {
-    if facts.gives([], span) { @is_listed(result, region_id, facts, span) }
+    if facts.gives(span, retracted: []) { @is_listed(result, region_id, facts, span) }
   }
 
   claim duplicates.has_one_for_each_date(result)
 
-  (key, spans) = (name_key(facts.name), facts.spans([]))
+  (key, spans) = (name_key(facts.name), facts.spans(retracted: []))
   var found = List<Twin>()
   for done, next in spans {
     invariant every span in spans[..done] { @is_listed(found, region_id, facts, span) }
@@ -332,7 +331,9 @@ pub fn State.correct(edit self, tx: saved_state.Tx, id: Str, facts: Facts) {
 fn State.settle_correction(self, id: Str, saved: Entry, facts: Facts) -> Facts {
   claim if succeeds { duplicates.is_as_typed(result, facts) }
   claim every span: Span {
-    if succeeds and result.gives([], span) { @has_just_one(saved.region_id, facts, span, id) }
+    if succeeds and result.gives(span, retracted: []) {
+      @has_just_one(saved.region_id, facts, span, id)
+    }
   }
 
   others = @twins(saved.region_id, facts).filter(it => it.id != id)
@@ -384,7 +385,7 @@ pub fn State.confirm_typed(edit self, tx: saved_state.Tx, id: Str, typed: Facts)
 fn gives_more(saved: Entry, typed: Facts) -> Bool {
   claim result != is_within(saved, typed)
 
-  seen = typed.spans([])
+  seen = typed.spans(retracted: [])
   saved.facts.day_off() != typed.day_off() or saved.spans().any(span => not seen.has(span))
 }
 
@@ -414,7 +415,7 @@ pub fn State.retract_years(edit self, tx: saved_state.Tx, id: Str, years: Years,
 
   spec before = saved
   spec gone = repeating.pattern.date_in(lost[0])
-  prove before.gives(Span { first: gone, last: gone }) and years.has(gone.year)
+  prove before.gives(Span.one_day(gone)) and years.has(gone.year)
   saved.retracted_years += lost
   prove every span: Span {
     saved.gives(span) == (before.gives(span) and not years.has(span.first.year))
@@ -428,7 +429,7 @@ pub fn State.retract_years(edit self, tx: saved_state.Tx, id: Str, years: Years,
 fn years_to_lose(repeating: Yearly, retracted: [Year], years: Years) -> List<Year> {
   claim every year: Year {
     result.has(year)
-      == (years.has(year) and repeating.gives(retracted, repeating.pattern.date_in(year)))
+      == (years.has(year) and repeating.gives(repeating.pattern.date_in(year), retracted))
   }
 
   repeating.years()
@@ -478,7 +479,7 @@ spec fn makes_way(facts: Facts, saved: Entry) -> Bool {
 
 // Whether this is one of its dates, and isn't to be left out.
 spec fn State.keeps(self, region_id: Str, facts: Facts, span: Span) -> Bool {
-  facts.gives([], span) and not any id: Text {
+  facts.gives(span, retracted: []) and not any id: Text {
     @entries.row(id) is some(saved)
       and is_open_for(saved, region_id, facts, span)
       and makes_way(facts, saved)
@@ -512,7 +513,7 @@ pub spec fn State.has_room_for(self, region_id: Str, facts: Facts) -> Bool {
 // Whether each of its dates has an open entry, with this user's name on it unless it was left out.
 pub spec fn State.has_entered(self, user_id: Str, region_id: Str, facts: Facts) -> Bool {
   every span: Span {
-    if facts.gives([], span) {
+    if facts.gives(span, retracted: []) {
       any id: Text {
         @entries.row(id) is some(saved)
           and is_open_for(saved, region_id, facts, span)
@@ -541,7 +542,7 @@ spec fn is_named_as(saved: Entry, region_id: Str, typed: Facts) -> Bool {
 
 spec fn is_within(saved: Entry, typed: Facts) -> Bool {
   saved.facts.day_off() == typed.day_off() and every span: Span {
-    if saved.gives(span) { typed.gives([], span) }
+    if saved.gives(span) { typed.gives(span, retracted: []) }
   }
 }
 

@@ -57,7 +57,7 @@ pub data Entry {
 
 pub fn Entry.spans(self) -> List<Span> { @facts.spans(@retracted_years) }
 
-pub spec fn Entry.gives(self, span: Span) -> Bool { @facts.gives(@retracted_years, span) }
+pub spec fn Entry.gives(self, span: Span) -> Bool { @facts.gives(span, @retracted_years) }
 
 // Entries with the same identity are about the same thing. A yearly holiday has one for each date.
 pub type Identity = (Text, Text, time.Date, time.Date, Text)

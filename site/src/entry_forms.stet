@@ -117,7 +117,7 @@ pub view EntryFields(region_id: Text, edit draft: Draft<Details>, own_id: Text =
   live typed_dates: List<Day> = if @draft.first.value() is some(day) {
     [day]
   } else {
-    @repeating?.dates([]) else []
+    @repeating?.dates(retracted: []) else []
   }
 
   // A holiday has no last day, but the arrow keys pass through it on the way to another kind.
@@ -228,7 +228,7 @@ fn leaving_out(take typed: Yearly, name: Str, others: [SeenEntry], own: Facts?) 
     (facts, year) = (other.facts, other.facts.first.year)
     if other.status == :confirmed
         and facts.yearly is none
-        and typed.date_in(year, []) == facts.first
+        and typed.date_in(year, retracted: []) == facts.first
         and hint_key(facts.name) == key {
       typed.left_out.push(year)
     }
