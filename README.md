@@ -48,7 +48,7 @@ These limits apply to every row below.
 | Proved | Only tested |
 |-|-|
 | A single entry with a name and valid dates is always accepted, and so is a list of up to 500. Afterward the region has a waiting or confirmed entry for each, with your name on it (src/entries.stet). | |
-| Neither entering nor correcting makes a second waiting or confirmed entry for the same thing on the same date. The store also checks that on every change. Entering keeps your note, and saying the same again changes nothing (src/entry_changes.stet). | That the note in a request is the one that's passed on to be saved. |
+| Neither entering nor correcting makes a second waiting or confirmed entry for the same thing on the same date. The store also checks that on every change. Entering keeps your note, and saying the same again changes nothing (src/entering.stet, src/correcting.stet). | That the note in a request is the one that's passed on to be saved. |
 | A new yearly holiday leaves out exactly the years in which a confirmed single entry has its name and date. It joins a yearly one of its name that has all its remaining dates and the same choice of day off. It's refused if no year is left, or if it repeats a waiting or confirmed entry in any other way. Otherwise it's accepted. | Which entry a refusal names. |
 | A lead can confirm, reject or retract an entry exactly when it has the right status and still says what they saw. No other entry changes. The same goes for confirming several at once (src/review.stet). | That a refused batch saves nothing. |
 | Retracting years from a yearly holiday takes away just those years. The entry itself is retracted exactly when none is left. | |

@@ -1,7 +1,7 @@
 // What the server saves. Rows are held in memory, and each change is synced to a log on disk before
 // the reply is sent. access.stet says who may see and do what, and rules.stet has the rules that
-// every change has to follow.
-part access, entry_changes, rules
+// every change has to follow. The other parts make the changes to entries.
+part access, correcting, deciding, entering, entering_lists, rules, twins
 
 import calls
 import time
@@ -45,6 +45,10 @@ pub type Step =
 
 // One line of an entry's history.
 pub data Event { user_id: Text, at: Moment, step: Step, note: Note }
+
+fn event(tx: saved_state.Tx, step: Step, note: Note) -> Event {
+  Event { user_id: tx.user_id, at: tx.now, step, note }
+}
 
 pub data Entry {
   region_id: Text,
@@ -116,6 +120,12 @@ pub type State {
 }
 
 pub State is store.Tables
+
+// Saves a change to an entry, with the line of history that says what happened.
+fn State.record(edit self, id: Str, take changed: Entry, take happened: Event) {
+  changed.history.push(happened)
+  @entries.put(id, changed)
+}
 
 pub const database = saved_state.Database<State>.new()
 
