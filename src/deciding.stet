@@ -81,10 +81,12 @@ fn years_to_lose(repeating: Yearly, retracted: [Year], years: Years) -> List<Yea
 
 // ## What the claims mean
 
-// Whether all that has changed is its status, and one line of history that says so.
-spec fn is_confirmation(was: Entry, now: Entry, user_id: Str, at: Moment) -> Bool {
+// Whether it was waiting, and all that has changed is its status and a line of history that says
+// so.
+pub spec fn is_confirmation(was: Entry, now: Entry, user_id: Str, at: Moment) -> Bool {
   kept = was.history.size
-  identical(now, Entry { ..was, status: :confirmed, history: now.history })
+  was.status == :waiting
+    and identical(now, Entry { ..was, status: :confirmed, history: now.history })
     and now.history.size == kept + 1
     and now.history[..kept] == was.history[..]
     and now.history[kept].step == :confirmed

@@ -22,7 +22,8 @@ pub fn State.enter(
   }
 
   claim if succeeds {
-    is_only_entered((old @entries).row(result.0), @entries.row(result.0), tx.user_id, tx.now)
+    (was, now) = ((old @entries).row(result.0), @entries.row(result.0))
+    is_only_entered(was, now, tx.user_id, tx.now, may_confirm: false)
   }
 
   claim if succeeds {
@@ -131,75 +132,43 @@ spec fn has_said(row: Entry?, user_id: Str, note: Note) -> Bool {
       or any line in saved.history { line.user_id == user_id and line.note == note })
 }
 
-// Whether all that has happened to an entry, if anything, is that this user has entered it. That
-// changes neither what an existing one says nor where it stands.
-spec fn is_only_entered(was: Entry?, now: Entry?, user_id: Str, at: Moment) -> Bool {
+// Whether all that has happened to an entry, if anything, is that this user has entered it, and
+// then confirmed it if `may_confirm`. Entering changes neither what an existing one says nor where
+// it stands.
+spec fn is_only_entered(
+  was: Entry?,
+  now: Entry?,
+  user_id: Str,
+  at: Moment,
+  may_confirm: Bool,
+) -> Bool {
   if identical(was, now) { return true }
   after = now else return false
+  stood = was?.status else Status.waiting
+  is_confirmed = may_confirm and stood == :waiting and after.status == :confirmed
+
+  // Their lines are those from `kept` on. The ones before `entered` say that they entered it.
   kept = was?.history.size else 0
+  entered = after.history.size - if is_confirmed { 1 } else { 0 }
   has_their_lines = after.history.size > kept and every i in kept..after.history.size {
     line = after.history[i]
+    entering = if i == 0 and was is none { Step.entered } else { :entered_again }
     line.user_id == user_id
       and line.at == at
-      and line.step == if i == 0 and was is none { Step.entered } else { :entered_again }
+      and line.step == if i < entered { entering } else { :confirmed }
   }
 
   is_signed(was, now, user_id)
     and has_their_lines
     and after.status.is_open
+    and (after.status == stood or is_confirmed)
     and after.entered_by.has(user_id)
     and match was {
-      none => after.status == :waiting and after.retracted_years.is_empty()
+      none => entered > 0 and after.retracted_years.is_empty()
       some(before) => after.facts == before.facts
         and after.retracted_years == before.retracted_years
         and after.region_id == before.region_id
-        and after.status == before.status
         and before.entered_by.all(id => after.entered_by.has(id))
+        and (entered > kept or after.entered_by == before.entered_by)
     }
-}
-
-// Likewise, but it was new or waiting, and they've then confirmed it.
-spec fn is_entered_and_confirmed(was: Entry?, now: Entry?, user_id: Str, at: Moment) -> Bool {
-  after = now else return false
-  (kept, last) = (was?.history.size else 0, after.history.size - 1)
-  has_their_lines = every i in kept..=last {
-    line = after.history[i]
-    line.at == at
-      and line.step
-        == if i == last {
-          Step.confirmed
-        } else if i == 0 and was is none {
-          :entered
-        } else {
-          :entered_again
-        }
-  }
-
-  is_signed(was, now, user_id)
-    and has_their_lines
-    and after.status == :confirmed
-    and after.entered_by.has(user_id)
-    and match was {
-      none => last > 0 and after.retracted_years.is_empty()
-      some(before) => before.status == :waiting
-        and after.facts == before.facts
-        and after.retracted_years == before.retracted_years
-        and after.region_id == before.region_id
-        and (last > kept or after.entered_by == before.entered_by)
-    }
-}
-
-proof fn entering_is_recorded(was: Entry?, now: Entry?, user_id: Str, at: Moment) {
-  claim if is_only_entered(was, now, user_id, at)
-      or is_entered_and_confirmed(was, now, user_id, at) {
-    has_line_for_each_change(was, now)
-  }
-
-  steps = new_lines(was, now).map(line => line.step)
-  if is_entered_and_confirmed(was, now, user_id, at) {
-    prove steps[steps.size - 1] == :confirmed
-    prove steps.size == 1 or steps[0] == if was is none { Step.entered } else { :entered_again }
-  } else if is_only_entered(was, now, user_id, at) and not identical(was, now) {
-    prove steps[0] == if was is none { Step.entered } else { :entered_again }
-  }
 }

@@ -68,7 +68,10 @@ export mutation confirm_all(user: User, edit db: State, edit tx: Tx, seen: Seen<
 
     invariant are_distinct(current[..done])
     invariant every id: Text {
-      is_only_confirmed((old db).entry_row(id), db.entry_row(id), tx.now)
+      (was, now) = ((old db).entry_row(id), db.entry_row(id))
+      identical(was, now)
+        or ((was, now) is (some(before), some(after))
+          and state.is_confirmation(before, after, tx.user_id, tx.now))
     }
 
     invariant every id: Text {
@@ -173,18 +176,6 @@ spec fn is_in(years: Years, span: Span) -> Bool {
 // Whether a lead saw the entry with this status, and it's still just as they saw it.
 spec fn may_decide(db: State, rank: Int, shown: SeenEntry, status: Status) -> Bool {
   state.is_lead(rank) and shown.status == status and stands_as(db, shown, status)
-}
-
-// Whether all that has happened to an entry, if anything, is that it was confirmed at this time.
-spec fn is_only_confirmed(was: state.Entry?, now: state.Entry?, at: Moment) -> Bool {
-  if identical(was, now) { return true }
-  (some(before), some(after)) = (was, now) else return false
-  kept = before.history.size
-  before.status == :waiting
-    and after.status == :confirmed
-    and after.history.size == kept + 1
-    and after.history[kept].step == :confirmed
-    and after.history[kept].at == at
 }
 
 spec fn are_distinct(all: [SeenEntry]) -> Bool {

@@ -131,10 +131,8 @@ spec fn is_named_as(saved: Entry, region_id: Str, typed: Facts) -> Bool {
 
 spec fn is_open_for(saved: Entry, region_id: Str, facts: Facts, span: Span) -> Bool {
   saved.status is :waiting | :confirmed
-    and saved.region_id == region_id
-    and saved.facts.kind == facts.kind
+    and is_named_as(saved, region_id, facts)
     and saved.gives(span)
-    and name_key(saved.facts.name) == name_key(facts.name)
 }
 
 // Whether no entry but `id` is open for this thing.
