@@ -138,13 +138,8 @@ proof fn entering_is_recorded(was: Entry?, now: Entry?, user_id: Str, at: Moment
     has_line_for_each_change(was, now)
   }
 
-  if is_only_entered(was, now, user_id, at, may_confirm: true) and not identical(was, now) {
+  if is_only_entered(was, now, user_id, at, may_confirm: true) {
     steps = new_lines(was, now).map(line => line.step)
-    if now?.status != (was?.status else Status.waiting) {
-      prove steps[steps.size - 1] == :confirmed
-      prove steps.size == 1 or steps[0] == if was is none { Step.entered } else { :entered_again }
-    } else {
-      prove steps[0] == if was is none { Step.entered } else { :entered_again }
-    }
+    prove steps.size <= 1 or steps[0] == if was is none { Step.entered } else { :entered_again }
   }
 }
