@@ -10,7 +10,7 @@ import ../../share/entry { Reason }
 import ../../share/yearly { Years }
 import ../../src/entries { ListedEntry, SeenEntry }
 import ../../src/review
-import ./entry_forms { EntryFields }
+import ./entry_fields { EntryFields }
 import ./wording { entry_label, span_text }
 
 type Asking = nothing | correction | reason
