@@ -4,32 +4,12 @@ import icons { Icon }
 import page
 import time { Date }
 import widgets/dialog
-import widgets/toasts
 import ../../share/dates { Day }
 import ../../share/details { Details }
-import ../../src/entries { Entered, Outcome }
+import ../../src/entries
 import ../../src/regions { RegionPage }
 import ./entry_fields { EntryFields }
-
-table outcome_text(outcome: Outcome, was_ticked: Bool, is_newly_confirmed: Bool) -> Str {
-  :already_confirmed | _     | _     => "That's in the almanac already, and has been confirmed."
-  :added             | _     | true  => "Entered and confirmed. It counts from now on."
-  :merged            | _     | true  => "A colleague had entered that already. Your name is now on the same entry, and it's confirmed."
-  :already_yours     | _     | true  => "You'd entered that already, and now it's confirmed."
-  _                  | true  | false => "That's part of a yearly holiday that gives more than you typed. Your name is on it, but it's still waiting in Review."
-  :added             | false | false => "Entered. It will count once a desk lead confirms it."
-  :merged            | false | false => "A colleague had entered that already, so your name is now on the same entry."
-  :already_yours     | false | false => "You've entered that already, and it's still waiting for a desk lead."
-}
-
-fn show_outcome(entered: Entered, was_ticked: Bool) {
-  text = outcome_text(entered.outcome, was_ticked, entered.is_newly_confirmed)
-  if was_ticked and not entered.is_newly_confirmed and entered.outcome != :already_confirmed {
-    toasts.show(text, kind: :warning, duration: 10s)
-  } else {
-    toasts.show(text, kind: :success)
-  }
-}
+import ./outcomes
 
 pub view NewEntryButton(shown: RegionPage, first: Date? = none) {
   var is_open = false
@@ -56,7 +36,7 @@ view NewEntryDialog(shown: RegionPage, first: Date?, on.close) {
       key={shown.id}
       on.submit={
         entered = await Server.entries.enter(shown.id, form, confirm_now: @confirm_now)
-        show_outcome(entered, @confirm_now)
+        outcomes.show_for_entry(entered, @confirm_now)
         form.reset()
         on.close()
       }

@@ -3,14 +3,14 @@ import fields
 import router
 import time { Date }
 import extra/data_table
-import widgets/toasts
 import ../../share/details { Details }
 import ../../share/entry { Facts, Kind, Note }
 import ../../share/pasted
-import ../../src/entries { Tally }
+import ../../src/entries
 import ../../src/regions
 import ./entry_forms { ConfirmNowBox }
 import ./layout { Field, Shell }
+import ./outcomes
 import ./region_header { RegionHeader }
 import ./wording { KindBadge, day_text }
 
@@ -31,7 +31,7 @@ view PasteScreen(id: Text) at "/regions/{id}/paste" in Shell {
   action send(note: Note) {
     skip if running
 
-    (count, was_ticked) = (@rows.entries.size, @confirm_now)
+    (rows_sent, was_ticked) = (@rows.entries.size, @confirm_now)
     tally = await Server.entries.enter_many(
       id,
       @rows.entries.map(it => Details(it)),
@@ -39,13 +39,7 @@ view PasteScreen(id: Text) at "/regions/{id}/paste" in Shell {
       confirm_now: was_ticked,
     )
     @text = ""
-    message = if was_ticked {
-      confirmed_text(tally)
-    } else {
-      outcome_text(tally.added, count - tally.added)
-    }
-
-    toasts.show(message, kind: :success, duration: 10s)
+    outcomes.show_for_list(tally, rows_sent, was_ticked)
     router.push("/regions/{id}/entries")
   }
 
@@ -69,21 +63,6 @@ view PasteScreen(id: Text) at "/regions/{id}/paste" in Shell {
       </button>
     </footer>
   </form>
-}
-
-fn outcome_text(added: Int, known: Int) -> Text {
-  waiting = "{added.with_noun("new entry is", "new entries are")} waiting for a desk lead."
-  if known == 0 {
-    waiting
-  } else {
-    "{waiting} {known.with_noun("row was", "rows were")} there already."
-  }
-}
-
-fn confirmed_text(tally: Tally) -> Text {
-  counts = "{tally.added.with_noun("entry was", "entries were")} new, and {tally.confirmed.with_noun("was", "were")} confirmed."
-  if tally.rows_waiting == 0 { return counts }
-  "{counts} {tally.rows_waiting.with_noun("row is", "rows are each")} only part of a yearly holiday, which is still waiting in Review."
 }
 
 view Problems(problems: List<Text>) {
