@@ -36,7 +36,7 @@
 - No two regions have the same name, ignoring capitals, extra spaces and invisible characters. A region can be renamed, but not removed.
 
 ### Names of entries
-- Two names are the same when they differ only in capitals, accents, spaces, punctuation, invisible characters, or the width or shape of their letters. A minus sign (−) is ignored as a hyphen is, and a backtick as an apostrophe is.
+- Two names are the same when they differ only in capitals, accents, spaces, punctuation, invisible characters, or the width or shape of their letters. A backtick is ignored as an apostrophe is.
 - The marks of Indian, Thai and Japanese letters count, and so do symbols, such as °, emoji and `+ < > = $ ~ ^ |`, at any width. Those last eight can't be a whole name, which is refused for having no word in it, so ^ or = can't slip in as a ditto mark.
 - "Christmas" and "Christmas Day" are two holidays, and the form and Review point out the other one. If a lead confirms both, that day matches no year that has only one.
 

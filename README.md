@@ -1,12 +1,77 @@
 # The Calendar of Odd Days
 
-An energy desk's shared almanac of holidays, school breaks and one-time disruptions. Analysts enter them, a desk lead confirms them, and the app labels every date, including the bridge days between a holiday and a weekend. Pick a coming day, and it gives the past days with the same labels, nearest in the year first, and says why each of the others was left out.
+This is a web app for an energy desk, whose weather analysts need to know when demand changed for reasons other than weather. They enter each region's holidays, school breaks and one-time disruptions, and a desk lead confirms them. The app then labels every date, including the bridge days between a holiday and a weekend. Pick a coming day, and it gives the past days with the same labels, nearest in the year first, and says why each of the others was left out.
 
-A holiday that comes every year is entered once, as a fixed date, a weekday of a month or a count of days from Easter: tick "It comes every year" in Add an entry. A fixed date can also give a day off when it falls on the weekend.
+## Your first comparison
+Start the server from this folder.
 
-A lead can skip Review by ticking "Confirm it now", in Add an entry or Paste a list.
+    ADMIN_EMAIL=you@example.com ADMIN_PASSWORD=a-long-password stet run
 
-NOTES.md has the rules.
+1. Open http://127.0.0.1:8080, and sign in with that address and password.
+2. Press "Add a region". Name it Bavaria, and leave its weekend as Saturday and Sunday. Choose the time zone Europe/Berlin, set "Records begin" to 1 January 2022, and press "Add region".
+3. Press "Paste a list", and paste in all of sample/entries.csv. It has Bavaria's holidays from 2022 to 2027, with made-up school breaks and disruptions. Tick "Confirm it now", and press "Enter 107 rows".
+4. Press "Compare", and set the date to 7 May 2027.
+
+That's the Friday after Ascension Day, so it's labeled "Working day" and "Bridge day". It has nine comparison days, which are the earlier bridge days that had no school break or disruption. In US English they read:
+
+| Date | In the year |
+|-|-|
+| Fri, May 10, 2024 | 3 days later |
+| Fri, May 2, 2025 | 5 days earlier |
+| Fri, May 15, 2026 | 8 days later |
+| Fri, May 27, 2022 | 20 days later |
+| Fri, May 30, 2025 | 23 days later |
+| Fri, Jan 7, 2022 | 120 days earlier |
+| Mon, Oct 2, 2023 | 148 days later |
+| Fri, Oct 4, 2024 | 150 days later |
+| Mon, Oct 31, 2022 | 177 days later |
+
+Every other past day is under "Left out", with its reason. Press "Only disrupted 1" there to see the bridge day of 19 May 2023, which was "Disrupted by Rail strike (made up)". You'll get the same answer once 7 May 2027 has passed, since a day is only ever compared with earlier ones.
+
+## Using it with a desk
+Invite your colleagues from People. `stet run` prints each invitation's link instead of mailing it. Admins give out roles, and can demote or disable each other.
+
+What an analyst enters waits in Review, and counts for nothing until a lead confirms it. A lead can skip Review by ticking "Confirm it now", in Add an entry or Paste a list.
+
+To enter a holiday once for all its years, tick "It comes every year" in Add an entry. It can be a fixed date, a weekday of a month or a count of days from Easter. A fixed date can also give a day off when it falls on the weekend.
+
+NOTES.md has the rest of the rules.
+
+## What's proved, and what's only tested
+A proof covers every input, and a test covers only those that it tries. To check both, run `stet prove --thorough` and then `stet test --thorough --scripts`. They need Node 22.15 or later, Python 3 and Chromium.
+
+### The brief's rules
+These are proved of the server.
+- **A comparison day has exactly the chosen day's labels in the same region, and no confirmed disruption.** It's also in the past (src/comparison.stet, src/results.stet).
+- **Unconfirmed entries never affect results.** Labels and comparisons come from all of the region's confirmed entries, and from no others (src/access.stet).
+- **Two analysts who enter the same holiday for the same date and region produce one entry.** A correction can't make a second one either, and the store also checks that on every change (src/entering.stet, src/correcting.stet).
+- **Every date has the right labels.** It's a working day, a weekend day, a bridge day, a holiday or in a school break exactly when the region's weekend, confirmed entries and days off make it one (src/almanac.stet).
+- **Days come nearest in the year first, with reasons for those left out.** Every day that's searched is listed once. Of two that are equally near, the more recent comes first (src/comparison.stet).
+
+Those rules rest on four things that are only tested.
+- **Which spellings count as one name** decides both which holidays match and which entries are duplicates. The tests try every character in Unicode (share/name_keys.tests).
+- **Today's date in a region** decides which days are past. It's tried at midnight in four time zones.
+- **Nothing about the page is proved,** including how it reads pasted rows, and that it sends what it showed. Its tests read back the screens, delay and lose replies, and restart the server.
+- **The wording** of labels, reasons, refusals and messages isn't proved either.
+
+All the proofs are about calls that return, and they trust Stet's store. A query that's added later needs a claim of its own.
+
+### More about results
+- The server is proved to send the comparison for the region and day that were asked about, with the right counts. The download has all of it, each page has an unbroken run of it, and each day in the picture of past years is at its right distance. Which days a page or the picture has is only tested, and so are the notices above the lists.
+- The calendar is proved to have every date from 1970 to 2099. Each day there, or among the coming odd days, has just its own labels and disruptions. It's only tested which days are listed as coming up, and that no date shows a label twice.
+- A yearly holiday is proved to give its pattern's date in each of its years that isn't left out or retracted, and no other dates. That its Easter Sunday is the real one is only tested, for both churches and all 130 years.
+- Any day off is proved to fall on what would otherwise be a working day, within seven days of a confirmed holiday that's owed one. The search for the next or nearest free day is proved too. It's only tested that each day off that's due is given, on that day and under the right name, and which of two holidays chooses first.
+- Review's cautions and the bridge days that it foresees are only tested. So is the rule that a pile of unconfirmed entries can't make a result run out of memory.
+
+### More about entries
+- It's proved that a single entry with a name and valid dates is accepted in any region, and so is a list of up to 500. Each then has a waiting or confirmed entry with your name on it. Entering keeps your note, and saying the same again changes nothing, though it's only tested that the note comes from your request.
+- It's proved which years a new yearly holiday leaves out, and whether it joins another or is refused. Which entry a refusal names is only tested.
+- It's proved that a correction saves what was typed, apart from any years that it leaves out, and changes no other entry. Those years are only tested, and so is accepting a good correction and refusing an out-of-date one.
+- It's proved that a lead can confirm, reject or retract an entry exactly when it has the right status and still says what they saw, and that no other entry changes. Likewise, you can withdraw exactly when it's waiting, has your name on it and still says what you saw. Retracting years takes away just those years, and the entry goes with the last.
+- It's proved that only a lead or an admin can use "Confirm it now". It confirms what they typed and nothing else, and never a yearly holiday that gives more than they typed. A list's counts are only tested, and so is the rule that a refused list or batch saves nothing.
+- It's proved that only a lead or an admin changes a region or decides an entry. Nobody can delete an entry, reopen a closed one, bring back a retracted year, change what a confirmed one says or act on one in someone else's name. Each change that this build makes adds a true line to a history that's never rewritten, and a rejection or a retraction has a reason (src/rules.stet).
+- It's only tested that strangers and people who have left see nothing, and who may invite, disable or give roles. That only a lead sets someone else's name is checked on every change.
+- What happens when people act at the same time is only tested. src/orders.tests tries all 5,040 orders of seven calls about one entry. Five more tests run races on the simulated server, and stet calls those partly tested, since it has time for only a few orders.
 
 ## Known limits
 - A pasted row is one line, so a list is refused if a spreadsheet's cell has a line break in it.
@@ -16,53 +81,13 @@ NOTES.md has the rules.
 - The Name field is slow in a region with 50,000 entries, and a comparison runs out of memory with 500 confirmed disruptions that each last all 130 years.
 - The calendar and the list of entries download all of a region's entries, and stop loading somewhere between 200,000 and 350,000. Thousands of different notes on waiting entries would do the same to Review.
 
-## Starting it
-    ADMIN_EMAIL=you@example.com ADMIN_PASSWORD=a-long-password stet run
-
-Open http://127.0.0.1:8080 and sign in. Add a region, and invite the desk from People. `stet run` prints each invitation's link instead of mailing it. Admins give out roles, and can demote or disable each other.
-
-To try it with some data, add a region whose records begin on 2022-01-01, put sample/entries.csv into Entries → Paste a list, and tick "Confirm it now". They're Bavaria's holidays, with made-up school breaks and disruptions.
-
-The checks are `stet prove --thorough` and `stet test --thorough --scripts`, which need Node 22.15 or later, Python 3 and Chromium.
-
-## What's proved, and what's only tested
-These limits apply to every row below.
-- **Nothing about the page is proved,** including how it reads pasted rows, and that it sends what it showed. Its tests read back the lists, counts and pictures, and others lose replies and crash the server. src/choosing_day.tests chooses days while replies are late, and share/pasted.tests compares whole lists with their lines read alone.
-- **Which spellings count as one name is only tested** (share/name_keys.tests). That decides both which holidays match and which entries are duplicates.
-- **The wording** of labels, reasons, refusals and messages is only tested.
-- The proofs are about calls that return, and they trust Stet's store.
-
-### Comparisons and labels
-| Proved | Only tested |
-|-|-|
-| Every comparison day is in the past, has exactly the chosen day's labels and has no confirmed disruption. Every day that's searched is listed once: offered, or left out for its true reasons (src/comparison.stet). | Working out today's date in the region, which is tried at midnight in four zones. |
-| Both lists come nearest in the year first, across New Year and leap years too. Of two equally near days, the more recent comes first. | The whole search is also compared with a plain version. |
-| The server sends that answer, with the right counts, for the region and day that were asked about. The download has all of it, and each page has an unbroken run of it. Each day in the picture of past years is one of the answer's, at its right distance (src/results.stet). | Which days a page number gives, which years and days the picture has, and the notices above the lists. |
-| Every date has a label. It's a working day, a weekend day, a bridge day, a holiday or in a school break exactly when the region's weekend, confirmed entries and days off make it one (src/almanac.stet). | That no date shows a label twice. The review screen's cautions, and the bridge days that it foresees. |
-| The calendar has every date of any year from 1970 to 2099. Each day there, or among the coming odd days, has its own labels and disruptions and no others (src/calendar.stet). | Which days are listed as coming up. |
-| Labels and comparisons use all of the region's confirmed entries, single or yearly, however they were confirmed. An unconfirmed entry, or another region's, can't affect them (src/access.stet). A query that's added later needs a claim of its own. | That a pile of unconfirmed entries can't make a result run out of memory (src/backlog.tests). |
-| A yearly holiday gives one date in each of its years that isn't left out or retracted, and no others. That's the fixed date, the right weekday of the month, or the right number of days from a Sunday between 22 March and 9 May (share/yearly.stet). | That this Sunday is Easter, which is compared with Meeus's methods for both churches and all 130 years. |
-| Any day off would otherwise be a working day. It's within seven days of a confirmed holiday that falls on the weekend and asks for one. The search for a free day finds the next or the nearest, given the days that are taken (src/days_off.stet). | That a day off is given whenever one is due, on the day that was found and under the right name. That two holidays never share one, and which chooses first. src/almanac.tests compares these with a plain version. |
-
-### Entries
-| Proved | Only tested |
-|-|-|
-| A single entry with a name and valid dates is always accepted, and so is a list of up to 500. Afterward the region has a waiting or confirmed entry for each, with your name on it (src/entries.stet). | |
-| Neither entering nor correcting makes a second waiting or confirmed entry for the same thing on the same date. The store also checks that on every change. Entering keeps your note, and saying the same again changes nothing (src/entering.stet, src/correcting.stet). | That the note in a request is the one that's passed on to be saved. |
-| A new yearly holiday leaves out exactly the years in which a confirmed single entry has its name and date. It joins a yearly one of its name that has all its remaining dates and the same choice of day off. It's refused if no year is left, or if it repeats a waiting or confirmed entry in any other way. Otherwise it's accepted. | Which entry a refusal names. |
-| A lead can confirm, reject or retract an entry exactly when it has the right status and still says what they saw. No other entry changes. The same goes for confirming several at once (src/review.stet). | That a refused batch saves nothing. |
-| Retracting years from a yearly holiday takes away just those years. The entry itself is retracted exactly when none is left. | |
-| Only a lead or an admin can use "Confirm it now". It confirms the entry for what they typed, or for each row, unless that's a waiting yearly holiday with a date or a choice of day off that they didn't type. It confirms nothing else, and entering without it confirms nothing (src/entries.stet). | A list's counts, and that a refused list saves nothing. src/confirm_now.tests also compares a region that's confirmed this way with one that went through Review. |
-| You can withdraw exactly when the entry is waiting, has your name on it and still says what you saw. A correction that's accepted saves what was typed, apart from any years that it leaves out. Neither changes another entry. | Which years a correction leaves out, that a good one is accepted, and that one from an out-of-date form is refused. |
-| Only a lead or an admin can change a region, or confirm, reject or retract an entry. Nobody can delete an entry, reopen a closed one, bring back a retracted year, change what a confirmed one says, rewrite its history, or act on it in someone else's name (src/rules.stet). | That strangers and people who have left see nothing, and who may invite, disable or give roles. That only a lead sets someone else's name is checked on every change. |
-| Each change that this build makes to an entry adds a line to its history, which says what happened and when. A rejection or a retraction has a reason. | |
-
-What happens when people act at the same time is tested. The store makes one change at a time, so a race can only choose their order, and src/orders.tests compares all 5,040 orders of seven calls about one entry with a plain version. Five more tests run races on the simulated server. stet calls those partly tested, since it has time to try only a few orders of the server's own tasks.
-
 ## Finding your way
-- src/ is the server. Start with state.stet for the data, rules.stet and access.stet for who may do what, duplicates.stet for what joins what, and almanac.stet, days_off.stet and comparison.stet for the labels and the search.
-- site/ is the page, with a file for each screen, and share/ has the types that both sides use.
-- The page uses Stet's data tables, dialogs, toasts, tooltips and combobox. It leaves out tabs, since a region's sections are links with addresses of their own, and uploads, since pasted rows are read in the browser and no file is kept. The calendar, a yearly holiday's dates and the picture of past years are grids of days with nothing to sort, so they aren't data tables, and list_keys moves along only one axis.
+- src/ is the server. Start with state.stet for the data, and with access.stet and rules.stet for who may do what. Entries are changed in entering.stet, entering_lists.stet, correcting.stet and deciding.stet, and twins.stet and duplicates.stet work out what joins what. The labels and the search are in almanac.stet, days_off.stet and comparison.stet.
+- site/ is the page, with a file for each screen.
+- share/ has what both sides use, such as an entry's types and the keys that tell names apart.
+- Each .tests file has one subject. The helpers that they share are in src/helpers.tests and share/examples.tests.
+
+The page uses Stet's data tables, dialogs, toasts, tooltips and combobox. It leaves out tabs, since a region's sections are links with addresses of their own, and uploads, since pasted rows are read in the browser and no file is kept. The calendar, a yearly holiday's dates and the picture of past years are grids of days with nothing to sort, so they aren't data tables, and list_keys moves along only one axis.
 
 ## Putting it online
 Stet's pages are experimental, and `stet doc KNOWN.pages` lists their known bugs.
@@ -74,6 +99,7 @@ For a hosting service, run `stet release --verify --target x86_64-linux-gnu` and
 - ADMIN_EMAIL and ADMIN_PASSWORD add an admin. Use an address that's yours, since its mail can reset the password. If no admin can sign in, a new address adds another.
 - SMTP is the mail relay's HOST:PORT, and SMTP_LOGIN is user:password@HOST if it needs a login. MAIL_FROM is the sender's address, and SITE_URL is where a mail's links lead.
 
-This build opens the data of those from before yearly holidays, but going back to one takes a backup, so make one first.
+### Upgrading
+Make a backup first, since going back to an earlier build may need it.
 
-Earlier builds told apart some names that this one doesn't, such as "¡Reyes!" and "Reyes", or two that differ by an invisible character. If your data has two open entries for what's now the same thing, or two regions with what's now the same name, this build won't start, and its log gives their ids. Nothing is changed, so run the earlier build, have a lead reject or retract one entry at /entries/ID or rename one region at /regions/ID/settings, and deploy again.
+If the new build won't start, and its log gives the ids of two entries or two regions, it counts their names as the same. Nothing has been changed. Run the earlier build, have a lead reject or retract one entry at /entries/ID or rename one region at /regions/ID/settings, and deploy again.
